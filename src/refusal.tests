@@ -1,0 +1,76 @@
+fn blamed(statements: [Statement]) -> List<Int> {
+  check_pairs(statements) catch refusal {
+    return match refusal {
+      :invalid(cited) => [cited.index]
+      :conflict(first, second) => [first.index, second.index]
+    }
+  }
+
+  []
+}
+
+fn message(statements: [Statement]) -> Text {
+  check_pairs(statements) catch refusal { return "{refusal}" }
+  "accepted"
+}
+
+const conflicting_pairs: List<(Statement, Statement)> = [
+  (:percentile(0.1, 12.0), :percentile(0.9, 4.0)),
+  (:percentile(0.5, 4.0), :percentile(0.5, 5.0)),
+  (:percentile(0.1, 4.0), :exactly(0.2, 0.0)),
+  (:percentile(0.2, 4.0), :exactly(0.2, 0.0)),
+  (:percentile(0.9, 4.0), :exactly(0.2, 30.0)),
+  (:percentile(0.1, 4.0), :at_least(5.0)),
+  (:percentile(0.9, 4.0), :at_most(3.0)),
+  (:exactly(0.6, 0.0), :exactly(0.5, 1.0)),
+  (:exactly(0.1, 0.0), :exactly(0.2, -0.0)),
+  (:exactly(0.1, 0.0), :at_least(1.0)),
+  (:exactly(0.1, 2.0), :at_most(1.0)),
+  (:at_least(2.0), :at_most(1.0)),
+  (:lower_tail(:light), :lower_tail(:heavy)),
+  (:upper_tail(:medium), :upper_tail(:heavy)),
+]
+
+const compatible_pairs: List<(Statement, Statement)> = [
+  (:percentile(0.5, 4.0), :percentile(0.5, 4.0)),
+  (:percentile(0.1, 4.0), :percentile(0.9, 4.0)),
+  (:percentile(0.1, 0.0), :exactly(0.2, 0.0)),
+  (:percentile(0.7, 4.0), :exactly(0.3, 30.0)),
+  (:percentile(0.1, 4.0), :at_least(4.0)),
+  (:exactly(0.7, 0.0), :exactly(0.3, 1.0)),
+  (:exactly(0.7, 0.0), :exactly(0.7, 0.0)),
+  (:exactly(0, 0.0), :at_least(1.0)),
+  (:at_least(1.0), :at_least(2.0)),
+  (:at_least(1.0), :at_most(1.0)),
+  (:lower_tail(:light), :upper_tail(:heavy)),
+]
+
+test "a conflicting pair is named, in either order" {
+  (a, b) = conflicting_pairs[each(0..conflicting_pairs.size)]
+  expect blamed([a, :at_most(99.0), b]) == [0, 2]
+  expect blamed([:at_most(99.0), b, a]) == [1, 2]
+}
+
+test "a pair that could both be true is accepted" {
+  (a, b) = compatible_pairs[each(0..compatible_pairs.size)]
+  expect blamed([a, b]) == [] and blamed([b, a]) == []
+}
+
+test "a value has to be finite" {
+  bad = each(F64.nan(), F64.infinity(), -F64.infinity())
+  expect blamed([:percentile(0.5, bad)]) == [0] and blamed([:exactly(0.5, bad)]) == [0]
+  expect blamed([:at_least(bad)]) == [0] and blamed([:at_least(0.0), :at_most(bad)]) == [1]
+}
+
+test "a chance has to be in range" {
+  expect blamed([:percentile(0, 1.0)]) == [0] and blamed([:percentile(1, 1.0)]) == [0]
+  expect blamed([:exactly(-0.1, 1.0)]) == [0] and blamed([:exactly(1.1, 1.0)]) == [0]
+}
+
+test "a refusal quotes the statements" {
+  expect message([:percentile(0.025, 4.0), :at_least(5.0)])
+    == "statement 1 (the 2.5% point is 4) conflicts with statement 2 (it's at least 5)"
+  expect message([:percentile(90, 4.0)])
+    == "statement 1 (the 9000% point is 4) is invalid: "
+      + "it needs a finite value, and a chance above 0 and below 1"
+}

@@ -1,0 +1,72 @@
+// What a person can say about an uncertain quantity.
+
+// A probability, where 1 is certainty. It's an exact decimal so that chances of 0.1, 0.2 and 0.7
+// add up to exactly 1, and no verdict on a contradiction depends on rounding.
+pub type Chance = Decimal(15)
+
+// How fast the chances fade beyond the outermost percentile: like a normal distribution's, like an
+// exponential's, or like a power law's.
+pub type TailStyle = light | medium | heavy
+
+pub type Statement =
+  // The value is the smallest that the quantity stays at or under with this chance.
+  | percentile(Chance, F64)
+  // The quantity is exactly the value with this chance.
+  | exactly(Chance, F64)
+  | at_least(F64)
+  | at_most(F64)
+  | lower_tail(TailStyle)
+  | upper_tail(TailStyle)
+
+Statement is Shown {
+  fn text(self) -> Text {
+    match self {
+      :percentile(chance, value) => "the {percent(chance)} point is {value}"
+      :exactly(chance, value) => "exactly {value} has a {percent(chance)} chance"
+      :at_least(limit) => "it's at least {limit}"
+      :at_most(limit) => "it's at most {limit}"
+      :lower_tail(style) => "the lower tail is {style.name}"
+      :upper_tail(style) => "the upper tail is {style.name}"
+    }
+  }
+}
+
+type Percent = Decimal(13)
+
+fn percent(chance: Chance) -> Text {
+  "{Percent.units(chance.units).text().without_trailing_zeros()}%"
+}
+
+// Whether the statement makes sense by itself. A percentile at 0 or 1 doesn't, since it could mean
+// a hard limit or just a very unlikely value.
+pub fn Statement.is_valid(self) -> Bool {
+  match self {
+    :percentile(chance, value) => 0 < chance < 1 and value.is_finite()
+    :exactly(chance, value) => 0 <= chance <= 1 and value.is_finite()
+    :at_least(limit) | :at_most(limit) => limit.is_finite()
+    :lower_tail(_) | :upper_tail(_) => true
+  }
+}
+
+// Whether no distribution could make both statements true.
+pub fn Statement.contradicts(self, other: Statement) -> Bool {
+  require @is_valid(), other.is_valid()
+
+  rules_out(self, other) or rules_out(other, self)
+}
+
+// Covers each kind of pair in one order only.
+fn rules_out(a: Statement, b: Statement) -> Bool {
+  require a.is_valid(), b.is_valid()
+
+  match (a, b) {
+    (:percentile(p, x), :percentile(q, y)) => x < y and p >= q
+    (:percentile(p, x), :exactly(mass, y)) => (y < x and mass >= p) or (y > x and mass > 1 - p)
+    (:exactly(p, x), :exactly(q, y)) => if x == y { p != q } else { p + q > 1 }
+    (:at_least(limit), :percentile(chance, x) | :exactly(chance, x)) => x < limit and chance > 0
+    (:at_most(limit), :percentile(chance, x) | :exactly(chance, x)) => x > limit and chance > 0
+    (:at_least(low), :at_most(high)) => high < low
+    (:lower_tail(s), :lower_tail(t)) | (:upper_tail(s), :upper_tail(t)) => s != t
+    else => false
+  }
+}
