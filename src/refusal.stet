@@ -1,4 +1,5 @@
 // Finds the statements that are to blame when some can't be fitted.
+import ./site { has_room, sites_of }
 import ./statement { Statement }
 
 // A statement, and its index in the caller's list.
@@ -13,12 +14,16 @@ pub type Refusal =
   | invalid(Cited)
   // These two can't both be true. The earlier one comes first.
   | conflict(Cited, Cited)
+  // No pair conflicts, but these three or more can't all be true. Without any one, the rest can.
+  | group_conflict(List<Cited>)
 
 Refusal is Shown {
   fn text(self) -> Text {
     match self {
       :invalid(cited) => "{cited} is invalid: {what_is_needed(cited.statement)}"
       :conflict(first, second) => "{first} conflicts with {second}"
+      :group_conflict(group) =>
+        "these can't all be true: {group.map(cited => "{cited}").join(", ")}"
     }
   }
 }
@@ -35,8 +40,14 @@ fn cite(statements: [Statement], index: Int) -> Cited {
   Cited { index, statement: statements[index] }
 }
 
+// Fails unless some distribution makes all of the statements true.
+pub fn check_consistent(statements: [Statement]) fails Refusal {
+  check_pairs(statements)
+  if not has_room(sites_of(statements)) { fail :group_conflict(group_to_blame(statements)) }
+}
+
 // Fails for the first invalid statement, or else for the first one that contradicts an earlier one.
-pub fn check_pairs(statements: [Statement]) fails Refusal {
+fn check_pairs(statements: [Statement]) fails Refusal {
   if statements.find_where(statement => not statement.is_valid()) is some(index) {
     fail :invalid(cite(statements, index))
   }
@@ -48,4 +59,15 @@ pub fn check_pairs(statements: [Statement]) fails Refusal {
       }
     }
   }
+}
+
+// Drops each statement that the contradiction can do without, starting from the last.
+fn group_to_blame(statements: [Statement]) -> List<Cited> {
+  var group = List.filled_by(statements.size, index => cite(statements, index))
+  for index in reverse 0..statements.size {
+    dropped = group.remove(index)
+    if has_room(sites_of(group.map(cited => cited.statement))) { group.insert(index, dropped) }
+  }
+
+  group
 }

@@ -1,8 +1,11 @@
+import ./model { Guess, is_possible, statements_of }
+
 fn blamed(statements: [Statement]) -> List<Int> {
-  check_pairs(statements) catch refusal {
+  check_consistent(statements) catch refusal {
     return match refusal {
       :invalid(cited) => [cited.index]
       :conflict(first, second) => [first.index, second.index]
+      :group_conflict(group) => group.map(cited => cited.index)
     }
   }
 
@@ -10,7 +13,7 @@ fn blamed(statements: [Statement]) -> List<Int> {
 }
 
 fn message(statements: [Statement]) -> Text {
-  check_pairs(statements) catch refusal { return "{refusal}" }
+  check_consistent(statements) catch refusal { return "{refusal}" }
   "accepted"
 }
 
@@ -73,4 +76,50 @@ test "a refusal quotes the statements" {
   expect message([:percentile(90, 4.0)])
     == "statement 1 (the 9000% point is 4) is invalid: "
       + "it needs a finite value, and a chance above 0 and below 1"
+}
+
+test "chances that add up to exactly 100% are accepted" {
+  expect blamed([:exactly(0.1, 1.0), :exactly(0.2, 2.0), :exactly(0.7, 3.0)]) == []
+}
+
+test "a group is named when no pair is to blame" {
+  expect blamed([:exactly(0.4, 1.0), :exactly(0.1, 2.0), :exactly(0.4, 3.0), :exactly(0.4, 4.0)])
+    == [0, 2, 3]
+  expect blamed([:percentile(0.3, 1.0), :at_least(0.0), :exactly(0.4, 2.0), :percentile(0.6, 3.0)])
+    == [0, 2, 3]
+  expect message([:at_least(0.0), :percentile(0.1, 0.0), :exactly(0.05, 0.0)])
+    == "these can't all be true: statement 1 (it's at least 0), "
+      + "statement 2 (the 10% point is 0), statement 3 (exactly 0 has a 5% chance)"
+}
+
+fn has_impossible_pair(guesses: [Guess]) -> Bool {
+  for i, guess in guesses {
+    if guesses[..i].any(earlier => not is_possible([earlier, guess])) { return true }
+  }
+
+  false
+}
+
+fn expect_right_verdict(guesses: [Guess]) {
+  group = blamed(statements_of(guesses)).map(index => guesses[index])
+  expect group.is_empty() == is_possible(guesses)
+  if group.is_empty() { return }
+
+  expect not is_possible(group)
+  expect (group.size == 2) == has_impossible_pair(guesses)
+  for i in 0..group.size { expect is_possible(group[..i] + group[i + 1..]) }
+}
+
+test "the verdict and the blame agree with a search for a distribution" (guesses: List<Guess>) {
+  expect_right_verdict(guesses.first_items(10))
+}
+
+// Nearly every long list has a conflicting pair, which would hide the groups.
+test "they also agree when no pair conflicts" (guesses: List<Guess>) {
+  var kept = List<Guess>()
+  for guess in guesses.first_items(20) {
+    if kept.all(earlier => is_possible([earlier, guess])) { kept.push(guess) }
+  }
+
+  expect_right_verdict(kept)
 }

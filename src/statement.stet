@@ -70,3 +70,24 @@ fn rules_out(a: Statement, b: Statement) -> Bool {
     else => false
   }
 }
+
+// The value of the quantity that the statement is about, if it's about one.
+pub fn Statement.value(self) -> F64? {
+  match self {
+    :percentile(_, value) | :exactly(_, value) | :at_least(value) | :at_most(value) => value
+    :lower_tail(_) | :upper_tail(_) => none
+  }
+}
+
+// A side that has no limit is infinite.
+pub data Limits { low: F64, high: F64 }
+
+pub fn tightest_limits(statements: [Statement]) -> Limits {
+  var low = -F64.infinity(), high = F64.infinity()
+  for statement in statements {
+    if statement is :at_least(limit) and limit > low { low = limit }
+    if statement is :at_most(limit) and limit < high { high = limit }
+  }
+
+  Limits { low, high }
+}
