@@ -1,0 +1,77 @@
+// One smooth stretch of a curve, which turns a chance into a value.
+import ./numbers { Finite, Inner, chance_of, log_odds }
+import ./tail { Tail }
+
+// A point that a curve passes through.
+pub data Knot { chance: Inner, value: Finite }
+
+// A span's slope at one end, as a multiple of its average slope.
+pub type Steepness = F64 where 0.0 < it <= 1e6
+
+// The curve between two knots, as a rational quadratic in the log of the odds (Gregory and
+// Delbourgo, 1982). Unlike a cubic, it rises whatever its end slopes are.
+pub data Span {
+  start: Finite,
+  end: Finite,
+  low: Finite,
+  high: Finite,
+  start_steepness: Steepness,
+  end_steepness: Steepness,
+} where low <= high
+
+pub type Arc = below(Knot, Tail) | between(Span) | above(Knot, Tail)
+
+// A tail's value may overflow to an infinity.
+pub fn Arc.value_at(self, chance: Inner) -> F64 {
+  match self {
+    :below(knot, tail) => knot.value - tail.distance(max(knot.chance / chance, 1.0))
+    :between(span) => span.value_at(log_odds(chance))
+    :above(knot, tail) => knot.value + tail.distance(max((1.0 - knot.chance) / (1.0 - chance), 1.0))
+  }
+}
+
+// Undoes `value_at`.
+pub fn Arc.chance_at(self, value: F64) -> F64 {
+  match self {
+    :below(knot, tail) => knot.chance / tail.rarity_at(max(knot.value - value, 0.0))
+    :between(span) => chance_of(span.position_of(value))
+    :above(knot, tail) => 1.0 - (1.0 - knot.chance) / tail.rarity_at(max(value - knot.value, 0.0))
+  }
+}
+
+fn Span.value_at(self, position: F64) -> F64 {
+  // The full width could overflow.
+  half_rise = (@high / 2.0 - @low / 2.0) * @share_risen(position)
+  @low + half_rise + half_rise
+}
+
+// The usual formula is rearranged so that rounding can't make it fall (see numbers.stet).
+fn Span.share_risen(self, position: F64) -> F64 {
+  if position <= @start { return 0.0 }
+  if position >= @end { return 1.0 }
+
+  progress = (position - @start) / (@end - position)
+  1.0 / (1.0 + (1.0 / progress + @end_steepness) / (progress + @start_steepness))
+}
+
+// Undoes `value_at`, by solving a quadratic for `share_risen`'s progress.
+fn Span.position_of(self, value: F64) -> F64 {
+  if value <= @low { return @start }
+  if value >= @high { return @end }
+
+  halving = if (@high - @low).is_finite() { 1.0 } else { 0.5 }
+  width = @high * halving - @low * halving
+  risen = (value * halving - @low * halving) / width
+  left = (@high * halving - value * halving) / width
+
+  // Each branch avoids subtracting nearly equal numbers.
+  linear = @start_steepness * left - @end_steepness * risen
+  root = (linear * linear + 4.0 * risen * left).sqrt()
+  share = if linear > 0.0 {
+    2.0 * risen / (2.0 * risen + root + linear)
+  } else {
+    (root - linear) / (root - linear + 2.0 * left)
+  }
+
+  @start + (@end - @start) * share
+}

@@ -1,0 +1,56 @@
+const no_limits = Limits { low: -F64.infinity(), high: F64.infinity() }
+
+fn knots_of(points: [(F64, F64)]) -> List<Knot> {
+  points.map(((chance, value)) => Knot { chance, value })
+}
+
+const skewed = knots_of([(0.05, 1.0), (0.3, 3.0), (0.5, 4.0), (0.95, 30.0)])
+
+test "arcs meet at each knot, with the same slope" {
+  limits = each(no_limits, Limits { low: 0.9, high: 365.0 })
+  arcs =
+    arcs_through(skewed, limits, Styles { lower: each(TailStyle.all), upper: each(TailStyle.all) })
+  for i, knot in skewed {
+    expect arcs[i].value_at(knot.chance).is_near(knot.value, 1e-12)
+    expect arcs[i + 1].value_at(knot.chance).is_near(knot.value, 1e-12)
+
+    before = knot.value - arcs[i].value_at(knot.chance - 1e-7)
+    after = arcs[i + 1].value_at(knot.chance + 1e-7) - knot.value
+    expect (before / after).is_near(1.0, 1e-3)
+  }
+}
+
+test "chance_at undoes value_at" {
+  arcs = arcs_through(skewed, each(no_limits, Limits { low: 0.0, high: 365.0 }), Styles {})
+  for i, chance in [0.001, 0.1, 0.49, 0.8, 0.9999] {
+    expect arcs[i].chance_at(arcs[i].value_at(chance)).is_near(chance, 1e-12)
+  }
+}
+
+test "two knots give a logistic distribution between them" {
+  span = arcs_through(knots_of([(0.1, 4.0), (0.9, 12.0)]), no_limits, Styles {})[1]
+  expect span.value_at(0.5).is_near(8.0, 1e-12)
+  expect span.value_at(0.75).is_near(10.0, 1e-4)
+}
+
+// The references are the quartiles and the 99th percentile of each distribution.
+test "three percentiles of a lognormal give about that lognormal" {
+  knots = knots_of([(0.1, 0.5269), (0.5, 1.0), (0.9, 1.8980)])
+  arcs = arcs_through(knots, Limits { ..no_limits, low: 0.0 }, Styles {})
+  expect arcs[1].value_at(0.25).is_near(0.7137, 0.02)
+  expect arcs[2].value_at(0.75).is_near(1.4011, 0.04)
+  expect arcs[3].value_at(0.99).is_near(3.2001, 0.3)
+}
+
+test "three percentiles of a normal, with light tails, give about that normal" {
+  knots = knots_of([(0.1, -1.2816), (0.5, 0.0), (0.9, 1.2816)])
+  arcs = arcs_through(knots, no_limits, Styles { lower: :light, upper: :light })
+  expect arcs[0].value_at(0.001).is_near(-3.0902, 0.05)
+  expect arcs[2].value_at(0.75).is_near(0.6745, 0.04)
+  expect arcs[3].value_at(0.99).is_near(2.3263, 0.05)
+}
+
+test "a sudden jump doesn't squeeze the spans beside it" {
+  knots = knots_of([(0.1, 0.0), (0.5, 1.0), (0.51, 100.0), (0.9, 101.0)])
+  expect 0.1 < arcs_through(knots, no_limits, Styles {})[1].value_at(0.3) < 0.9
+}
