@@ -1,0 +1,43 @@
+// One person's whole distribution, as pieces that are laid end to end.
+import ./arc { Arc }
+import ./numbers { Finite, Inner, Positive, Uniform, rarest }
+
+// An arc, squeezed into the `share` of chance that the exact values leave, and moved along by the
+// chance of those that come before it.
+pub data Slope { arc: Arc, skipped: Uniform, share: Positive }
+
+// Turns the inputs from `from` to `until` into the values from `low` to `high`. A piece that has no
+// slope is an exact value.
+pub data Piece { from: Uniform, until: Uniform, low: Finite, high: Finite, slope: Slope? }
+  where from < until and low <= high
+
+// Each input belongs to the first piece that reaches it.
+pub data Curve { pieces: List<Piece> }
+  where pieces.size > 0 and pieces[pieces.size - 1].until == 1.0 and every i in 1..pieces.size {
+    pieces[i - 1].until == pieces[i].from and pieces[i - 1].high <= pieces[i].low
+  }
+
+pub fn Curve.draw(self, uniform: Uniform) -> F64 {
+  @pieces[@pieces.partition_point(piece => piece.until < uniform)].draw(uniform)
+}
+
+fn Piece.draw(self, uniform: Uniform) -> F64 {
+  // The ends are exact, so rounding never moves a stated percentile.
+  if uniform <= @from { return @low }
+  if uniform >= @until { return @high }
+  slope = @slope else return @high
+
+  // An arc may overshoot the piece's ends by a rounding error.
+  slope.arc.value_at(slope.chance_on_arc(uniform)).clamp(@low, @high)
+}
+
+fn Slope.chance_on_arc(self, uniform: Uniform) -> Inner {
+  ((uniform - @skipped) / @share).clamp(rarest, 1.0 - rarest)
+}
+
+pub fn Curve.chance_at_most(self, value: F64) -> F64 {
+  piece = @pieces.get(@pieces.partition_point(piece => piece.high <= value)) else return 1.0
+  if value <= piece.low { return piece.from }
+  slope = piece.slope else return piece.from
+  (slope.skipped + slope.share * slope.arc.chance_at(value)).clamp(piece.from, piece.until)
+}
