@@ -5,6 +5,21 @@ import ./tail { Tail }
 // A point that a curve passes through.
 pub data Knot { chance: Inner, value: Finite }
 
+pub data Bounds { low: Finite, high: Finite } where low <= high
+
+// The value that's this share of the way up. The full width could overflow.
+fn Bounds.value_at(self, share: F64) -> F64 {
+  half_rise = (@high / 2.0 - @low / 2.0) * share
+  @low + half_rise + half_rise
+}
+
+// The shares of the width that are below and above a value, which has to be strictly inside.
+fn Bounds.shares_around(self, value: F64) -> (F64, F64) {
+  factor = if (@high - @low).is_finite() { 1.0 } else { 0.5 }
+  (low, middle, high) = (@low * factor, value * factor, @high * factor)
+  ((middle - low) / (high - low), (high - middle) / (high - low))
+}
+
 // A span's slope at one end, as a multiple of its average slope.
 pub type Steepness = F64 where 0.0 < it <= 1e6
 
@@ -13,20 +28,20 @@ pub type Steepness = F64 where 0.0 < it <= 1e6
 pub data Span {
   start: Finite,
   end: Finite,
-  low: Finite,
-  high: Finite,
+  values: Bounds,
   start_steepness: Steepness,
   end_steepness: Steepness,
-} where low <= high
+}
 
-pub type Arc = below(Knot, Tail) | between(Span) | above(Knot, Tail)
+pub type Arc = below(Knot, Tail) | between(Span) | above(Knot, Tail) | even(Bounds)
 
 // A tail's value may overflow to an infinity.
 pub fn Arc.value_at(self, chance: Inner) -> F64 {
   match self {
     :below(knot, tail) => knot.value - tail.distance(max(knot.chance / chance, 1.0))
-    :between(span) => span.value_at(log_odds(chance))
+    :between(span) => span.values.value_at(span.share_risen(log_odds(chance)))
     :above(knot, tail) => knot.value + tail.distance(max((1.0 - knot.chance) / (1.0 - chance), 1.0))
+    :even(values) => values.value_at(chance)
   }
 }
 
@@ -36,13 +51,10 @@ pub fn Arc.chance_at(self, value: F64) -> F64 {
     :below(knot, tail) => knot.chance / tail.rarity_at(max(knot.value - value, 0.0))
     :between(span) => chance_of(span.position_of(value))
     :above(knot, tail) => 1.0 - (1.0 - knot.chance) / tail.rarity_at(max(value - knot.value, 0.0))
+    :even(values) if value <= values.low => 0.0
+    :even(values) if value >= values.high => 1.0
+    :even(values) => values.shares_around(value).0
   }
-}
-
-fn Span.value_at(self, position: F64) -> F64 {
-  // The full width could overflow.
-  half_rise = (@high / 2.0 - @low / 2.0) * @share_risen(position)
-  @low + half_rise + half_rise
 }
 
 // The usual formula is rearranged so that rounding can't make it fall (see numbers.stet).
@@ -54,15 +66,11 @@ fn Span.share_risen(self, position: F64) -> F64 {
   1.0 / (1.0 + (1.0 / progress + @end_steepness) / (progress + @start_steepness))
 }
 
-// Undoes `value_at`, by solving a quadratic for `share_risen`'s progress.
+// Finds where the span has this value, by solving a quadratic for `share_risen`'s progress.
 fn Span.position_of(self, value: F64) -> F64 {
-  if value <= @low { return @start }
-  if value >= @high { return @end }
-
-  halving = if (@high - @low).is_finite() { 1.0 } else { 0.5 }
-  width = @high * halving - @low * halving
-  risen = (value * halving - @low * halving) / width
-  left = (@high * halving - value * halving) / width
+  if value <= @values.low { return @start }
+  if value >= @values.high { return @end }
+  (risen, left) = @values.shares_around(value)
 
   // Each branch avoids subtracting nearly equal numbers.
   linear = @start_steepness * left - @end_steepness * risen

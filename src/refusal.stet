@@ -16,6 +16,8 @@ pub type Refusal =
   | conflict(Cited, Cited)
   // No pair conflicts, but these three or more can't all be true. Without any one, the rest can.
   | group_conflict(List<Cited>)
+  // Nothing conflicts, but there's too little to set a scale, as with a lone percentile.
+  | too_vague
 
 Refusal is Shown {
   fn text(self) -> Text {
@@ -24,6 +26,7 @@ Refusal is Shown {
       :conflict(first, second) => "{first} conflicts with {second}"
       :group_conflict(group) =>
         "these can't all be true: {group.map(cited => "{cited}").join(", ")}"
+      :too_vague => "the statements don't say how wide the range is: add a percentile or a limit"
     }
   }
 }

@@ -6,6 +6,7 @@ fn blamed(statements: [Statement]) -> List<Int> {
       :invalid(cited) => [cited.index]
       :conflict(first, second) => [first.index, second.index]
       :group_conflict(group) => group.map(cited => cited.index)
+      :too_vague => panic("only fitting finds that")
     }
   }
 

@@ -4,9 +4,14 @@ import ./statement { Statement, tightest_limits }
 // Chances here are whole numbers of a Chance's smallest step, and this many make certainty.
 pub const whole = 1_000_000_000_000_000
 
+// Returns the nearest float, which is what the same digits give as an F64 literal.
+pub fn chance_from_steps(steps: Int) -> F64 { F64(steps) / F64(whole) }
+
 // The lowest and highest percentiles that are stated for one value. A lower limit counts as the
 // percentile at 0, and an upper limit as the one at `whole`.
 pub data Ranks { first: Int, last: Int }
+
+pub fn Ranks.starts_at_percentile(self) -> Bool { 0 < @first < whole }
 
 // A value that the statements mention.
 pub data Site { value: F64, ranks: Ranks? = none, stated_mass: Int? = none }
@@ -52,8 +57,7 @@ pub fn has_room(sites: [Site]) -> Bool {
       if ranks.last - ranks.first > site.mass() { return false }
 
       // If smaller values had used up all of a percentile's chance, it would be one of them.
-      is_percentile = 0 < ranks.first < whole
-      if is_percentile and used >= ranks.first { return false }
+      if ranks.starts_at_percentile() and used >= ranks.first { return false }
     }
 
     used = max(used + site.mass(), site.ranks?.last else 0)

@@ -2,7 +2,7 @@
 //
 // Slopes are in value per log of the odds, where a straight line is a logistic distribution.
 // They're kept as logarithms, since a quotient of extreme values could overflow.
-import ./arc { Arc, Knot, Span, Steepness }
+import ./arc { Arc, Bounds, Knot, Span, Steepness }
 import ./numbers { log_odds, log_odds_slope }
 import ./statement { Limits, TailStyle }
 import ./tail { Reach, Tail }
@@ -40,8 +40,7 @@ pub fn arcs_through(knots: [Knot], limits: Limits, styles: Styles) -> List<Arc> 
     arcs.push(:between(Span {
       start: log_odds(knots[i].chance),
       end: log_odds(knots[i + 1].chance),
-      low: knots[i].value,
-      high: knots[i + 1].value,
+      values: Bounds { low: knots[i].value, high: knots[i + 1].value },
       start_steepness: steepness(slopes[i], chord),
       end_steepness: steepness(slopes[i + 1], chord),
     }))

@@ -1,0 +1,74 @@
+const four_to_twelve: List<Statement> = [:percentile(0.1, 4.0), :percentile(0.9, 12.0)]
+
+test "a job that takes four to twelve days" {
+  days = fit(four_to_twelve)
+  expect days.draw(0.1) == 4.0 and days.draw(0.9) == 12.0 and days.draw(0.5).is_near(8.0, 1e-12)
+  expect days.chance_at_most(12.0) == 0.9 and days.chance_at_most(8.0).is_near(0.5, 1e-12)
+  expect days.draw(0.001) < 0.0 and days.draw(0.0).is_finite() and days.draw(1.0).is_finite()
+}
+
+test "the tightest limits are the ends of the range, and draws don't pile up on them" {
+  days = fit(four_to_twelve + [:at_least(-5.0), :at_least(0.0), :at_most(15.0), :at_most(20.0)])
+  expect days.draw(0.0) == 0.0 and days.draw(1.0) == 15.0
+  expect days.draw(1e-6) > 0.0 and days.draw(0.999999) < 15.0
+}
+
+test "a tail's style changes only that tail" {
+  plain = fit(four_to_twelve)
+  styled = fit(four_to_twelve + [:upper_tail(:heavy), :lower_tail(:light)])
+  expect styled.draw(0.999) > plain.draw(0.999) and styled.draw(0.001) > plain.draw(0.001)
+  expect styled.draw(0.7) == plain.draw(0.7)
+}
+
+test "two limits alone give a uniform distribution" {
+  uniform = each(0.0, 0.01, 0.3, 0.5, 0.8, 1.0)
+  expect fit([:at_least(10.0), :at_most(20.0)]).draw(uniform).is_near(10.0 + 10.0 * uniform, 1e-12)
+}
+
+test "percentiles count the chance of an exact value" {
+  cost = fit([:exactly(0.2, 0.0), :at_least(0.0), :percentile(0.5, 40.0), :percentile(0.9, 100.0)])
+  expect cost.draw(0.2) == 0.0 and cost.draw(0.2000001) > 0.0 and cost.draw(0.5) == 40.0
+  expect cost.chance_at_most(0.0) == 0.2 and cost.chance_at_most(-1.0) == 0.0
+}
+
+test "an exact value goes where the curve crosses it" {
+  days = fit(four_to_twelve + [:exactly(0.3, 8.0)])
+  expect days.draw(0.349) < 8.0 and days.draw(0.351) == 8.0
+  expect days.draw(0.649) == 8.0 and days.draw(0.651) > 8.0
+}
+
+test "an exact value may be far beyond the tail" {
+  loss = fit(four_to_twelve + [:exactly(0.01, 1e6)])
+  expect loss.draw(0.989) < 30.0 and loss.draw(0.991) == 1e6
+}
+
+test "two percentiles at one value give it the chance between them" {
+  wait = fit([:percentile(0.1, 0.0), :percentile(0.4, 0.0), :percentile(0.9, 5.0)])
+  expect wait.draw(0.09) < 0.0 and wait.draw(0.25) == 0.0 and wait.draw(0.41) > 0.0
+}
+
+test "exact values may take all of the chance" {
+  size = fit([:exactly(0.1, 1.0), :exactly(0.2, 2.0), :exactly(0.7, 3.0), :at_least(0.0)])
+  expect [0.0, 0.1, 0.11, 0.3, 0.31, 1.0].map(uniform => size.draw(uniform))
+    == [1.0, 1.0, 2.0, 2.0, 3.0, 3.0]
+  expect fit([:at_least(5.0), :at_most(5.0)]).draw(0.3) == 5.0
+}
+
+test "percentiles on neighboring exact values leave a smooth part of a sensible width" {
+  size = fit([:exactly(0.3, 1.0), :percentile(0.2, 1.0), :exactly(0.3, 2.0), :percentile(0.5, 2.0)])
+  expect -5.0 < size.draw(0.01) and size.draw(0.99) < 20.0
+}
+
+test "statements that set no scale are refused" {
+  expect fit([]) fails :too_vague
+  expect fit([:percentile(0.5, 4.0), :upper_tail(:heavy)]) fails :too_vague
+  expect fit([:at_least(0.0), :exactly(0.5, 3.0)]) fails :too_vague
+  expect fit([:percentile(0.1, 4.0), :percentile(0.9, 4.0)]) fails :too_vague
+}
+
+test "a contradiction is refused with its pair" {
+  expect fit(four_to_twelve + [:at_most(10.0)]) fails :conflict(
+    Cited { index: 1, .. },
+    Cited { index: 2, statement: :at_most(_) },
+  )
+}
