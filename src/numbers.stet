@@ -16,12 +16,14 @@ pub const rarest = 1.1102230246251565e-16
 // A chance that's clear of 0 and 1.
 pub type Inner = F64 where rarest <= it <= 1.0 - rarest
 
-pub fn fourth_root(x: F64) -> F64 { x.sqrt().sqrt() }
+fn fourth_root(x: F64) -> F64 { x.sqrt().sqrt() }
 
 pub fn root_256(x: F64) -> F64 { fourth_root(fourth_root(fourth_root(fourth_root(x)))) }
 
 // Returns (1 + rate)^256 - 1, accurately even for a tiny rate.
-pub fn compound_256(rate: F64) -> F64 { compound_4(compound_4(compound_4(compound_4(rate)))) }
+pub fn compound_256(rate: F64) -> F64 { compound_4(compound_64(rate)) }
+
+pub fn compound_64(rate: F64) -> F64 { compound_4(compound_4(compound_4(rate))) }
 
 fn compound_4(rate: F64) -> F64 { compound_2(compound_2(rate)) }
 

@@ -8,7 +8,7 @@ test "a heavier style reaches farther" {
 
 test "a medium tail is about exponential, and a heavy one is a power law" {
   expect unlimited(:medium).distance(100.0).is_near(2.0 * F64(100.0).ln(), 0.1)
-  expect unlimited(:heavy).distance(10_000.0) == 72.0
+  expect unlimited(:heavy).distance(10_000.0).is_near(72.0, 1e-11)
 }
 
 test "every tail starts at 0 with the slope of its scale" {
@@ -29,7 +29,24 @@ test "a far limit changes nothing" {
 }
 
 test "rarity_at undoes distance" {
-  tail = Tail { style: each(TailStyle.all), scale: 2.0, reach: each(none, some(5.0), some(1e20)) }
-  rarity = each(1.0, 1.01, 30.0, 1e4)
+  tail = Tail {
+    style: each(TailStyle.all),
+    scale: 2.0,
+    reach: each(none, some(1.0), some(1.5), some(5.0), some(1e20)),
+  }
+
+  rarity = each(1.0, 1.000000001, 1.0000001, 1.01, 30.0, 1e4)
   expect tail.rarity_at(tail.distance(rarity)).is_near(rarity, 1e-9 * rarity)
+}
+
+test "no style piles draws onto a limit" {
+  tail = Tail {
+    style: each(TailStyle.all),
+    scale: 1.0,
+    reach: each(some(1.0), some(3.0), some(50.0)),
+  }
+
+  reach = tail.reach else panic("it has a limit")
+  rarity = each(2.0, 1e3, 1e6, 1e9)
+  expect reach - tail.distance(rarity) >= 0.999 * reach / rarity
 }

@@ -1,0 +1,75 @@
+// The rules in NOTES.md, tried on random statements through the public calls.
+import guesses { Statement, fit }
+import random
+import ./samples { Temper, as_float, probing_inputs, random_statements }
+
+test "the curve passes through every percentile" (seed: Int, temper: Temper) {
+  var rng = random.new(seed)
+  statements = random_statements(edit rng, temper)
+  fitted = fit(statements)
+  for statement in statements {
+    if statement is :percentile(chance, value) { expect fitted.draw(as_float(chance)) == value }
+  }
+}
+
+test "draws are finite, rise, and keep within the limits" (seed: Int, temper: Temper) {
+  var rng = random.new(seed)
+  statements = random_statements(edit rng, temper)
+  fitted = fit(statements)
+  draws = probing_inputs(edit rng, statements, 30).map(input => fitted.draw(input))
+  expect draws.all(draw => draw.is_finite())
+  for i in 1..draws.size { expect draws[i - 1] <= draws[i] }
+  for statement in statements {
+    if statement is :at_least(limit) { expect draws.all(draw => draw >= limit) }
+    if statement is :at_most(limit) { expect draws.all(draw => draw <= limit) }
+  }
+}
+
+test "an exact value is drawn with its chance" (seed: Int) {
+  var rng = random.new(seed)
+  statements = random_statements(edit rng, :tame)
+  fitted = fit(statements)
+  for statement in statements {
+    :exactly(chance, value) = statement else continue
+
+    // Draws rise, so bisection finds the run of inputs that give the value.
+    start = first_input(input => fitted.draw(input) >= value)
+    end = first_input(input => fitted.draw(input) > value)
+    expect (end - start).is_near(as_float(chance), 1e-9)
+  }
+}
+
+fn first_input(is_reached: fn(F64) -> Bool) -> F64 {
+  var low = 0.0, high = 1.0
+  for _ in 0..50 {
+    middle = (low + high) / 2.0
+    if is_reached(middle) { high = middle } else { low = middle }
+  }
+
+  high
+}
+
+test "chance_at_most agrees with the draws" (seed: Int, temper: Temper) {
+  var rng = random.new(seed)
+  statements = random_statements(edit rng, temper)
+  fitted = fit(statements)
+  for input in probing_inputs(edit rng, statements, 10) {
+    draw = fitted.draw(input)
+    expect 0.0 <= fitted.chance_at_most(draw) <= 1.0
+    if temper == :tame {
+      expect fitted.chance_at_most(draw - 1e-9) <= input + 1e-9
+      expect fitted.chance_at_most(draw + 1e-9) >= input - 1e-9
+    }
+  }
+}
+
+test "order and repetition don't matter" (seed: Int, temper: Temper) {
+  var rng = random.new(seed)
+  statements = random_statements(edit rng, temper)
+  var shuffled: List<Statement> = statements + statements
+  rng.shuffle(edit shuffled)
+  (once, twice) = (fit(statements), fit(shuffled))
+  for input in probing_inputs(edit rng, statements, 5) {
+    expect once.draw(input) == twice.draw(input)
+  }
+}
