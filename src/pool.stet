@@ -1,0 +1,82 @@
+// Combines several people's curves.
+import ./curve { Curve }
+import ./numbers { Uniform }
+
+// A pool's shares add up to 1, to within rounding.
+pub data Member { curve: Curve, share: Uniform }
+
+pub data Pool { members: List<Member> } where members.size > 0
+
+// Averages the members' percentiles.
+pub fn Pool.averaged_draw(self, uniform: Uniform) -> F64 {
+  var total = 0.0
+  for member in @members { total += member.share * member.curve.draw(uniform) }
+  @within_members(total, uniform)
+}
+
+pub fn Pool.averaged_chance_at_most(self, value: F64) -> F64 {
+  if value >= @averaged_draw(1.0) { return 1.0 }
+  if value < @averaged_draw(0.0) { return 0.0 }
+
+  // The floats from 0 to 1 are in the order of their bits.
+  var under = F64(0.0).bits(), over = F64(1.0).bits()
+  while over - under > 1 {
+    middle = under + (over - under) / 2
+    if @averaged_draw(F64.from_bits(middle)) <= value { under = middle } else { over = middle }
+  }
+
+  F64.from_bits(under)
+}
+
+// Averages the members' chances.
+pub fn Pool.mixed_chance_at_most(self, value: F64) -> F64 {
+  var total = 0.0, least = 1.0, most = 0.0
+  for member in @members {
+    chance = member.curve.chance_at_most(value)
+    total += member.share * chance
+    least = min(least, chance)
+    most = max(most, chance)
+  }
+
+  // The shares are rounded, but a chance that everyone gives, such as 1, has to stay exact.
+  total.clamp(least, most)
+}
+
+// Returns the smallest value whose mixed chance reaches the input. Picking a member at random and
+// drawing from it would be faster, but a larger input could then give a smaller draw.
+pub fn Pool.mixed_draw(self, uniform: Uniform) -> F64 {
+  key = @first_key_reaching(uniform, F64.min_value().ordered_bits(), F64.max_value().ordered_bits())
+
+  // Adding 0 turns -0 into 0.
+  @within_members(F64.from_ordered_bits(key) + 0.0, uniform)
+}
+
+// Bisects the floats whose ordered bits are from `low` to `high`. The points that it tries don't
+// depend on the input, so two inputs follow one path until the larger goes right and the smaller
+// goes left. That keeps draws in order even where rounding makes the chances wobble, which a faster
+// root finder or a narrower first range wouldn't.
+fn Pool.first_key_reaching(self, uniform: Uniform, low: u64, high: u64) -> u64 {
+  require low <= high
+  decreases high - low
+
+  if low == high { return low }
+  middle = low + (high - low) / 2
+  if @mixed_chance_at_most(F64.from_ordered_bits(middle)) >= uniform {
+    @first_key_reaching(uniform, low, middle)
+  } else {
+    @first_key_reaching(uniform, middle + 1, high)
+  }
+}
+
+// Either kind of pooled draw lies between the members' own draws, apart from rounding. Removing
+// that error keeps a limit, a percentile or an exact value that they all share.
+fn Pool.within_members(self, value: F64, uniform: Uniform) -> F64 {
+  var lowest = F64.infinity(), highest = -F64.infinity()
+  for member in @members {
+    draw = member.curve.draw(uniform)
+    lowest = min(lowest, draw)
+    highest = max(highest, draw)
+  }
+
+  value.clamp(lowest, highest)
+}
