@@ -3,8 +3,10 @@
 pub module
 
 import ./src/curve { Curve }
+import ./src/expert { Estimate, fit_estimates, pool_of }
 import ./src/fitting { fit_curve }
 import ./src/numbers
+import ./src/pool { Pool }
 import ./src/refusal
 import ./src/statement
 
@@ -13,24 +15,57 @@ pub type TailStyle = statement.TailStyle
 pub type Statement = statement.Statement
 pub type Cited = refusal.Cited
 pub type Refusal = refusal.Refusal
+pub type Expert = expert.Expert
+pub type PanelRefusal = expert.PanelRefusal
 
 // A number from 0 to 1, such as `random.Rng.float` returns.
 pub type Uniform = numbers.Uniform
 
-pub type Distribution { curve: Curve }
+// One person's estimate, or a pool of several.
+pub type Distribution { shape: Shape }
+
+type Shape = fitted(Curve) | mixed(Pool) | averaged(Pool)
 
 // Returns a distribution that makes every statement true. Their order doesn't matter.
 pub fn fit(statements: [Statement]) -> Distribution fails Refusal {
-  Distribution { curve: fit_curve(statements) }
+  Distribution { shape: :fitted(fit_curve(statements)) }
 }
 
 // Turns a uniform number into a draw. This is also the quantile function, so `draw(0.9)` is the
 // 90th percentile.
-pub fn Distribution.draw(self, uniform: Uniform) -> F64 { @curve.draw(uniform) }
+pub fn Distribution.draw(self, uniform: Uniform) -> F64 {
+  match @shape {
+    :fitted(curve) => curve.draw(uniform)
+    :mixed(pool) => pool.mixed_draw(uniform)
+    :averaged(pool) => pool.averaged_draw(uniform)
+  }
+}
 
 // The chance that a draw is this value or less.
 pub fn Distribution.chance_at_most(self, value: F64) -> F64 {
   require not value.is_nan()
 
-  @curve.chance_at_most(value)
+  match @shape {
+    :fitted(curve) => curve.chance_at_most(value)
+    :mixed(pool) => pool.mixed_chance_at_most(value)
+    :averaged(pool) => pool.averaged_chance_at_most(value)
+  }
+}
+
+// Several people's estimates of the same quantity.
+pub type Panel { estimates: List<Estimate> }
+
+// Fits each expert's statements separately, since experts are free to contradict each other.
+pub fn Panel.new(experts: [Expert]) -> Panel fails PanelRefusal {
+  Panel { estimates: fit_estimates(experts) }
+}
+
+// Pools by averaging the experts' chances, as if each draw came from one of them. The result is
+// wide where they disagree, and may have several peaks.
+pub fn Panel.mixed(self) -> Distribution { Distribution { shape: :mixed(pool_of(@estimates)) } }
+
+// Pools by averaging the experts' percentiles. The result is about as wide as a typical expert's,
+// and may center on a value that none of them expects.
+pub fn Panel.averaged(self) -> Distribution {
+  Distribution { shape: :averaged(pool_of(@estimates)) }
 }

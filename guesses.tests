@@ -72,3 +72,35 @@ test "a contradiction is refused with its pair" {
     Cited { index: 2, statement: :at_most(_) },
   )
 }
+
+const ann = Expert { name: "Ann", statements: four_to_twelve }
+const bob = Expert { name: "Bob", statements: [:percentile(0.1, 20.0), :percentile(0.9, 40.0)] }
+
+test "a panel pools by weight" {
+  unit = each(1.0, 5e-324, 5e307)
+  panel = Panel.new([Expert { ..ann, weight: 3.0 * unit }, Expert { ..bob, weight: unit }])
+  expect panel.averaged().draw(0.1).is_near(8.0, 1e-12)
+  expect panel.mixed()
+    .chance_at_most(12.0)
+    .is_near(0.75 * 0.9 + 0.25 * fit(bob.statements).chance_at_most(12.0), 1e-12)
+}
+
+test "an expert without weight is left out of the pools" {
+  panel = Panel.new([ann, Expert { ..bob, weight: 0.0 }])
+  expect panel.mixed().draw(1.0) == fit(four_to_twelve).draw(1.0)
+  expect panel.averaged().draw(0.9) == 12.0
+}
+
+test "a panel says whose input it refuses" {
+  expect Panel.new([]) fails :nobody_to_pool
+  expect Panel.new([Expert { ..ann, weight: 0.0 }]) fails :nobody_to_pool
+  expect Panel.new([ann, bob, ann]) fails :repeated_name("Ann")
+  expect Panel.new([
+    ann,
+    Expert { ..bob, weight: each(-1.0, F64.nan(), F64.infinity()) },
+  ]) fails :invalid_weight("Bob")
+  expect Panel.new([
+    ann,
+    Expert { ..bob, statements: bob.statements + [:at_most(30.0)] },
+  ]) fails :statements("Bob", :conflict(Cited { index: 1, .. }, Cited { index: 2, .. }))
+}

@@ -1,5 +1,5 @@
 // Random statements and inputs that lean toward ties, neighboring floats and extreme sizes.
-import guesses { Chance, Statement, TailStyle, fit }
+import guesses { Chance, Expert, Statement, TailStyle, fit }
 import random { Rng }
 
 const awkward_values: List<F64> = [
@@ -94,4 +94,14 @@ pub fn probing_inputs(edit rng: Rng, statements: [Statement], random_places: Int
   }
 
   inputs.sorted_by(input => input)
+}
+
+pub fn random_experts(edit rng: Rng, temper: Temper) -> List<Expert> {
+  var experts = List<Expert>()
+  for i in 0..=rng.below(3) {
+    statements = random_statements(edit rng, temper)
+    experts.push(Expert { name: "expert {i}", statements, weight: F64(1 + rng.below(9)) })
+  }
+
+  experts
 }

@@ -1,0 +1,61 @@
+// Checks and fits what the members of a panel say.
+import ./curve { Curve }
+import ./fitting { fit_curve }
+import ./pool { Member, Pool }
+import ./refusal { Refusal }
+import ./statement { Statement }
+
+// Only the ratios between weights matter. An expert whose weight is 0 is left out of the pools.
+pub data Expert { name: Text, statements: List<Statement>, weight: F64 = 1.0 }
+
+// The Text is the expert's name.
+pub type PanelRefusal =
+  | statements(Text, Refusal)
+  | invalid_weight(Text)
+  // This would count one person twice, or make it unclear who disagrees.
+  | repeated_name(Text)
+  | nobody_to_pool
+
+PanelRefusal is Shown {
+  fn text(self) -> Text {
+    match self {
+      :statements(name, refusal) => "{name}: {refusal}"
+      :invalid_weight(name) => "{name}: a weight has to be finite, and 0 or more"
+      :repeated_name(name) => "{name} is on the panel twice"
+      :nobody_to_pool => "a panel needs an expert whose weight is above 0"
+    }
+  }
+}
+
+pub data Estimate { name: Text, curve: Curve, weight: F64 }
+
+pub fn fit_estimates(experts: [Expert]) -> List<Estimate> fails PanelRefusal {
+  var estimates = List<Estimate>(), names = Set<Text>()
+  for expert in experts {
+    name = expert.name
+    if names.has(name) { fail :repeated_name(name) }
+    names.add(name)
+
+    if not (expert.weight.is_finite() and expert.weight >= 0.0) { fail :invalid_weight(name) }
+    curve = fit_curve(expert.statements) catch refusal { fail :statements(name, refusal) }
+    estimates.push(Estimate { name, curve, weight: expert.weight })
+  }
+
+  if not estimates.any(estimate => estimate.weight > 0.0) { fail :nobody_to_pool }
+  estimates
+}
+
+pub fn pool_of(estimates: [Estimate]) -> Pool {
+  counted = estimates.filter(estimate => estimate.weight > 0.0)
+
+  // Dividing by the heaviest weight first keeps the total from overflowing.
+  heaviest = counted.map(estimate => estimate.weight).max() else panic("a panel has some weight")
+  var total = 0.0
+  for estimate in counted { total += estimate.weight / heaviest }
+
+  Pool {
+    members: counted.map(estimate => {
+      Member { curve: estimate.curve, share: estimate.weight / heaviest / total }
+    }),
+  }
+}
