@@ -3,6 +3,7 @@
 pub module
 
 import ./src/curve { Curve }
+import ./src/disagreement
 import ./src/expert { Estimate, fit_estimates, pool_of }
 import ./src/fitting { fit_curve }
 import ./src/numbers
@@ -17,6 +18,10 @@ pub type Cited = refusal.Cited
 pub type Refusal = refusal.Refusal
 pub type Expert = expert.Expert
 pub type PanelRefusal = expert.PanelRefusal
+pub type Answer = disagreement.Answer
+pub type Belief = disagreement.Belief
+pub type Disagreement = disagreement.Disagreement
+pub type DisputedLimit = disagreement.DisputedLimit
 
 // A number from 0 to 1, such as `random.Rng.float` returns.
 pub type Uniform = numbers.Uniform
@@ -68,4 +73,20 @@ pub fn Panel.mixed(self) -> Distribution { Distribution { shape: :mixed(pool_of(
 // and may center on a value that none of them expects.
 pub fn Panel.averaged(self) -> Distribution {
   Distribution { shape: :averaged(pool_of(@estimates)) }
+}
+
+// Returns every expert's value for one percentile, from the lowest up, whether or not they stated
+// it.
+pub fn Panel.answers_at(self, chance: Uniform) -> List<Answer> {
+  disagreement.answers_at(@estimates, chance)
+}
+
+// Returns, for each pair of experts, the value where their chances are furthest apart, to within
+// 0.001. The pair that disagrees most comes first.
+pub fn Panel.disagreements(self) -> List<Disagreement> { disagreement.widest_gaps(@estimates) }
+
+// Returns the hard limits that another expert's draws can break. A pool may break these too, and no
+// others.
+pub fn Panel.disputed_limits(self) -> List<DisputedLimit> {
+  disagreement.disputed_limits(@estimates)
 }

@@ -3,7 +3,7 @@ import ./curve { Curve }
 import ./fitting { fit_curve }
 import ./pool { Member, Pool }
 import ./refusal { Refusal }
-import ./statement { Statement }
+import ./statement { Limits, Statement, tightest_limits }
 
 // Only the ratios between weights matter. An expert whose weight is 0 is left out of the pools.
 pub data Expert { name: Text, statements: List<Statement>, weight: F64 = 1.0 }
@@ -27,7 +27,7 @@ PanelRefusal is Shown {
   }
 }
 
-pub data Estimate { name: Text, curve: Curve, weight: F64 }
+pub data Estimate { name: Text, curve: Curve, limits: Limits, weight: F64 }
 
 pub fn fit_estimates(experts: [Expert]) -> List<Estimate> fails PanelRefusal {
   var estimates = List<Estimate>(), names = Set<Text>()
@@ -38,7 +38,8 @@ pub fn fit_estimates(experts: [Expert]) -> List<Estimate> fails PanelRefusal {
 
     if not (expert.weight.is_finite() and expert.weight >= 0.0) { fail :invalid_weight(name) }
     curve = fit_curve(expert.statements) catch refusal { fail :statements(name, refusal) }
-    estimates.push(Estimate { name, curve, weight: expert.weight })
+    limits = tightest_limits(expert.statements)
+    estimates.push(Estimate { name, curve, limits, weight: expert.weight })
   }
 
   if not estimates.any(estimate => estimate.weight > 0.0) { fail :nobody_to_pool }

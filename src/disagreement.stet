@@ -1,0 +1,103 @@
+// Shows where the members of a panel differ.
+import ./expert { Estimate }
+import ./numbers { Uniform }
+import ./statement { Statement }
+
+// What one expert's distribution gives for a percentile.
+pub data Answer { name: Text, value: F64 }
+
+pub fn answers_at(estimates: [Estimate], chance: Uniform) -> List<Answer> {
+  estimates
+    .map(estimate => Answer { name: estimate.name, value: estimate.curve.draw(chance) })
+    .sorted_by(answer => answer.value)
+}
+
+// The chance that an expert gives to something.
+pub data Belief { name: Text, chance: F64 }
+
+// Two experts' chances of `value` or less. `lower` is the one who expects the lower values there,
+// and so gives the larger chance.
+pub data Disagreement { value: F64, lower: Belief, higher: Belief }
+
+// From 0 for full agreement, to 1 if the experts have no common ground.
+pub fn Disagreement.gap(self) -> F64 { @lower.chance - @higher.chance }
+
+Disagreement is Shown {
+  fn text(self) -> Text {
+    "{@lower.name} gives {percent(@lower.chance)} to {@value} or less, "
+      + "and {@higher.name} gives {percent(@higher.chance)}"
+  }
+}
+
+fn percent(chance: F64) -> Text { "{(100.0 * chance).to_fixed(1)}%" }
+
+// Between neighboring probes an expert's chance rises by one step at most, so the gap that's found
+// is within 1 / probe_steps of the widest.
+const probe_steps = 1000
+
+// A value, and its expert's chance of that or less.
+data Probe { value: F64, chance: F64 }
+
+// Returns each pair's widest gap, with the widest of them first.
+pub fn widest_gaps(estimates: [Estimate]) -> List<Disagreement> {
+  probes = estimates.map(probes_of)
+  var gaps = List<Disagreement>()
+  for i, a in estimates {
+    for j in i + 1..estimates.size {
+      forward = widest_lead(a, probes[i], estimates[j])
+      backward = widest_lead(estimates[j], probes[j], a)
+      gaps.push(if forward.gap() >= backward.gap() { forward } else { backward })
+    }
+  }
+
+  gaps.sorted_by(disagreement => -disagreement.gap())
+}
+
+fn probes_of(estimate: Estimate) -> List<Probe> {
+  List.filled_by(probe_steps + 1, step => {
+    value = estimate.curve.draw(F64(step) / F64(probe_steps))
+    Probe { value, chance: estimate.curve.chance_at_most(value) }
+  })
+}
+
+// Finds where `lower`'s chance is furthest ahead of `higher`'s.
+fn widest_lead(lower: Estimate, probes: [Probe], higher: Estimate) -> Disagreement {
+  best = probes.max_by(probe => probe.chance - higher.curve.chance_at_most(probe.value))
+    else panic("there's a probe for each step")
+  Disagreement {
+    value: best.value,
+    lower: Belief { name: lower.name, chance: best.chance },
+    higher: Belief { name: higher.name, chance: higher.curve.chance_at_most(best.value) },
+  }
+}
+
+// One expert's hard limit, and the chance that another gives to the values beyond it.
+pub data DisputedLimit { name: Text, limit: Statement, doubter: Belief }
+
+DisputedLimit is Shown {
+  fn text(self) -> Text {
+    "{@name} says {@limit}, and {@doubter.name} gives {percent(@doubter.chance)} to values beyond that"
+  }
+}
+
+// Returns each limit that another expert's draws can break, with the likeliest breach first.
+pub fn disputed_limits(estimates: [Estimate]) -> List<DisputedLimit> {
+  var disputes = List<DisputedLimit>()
+  for owner in estimates {
+    (low, high) = (owner.limits.low, owner.limits.high)
+    for other in estimates {
+      if other.curve.draw(0.0) < low {
+        chance = other.curve.chance_at_most(low.nextafter(-F64.infinity()))
+        doubter = Belief { name: other.name, chance }
+        disputes.push(DisputedLimit { name: owner.name, limit: :at_least(low), doubter })
+      }
+
+      if other.curve.draw(1.0) > high {
+        doubter = Belief { name: other.name, chance: 1.0 - other.curve.chance_at_most(high) }
+        disputes.push(DisputedLimit { name: owner.name, limit: :at_most(high), doubter })
+      }
+    }
+  }
+
+  disputes.sorted_by(dispute => -dispute.doubter.chance)
+}

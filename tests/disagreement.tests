@@ -1,0 +1,83 @@
+import guesses { Expert, Panel, fit }
+import random
+import ./samples { Temper, random_experts }
+
+fn uniform_expert(name: Str, low: F64, high: F64) -> Expert {
+  Expert { name, statements: [:at_least(low), :at_most(high)] }
+}
+
+fn three_experts() -> Panel {
+  Panel.new([
+    uniform_expert("Cy", 20.0, 30.0),
+    uniform_expert("Ann", 0.0, 10.0),
+    Expert { ..uniform_expert("Bob", 0.0, 25.0), weight: 0.0 },
+  ])
+}
+
+test "answers go from the lowest up" {
+  expect three_experts().answers_at(0.5).map(answer => "{answer.name} {answer.value}")
+    == ["Ann 5", "Bob 12.5", "Cy 25"]
+}
+
+test "each pair's widest gap is shown, with the widest first" {
+  expect three_experts().disagreements().map(disagreement => "{disagreement}") == [
+    "Ann gives 100.0% to 10 or less, and Cy gives 0.0%",
+    "Bob gives 80.0% to 20 or less, and Cy gives 0.0%",
+    "Ann gives 100.0% to 10 or less, and Bob gives 40.0%",
+  ]
+}
+
+test "experts who agree have no gap and no disputes" {
+  panel = Panel.new([uniform_expert("Ann", 0.0, 1.0), uniform_expert("Bob", 0.0, 1.0)])
+  expect panel.disagreements().map(disagreement => disagreement.gap()) == [0.0]
+  expect panel.disputed_limits().is_empty()
+}
+
+test "a limit is disputed by the chance beyond it, and not the chance on it" {
+  bob = Expert {
+    name: "Bob",
+    statements: [:exactly(0.1, -1.0), :exactly(0.6, 0.0), :exactly(0.3, 11.0)],
+  }
+
+  disputes = Panel.new([uniform_expert("Ann", 0.0, 10.0), bob]).disputed_limits()
+  expect disputes.map(dispute => "{dispute}") == [
+    "Ann says it's at most 10, and Bob gives 30.0% to values beyond that",
+    "Ann says it's at least 0, and Bob gives 10.0% to values beyond that",
+  ]
+}
+
+test "no value has a much wider gap than the one that's reported" (seed: Int) {
+  var rng = random.new(seed)
+  experts = random_experts(edit rng, :tame)
+  [a, b, ..] = experts else return
+  (first, second) = (fit(a.statements), fit(b.statements))
+  [found] = Panel.new([a, b]).disagreements() else panic("two experts are one pair")
+  expect (first.chance_at_most(found.value) - second.chance_at_most(found.value)).abs()
+    == found.gap()
+  for _ in 0..100 {
+    for value in [first.draw(rng.float()), second.draw(rng.float()), F64(rng.below(5)) - 1e-9] {
+      expect (first.chance_at_most(value) - second.chance_at_most(value)).abs()
+        <= found.gap() + 0.001001
+    }
+  }
+}
+
+test "a pool breaks only the limits that are reported as disputed" (seed: Int, temper: Temper) {
+  var rng = random.new(seed)
+  experts = random_experts(edit rng, temper)
+  panel = Panel.new(experts)
+  disputes = panel.disputed_limits()
+  pool = each(panel.mixed(), panel.averaged())
+  for expert in experts {
+    own = disputes.filter(dispute => dispute.name == expert.name)
+    for statement in expert.statements {
+      if statement is :at_least(limit) and pool.draw(0.0) < limit {
+        expect own.any(dispute => dispute.limit is :at_least(_))
+      }
+
+      if statement is :at_most(limit) and pool.draw(1.0) > limit {
+        expect own.any(dispute => dispute.limit is :at_most(_))
+      }
+    }
+  }
+}
