@@ -7,11 +7,28 @@ pub data Member { curve: Curve, share: Uniform }
 
 pub data Pool { members: List<Member> } where members.size > 0
 
+// The members' own draws for one input. Either kind of pooled draw lies between the lowest and the
+// highest, apart from rounding. Removing that error keeps a limit, a percentile or an exact value
+// that the members all share.
+data Tally { lowest: F64, highest: F64, mean: F64 }
+
+fn tally(members: [Member], uniform: Uniform) -> Tally {
+  var so_far = Tally { lowest: F64.infinity(), highest: -F64.infinity(), mean: 0.0 }
+  for member in members {
+    so_far = so_far.with_draw(member.curve.draw(uniform), member.share)
+  }
+
+  so_far
+}
+
+fn Tally.with_draw(self, draw: F64, share: Uniform) -> Tally {
+  Tally { lowest: min(@lowest, draw), highest: max(@highest, draw), mean: @mean + share * draw }
+}
+
 // Averages the members' percentiles.
 pub fn Pool.averaged_draw(self, uniform: Uniform) -> F64 {
-  var total = 0.0
-  for member in @members { total += member.share * member.curve.draw(uniform) }
-  @within_members(total, uniform)
+  own = tally(@members, uniform)
+  own.mean.clamp(own.lowest, own.highest)
 }
 
 pub fn Pool.averaged_chance_at_most(self, value: F64) -> F64 {
@@ -46,9 +63,10 @@ pub fn Pool.mixed_chance_at_most(self, value: F64) -> F64 {
 // drawing from it would be faster, but a larger input could then give a smaller draw.
 pub fn Pool.mixed_draw(self, uniform: Uniform) -> F64 {
   key = @first_key_reaching(uniform, F64.min_value().ordered_bits(), F64.max_value().ordered_bits())
+  own = tally(@members, uniform)
 
   // Adding 0 turns -0 into 0.
-  @within_members(F64.from_ordered_bits(key) + 0.0, uniform)
+  (F64.from_ordered_bits(key) + 0.0).clamp(own.lowest, own.highest)
 }
 
 // Bisects the floats whose ordered bits are from `low` to `high`. The points that it tries don't
@@ -66,17 +84,4 @@ fn Pool.first_key_reaching(self, uniform: Uniform, low: u64, high: u64) -> u64 {
   } else {
     @first_key_reaching(uniform, middle + 1, high)
   }
-}
-
-// Either kind of pooled draw lies between the members' own draws, apart from rounding. Removing
-// that error keeps a limit, a percentile or an exact value that they all share.
-fn Pool.within_members(self, value: F64, uniform: Uniform) -> F64 {
-  var lowest = F64.infinity(), highest = -F64.infinity()
-  for member in @members {
-    draw = member.curve.draw(uniform)
-    lowest = min(lowest, draw)
-    highest = max(highest, draw)
-  }
-
-  value.clamp(lowest, highest)
 }
