@@ -5,6 +5,10 @@
 // correctly rounded, and so keep order, provided that each operand moves the result the same way.
 // Code that makes a draw has to keep to that form, even where algebra offers a shorter one.
 
+part proofs/numbers
+
+import ./proofs/rounding
+
 pub type Uniform = F64 where 0.0 <= it <= 1.0
 pub type Finite = F64 where it.is_finite()
 pub type Positive = F64 where 0.0 < it and it.is_finite()

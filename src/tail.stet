@@ -1,5 +1,9 @@
 // The curve beyond the outermost percentile.
+
+part proofs/tail
+
 import ./numbers { Positive, compound_64, compound_256, root_256 }
+import ./proofs/rounding
 import ./statement { TailStyle }
 
 // A value's rarity says how many times less likely it is to be passed than the tail's start is.
@@ -38,8 +42,16 @@ fn free_distance(style: TailStyle, depth: F64) -> F64 {
 // no faster than a uniform one does, and draws don't pile up on the limit.
 fn bend(depth: F64, free: F64, reach: Reach) -> F64 {
   if depth <= 0.0 or free <= 0.0 { return 0.0 }
-  closeness = 1.0 / (1.0 / depth + (reach - 1.0) / free)
-  reach / (1.0 + 1.0 / compound_256(closeness / 256.0))
+  approach(closeness_of(depth, free, reach), reach)
+}
+
+fn closeness_of(depth: F64, free: F64, reach: Reach) -> F64 {
+  1.0 / (1.0 / depth + (reach - 1.0) / free)
+}
+
+fn approach(closeness: F64, reach: Reach) -> F64 {
+  odds = compound_256(closeness / 256.0)
+  if odds > 0.0 { reach / (1.0 + 1.0 / odds) } else { 0.0 }
 }
 
 // Undoes `distance`. It's infinite at or beyond a hard limit.
