@@ -1,5 +1,9 @@
 // One smooth stretch of a curve, which turns a chance into a value.
+
+part proofs/arc
+
 import ./numbers { Finite, Inner, chance_of, log_odds }
+import ./proofs/rounding
 import ./tail { Tail }
 
 // A point that a curve passes through.
@@ -7,9 +11,12 @@ pub data Knot { chance: Inner, value: Finite }
 
 pub data Bounds { low: Finite, high: Finite } where low <= high
 
-// The value that's this share of the way up. The full width could overflow.
+// The full width could overflow.
+fn Bounds.half_width(self) -> F64 { @high / 2.0 - @low / 2.0 }
+
+// The value that's this share of the way up.
 fn Bounds.value_at(self, share: F64) -> F64 {
-  half_rise = (@high / 2.0 - @low / 2.0) * share
+  half_rise = @half_width() * share
   @low + half_rise + half_rise
 }
 
@@ -20,14 +27,17 @@ fn Bounds.shares_around(self, value: F64) -> (F64, F64) {
   ((middle - low) / (high - low), (high - middle) / (high - low))
 }
 
+// The log of some odds. An Inner chance's is under 37 in size.
+pub type Position = F64 where -100.0 <= it <= 100.0
+
 // A span's slope at one end, as a multiple of its average slope.
 pub type Steepness = F64 where 0.0 < it <= 1e6
 
 // The curve between two knots, as a rational quadratic in the log of the odds (Gregory and
 // Delbourgo, 1982). Unlike a cubic, it rises whatever its end slopes are.
 pub data Span {
-  start: Finite,
-  end: Finite,
+  start: Position,
+  end: Position,
   values: Bounds,
   start_steepness: Steepness,
   end_steepness: Steepness,
@@ -38,12 +48,14 @@ pub type Arc = below(Knot, Tail) | between(Span) | above(Knot, Tail) | even(Boun
 // A tail's value may overflow to an infinity.
 pub fn Arc.value_at(self, chance: Inner) -> F64 {
   match self {
-    :below(knot, tail) => knot.value - tail.distance(max(knot.chance / chance, 1.0))
+    :below(knot, tail) => knot.value - tail.distance(rarity_of(chance, knot.chance))
     :between(span) => span.values.value_at(span.share_risen(log_odds(chance)))
-    :above(knot, tail) => knot.value + tail.distance(max((1.0 - knot.chance) / (1.0 - chance), 1.0))
+    :above(knot, tail) => knot.value + tail.distance(rarity_of(1.0 - chance, 1.0 - knot.chance))
     :even(values) => values.value_at(chance)
   }
 }
+
+fn rarity_of(beyond_value: F64, beyond_knot: F64) -> F64 { max(beyond_knot / beyond_value, 1.0) }
 
 // Undoes `value_at`.
 pub fn Arc.chance_at(self, value: F64) -> F64 {
@@ -61,12 +73,22 @@ pub fn Arc.chance_at(self, value: F64) -> F64 {
 fn Span.share_risen(self, position: F64) -> F64 {
   if position <= @start { return 0.0 }
   if position >= @end { return 1.0 }
-
-  progress = (position - @start) / (@end - position)
-  1.0 / (1.0 + (1.0 / progress + @end_steepness) / (progress + @start_steepness))
+  @share_for(@progress_at(position))
 }
 
-// Finds where the span has this value, by solving a quadratic for `share_risen`'s progress.
+// The ratio of the way that's behind to the way that's ahead.
+fn Span.progress_at(self, position: F64) -> F64 { (position - @start) / (@end - position) }
+
+fn Span.share_for(self, progress: F64) -> F64 {
+  if progress > 0.0 { 1.0 / (1.0 + @odds_against(progress)) } else { 0.0 }
+}
+
+// The ratio of the rise that's ahead to the rise that's behind.
+fn Span.odds_against(self, progress: F64) -> F64 {
+  (1.0 / progress + @end_steepness) / (progress + @start_steepness)
+}
+
+// Finds where the span has this value, by solving a quadratic for its progress.
 fn Span.position_of(self, value: F64) -> F64 {
   if value <= @values.low { return @start }
   if value >= @values.high { return @end }

@@ -1,6 +1,10 @@
 // One person's whole distribution, as pieces that are laid end to end.
+
+part proofs/curve
+
 import ./arc { Arc }
 import ./numbers { Finite, Inner, Positive, Uniform, rarest }
+import ./proofs/rounding
 
 // An arc, squeezed into the `share` of chance that the exact values leave, and moved along by the
 // chance of those that come before it.
@@ -17,8 +21,13 @@ pub data Curve { pieces: List<Piece> }
     pieces[i - 1].until == pieces[i].from and pieces[i - 1].high <= pieces[i].low
   }
 
-pub fn Curve.draw(self, uniform: Uniform) -> F64 {
-  @pieces[@pieces.partition_point(piece => piece.until < uniform)].draw(uniform)
+pub fn Curve.draw(self, uniform: Uniform) -> F64 { @pieces[@index_for(uniform)].draw(uniform) }
+
+fn Curve.index_for(self, uniform: Uniform) -> Int {
+  claim 0 <= result < @pieces.size and uniform <= @pieces[result].until
+  claim result == 0 or @pieces[result - 1].until < uniform
+
+  @pieces.partition_point(piece => piece.until < uniform)
 }
 
 fn Piece.draw(self, uniform: Uniform) -> F64 {

@@ -54,12 +54,13 @@ pub proof fn inverse_falls(top: F64, a: F64, b: F64) {
 }
 
 pub proof fn quotient_rises(a: F64, b: F64, c: F64, d: F64) {
-  require 0.0 <= a <= b, 0.0 < d <= c, b.is_finite() or c.is_finite()
+  require 0.0 <= a <= b, 0.0 < d <= c
+  require a.is_finite() or c.is_finite(), b.is_finite() or d.is_finite()
 
   claim 0.0 <= a / c <= b / d
 
-  prove a / c <= b / c
-  prove b / c <= b / d
+  prove 0.0 <= a / c <= a / d
+  prove a / d <= b / d
 }
 
 pub proof fn root_rises(a: F64, b: F64) {
@@ -67,4 +68,21 @@ pub proof fn root_rises(a: F64, b: F64) {
 
   claim 0.0 <= a.sqrt() <= b.sqrt()
   claim if a >= 1.0 { a.sqrt() >= 1.0 }
+}
+
+pub proof fn share_is_finite(amount: F64, share: F64) {
+  require amount.is_finite(), 0.0 <= share <= 1.0
+
+  claim (amount * share).is_finite()
+}
+
+pub const half_max = F64.max_value() / 2.0
+
+pub proof fn halves_are_close(low: F64, high: F64) {
+  require -half_max <= low <= high <= half_max
+
+  claim 0.0 <= high - low <= F64.max_value()
+
+  prove high - low <= half_max - low
+  prove half_max - low <= half_max - -half_max
 }

@@ -1,0 +1,135 @@
+part of arc
+
+pub proof fn arc_rises(arc: Arc, a: Inner, b: Inner) {
+  require a <= b
+
+  claim arc.value_at(a) <= arc.value_at(b)
+
+  match arc {
+    :below(knot, lower) => {
+      rarity_falls(knot.chance, a, b)
+      (near, far) = (rarity_of(b, knot.chance), rarity_of(a, knot.chance))
+      tail.distance_rises(lower, near, far)
+      rounding.shift_rises(knot.value, lower.distance(near), lower.distance(far))
+    }
+    :between(span) => {
+      numbers.log_odds_rises(a, b)
+      share_rises(span, log_odds(a), log_odds(b))
+      value_rises(span.values, span.share_risen(log_odds(a)), span.share_risen(log_odds(b)))
+    }
+    :above(knot, upper) => {
+      complement_falls(a, b)
+      complement_falls(knot.chance, knot.chance)
+      rarity_falls(1.0 - knot.chance, 1.0 - b, 1.0 - a)
+      (near, far) = (rarity_of(1.0 - a, 1.0 - knot.chance), rarity_of(1.0 - b, 1.0 - knot.chance))
+      tail.distance_rises(upper, near, far)
+      rounding.shift_rises(knot.value, upper.distance(near), upper.distance(far))
+    }
+    :even(values) => value_rises(values, a, b)
+  }
+}
+
+proof fn complement_falls(a: Inner, b: Inner) {
+  require a <= b
+
+  claim numbers.rarest <= 1.0 - b <= 1.0 - a <= 1.0 - numbers.rarest
+}
+
+proof fn rarity_falls(at_knot: Inner, a: Inner, b: Inner) {
+  require a <= b
+
+  claim 1.0 <= rarity_of(b, at_knot) <= rarity_of(a, at_knot) <= 1e17
+
+  rounding.inverse_falls(at_knot, a, b)
+  prove at_knot / a <= 1e17
+}
+
+proof fn value_rises(bounds: Bounds, a: F64, b: F64) {
+  require 0.0 <= a <= b <= 1.0
+
+  claim bounds.value_at(a) <= bounds.value_at(b)
+
+  half = bounds.half_width()
+  half_width_fits(bounds)
+  rounding.product_rises(half, a, b)
+  rounding.share_is_finite(half, a)
+  rounding.share_is_finite(half, b)
+  rounding.shift_rises(bounds.low, half * a, half * b)
+  rounding.total_rises(bounds.low + half * a, bounds.low + half * b, half * a, half * b)
+}
+
+proof fn half_width_fits(bounds: Bounds) {
+  claim 0.0 <= bounds.half_width() and bounds.half_width().is_finite()
+
+  rounding.scaling_rises(2.0, bounds.low, bounds.high)
+  rounding.scaling_rises(2.0, F64.min_value(), bounds.low)
+  rounding.scaling_rises(2.0, bounds.high, F64.max_value())
+  rounding.halves_are_close(bounds.low / 2.0, bounds.high / 2.0)
+}
+
+proof fn share_rises(span: Span, a: F64, b: F64) {
+  require a <= b
+
+  claim 0.0 <= span.share_risen(a) <= span.share_risen(b) <= 1.0
+
+  if span.start < a < span.end {
+    progress_rises(span, a, a)
+    curve_rises(span, span.progress_at(a), span.progress_at(a))
+  }
+
+  if span.start < b < span.end {
+    progress_rises(span, b, b)
+    curve_rises(span, span.progress_at(b), span.progress_at(b))
+  }
+
+  if span.start < a and b < span.end {
+    progress_rises(span, a, b)
+    curve_rises(span, span.progress_at(a), span.progress_at(b))
+  }
+}
+
+proof fn progress_rises(span: Span, a: F64, b: F64) {
+  require span.start < a <= b < span.end
+
+  claim 0.0 <= span.progress_at(a) <= span.progress_at(b)
+
+  rounding.shift_rises(span.start, a, b)
+  rounding.shift_rises(span.end, a, b)
+  rounding.quotient_rises(a - span.start, b - span.start, span.end - a, span.end - b)
+}
+
+proof fn curve_rises(span: Span, a: F64, b: F64) {
+  require 0.0 <= a <= b
+
+  claim 0.0 <= span.share_for(a) <= span.share_for(b) <= 1.0
+
+  if b > 0.0 {
+    least = if a > 0.0 { a } else { b }
+    odds_fall(span, least, b)
+    rounding.sum_rises(1.0, 1.0, span.odds_against(b), span.odds_against(least))
+    rounding.inverse_falls(1.0, 1.0 + span.odds_against(b), 1.0 + span.odds_against(least))
+    rounding.inverse_falls(1.0, 1.0, 1.0 + span.odds_against(b))
+  }
+}
+
+proof fn odds_fall(span: Span, a: F64, b: F64) {
+  require 0.0 < a <= b
+
+  claim 0.0 <= span.odds_against(b) <= span.odds_against(a)
+
+  (start, end) = (span.start_steepness, span.end_steepness)
+  rounding.inverse_falls(1.0, a, b)
+  rounding.sum_rises(1.0 / b, 1.0 / a, end, end)
+  rounding.sum_rises(a, b, start, start)
+  quotient_is_defined(a, start, end)
+  quotient_is_defined(b, start, end)
+  rounding.quotient_rises(1.0 / b + end, 1.0 / a + end, b + start, a + start)
+}
+
+proof fn quotient_is_defined(progress: F64, start: Steepness, end: Steepness) {
+  require progress > 0.0
+
+  claim (1.0 / progress + end).is_finite() or (progress + start).is_finite()
+
+  if progress >= 1.0 { rounding.inverse_falls(1.0, 1.0, progress) }
+}

@@ -1,0 +1,44 @@
+part of curve
+
+pub proof fn curve_rises(curve: Curve, a: Uniform, b: Uniform) {
+  require a <= b
+
+  claim curve.draw(a) <= curve.draw(b)
+  claim curve.draw(a).is_finite() and curve.draw(b).is_finite()
+
+  (i, j) = (curve.index_for(a), curve.index_for(b))
+  piece_rises(curve.pieces[i], a, b)
+  piece_rises(curve.pieces[j], a, b)
+  if i < j { pieces_are_in_order(curve, i, j) }
+  if j < i - 1 { pieces_are_in_order(curve, j, i - 1) }
+}
+
+proof fn pieces_are_in_order(curve: Curve, i: Int, j: Int) {
+  require 0 <= i < j < curve.pieces.size
+  decreases j
+
+  claim curve.pieces[i].high <= curve.pieces[j].low
+  claim curve.pieces[i].until <= curve.pieces[j].until
+
+  if i < j - 1 { pieces_are_in_order(curve, i, j - 1) }
+}
+
+proof fn piece_rises(piece: Piece, a: Uniform, b: Uniform) {
+  require a <= b
+
+  claim piece.low <= piece.draw(a) <= piece.draw(b) <= piece.high
+
+  if piece.slope is some(slope) {
+    chance_on_arc_rises(slope, a, b)
+    arc.arc_rises(slope.arc, slope.chance_on_arc(a), slope.chance_on_arc(b))
+  }
+}
+
+proof fn chance_on_arc_rises(slope: Slope, a: Uniform, b: Uniform) {
+  require a <= b
+
+  claim slope.chance_on_arc(a) <= slope.chance_on_arc(b)
+
+  rounding.shift_rises(slope.skipped, a, b)
+  rounding.scaling_rises(slope.share, a - slope.skipped, b - slope.skipped)
+}
