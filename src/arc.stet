@@ -4,7 +4,7 @@ part proofs/arc
 
 import ./numbers { Finite, Inner, chance_of, log_odds }
 import ./proofs/rounding
-import ./tail { Tail }
+import ./tail { Rarity, Tail }
 
 // A point that a curve passes through.
 pub data Knot { chance: Inner, value: Finite }
@@ -55,7 +55,9 @@ pub fn Arc.value_at(self, chance: Inner) -> F64 {
   }
 }
 
-fn rarity_of(beyond_value: F64, beyond_knot: F64) -> F64 { max(beyond_knot / beyond_value, 1.0) }
+fn rarity_of(beyond_value: Inner, beyond_knot: Inner) -> Rarity {
+  max(beyond_knot / beyond_value, 1.0)
+}
 
 // Undoes `value_at`.
 pub fn Arc.chance_at(self, value: F64) -> F64 {

@@ -1,6 +1,10 @@
 // Combines several people's curves.
+
+part proofs/pool
+
 import ./curve { Curve }
-import ./numbers { Uniform }
+import ./numbers { Finite, Uniform }
+import ./proofs/rounding
 
 // A pool's shares add up to 1, to within rounding.
 pub data Member { curve: Curve, share: Uniform }
@@ -12,14 +16,27 @@ pub data Pool { members: List<Member> } where members.size > 0
 // that the members all share.
 data Tally { lowest: F64, highest: F64, mean: F64 }
 
+const no_draws = Tally { lowest: F64.infinity(), highest: -F64.infinity(), mean: 0.0 }
+
 fn tally(members: [Member], uniform: Uniform) -> Tally {
-  var so_far = Tally { lowest: F64.infinity(), highest: -F64.infinity(), mean: 0.0 }
-  for member in members {
+  claim identical(result, tally_of(members, uniform))
+
+  var so_far = no_draws
+  for done, member in members {
+    invariant identical(so_far, tally_of(members[..done], uniform))
+
     so_far = so_far.with_draw(member.curve.draw(uniform), member.share)
   }
 
   so_far
 }
+
+spec fn tally_of(members: [Member], uniform: Uniform) -> Tally {
+  last = members.last() else return no_draws
+  tally_of(members[..members.size - 1], uniform).with_draw(last.curve.draw(uniform), last.share)
+}
+
+fn Tally.confine(self, value: F64) -> F64 { value.clamp(@lowest, @highest) }
 
 fn Tally.with_draw(self, draw: F64, share: Uniform) -> Tally {
   Tally { lowest: min(@lowest, draw), highest: max(@highest, draw), mean: @mean + share * draw }
@@ -28,7 +45,7 @@ fn Tally.with_draw(self, draw: F64, share: Uniform) -> Tally {
 // Averages the members' percentiles.
 pub fn Pool.averaged_draw(self, uniform: Uniform) -> F64 {
   own = tally(@members, uniform)
-  own.mean.clamp(own.lowest, own.highest)
+  own.confine(own.mean)
 }
 
 pub fn Pool.averaged_chance_at_most(self, value: F64) -> F64 {
@@ -62,14 +79,18 @@ pub fn Pool.mixed_chance_at_most(self, value: F64) -> F64 {
 // Returns the smallest value whose mixed chance reaches the input. Picking a member at random and
 // drawing from it would be faster, but a larger input could then give a smaller draw.
 pub fn Pool.mixed_draw(self, uniform: Uniform) -> F64 {
-  key = @first_key_reaching(uniform, F64.min_value().ordered_bits(), F64.max_value().ordered_bits())
-  own = tally(@members, uniform)
-
-  // Adding 0 turns -0 into 0.
-  (F64.from_ordered_bits(key) + 0.0).clamp(own.lowest, own.highest)
+  key = @first_key_reaching(uniform, lowest_key, highest_key)
+  tally(@members, uniform).confine(value_of(key))
 }
 
-// Bisects the floats whose ordered bits are from `low` to `high`. The points that it tries don't
+// A key is a float's place among all floats.
+const lowest_key: u64 = F64.min_value().ordered_bits()
+const highest_key: u64 = F64.max_value().ordered_bits()
+
+// Adding 0 turns -0 into 0.
+fn value_of(key: u64) -> F64 { F64.from_ordered_bits(key) + 0.0 }
+
+// Bisects the keys from `low` to `high`. The points that it tries don't
 // depend on the input, so two inputs follow one path until the larger goes right and the smaller
 // goes left. That keeps draws in order even where rounding makes the chances wobble, which a faster
 // root finder or a narrower first range wouldn't.
@@ -77,9 +98,11 @@ fn Pool.first_key_reaching(self, uniform: Uniform, low: u64, high: u64) -> u64 {
   require low <= high
   decreases high - low
 
+  claim low <= result <= high
+
   if low == high { return low }
   middle = low + (high - low) / 2
-  if @mixed_chance_at_most(F64.from_ordered_bits(middle)) >= uniform {
+  if @mixed_chance_at_most(value_of(middle)) >= uniform {
     @first_key_reaching(uniform, low, middle)
   } else {
     @first_key_reaching(uniform, middle + 1, high)

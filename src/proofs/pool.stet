@@ -1,0 +1,124 @@
+part of pool
+
+pub proof fn averaged_rises(pool: Pool, a: Uniform, b: Uniform) {
+  require a <= b
+
+  claim pool.averaged_draw(a) <= pool.averaged_draw(b)
+  claim pool.averaged_draw(a).is_finite()
+
+  tally_rises(pool.members, a, b)
+  (less, more) = (tally_of(pool.members, a), tally_of(pool.members, b))
+  confine_rises(less, more, less.mean, more.mean)
+}
+
+pub proof fn mixed_rises(pool: Pool, a: Uniform, b: Uniform) {
+  require a <= b
+
+  claim pool.mixed_draw(a) <= pool.mixed_draw(b)
+  claim pool.mixed_draw(a).is_finite()
+
+  tally_rises(pool.members, a, b)
+  search_rises(pool, a, b, lowest_key, highest_key)
+  left = pool.first_key_reaching(a, lowest_key, highest_key)
+  right = pool.first_key_reaching(b, lowest_key, highest_key)
+  keys_are_in_order(left, right)
+  confine_rises(
+    tally_of(pool.members, a),
+    tally_of(pool.members, b),
+    value_of(left),
+    value_of(right),
+  )
+}
+
+pub proof fn pool_stays_among_members(pool: Pool, uniform: Uniform, low: F64, high: F64) {
+  require every member in pool.members { low <= member.curve.draw(uniform) <= high }
+
+  claim low <= pool.averaged_draw(uniform) <= high
+  claim low <= pool.mixed_draw(uniform) <= high
+
+  tally_rises(pool.members, uniform, uniform)
+  tally_is_within(pool.members, uniform, low, high)
+  key = pool.first_key_reaching(uniform, lowest_key, highest_key)
+  keys_are_in_order(key, key)
+}
+
+spec fn is_sound(own: Tally) -> Bool {
+  own.lowest <= own.highest and own.lowest.is_finite() and own.highest.is_finite()
+}
+
+spec fn is_at_most(less: Tally, more: Tally) -> Bool {
+  less.lowest <= more.lowest and less.highest <= more.highest and less.mean <= more.mean
+}
+
+proof fn confine_rises(less: Tally, more: Tally, a: F64, b: F64) {
+  require is_sound(less), is_sound(more), is_at_most(less, more), a <= b
+
+  claim less.confine(a) <= more.confine(b) and less.confine(a).is_finite()
+}
+
+proof fn tally_rises(members: [Member], a: Uniform, b: Uniform) {
+  require a <= b
+  decreases members.size
+
+  claim is_at_most(tally_of(members, a), tally_of(members, b))
+  claim members.size == 0 or (is_sound(tally_of(members, a)) and is_sound(tally_of(members, b)))
+
+  if members.last() is some(last) {
+    rest = members[..members.size - 1]
+    tally_rises(rest, a, b)
+    curve.curve_rises(last.curve, a, b)
+    with_draw_rises(
+      tally_of(rest, a),
+      tally_of(rest, b),
+      last.curve.draw(a),
+      last.curve.draw(b),
+      last.share,
+    )
+  }
+}
+
+proof fn with_draw_rises(less: Tally, more: Tally, a: Finite, b: Finite, share: Uniform) {
+  require is_at_most(less, more), a <= b
+
+  claim is_at_most(less.with_draw(a, share), more.with_draw(b, share))
+  claim if is_sound(less) or identical(less, no_draws) { is_sound(less.with_draw(a, share)) }
+  claim if is_sound(more) or identical(more, no_draws) { is_sound(more.with_draw(b, share)) }
+
+  rounding.product_rises(share, a, b)
+  rounding.share_is_finite(a, share)
+  rounding.share_is_finite(b, share)
+  rounding.total_rises(less.mean, more.mean, share * a, share * b)
+}
+
+proof fn tally_is_within(members: [Member], uniform: Uniform, low: F64, high: F64) {
+  require low <= high, every member in members { low <= member.curve.draw(uniform) <= high }
+  decreases members.size
+
+  claim low <= tally_of(members, uniform).lowest and tally_of(members, uniform).highest <= high
+
+  if members.size > 0 {
+    tally_is_within(members[..members.size - 1], uniform, low, high)
+  }
+}
+
+// This holds whatever `mixed_chance_at_most` returns.
+proof fn search_rises(pool: Pool, a: Uniform, b: Uniform, low: u64, high: u64) {
+  require a <= b, low <= high
+  decreases high - low
+
+  claim pool.first_key_reaching(a, low, high) <= pool.first_key_reaching(b, low, high)
+
+  if low < high {
+    middle = low + (high - low) / 2
+    search_rises(pool, a, b, low, middle)
+    search_rises(pool, a, b, middle + 1, high)
+  }
+}
+
+proof fn keys_are_in_order(a: u64, b: u64) {
+  require lowest_key <= a <= b <= highest_key
+
+  claim value_of(a) <= value_of(b)
+
+  prove F64.from_ordered_bits(a) <= F64.from_ordered_bits(b)
+}
