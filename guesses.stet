@@ -33,16 +33,52 @@ type Shape = fitted(Curve) | mixed(Pool) | averaged(Pool)
 
 // Returns a distribution that makes every statement true. Their order doesn't matter.
 pub fn fit(statements: [Statement]) -> Distribution fails Refusal {
-  Distribution { shape: :fitted(fit_curve(statements)) }
+  claim if succeeds {
+    every said in statements {
+      every uniform: Uniform { allows(said, uniform, result.draw(uniform)) }
+    }
+  }
+
+  fitted = fit_curve(statements)
+  prove every uniform: Uniform { fitted.draw(0.0) <= fitted.draw(uniform) <= fitted.draw(1.0) } by {
+    curve.curve_rises(fitted, 0.0, uniform)
+    curve.curve_rises(fitted, uniform, 1.0)
+  }
+
+  Distribution { shape: :fitted(fitted) }
+}
+
+// Whether a percentile or a hard limit allows this draw for this input.
+pub spec fn allows(said: Statement, uniform: F64, draw: F64) -> Bool {
+  match said {
+    :percentile(chance, value) => uniform != F64(chance.units) / 1e15 or draw == value
+    :at_least(limit) => draw >= limit
+    :at_most(limit) => draw <= limit
+    else => true
+  }
 }
 
 // Turns a uniform number into a draw. This is also the quantile function, so `draw(0.9)` is the
 // 90th percentile.
 pub fn Distribution.draw(self, uniform: Uniform) -> F64 {
   match @shape {
-    :fitted(curve) => curve.draw(uniform)
-    :mixed(pool) => pool.mixed_draw(uniform)
-    :averaged(pool) => pool.averaged_draw(uniform)
+    :fitted(fitted) => fitted.draw(uniform)
+    :mixed(pooled) => pooled.mixed_draw(uniform)
+    :averaged(pooled) => pooled.averaged_draw(uniform)
+  }
+}
+
+// Draws are finite, and a larger input never gives a smaller one.
+pub proof fn draws_rise(distribution: Distribution, smaller: Uniform, larger: Uniform) {
+  require smaller <= larger
+
+  claim distribution.draw(smaller) <= distribution.draw(larger)
+  claim distribution.draw(smaller).is_finite()
+
+  match distribution.shape {
+    :fitted(fitted) => curve.curve_rises(fitted, smaller, larger)
+    :mixed(pooled) => pool.mixed_rises(pooled, smaller, larger)
+    :averaged(pooled) => pool.averaged_rises(pooled, smaller, larger)
   }
 }
 
@@ -51,9 +87,9 @@ pub fn Distribution.chance_at_most(self, value: F64) -> F64 {
   require not value.is_nan()
 
   match @shape {
-    :fitted(curve) => curve.chance_at_most(value)
-    :mixed(pool) => pool.mixed_chance_at_most(value)
-    :averaged(pool) => pool.averaged_chance_at_most(value)
+    :fitted(fitted) => fitted.chance_at_most(value)
+    :mixed(pooled) => pooled.mixed_chance_at_most(value)
+    :averaged(pooled) => pooled.averaged_chance_at_most(value)
   }
 }
 

@@ -2,15 +2,38 @@
 import ./arc { Arc, Bounds, Knot }
 import ./curve { Curve, Piece, Slope }
 import ./layout { Slot, lay_out, smooth_total }
-import ./numbers { Finite, rarest }
+import ./numbers { Finite, Uniform, rarest }
 import ./refusal { Refusal, check_consistent }
 import ./site { chance_from_steps, sites_of }
 import ./spline { Styles, arcs_through }
 import ./statement { Limits, Statement }
 
 pub fn fit_curve(statements: [Statement]) -> Curve fails Refusal {
-  check_consistent(statements)
+  claim if succeeds {
+    every statement in statements { honors(result, statement) }
+  }
 
+  check_consistent(statements)
+  fitted = build_curve(statements)
+  if not statements.all(statement => honors(fitted, statement)) {
+    panic("a fitted curve meets every percentile and limit")
+  }
+
+  fitted
+}
+
+// A curve's draws rise, so its ends settle whether it keeps a limit.
+pub fn honors(fitted: Curve, statement: Statement) -> Bool {
+  match statement {
+    :percentile(chance, value) =>
+      Uniform.of(chance_from_steps(chance.units)) is some(uniform) and fitted.draw(uniform) == value
+    :at_least(limit) => fitted.draw(0.0) >= limit
+    :at_most(limit) => fitted.draw(1.0) <= limit
+    :exactly(_, _) | :lower_tail(_) | :upper_tail(_) => true
+  }
+}
+
+fn build_curve(statements: [Statement]) -> Curve fails Refusal {
   sites = sites_of(statements)
   slots = lay_out(sites)
   total = smooth_total(sites)

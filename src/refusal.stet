@@ -45,6 +45,19 @@ fn cite(statements: [Statement], index: Int) -> Cited {
 
 // Fails unless some distribution makes all of the statements true.
 pub fn check_consistent(statements: [Statement]) fails Refusal {
+  claim if statements.all(statement => statement.is_valid()) {
+    (fails :conflict(_, _)) == any later in 0..statements.size {
+      any earlier in 0..later { statements[earlier].contradicts(statements[later]) }
+    }
+  }
+
+  claim if fails :conflict(first, second) {
+    0 <= first.index < second.index < statements.size
+      and identical(first.statement, statements[first.index])
+      and identical(second.statement, statements[second.index])
+      and first.statement.contradicts(second.statement)
+  }
+
   check_pairs(statements)
   if not has_room(sites_of(statements)) { fail :group_conflict(group_to_blame(statements)) }
 }
