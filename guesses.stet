@@ -5,7 +5,7 @@ pub module
 import ./src/curve { Curve }
 import ./src/disagreement
 import ./src/expert { Estimate, fit_estimates, pool_of }
-import ./src/fitting { fit_curve }
+import ./src/fitting { fit_curve, honors }
 import ./src/numbers
 import ./src/pool { Pool }
 import ./src/refusal
@@ -39,10 +39,18 @@ pub fn fit(statements: [Statement]) -> Distribution fails Refusal {
     }
   }
 
+  // Valid statements are refused for a pair exactly when some pair conflicts, and it names one.
+  claim if statements.all(said => said.is_valid()) {
+    (fails :conflict(_, _)) == refusal.has_conflicting_pair(statements)
+  }
+
+  claim if fails :conflict(first, second) { refusal.is_conflicting_pair(statements, first, second) }
+
   fitted = fit_curve(statements)
-  prove every uniform: Uniform { fitted.draw(0.0) <= fitted.draw(uniform) <= fitted.draw(1.0) } by {
-    curve.curve_rises(fitted, 0.0, uniform)
-    curve.curve_rises(fitted, uniform, 1.0)
+  prove every said in statements {
+    every uniform: Uniform { allows(said, uniform, fitted.draw(uniform)) }
+  } by {
+    honoring_allows(fitted, said, uniform)
   }
 
   Distribution { shape: :fitted(fitted) }
@@ -56,6 +64,15 @@ pub spec fn allows(said: Statement, uniform: F64, draw: F64) -> Bool {
     :at_most(limit) => draw <= limit
     else => true
   }
+}
+
+proof fn honoring_allows(fitted: Curve, said: Statement, uniform: Uniform) {
+  require honors(fitted, said)
+
+  claim allows(said, uniform, fitted.draw(uniform))
+
+  curve.curve_rises(fitted, 0.0, uniform)
+  curve.curve_rises(fitted, uniform, 1.0)
 }
 
 // Turns a uniform number into a draw. This is also the quantile function, so `draw(0.9)` is the
@@ -109,6 +126,20 @@ pub fn Panel.mixed(self) -> Distribution { Distribution { shape: :mixed(pool_of(
 // and may center on a value that none of them expects.
 pub fn Panel.averaged(self) -> Distribution {
   Distribution { shape: :averaged(pool_of(@estimates)) }
+}
+
+// Both pools keep any bounds that the draws of all the experts with weight keep.
+pub proof fn pools_stay_among_experts(panel: Panel, uniform: Uniform, low: F64, high: F64) {
+  require every estimate in panel.estimates {
+    if estimate.weight > 0.0 { low <= estimate.curve.draw(uniform) <= high }
+  }
+
+  claim if panel.mixed() returns pooled { low <= pooled.draw(uniform) <= high }
+  claim if panel.averaged() returns pooled { low <= pooled.draw(uniform) <= high }
+
+  if pool_of(panel.estimates) returns pooled {
+    pool.pool_stays_among_members(pooled, uniform, low, high)
+  }
 }
 
 // Returns every expert's value for one percentile, from the lowest up, whether or not they stated

@@ -47,6 +47,12 @@ pub fn fit_estimates(experts: [Expert]) -> List<Estimate> fails PanelRefusal {
 }
 
 pub fn pool_of(estimates: [Estimate]) -> Pool {
+  claim every member in result.members {
+    any estimate in estimates {
+      estimate.weight > 0.0 and identical(member.curve, estimate.curve)
+    }
+  }
+
   counted = estimates.filter(estimate => estimate.weight > 0.0)
 
   // Dividing by the heaviest weight first keeps the total from overflowing.

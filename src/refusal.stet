@@ -46,17 +46,10 @@ fn cite(statements: [Statement], index: Int) -> Cited {
 // Fails unless some distribution makes all of the statements true.
 pub fn check_consistent(statements: [Statement]) fails Refusal {
   claim if statements.all(statement => statement.is_valid()) {
-    (fails :conflict(_, _)) == any later in 0..statements.size {
-      any earlier in 0..later { statements[earlier].contradicts(statements[later]) }
-    }
+    (fails :conflict(_, _)) == has_conflicting_pair(statements)
   }
 
-  claim if fails :conflict(first, second) {
-    0 <= first.index < second.index < statements.size
-      and identical(first.statement, statements[first.index])
-      and identical(second.statement, statements[second.index])
-      and first.statement.contradicts(second.statement)
-  }
+  claim if fails :conflict(first, second) { is_conflicting_pair(statements, first, second) }
 
   check_pairs(statements)
   if not has_room(sites_of(statements)) { fail :group_conflict(group_to_blame(statements)) }
@@ -86,4 +79,18 @@ fn group_to_blame(statements: [Statement]) -> List<Cited> {
   }
 
   group
+}
+
+pub spec fn has_conflicting_pair(statements: [Statement]) -> Bool {
+  any later in 0..statements.size {
+    any earlier in 0..later { statements[earlier].contradicts(statements[later]) }
+  }
+}
+
+// Whether these are two of the statements, in order, and contradict each other.
+pub spec fn is_conflicting_pair(statements: [Statement], first: Cited, second: Cited) -> Bool {
+  0 <= first.index < second.index < statements.size
+    and identical(first.statement, statements[first.index])
+    and identical(second.statement, statements[second.index])
+    and first.statement.contradicts(second.statement)
 }
