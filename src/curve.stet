@@ -42,7 +42,6 @@ fn Piece.draw(self, uniform: Uniform) -> F64 {
 
 fn Slope.chance_on_arc(self, uniform: Uniform) -> Inner {
   proof rounding.shift_rises(@skipped, uniform, uniform)
-  proof rounding.scaling_rises(@share, uniform - @skipped, uniform - @skipped)
 
   ((uniform - @skipped) / @share).clamp(rarest, 1.0 - rarest)
 }

@@ -22,9 +22,7 @@ fn tally(members: [Member], uniform: Uniform) -> Tally {
   claim identical(result, tally_of(members, uniform))
 
   var so_far = no_draws
-  for done, member in members {
-    invariant identical(so_far, tally_of(members[..done], uniform))
-
+  for member in members {
     so_far = so_far.with_draw(member.curve.draw(uniform), member.share)
   }
 

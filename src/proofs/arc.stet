@@ -18,10 +18,12 @@ pub proof fn arc_rises(arc: Arc, a: Inner, b: Inner) {
       value_rises(span.values, span.share_risen(log_odds(a)), span.share_risen(log_odds(b)))
     }
     :above(knot, upper) => {
+      // This mirrors the lower tail, with the chances above a value in place of those below it.
       complement_falls(a, b)
       complement_falls(knot.chance, knot.chance)
-      rarity_falls(1.0 - knot.chance, 1.0 - b, 1.0 - a)
       (near, far) = (rarity_of(1.0 - a, 1.0 - knot.chance), rarity_of(1.0 - b, 1.0 - knot.chance))
+
+      // Rarer values are farther from the knot.
       tail.distance_rises(upper, near, far)
       rounding.shift_rises(knot.value, upper.distance(near), upper.distance(far))
     }
@@ -52,9 +54,6 @@ proof fn value_rises(bounds: Bounds, a: F64, b: F64) {
   half = bounds.half_width()
   half_width_fits(bounds)
   rounding.product_rises(half, a, b)
-  rounding.share_is_finite(half, a)
-  rounding.share_is_finite(half, b)
-  rounding.shift_rises(bounds.low, half * a, half * b)
   rounding.total_rises(bounds.low + half * a, bounds.low + half * b, half * a, half * b)
 }
 
@@ -63,7 +62,6 @@ proof fn half_width_fits(bounds: Bounds) {
 
   rounding.scaling_rises(2.0, bounds.low, bounds.high)
   rounding.scaling_rises(2.0, F64.min_value(), bounds.low)
-  rounding.scaling_rises(2.0, bounds.high, F64.max_value())
   rounding.halves_are_close(bounds.low / 2.0, bounds.high / 2.0)
 }
 
@@ -108,7 +106,6 @@ proof fn curve_rises(span: Span, a: F64, b: F64) {
     odds_fall(span, least, b)
     rounding.sum_rises(1.0, 1.0, span.odds_against(b), span.odds_against(least))
     rounding.inverse_falls(1.0, 1.0 + span.odds_against(b), 1.0 + span.odds_against(least))
-    rounding.inverse_falls(1.0, 1.0, 1.0 + span.odds_against(b))
   }
 }
 
@@ -118,7 +115,6 @@ proof fn odds_fall(span: Span, a: F64, b: F64) {
   claim 0.0 <= span.odds_against(b) <= span.odds_against(a)
 
   (start, end) = (span.start_steepness, span.end_steepness)
-  rounding.inverse_falls(1.0, a, b)
   rounding.sum_rises(1.0 / b, 1.0 / a, end, end)
   rounding.sum_rises(a, b, start, start)
   quotient_is_defined(a, start, end)

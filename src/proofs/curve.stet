@@ -39,6 +39,5 @@ proof fn chance_on_arc_rises(slope: Slope, a: Uniform, b: Uniform) {
 
   claim slope.chance_on_arc(a) <= slope.chance_on_arc(b)
 
-  rounding.shift_rises(slope.skipped, a, b)
   rounding.scaling_rises(slope.share, a - slope.skipped, b - slope.skipped)
 }

@@ -8,7 +8,6 @@ pub proof fn root_256_rises(a: F64, b: F64) {
   claim if a > 0.0 { root_256(a) > 0.0 }
   claim if b.is_finite() { root_256(b).is_finite() }
 
-  fourth_root_rises(a, b)
   (a4, b4) = (fourth_root(a), fourth_root(b))
   fourth_root_rises(a4, b4)
   (a16, b16) = (fourth_root(a4), fourth_root(b4))

@@ -86,7 +86,6 @@ proof fn with_draw_rises(less: Tally, more: Tally, a: Finite, b: Finite, share: 
 
   rounding.product_rises(share, a, b)
   rounding.share_is_finite(a, share)
-  rounding.share_is_finite(b, share)
   rounding.total_rises(less.mean, more.mean, share * a, share * b)
 }
 
@@ -119,6 +118,4 @@ proof fn keys_are_in_order(a: u64, b: u64) {
   require lowest_key <= a <= b <= highest_key
 
   claim value_of(a) <= value_of(b)
-
-  prove F64.from_ordered_bits(a) <= F64.from_ordered_bits(b)
 }

@@ -8,7 +8,6 @@ pub proof fn sum_rises(a: F64, b: F64, c: F64, d: F64) {
   claim a + c >= a and a + c >= c
 
   prove a + c <= b + c
-  prove b + c <= b + d
 }
 
 // The same for sums that may be negative.
@@ -18,7 +17,6 @@ pub proof fn total_rises(a: F64, b: F64, c: F64, d: F64) {
   claim a + c <= b + d
 
   prove a + c <= b + c
-  prove b + c <= b + d
 }
 
 pub proof fn shift_rises(start: F64, a: F64, b: F64) {
@@ -83,6 +81,5 @@ pub proof fn halves_are_close(low: F64, high: F64) {
 
   claim 0.0 <= high - low <= F64.max_value()
 
-  prove high - low <= half_max - low
   prove half_max - low <= half_max - -half_max
 }

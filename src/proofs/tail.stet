@@ -34,7 +34,6 @@ proof fn free_distance_rises(style: TailStyle, a: F64, b: F64) {
 
   if style is :light {
     rounding.sum_rises(1.0, 1.0, a, b)
-    rounding.root_rises(1.0 + a, 1.0 + b)
     rounding.shift_rises(1.0, (1.0 + a).sqrt(), (1.0 + b).sqrt())
     rounding.scaling_rises(2.0, (1.0 + a).sqrt() - 1.0, (1.0 + b).sqrt() - 1.0)
   } else if style is :heavy {
@@ -54,6 +53,7 @@ proof fn bend_rises(depth: F64, deeper: F64, free: F64, farther: F64, reach: Rea
     closeness_rises(deeper, deeper, farther, farther, reach)
     approach_rises(most, most, reach)
     if depth > 0.0 and free > 0.0 {
+      // Deeper values are closer to the limit, and so farther along the way to it.
       closeness_rises(depth, deeper, free, farther, reach)
       approach_rises(closeness_of(depth, free, reach), most, reach)
     }
