@@ -76,7 +76,9 @@ pub data DisputedLimit { name: Text, limit: Statement, doubter: Belief }
 
 DisputedLimit is Shown {
   fn text(self) -> Text {
-    "{@name} says {@limit}, and {@doubter.name} gives {percent(@doubter.chance)} to values beyond that"
+    // Any tail without a limit disputes one, so the chance is often tiny, but it isn't 0.
+    chance = if @doubter.chance < 0.001 { "under 0.1%" } else { percent(@doubter.chance) }
+    "{@name} says {@limit}, and {@doubter.name} gives {chance} to values beyond that"
   }
 }
 

@@ -46,6 +46,13 @@ test "a limit is disputed by the chance beyond it, and not the chance on it" {
   ]
 }
 
+test "a remote chance of breaking a limit isn't shown as none" {
+  bob = Expert { name: "Bob", statements: [:at_least(0.0), :percentile(0.5, 1.0)] }
+  disputes = Panel.new([uniform_expert("Ann", 0.0, 20.0), bob]).disputed_limits()
+  expect disputes.map(dispute => "{dispute}")
+    == ["Ann says it's at most 20, and Bob gives under 0.1% to values beyond that"]
+}
+
 test "no value has a much wider gap than the one that's reported" (seed: Int) {
   var rng = random.new(seed)
   experts = random_experts(edit rng, :tame)
