@@ -1,6 +1,23 @@
+import ./model { Guess, is_possible, statements_of }
+
 test "the final check notices a missed percentile or a broken limit" {
   fitted = fit_curve([:at_least(0.0), :percentile(0.5, 4.0), :at_most(10.0)])
   expect honors(fitted, :percentile(0.5, 4.0)) and not honors(fitted, :percentile(0.5, 4.001))
   expect honors(fitted, :at_least(0.0)) and not honors(fitted, :at_least(0.001))
   expect honors(fitted, :at_most(10.0)) and not honors(fitted, :at_most(9.999))
+}
+
+// This guards against a fit that gets out of hard cases by calling them vague.
+test "possible statements are fitted, if they put two percentiles apart" (guesses: List<Guess>) {
+  var kept: List<Guess> = [:percentile(3, 1), :percentile(6, 2)]
+  for guess in guesses.first_items(12) {
+    if is_possible(kept + [guess]) { kept.push(guess) }
+  }
+
+  // Exact values can take all of the chance on one side of a percentile, so that it sets no scale.
+  has_exact_value = kept.any(guess => guess is :exactly(_, _))
+  _ = fit_curve(statements_of(kept)) catch refusal {
+    expect refusal is :too_vague and has_exact_value
+    return
+  }
 }

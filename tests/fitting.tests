@@ -1,5 +1,5 @@
 // The rules in NOTES.md, tried on random statements through the public calls.
-import guesses { Statement, fit }
+import guesses { Chance, Statement, fit }
 import random
 import ./samples { Temper, as_float, probing_inputs, random_statements }
 
@@ -71,5 +71,24 @@ test "order and repetition don't matter" (seed: Int, temper: Temper) {
   (once, twice) = (fit(statements), fit(shuffled))
   for input in probing_inputs(edit rng, statements, 5) {
     expect once.draw(input) == twice.draw(input)
+  }
+}
+
+test "every value has a chance from 0 to 1" (seed: Int, value: F64) {
+  var rng = random.new(seed)
+  fitted = fit(random_statements(edit rng, :wild))
+  expect fitted.chance_at_most(-F64.infinity()) == 0.0
+    and fitted.chance_at_most(F64.infinity()) == 1.0
+  if not value.is_nan() { expect 0.0 <= fitted.chance_at_most(value) <= 1.0 }
+}
+
+test "a thousand percentiles of a known distribution give that distribution" {
+  step: Chance = 0.001
+  exponential =
+    List.filled_by(999, i => Statement.percentile(step * (i + 1), -(-F64(i + 1) / 1000.0).log1p()))
+  fitted = fit(exponential + [:at_least(0.0)])
+  for input in [0.0005, 0.1234, 0.7777, 0.9985, 0.9999] {
+    exact = -(-input).log1p()
+    expect fitted.draw(input).is_near(exact, 0.01 * exact)
   }
 }
