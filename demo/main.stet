@@ -1,5 +1,5 @@
 // Three people guess how many days a job will take.
-import guesses { Distribution, Expert, Panel }
+import guesses { Belief, Distribution, Expert, Panel }
 import random
 
 const experts: List<Expert> = [
@@ -34,6 +34,8 @@ fn print_row(name: Str, days: Distribution) {
   Console.print("{name.pad_end(8)}{cells.join("")}")
 }
 
+fn opinion(belief: Belief) -> Text { "{belief.name} says {(100.0 * belief.chance).to_fixed(0)}%" }
+
 fn main() {
   panel = Panel.new(experts)
   mixed = panel.mixed()
@@ -46,10 +48,8 @@ fn main() {
   Console.print("")
   for dispute in panel.disputed_limits() { Console.print("{dispute}") }
   for disagreement in panel.disagreements() {
-    (lower, higher) = (disagreement.lower, disagreement.higher)
-    Console.print(
-      "Done in {disagreement.value.to_fixed(1)} days? {lower.name} says {lower.chance.to_fixed(2)}, and {higher.name} says {higher.chance.to_fixed(2)}"
-    )
+    question = "Done in {disagreement.value.to_fixed(1)} days?"
+    Console.print("{question} {opinion(disagreement.lower)}, and {opinion(disagreement.higher)}")
   }
 
   var rng = random.new(1), overruns = 0
