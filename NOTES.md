@@ -11,3 +11,15 @@
 4. An exact value comes up with the chance that I gave it.
 5. My statements are refused as contradictory only if they are, and then I'm told exactly which ones conflict.
 6. A pooled draw is never outside the range of the experts' own draws, so what they all agree on survives pooling.
+
+## Other rules
+- A percentile is the smallest value whose chance of that or less reaches the stated one. So "20% chance of exactly 0" conflicts with "the 20% point is 4", while "20% chance of exactly 30" fits "the 80% point is 4".
+- Two percentiles at one value give that value the chance between them. A percentile at a hard limit gives the limit all the chance beyond that percentile.
+- A repeated statement counts once, and of several limits on one side the tightest applies. Two different styles for one tail, or two different chances for one exact value, conflict.
+- An exact value with a chance of 0 may lie outside the limits.
+- If several pairs conflict, the one that's named is the first to be complete as the list is read in order. Messages count statements from 1, and `index` counts from 0.
+- Unless exact values take all of the chance, the rest needs percentiles or limits at two different values. An exact value alone sets no scale.
+- Two limits with no percentile between them give a uniform distribution, and tail styles then have no effect.
+- An exact value goes where the smooth curve crosses it, unless that would move a percentile. A percentile that falls on an exact value is put within that value's chance, away from its ends if there's room.
+- Inputs of 0 and 1 give the hard limits, if any chance lies next to them. A tail without a limit ends where one draw in 2^53 would pass it.
+- An expert whose weight is 0 is left out of the pools, but still appears in the reports of disagreement. A panel refuses a repeated name, a negative or infinite weight, and having no weight at all.
