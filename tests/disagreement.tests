@@ -53,6 +53,30 @@ test "a remote chance of breaking a limit isn't shown as none" {
     == ["Ann says it's at most 20, and Bob gives under 0.1% to values beyond that"]
 }
 
+test "an expert without weight disputes limits on both sides, and has them disputed" {
+  (ann_weight, bob_weight) = each((1.0, 0.0), (0.0, 1.0))
+  panel = Panel.new([
+    Expert { ..uniform_expert("Ann", 1.0, 7.0), weight: ann_weight },
+    Expert { ..uniform_expert("Bob", 0.0, 10.0), weight: bob_weight },
+  ])
+
+  expect panel.disputed_limits().map(dispute => "{dispute}") == [
+    "Ann says it's at most 7, and Bob gives 30.0% to values beyond that",
+    "Ann says it's at least 1, and Bob gives 10.0% to values beyond that",
+  ]
+}
+
+test "weights change none of the reports" (seed: Int, temper: Temper) {
+  var rng = random.new(seed)
+  experts = random_experts(edit rng, temper)
+  weighted = Panel.new(experts)
+  level = Panel.new(experts.map(expert => Expert { ..expert, weight: 1.0 }))
+  chance = rng.float()
+  expect weighted.answers_at(chance) == level.answers_at(chance)
+  expect weighted.disagreements() == level.disagreements()
+  expect weighted.disputed_limits() == level.disputed_limits()
+}
+
 test "no value has a much wider gap than the one that's reported" (seed: Int) {
   var rng = random.new(seed)
   experts = random_experts(edit rng, :tame)

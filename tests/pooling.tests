@@ -27,7 +27,7 @@ test "pooled draws rise, and stay among the experts' own" (
 ) {
   var rng = random.new(seed), previous = F64.min_value()
   experts = random_experts(edit rng, temper)
-  fits = experts.map(expert => fit(expert.statements))
+  fits = experts.filter(expert => expert.weight > 0.0).map(expert => fit(expert.statements))
   pool = pooled(experts, method)
   for input in probing_inputs(edit rng, experts[0].statements, 3) {
     draw = pool.draw(input)

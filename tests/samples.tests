@@ -96,11 +96,13 @@ pub fn probing_inputs(edit rng: Rng, statements: [Statement], random_places: Int
   inputs.sorted_by(input => input)
 }
 
+// Any expert but the first may have no weight.
 pub fn random_experts(edit rng: Rng, temper: Temper) -> List<Expert> {
   var experts = List<Expert>()
-  for i in 0..=rng.below(3) {
+  for i in 0..=rng.below(4) {
     statements = random_statements(edit rng, temper)
-    experts.push(Expert { name: "expert {i}", statements, weight: F64(1 + rng.below(9)) })
+    weight = if i > 0 and rng.below(4) == 0 { 0.0 } else { F64(1 + rng.below(9)) }
+    experts.push(Expert { name: "expert {i}", statements, weight })
   }
 
   experts
