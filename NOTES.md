@@ -17,7 +17,7 @@
 - Two percentiles at one value give that value the chance between them. A percentile at a hard limit gives the limit all the chance beyond that percentile.
 - A repeated statement counts once, and of several limits on one side the tightest applies. Two different styles for one tail, or two different chances for one exact value, conflict.
 - An exact value with a chance of 0 may lie outside the limits.
-- If several pairs conflict, the one that's named is the first to be complete as the list is read in order. Messages count statements from 1, and `index` counts from 0.
+- If several pairs conflict, the one that's named is the first to be complete as the list is read in order. If its later statement conflicts with several earlier ones, the earliest is named. An invalid statement is named before any conflict. Messages count statements from 1, and `index` counts from 0.
 - Unless exact values take all of the chance, the rest needs percentiles or limits at two different values. An exact value alone sets no scale.
 - Two limits with no percentile between them give a uniform distribution, and tail styles then have no effect.
 - An exact value goes where the smooth curve crosses it, unless that would move a percentile. A percentile that falls on an exact value is put within that value's chance, away from its ends if there's room.

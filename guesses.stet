@@ -45,6 +45,9 @@ pub fn fit(statements: [Statement]) -> Distribution fails Refusal {
   }
 
   claim if fails :conflict(first, second) { refusal.is_conflicting_pair(statements, first, second) }
+  claim if fails :conflict(first, second) {
+    refusal.no_conflict_before(statements, first.index, second.index)
+  }
 
   fitted = fit_curve(statements)
   prove every said in statements {

@@ -50,6 +50,9 @@ pub fn check_consistent(statements: [Statement]) fails Refusal {
   }
 
   claim if fails :conflict(first, second) { is_conflicting_pair(statements, first, second) }
+  claim if fails :conflict(first, second) {
+    no_conflict_before(statements, first.index, second.index)
+  }
 
   check_pairs(statements)
   if not has_room(sites_of(statements)) { fail :group_conflict(group_to_blame(statements)) }
@@ -93,4 +96,15 @@ pub spec fn is_conflicting_pair(statements: [Statement], first: Cited, second: C
     and identical(first.statement, statements[first.index])
     and identical(second.statement, statements[second.index])
     and first.statement.contradicts(second.statement)
+}
+
+// Whether every pair that ends before `second`, or ends there and starts before `first`, is fine.
+pub spec fn no_conflict_before(statements: [Statement], first: Int, second: Int) -> Bool {
+  every later in 0..statements.size {
+    every earlier in 0..later {
+      if later < second or (later == second and earlier < first) {
+        not statements[earlier].contradicts(statements[later])
+      }
+    }
+  }
 }

@@ -55,6 +55,19 @@ test "a conflicting pair is named, in either order" {
   expect blamed([:at_most(99.0), b, a]) == [1, 2]
 }
 
+test "a statement that conflicts with several earlier ones is paired with the earliest" {
+  expect blamed([:at_least(6.0), :at_least(7.0), :at_least(5.0), :at_most(1.0)]) == [0, 3]
+}
+
+test "the pair that's complete first is named, even if another starts earlier" {
+  expect blamed([:at_least(0.0), :percentile(0.5, 4.0), :percentile(0.5, 5.0), :at_most(-1.0)])
+    == [1, 2]
+}
+
+test "the first invalid statement is named, even after a conflict" {
+  expect blamed([:at_least(2.0), :at_most(1.0), :percentile(0, 1.0), :percentile(1, 1.0)]) == [2]
+}
+
 test "a pair that could both be true is accepted" {
   (a, b) = compatible_pairs[each(0..compatible_pairs.size)]
   expect blamed([a, b]) == [] and blamed([b, a]) == []
@@ -93,21 +106,28 @@ test "a group is named when no pair is to blame" {
       + "statement 2 (the 10% point is 0), statement 3 (exactly 0 has a 5% chance)"
 }
 
-fn has_impossible_pair(guesses: [Guess]) -> Bool {
-  for i, guess in guesses {
-    if guesses[..i].any(earlier => not is_possible([earlier, guess])) { return true }
+fn first_impossible_pair(guesses: [Guess]) -> List<Int>? {
+  for later, guess in guesses {
+    earlier = guesses[..later].find_where(other => not is_possible([other, guess])) else continue
+    return [earlier, later]
   }
 
-  false
+  none
 }
 
 fn expect_right_verdict(guesses: [Guess]) {
-  group = blamed(statements_of(guesses)).map(index => guesses[index])
+  indexes = blamed(statements_of(guesses))
+  group = indexes.map(index => guesses[index])
   expect group.is_empty() == is_possible(guesses)
   if group.is_empty() { return }
 
   expect not is_possible(group)
-  expect (group.size == 2) == has_impossible_pair(guesses)
+  if first_impossible_pair(guesses) is some(pair) {
+    expect indexes == pair
+  } else {
+    expect group.size > 2
+  }
+
   for i in 0..group.size { expect is_possible(group[..i] + group[i + 1..]) }
 }
 
