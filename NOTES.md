@@ -18,7 +18,7 @@
 - A repeated statement counts once, and of several limits on one side the tightest applies. Two different styles for one tail, or two different chances for one exact value, conflict.
 - An exact value with a chance of 0 may lie outside the limits.
 - If several pairs conflict, the one that's named is the first to be complete as the list is read in order. If its later statement conflicts with several earlier ones, the earliest is named. An invalid statement is named before any conflict. Messages count statements from 1, and `index` counts from 0.
-- Unless exact values take all of the chance, the rest needs percentiles or limits at two different values. An exact value alone sets no scale.
+- Unless exact values take all of the chance, the rest needs percentiles or limits at two different values. An exact value alone sets no scale. The statements are also too vague if all of the rest has to lie below the lowest of those values, as with "the median is 1, there's a 50% chance of exactly 2, and it's at most 3". Nothing else is too vague.
 - Two limits with no percentile between them give a uniform distribution, and tail styles then have no effect.
 - An exact value goes where the smooth curve crosses it, unless that would move a percentile. A percentile that falls on an exact value is put within that value's chance, away from its ends if there's room.
 - Inputs of 0 and 1 give the hard limits, if any chance lies next to them. A tail without a limit ends where one draw in 2^53 would pass it.

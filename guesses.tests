@@ -66,6 +66,24 @@ test "statements that set no scale are refused" {
   expect fit([:percentile(0.1, 4.0), :percentile(0.9, 4.0)]) fails :too_vague
 }
 
+test "any number of exact values can go with a smooth part" {
+  count = each(1, 2, 3, 4, 50, 99)
+  spikes = List.filled_by(count, i => Statement.exactly(0.01, F64(i + 1)))
+  size = fit(spikes + [:at_least(0.0), :at_most(100.0)])
+  expect size.chance_at_most(0.5).is_near(0.005 * (1.0 - 0.01 * F64(count)), 1e-12)
+}
+
+test "a percentile or a limit sets no scale if exact values take all of the chance up to it" {
+  upper_half: List<Statement> = [:percentile(0.5, 1.0), :exactly(0.5, 2.0)]
+  expect fit(upper_half + [:percentile(0.7, 2.0), :at_most(3.0)]) fails :too_vague
+  expect fit(upper_half + [:at_least(0.0)]).draw(0.25) == 0.5
+}
+
+test "two values set a scale, even if the least chance is all that can go between them" {
+  expect fit([:at_least(0.0), :exactly(0.5, 1.0), :percentile(0.000000000000001, 1.0)]) succeeds
+  expect fit([:at_least(0.0), :exactly(0.999999999999999, 1.0), :percentile(0.5, 1.0)]) succeeds
+}
+
 test "a contradiction is refused with its pair" {
   expect fit(four_to_twelve + [:at_most(10.0)]) fails :conflict(
     Cited { index: 1, .. },

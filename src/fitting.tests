@@ -1,4 +1,5 @@
-import ./model { Guess, is_possible, statements_of }
+import random
+import ./model { Guess, is_possible, is_vague, statements_of }
 
 test "the final check notices a missed percentile or a broken limit" {
   fitted = fit_curve([:at_least(0.0), :percentile(0.5, 4.0), :at_most(10.0)])
@@ -19,5 +20,32 @@ test "possible statements are fitted, if they put two percentiles apart" (guesse
   _ = fit_curve(statements_of(kept)) catch refusal {
     expect refusal is :too_vague and has_exact_value
     return
+  }
+}
+
+fn is_refused_as_vague(statements: [Statement]) -> Bool {
+  _ = fit_curve(statements) catch :too_vague { return true }
+  false
+}
+
+// Chances lean small, so that a list has room for several exact values.
+fn random_guess(edit rng: random.Rng) -> Guess {
+  place = rng.below(4)
+  match rng.below(9) {
+    0 => :at_least(place)
+    1 => :at_most(place)
+    2..=4 => :percentile(1 + rng.below(9), place)
+    5..=6 => :exactly(rng.below(3), place)
+    else => :exactly(rng.below(11), place)
+  }
+}
+
+test "possible statements are too vague just when the model says so" (seed: Int) {
+  var rng = random.new(seed), kept = List<Guess>()
+  for _ in 0..12 {
+    guess = random_guess(edit rng)
+    if not is_possible(kept + [guess]) { continue }
+    kept.push(guess)
+    expect is_refused_as_vague(statements_of(kept)) == is_vague(kept)
   }
 }

@@ -16,11 +16,16 @@ pub fn lay_out(sites: [Site]) -> List<Slot> {
   // A percentile that falls on an exact value may lie anywhere within that value's chance. One such
   // site goes in the middle of its range. Several are staggered, or they could all land together.
   loose = slots.count(slot => slot.site.ranks is not none and slot.least < slot.most)
+  lowest = sites.find_where(site => site.ranks is not none)
+  highest = sites.find_last_where(site => site.ranks is not none)
   var settled = 0
-  for edit slot in slots {
+  for i, edit slot in slots {
     if slot.site.ranks is none or slot.least == slot.most { continue }
     settled += 1
     slot.least += Int(i128(slot.most - slot.least) * settled / (loose + 1))
+
+    // If all of them were rounded down to 0, they would set no scale.
+    if highest == i and lowest != i { slot.least = max(slot.least, 1) }
     slot.most = slot.least
   }
 

@@ -24,15 +24,37 @@ fn statement_of(guess: Guess) -> Statement {
   }
 }
 
+pub fn is_possible(guesses: [Guess]) -> Bool { can_share_out(guesses, none) }
+
+// Whether there's chance left to spread out, and no two marked places to give it a scale. A place
+// that has all of that chance below it leaves those above nothing to measure.
+pub fn is_vague(guesses: [Guess]) -> Bool {
+  spreads = [-1, 1, 3, 5, 7].filter(stretch => can_share_out(guesses, stretch))
+  highest_spread = spreads.last() else return false
+  marked = [0, 1, 2, 3].filter(place => is_marked(guesses, place))
+  marked.size < 2 or highest_spread < 2 * marked[0]
+}
+
+// Whether the place has a percentile, or a limit that no other limit beats.
+fn is_marked(guesses: [Guess], place: Int) -> Bool {
+  guesses.any(guess => match guess {
+    :percentile(_, at) => at == place
+    :exactly(_, _) => false
+    :at_least(at) => at == place and not guesses.any(other => other is :at_least(x) and x > at)
+    :at_most(at) => at == place and not guesses.any(other => other is :at_most(x) and x < at)
+  })
+}
+
 // Tries every way to share out 50 fiftieths among the places, which are even numbers of halves, and
 // the stretches around them, which are odd. A stretch's share is spread all over it.
-pub fn is_possible(guesses: [Guess]) -> Bool {
+fn can_share_out(guesses: [Guess], stretch_with_some: Int?) -> Bool {
   var totals: List<Int> = [0]
   for halves in -1..=7 {
+    least_share = if stretch_with_some == halves { 1 } else { 0 }
     var next = List<Int>()
     for total in 0..=50 {
       fits = totals.any(below => {
-        below <= total and guesses.all(guess => allows(guess, halves, below, total))
+        below + least_share <= total and guesses.all(guess => allows(guess, halves, below, total))
       })
 
       if fits { next.push(total) }

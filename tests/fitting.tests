@@ -1,7 +1,7 @@
 // The rules in NOTES.md, tried on random statements through the public calls.
 import guesses { Chance, Statement, fit }
 import random
-import ./samples { Temper, as_float, probing_inputs, random_statements }
+import ./samples { Temper, as_float, probing_inputs, random_statement, random_statements }
 
 test "the curve passes through every percentile" (seed: Int, temper: Temper) {
   var rng = random.new(seed)
@@ -23,6 +23,33 @@ test "draws are finite, rise, and keep within the limits" (seed: Int, temper: Te
     if statement is :at_least(limit) { expect draws.all(draw => draw >= limit) }
     if statement is :at_most(limit) { expect draws.all(draw => draw <= limit) }
   }
+}
+
+// `random_statements` keeps only what `fit` accepts, so it can't notice a list that's wrongly
+// vague.
+test "a lower limit, and a percentile or a limit above it, always set a scale" (
+  seed: Int,
+  temper: Temper,
+) {
+  var rng = random.new(seed), statements = List<Statement>()
+  for _ in 0..40 {
+    statements.push(random_statement(edit rng, temper))
+    _ = fit(statements) catch refusal {
+      if refusal is :too_vague {
+        expect not rises_from_a_limit(statements)
+      } else {
+        _ = statements.pop()
+      }
+
+      continue
+    }
+  }
+}
+
+fn rises_from_a_limit(statements: [Statement]) -> Bool {
+  lows = statements.filter_map(said => if said is :at_least(limit) { some(limit) } else { none })
+  low = lows.max() else return false
+  statements.any(said => said is :percentile(_, value) | :at_most(value) and value > low)
 }
 
 test "an exact value is drawn with its chance" (seed: Int) {

@@ -41,7 +41,7 @@ fn random_chance(edit rng: Rng, temper: Temper) -> Chance {
   }
 }
 
-fn random_statement(edit rng: Rng, temper: Temper) -> Statement {
+pub fn random_statement(edit rng: Rng, temper: Temper) -> Statement {
   chance = random_chance(edit rng, temper)
   value = random_value(edit rng, temper)
   style = TailStyle.all[rng.below(3)]
