@@ -42,6 +42,13 @@ test "an exact value may be far beyond the tail" {
   expect loss.draw(0.989) < 30.0 and loss.draw(0.991) == 1e6
 }
 
+test "a tail that's wider than the largest float doesn't pile draws onto an exact value" {
+  up = fit([:percentile(0.2, -1.6e308), :at_most(1.6e308), :exactly(0.4, 8e307)])
+  expect up.draw(0.49) < 8e307 and up.draw(0.51) == 8e307 and up.draw(0.91) > 8e307
+  down = fit([:percentile(0.8, 1.6e308), :at_least(-1.6e308), :exactly(0.4, -8e307)])
+  expect down.draw(0.09) < -8e307 and down.draw(0.49) == -8e307 and down.draw(0.51) > -8e307
+}
+
 test "two percentiles at one value give it the chance between them" {
   wait = fit([:percentile(0.1, 0.0), :percentile(0.4, 0.0), :percentile(0.9, 5.0)])
   expect wait.draw(0.09) < 0.0 and wait.draw(0.25) == 0.0 and wait.draw(0.41) > 0.0

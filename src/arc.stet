@@ -9,6 +9,10 @@ import ./tail { Rarity, Tail }
 // A point that a curve passes through.
 pub data Knot { chance: Inner, value: Finite }
 
+fn Knot.moved_twice(self, step: F64) -> F64 { 2.0 * (@value / 2.0 + step) }
+
+fn Knot.halfway_to(self, value: F64) -> F64 { value / 2.0 - @value / 2.0 }
+
 pub data Bounds { low: Finite, high: Finite } where low <= high
 
 // The full width could overflow.
@@ -43,14 +47,16 @@ pub data Span {
   end_steepness: Steepness,
 }
 
+// Tails are at half scale, since the full distance from a knot to a value could overflow.
 pub type Arc = below(Knot, Tail) | between(Span) | above(Knot, Tail) | even(Bounds)
 
 // A tail's value may overflow to an infinity.
 pub fn Arc.value_at(self, chance: Inner) -> F64 {
   match self {
-    :below(knot, tail) => knot.value - tail.distance(rarity_of(chance, knot.chance))
+    :below(knot, tail) => knot.moved_twice(-tail.distance(rarity_of(chance, knot.chance)))
     :between(span) => span.values.value_at(span.share_risen(log_odds(chance)))
-    :above(knot, tail) => knot.value + tail.distance(rarity_of(1.0 - chance, 1.0 - knot.chance))
+    :above(knot, tail) =>
+      knot.moved_twice(tail.distance(rarity_of(1.0 - chance, 1.0 - knot.chance)))
     :even(values) => values.value_at(chance)
   }
 }
@@ -62,9 +68,10 @@ fn rarity_of(beyond_value: Inner, beyond_knot: Inner) -> Rarity {
 // Undoes `value_at`.
 pub fn Arc.chance_at(self, value: F64) -> F64 {
   match self {
-    :below(knot, tail) => knot.chance / tail.rarity_at(max(knot.value - value, 0.0))
+    :below(knot, tail) => knot.chance / tail.rarity_at(max(-knot.halfway_to(value), 0.0))
     :between(span) => chance_of(span.position_of(value))
-    :above(knot, tail) => 1.0 - (1.0 - knot.chance) / tail.rarity_at(max(value - knot.value, 0.0))
+    :above(knot, tail) =>
+      1.0 - (1.0 - knot.chance) / tail.rarity_at(max(knot.halfway_to(value), 0.0))
     :even(values) if value <= values.low => 0.0
     :even(values) if value >= values.high => 1.0
     :even(values) => values.shares_around(value).0

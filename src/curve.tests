@@ -4,7 +4,7 @@ import ./tail { Tail }
 // A 20% chance of 0, and otherwise anything from 2 to 10 alike.
 fn zero_or_uniform() -> Curve {
   knot = Knot { chance: 0.5, value: 6.0 }
-  tail = Tail { style: :medium, scale: 4.0, reach: 1.0 }
+  tail = Tail { style: :medium, scale: 2.0, reach: 1.0 }
   below = Slope { arc: :below(knot, tail), skipped: 0.2, share: 0.8 }
   above = Slope { ..below, arc: :above(knot, tail) }
   Curve {

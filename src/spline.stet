@@ -103,7 +103,8 @@ fn Side.new(knot: Knot, chance_beyond: F64, log_room: F64) -> Side {
 fn Side.steepest_log_slope(self) -> F64 { @log_room - @log_stretch }
 
 fn Side.tail(self, style: TailStyle, log_slope: F64) -> Tail {
-  // The scale is kept to what a float can hold.
-  scale = (log_slope + @log_stretch).exp().clamp(F64.from_bits(1), F64.max_value())
-  Tail { style, scale, reach: Reach.of(max((@log_room - scale.ln()).exp(), 1.0)) }
+  // An arc's tail is at half scale, which is kept to what a float can hold.
+  log_half = F64(0.5).ln()
+  scale = (log_slope + @log_stretch + log_half).exp().clamp(F64.from_bits(1), F64.max_value())
+  Tail { style, scale, reach: Reach.of(max((@log_room + log_half - scale.ln()).exp(), 1.0)) }
 }

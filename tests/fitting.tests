@@ -66,9 +66,33 @@ test "an exact value is drawn with its chance" (seed: Int) {
   }
 }
 
+test "at extreme sizes, an exact value loses no chance, and gains only by rounding" (seed: Int) {
+  var rng = random.new(seed)
+  statements = random_statements(edit rng, :wild)
+  fitted = fit(statements)
+  for statement in statements {
+    :exactly(chance, value) = statement else continue
+    start = first_input(input => fitted.draw(input) >= value)
+    end = first_input(input => fitted.draw(input) > value)
+
+    // This notices the loss of even the smallest step of a Chance.
+    expect end - start >= as_float(chance) - 5e-16
+
+    // An arc only resolves 1e-16 of its rise. If it ends flat, that can hold a millionth of chance.
+    if not is_crowded(statements, value) { expect end - start <= as_float(chance) + 1e-5 }
+  }
+}
+
+// Whether there may be so few floats on one side of the value that many smooth draws round to it.
+fn is_crowded(statements: [Statement], value: F64) -> Bool {
+  value.abs() == F64.max_value() or statements.any(said => {
+    said.value() is some(other) and 0.0 < (other - value).abs() <= 1e-3 * value.abs() + 1e-310
+  })
+}
+
 fn first_input(is_reached: fn(F64) -> Bool) -> F64 {
   var low = 0.0, high = 1.0
-  for _ in 0..50 {
+  for _ in 0..60 {
     middle = (low + high) / 2.0
     if is_reached(middle) { high = middle } else { low = middle }
   }

@@ -10,7 +10,7 @@ pub proof fn arc_rises(arc: Arc, a: Inner, b: Inner) {
       rarity_falls(knot.chance, a, b)
       (near, far) = (rarity_of(b, knot.chance), rarity_of(a, knot.chance))
       tail.distance_rises(lower, near, far)
-      rounding.shift_rises(knot.value, lower.distance(near), lower.distance(far))
+      move_rises(knot, -lower.distance(far), -lower.distance(near))
     }
     :between(span) => {
       numbers.log_odds_rises(a, b)
@@ -25,10 +25,19 @@ pub proof fn arc_rises(arc: Arc, a: Inner, b: Inner) {
 
       // Rarer values are farther from the knot.
       tail.distance_rises(upper, near, far)
-      rounding.shift_rises(knot.value, upper.distance(near), upper.distance(far))
+      move_rises(knot, upper.distance(near), upper.distance(far))
     }
     :even(values) => value_rises(values, a, b)
   }
+}
+
+proof fn move_rises(knot: Knot, a: F64, b: F64) {
+  require a <= b
+
+  claim knot.moved_twice(a) <= knot.moved_twice(b)
+
+  rounding.shift_rises(knot.value / 2.0, a, b)
+  rounding.scaling_rises(2.0, knot.value / 2.0 + a, knot.value / 2.0 + b)
 }
 
 proof fn complement_falls(a: Inner, b: Inner) {
