@@ -2,9 +2,11 @@
 
 pub module
 
+part src/proofs/guesses
+
 import ./src/curve { Curve }
 import ./src/disagreement
-import ./src/expert { Estimate, fit_estimates, pool_of }
+import ./src/expert { Estimate, fit_estimates, is_estimate_of, pool_of }
 import ./src/fitting { fit_curve, honors }
 import ./src/numbers
 import ./src/pool { Pool }
@@ -69,15 +71,6 @@ pub spec fn allows(said: Statement, uniform: F64, draw: F64) -> Bool {
   }
 }
 
-proof fn honoring_allows(fitted: Curve, said: Statement, uniform: Uniform) {
-  require honors(fitted, said)
-
-  claim allows(said, uniform, fitted.draw(uniform))
-
-  curve.curve_rises(fitted, 0.0, uniform)
-  curve.curve_rises(fitted, uniform, 1.0)
-}
-
 // Turns a uniform number into a draw. This is also the quantile function, so `draw(0.9)` is the
 // 90th percentile.
 pub fn Distribution.draw(self, uniform: Uniform) -> F64 {
@@ -131,17 +124,70 @@ pub fn Panel.averaged(self) -> Distribution {
   Distribution { shape: :averaged(pool_of(@estimates)) }
 }
 
-// Both pools keep any bounds that the draws of all the experts with weight keep.
-pub proof fn pools_stay_among_experts(panel: Panel, uniform: Uniform, low: F64, high: F64) {
-  require every estimate in panel.estimates {
-    if estimate.weight > 0.0 { low <= estimate.curve.draw(uniform) <= high }
+// Both pools keep any bounds that all the experts with weight would keep, if each called `fit`.
+pub proof fn pools_stay_among_experts(experts: [Expert], uniform: Uniform, low: F64, high: F64) {
+  require every expert in experts { fit(expert.statements) returns _ }
+  require every expert in experts {
+    if expert.weight > 0.0 and fit(expert.statements) returns own {
+      low <= own.draw(uniform) <= high
+    }
   }
 
-  claim if panel.mixed() returns pooled { low <= pooled.draw(uniform) <= high }
-  claim if panel.averaged() returns pooled { low <= pooled.draw(uniform) <= high }
+  claim if Panel.new(experts) returns panel and panel.mixed() returns pooled {
+    low <= pooled.draw(uniform) <= high
+  }
 
-  if pool_of(panel.estimates) returns pooled {
-    pool.pool_stays_among_members(pooled, uniform, low, high)
+  claim if Panel.new(experts) returns panel and panel.averaged() returns pooled {
+    low <= pooled.draw(uniform) <= high
+  }
+
+  if Panel.new(experts) returns panel {
+    prove every i in 0..experts.size {
+      if experts[i].weight > 0.0 { low <= panel.estimates[i].curve.draw(uniform) <= high }
+    } by {
+      prove is_estimate_of(panel.estimates[i], experts[i])
+      prove fit(experts[i].statements) returns _
+      fit_wraps_curve(experts[i].statements, uniform)
+    }
+
+    pools_stay_among_estimates(panel, uniform, low, high)
+  }
+}
+
+// Both pools keep a percentile that all the experts with weight stated, and a limit if each of them
+// stated it or a tighter one.
+pub proof fn pools_keep_what_all_said(experts: [Expert], said: Statement, uniform: Uniform) {
+  require every expert in experts {
+    if expert.weight > 0.0 {
+      any own in expert.statements { implies(own, said) }
+    }
+  }
+
+  claim if Panel.new(experts) returns panel and panel.mixed() returns pooled {
+    allows(said, uniform, pooled.draw(uniform))
+  }
+
+  claim if Panel.new(experts) returns panel and panel.averaged() returns pooled {
+    allows(said, uniform, pooled.draw(uniform))
+  }
+
+  if Panel.new(experts) returns panel {
+    (low, high) = allowed_range(said, uniform)
+    prove every i in 0..experts.size {
+      if experts[i].weight > 0.0 { low <= panel.estimates[i].curve.draw(uniform) <= high }
+    } by {
+      estimate_allows(panel.estimates[i], experts[i], said, uniform)
+    }
+
+    pools_stay_among_estimates(panel, uniform, low, high)
+  }
+}
+
+pub spec fn implies(own: Statement, said: Statement) -> Bool {
+  match (own, said) {
+    (:at_least(tighter), :at_least(limit)) => tighter >= limit
+    (:at_most(tighter), :at_most(limit)) => tighter <= limit
+    else => own == said
   }
 }
 

@@ -116,6 +116,26 @@ test "an expert without weight is left out of the pools" {
   expect panel.averaged().draw(0.9) == 12.0
 }
 
+test "a pool keeps a percentile and a limit that everyone stated" {
+  panel = Panel.new([
+    Expert { ..ann, statements: ann.statements + [:percentile(0.5, 7.1), :at_least(0.3)] },
+    Expert { name: "Bob", statements: [:percentile(0.5, 7.1), :at_least(0.3)], weight: 2.0 },
+  ])
+
+  pooled = each(panel.mixed(), panel.averaged())
+  expect pooled.draw(0.5) == 7.1 and pooled.draw(0.0) == 0.3
+}
+
+test "an exact value that everyone stated survives mixing, and needn't survive averaging" {
+  panel = Panel.new([
+    Expert { name: "Ann", statements: [:exactly(0.25, 5.0), :at_least(5.0), :at_most(8.0)] },
+    Expert { name: "Bob", statements: [:exactly(0.25, 5.0), :at_least(2.0), :at_most(5.0)] },
+  ])
+
+  (pooled, chance) = each((panel.mixed(), 0.25), (panel.averaged(), 0.0))
+  expect (pooled.chance_at_most(5.0) - pooled.chance_at_most(5.0 - 1e-12)).is_near(chance, 1e-9)
+}
+
 test "a panel says whose input it refuses" {
   expect Panel.new([]) fails :nobody_to_pool
   expect Panel.new([Expert { ..ann, weight: 0.0 }]) fails :nobody_to_pool

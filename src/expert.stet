@@ -1,6 +1,6 @@
 // Checks and fits what the members of a panel say.
 import ./curve { Curve }
-import ./fitting { fit_curve }
+import ./fitting { fit_curve, honors }
 import ./pool { Member, Pool }
 import ./refusal { Refusal }
 import ./statement { Limits, Statement, tightest_limits }
@@ -30,8 +30,25 @@ PanelRefusal is Shown {
 pub data Estimate { name: Text, curve: Curve, limits: Limits, weight: F64 }
 
 pub fn fit_estimates(experts: [Expert]) -> List<Estimate> fails PanelRefusal {
+  claim if succeeds { result.size == experts.size }
+  claim if succeeds {
+    every i in 0..experts.size { is_estimate_of(result[i], experts[i]) }
+  }
+
+  claim if succeeds {
+    every i in 0..experts.size {
+      if fit_curve(experts[i].statements) returns curve { identical(result[i].curve, curve) }
+    }
+  }
+
   var estimates = List<Estimate>(), names = Set<Text>()
-  for expert in experts {
+  for done, expert in experts {
+    invariant estimates.size == done
+    invariant every i in 0..done { is_estimate_of(estimates[i], experts[i]) }
+    invariant every i in 0..done {
+      if fit_curve(experts[i].statements) returns own { identical(estimates[i].curve, own) }
+    }
+
     name = expert.name
     if names.has(name) { fail :repeated_name(name) }
     names.add(name)
@@ -44,6 +61,13 @@ pub fn fit_estimates(experts: [Expert]) -> List<Estimate> fails PanelRefusal {
 
   if not estimates.any(estimate => estimate.weight > 0.0) { fail :nobody_to_pool }
   estimates
+}
+
+pub spec fn is_estimate_of(estimate: Estimate, expert: Expert) -> Bool {
+  estimate.name == expert.name
+    and estimate.weight == expert.weight
+    and identical(estimate.limits, tightest_limits(expert.statements))
+    and every statement in expert.statements { honors(estimate.curve, statement) }
 }
 
 pub fn pool_of(estimates: [Estimate]) -> Pool {

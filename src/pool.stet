@@ -12,8 +12,8 @@ pub data Member { curve: Curve, share: Uniform }
 pub data Pool { members: List<Member> } where members.size > 0
 
 // The members' own draws for one input. Either kind of pooled draw lies between the lowest and the
-// highest, apart from rounding. Removing that error keeps a limit, a percentile or an exact value
-// that the members all share.
+// highest, apart from rounding. Removing that error keeps a limit or a percentile that the members
+// all share.
 data Tally { lowest: F64, highest: F64, mean: F64 }
 
 const no_draws = Tally { lowest: F64.infinity(), highest: -F64.infinity(), mean: 0.0 }

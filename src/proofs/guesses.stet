@@ -1,0 +1,51 @@
+part of guesses
+
+proof fn honoring_allows(fitted: Curve, said: Statement, uniform: Uniform) {
+  require honors(fitted, said)
+
+  claim allows(said, uniform, fitted.draw(uniform))
+
+  curve.curve_rises(fitted, 0.0, uniform)
+  curve.curve_rises(fitted, uniform, 1.0)
+}
+
+spec fn allowed_range(said: Statement, uniform: F64) -> (F64, F64) {
+  match said {
+    :percentile(chance, value) if uniform == F64(chance.units) / 1e15 => (value, value)
+    :at_least(limit) => (limit, F64.infinity())
+    :at_most(limit) => (-F64.infinity(), limit)
+    else => (-F64.infinity(), F64.infinity())
+  }
+}
+
+proof fn pools_stay_among_estimates(panel: Panel, uniform: Uniform, low: F64, high: F64) {
+  require every estimate in panel.estimates {
+    if estimate.weight > 0.0 { low <= estimate.curve.draw(uniform) <= high }
+  }
+
+  claim if panel.mixed() returns pooled { low <= pooled.draw(uniform) <= high }
+  claim if panel.averaged() returns pooled { low <= pooled.draw(uniform) <= high }
+
+  if pool_of(panel.estimates) returns pooled {
+    pool.pool_stays_among_members(pooled, uniform, low, high)
+  }
+}
+
+proof fn estimate_allows(estimate: Estimate, expert: Expert, said: Statement, uniform: Uniform) {
+  require is_estimate_of(estimate, expert), any own in expert.statements { implies(own, said) }
+
+  claim allowed_range(said, uniform).0
+    <= estimate.curve.draw(uniform)
+    <= allowed_range(said, uniform).1
+
+  curve.curve_rises(estimate.curve, uniform, uniform)
+  prove every own in expert.statements { allows(own, uniform, estimate.curve.draw(uniform)) } by {
+    honoring_allows(estimate.curve, own, uniform)
+  }
+}
+
+proof fn fit_wraps_curve(statements: [Statement], uniform: Uniform) {
+  claim if fit(statements) returns own {
+    fit_curve(statements) returns fitted and identical(own.draw(uniform), fitted.draw(uniform))
+  }
+}
