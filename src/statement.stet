@@ -83,6 +83,19 @@ pub fn Statement.value(self) -> F64? {
 pub data Limits { low: F64, high: F64 }
 
 pub fn tightest_limits(statements: [Statement]) -> Limits {
+  claim every said in statements {
+    if said is :at_least(limit) { not (limit > result.low) }
+  }
+
+  claim every said in statements {
+    if said is :at_most(limit) { not (limit < result.high) }
+  }
+
+  claim result.low == -F64.infinity()
+    or any said in statements { said is :at_least(limit) and limit == result.low }
+  claim result.high == F64.infinity()
+    or any said in statements { said is :at_most(limit) and limit == result.high }
+
   var low = -F64.infinity(), high = F64.infinity()
   for statement in statements {
     if statement is :at_least(limit) and limit > low { low = limit }

@@ -93,6 +93,28 @@ test "no value has a much wider gap than the one that's reported" (seed: Int) {
   }
 }
 
+test "a limit is disputed once by each expert who can break it, and by nobody else" (
+  seed: Int,
+  temper: Temper,
+) {
+  var rng = random.new(seed)
+  experts = random_experts(edit rng, temper)
+  disputes = Panel.new(experts).disputed_limits()
+  for other in experts {
+    own = fit(other.statements)
+    for owner in experts {
+      found = disputes.filter(
+        dispute => dispute.name == owner.name and dispute.doubter.name == other.name
+      )
+      goes_under = owner.statements.any(said => said is :at_least(limit) and own.draw(0.0) < limit)
+      goes_over = owner.statements.any(said => said is :at_most(limit) and own.draw(1.0) > limit)
+      expect found.count(dispute => dispute.limit is :at_least(_)) == Int(goes_under)
+      expect found.count(dispute => dispute.limit is :at_most(_)) == Int(goes_over)
+      expect found.all(dispute => owner.statements.has(dispute.limit))
+    }
+  }
+}
+
 test "a pool breaks only the limits that are reported as disputed" (seed: Int, temper: Temper) {
   var rng = random.new(seed)
   experts = random_experts(edit rng, temper)
