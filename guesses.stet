@@ -8,6 +8,7 @@ import ./src/curve { Curve }
 import ./src/disagreement
 import ./src/expert { Estimate, fit_estimates, is_estimate_of, pool_of }
 import ./src/fitting { fit_curve, honors }
+import ./src/meaning { can_all_be_true }
 import ./src/numbers
 import ./src/pool { Pool }
 import ./src/refusal
@@ -49,6 +50,10 @@ pub fn fit(statements: [Statement]) -> Distribution fails Refusal {
   claim if fails :conflict(first, second) { refusal.is_conflicting_pair(statements, first, second) }
   claim if fails :conflict(first, second) {
     refusal.no_conflict_before(statements, first.index, second.index)
+  }
+
+  claim if fails :conflict(first, second) {
+    not can_all_be_true([first.statement, second.statement])
   }
 
   fitted = fit_curve(statements)

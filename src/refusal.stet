@@ -1,4 +1,8 @@
 // Finds the statements that are to blame when some can't be fitted.
+
+part proofs/refusal
+
+import ./meaning { Scenario, are_true, can_all_be_true, is_distribution, is_true }
 import ./site { has_room, sites_of }
 import ./statement { Statement }
 
@@ -54,6 +58,10 @@ pub fn check_consistent(statements: [Statement]) fails Refusal {
     no_conflict_before(statements, first.index, second.index)
   }
 
+  claim if fails :conflict(first, second) {
+    not can_all_be_true([first.statement, second.statement])
+  }
+
   check_pairs(statements)
   if not has_room(sites_of(statements)) { fail :group_conflict(group_to_blame(statements)) }
 }
@@ -67,6 +75,7 @@ fn check_pairs(statements: [Statement]) fails Refusal {
   for later in 0..statements.size {
     for earlier in 0..later {
       if statements[earlier].contradicts(statements[later]) {
+        proof contradiction_is_real(statements[earlier], statements[later])
         fail :conflict(cite(statements, earlier), cite(statements, later))
       }
     }
