@@ -6,7 +6,7 @@ import ./numbers { Finite, Uniform, rarest }
 import ./refusal { Refusal, check_consistent }
 import ./site { chance_from_steps, sites_of }
 import ./spline { Styles, arcs_through }
-import ./statement { Limits, Statement }
+import ./statement { Limits, Statement, agree_in_pairs }
 
 pub fn fit_curve(statements: [Statement]) -> Curve fails Refusal {
   claim if succeeds {
@@ -34,6 +34,8 @@ pub fn honors(fitted: Curve, statement: Statement) -> Bool {
 }
 
 fn build_curve(statements: [Statement]) -> Curve fails Refusal {
+  proved require agree_in_pairs(statements)
+
   sites = sites_of(statements)
   slots = lay_out(sites)
   total = smooth_total(sites)

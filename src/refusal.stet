@@ -4,7 +4,7 @@ part proofs/refusal
 
 import ./meaning { Scenario, are_true, can_all_be_true, is_distribution, is_true }
 import ./site { has_room, sites_of }
-import ./statement { Statement }
+import ./statement { Statement, agree_in_pairs }
 
 // A statement, and its index in the caller's list.
 pub data Cited { index: Int, statement: Statement }
@@ -68,6 +68,8 @@ pub fn check_consistent(statements: [Statement]) fails Refusal {
 
 // Fails for the first invalid statement, or else for the first one that contradicts an earlier one.
 fn check_pairs(statements: [Statement]) fails Refusal {
+  claim if succeeds { agree_in_pairs(statements) }
+
   if statements.find_where(statement => not statement.is_valid()) is some(index) {
     fail :invalid(cite(statements, index))
   }
@@ -84,13 +86,21 @@ fn check_pairs(statements: [Statement]) fails Refusal {
 
 // Drops each statement that the contradiction can do without, starting from the last.
 fn group_to_blame(statements: [Statement]) -> List<Cited> {
+  proved require agree_in_pairs(statements)
+
   var group = List.filled_by(statements.size, index => cite(statements, index))
   for index in reverse 0..statements.size {
+    invariant every cited in group { is_cited_from(cited, statements) }
+
     dropped = group.remove(index)
     if has_room(sites_of(group.map(cited => cited.statement))) { group.insert(index, dropped) }
   }
 
   group
+}
+
+pub spec fn is_cited_from(cited: Cited, statements: [Statement]) -> Bool {
+  0 <= cited.index < statements.size and identical(cited.statement, statements[cited.index])
 }
 
 pub spec fn has_conflicting_pair(statements: [Statement]) -> Bool {
@@ -101,9 +111,9 @@ pub spec fn has_conflicting_pair(statements: [Statement]) -> Bool {
 
 // Whether these are two of the statements, in order, and contradict each other.
 pub spec fn is_conflicting_pair(statements: [Statement], first: Cited, second: Cited) -> Bool {
-  0 <= first.index < second.index < statements.size
-    and identical(first.statement, statements[first.index])
-    and identical(second.statement, statements[second.index])
+  is_cited_from(first, statements)
+    and is_cited_from(second, statements)
+    and first.index < second.index
     and first.statement.contradicts(second.statement)
 }
 

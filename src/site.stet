@@ -1,51 +1,158 @@
 // Gathers what the statements say about each value, and decides whether it all fits in 100%.
-import ./statement { Statement, tightest_limits }
+
+part proofs/site
+
+import ./numbers { Finite }
+import ./statement { Limits, Statement, agree_in_pairs, tightest_limits }
 
 // Chances here are whole numbers of a Chance's smallest step, and this many make certainty.
 pub const whole = 1_000_000_000_000_000
+
+pub type Steps = Int where 0 <= it <= whole
 
 // Returns the nearest float, which is what the same digits give as an F64 literal.
 pub fn chance_from_steps(steps: Int) -> F64 { F64(steps) / F64(whole) }
 
 // The lowest and highest percentiles that are stated for one value. A lower limit counts as the
 // percentile at 0, and an upper limit as the one at `whole`.
-pub data Ranks { first: Int, last: Int }
+pub data Ranks { first: Steps, last: Steps } where first <= last
 
 pub fn Ranks.starts_at_percentile(self) -> Bool { 0 < @first < whole }
 
 // A value that the statements mention.
-pub data Site { value: F64, ranks: Ranks? = none, stated_mass: Int? = none }
+pub data Site { value: Finite, ranks: Ranks? = none, stated_mass: Steps? = none }
 
 // The chance of exactly this value. Unless it's stated, it's the least that the ranks allow.
-pub fn Site.mass(self) -> Int {
+pub fn Site.mass(self) -> Steps {
   @stated_mass else @ranks.map(ranks => ranks.last - ranks.first) else 0
 }
 
-fn Site.add_rank(edit self, rank: Int) {
+fn Site.add_rank(edit self, rank: Steps) {
   ranks = @ranks else Ranks { first: rank, last: rank }
   @ranks = Ranks { first: min(ranks.first, rank), last: max(ranks.last, rank) }
 }
 
-// Returns the sites in rising order. No two of the statements may contradict each other.
-pub fn sites_of(statements: [Statement]) -> List<Site> {
-  limits = tightest_limits(statements)
-  var sites = List<Site>()
-  for statement in statements.sorted_by(statement => statement.value() else 0.0) {
-    value = statement.value() else continue
-    if sites.last()?.value != value { sites.push(Site { value }) }
+fn Site.record(edit self, statement: Statement, limits: Limits) {
+  match statement {
+    :percentile(chance, _) => @add_rank(chance.units)
+    :exactly(chance, _) => @stated_mass = chance.units
+    :at_least(limit) => if limit == limits.low { @add_rank(0) }
+    :at_most(limit) => if limit == limits.high { @add_rank(whole) }
+    :lower_tail(_) | :upper_tail(_) => {}
+  }
+}
 
-    edit site = sites[sites.size - 1]
-    match statement {
-      :percentile(chance, _) => site.add_rank(chance.units)
-      :exactly(chance, _) => site.stated_mass = chance.units
-      :at_least(_) => if value == limits.low { site.add_rank(0) }
-      :at_most(_) => if value == limits.high { site.add_rank(whole) }
-      :lower_tail(_) | :upper_tail(_) => {}
+pub fn Site.matters(self) -> Bool { @ranks is not none or @mass() > 0 }
+
+// Returns the sites in rising order. They say all that the statements do, and nothing more.
+pub fn sites_of(statements: [Statement]) -> List<Site> {
+  proved require agree_in_pairs(statements)
+  claim are_sites_of(result, statements)
+
+  limits = tightest_limits(statements)
+  sorted = statements.sorted_by(sort_key)
+  var sites = gather(sorted, limits)
+  spec gathered = sites
+  sites.retain(site => site.matters())
+  proof kept_sites_suffice(statements, limits, sorted, gathered, sites)
+  sites
+}
+
+fn sort_key(statement: Statement) -> F64 { statement.value() else 0.0 }
+
+fn gather(sorted: [Statement], limits: Limits) -> List<Site> {
+  proved require agree_in_pairs(sorted)
+  proved require every j in 0..sorted.size {
+    every i in 0..j { sort_key(sorted[i]) <= sort_key(sorted[j]) }
+  }
+
+  claim values_rise(result)
+  claim every site in result { is_stated(site, sorted) }
+  claim every said in sorted { is_gathered(said, result, limits) }
+
+  var sites = List<Site>()
+  for done, statement in sorted {
+    invariant values_rise(sites)
+    invariant every site in sites { is_stated(site, sorted) }
+    invariant every i in 0..done { is_gathered(sorted[i], sites, limits) }
+    invariant every i in done..sorted.size {
+      sites.size == 0 or sites[sites.size - 1].value <= sort_key(sorted[i])
+    }
+
+    value = statement.value() else continue
+    spec before = sites
+    if sites.last()?.value != value { sites.push(Site { value }) }
+    spec site = sites[sites.size - 1]
+    prove is_stated(site, sorted)
+    prove values_rise(sites)
+    sites[sites.size - 1].record(statement, limits)
+    prove identical(sites[sites.size - 1], recorded(site, statement, limits))
+    proof recording_is_faithful(site, sorted, done, limits)
+    prove every i in 0..done { is_gathered(sorted[i], sites, limits) } by {
+      stays_gathered(sorted[i], before, sites, limits)
     }
   }
 
-  sites.retain(site => site.ranks is not none or site.mass() > 0)
   sites
+}
+
+pub spec fn are_sites_of(sites: [Site], statements: [Statement]) -> Bool {
+  values_rise(sites)
+    and (every site in sites { is_stated(site, statements) and site.matters() })
+    and every said in statements { is_covered(said, sites) }
+}
+
+pub spec fn values_rise(sites: [Site]) -> Bool {
+  every j in 0..sites.size {
+    every i in 0..j { sites[i].value < sites[j].value }
+  }
+}
+
+// Whether everything about the site comes from one of the statements.
+pub spec fn is_stated(site: Site, statements: [Statement]) -> Bool {
+  if site.ranks is some(ranks) {
+    if not statements.any(said => gives_rank(said, site.value, ranks.first)) { return false }
+    if not statements.any(said => gives_rank(said, site.value, ranks.last)) { return false }
+  }
+
+  mass = site.stated_mass else return true
+  statements.any(said => gives_mass(said, site.value, mass))
+}
+
+pub spec fn gives_rank(said: Statement, value: F64, rank: Int) -> Bool {
+  match said {
+    :percentile(chance, at) => at == value and rank == chance.units
+    :at_least(limit) => limit == value and rank == 0
+    :at_most(limit) => limit == value and rank == whole
+    else => false
+  }
+}
+
+pub spec fn gives_mass(said: Statement, value: F64, mass: Int) -> Bool {
+  said is :exactly(chance, at) and at == value and mass == chance.units
+}
+
+// Whether the sites say what the statement does, apart from a tail's style.
+pub spec fn is_covered(said: Statement, sites: [Site]) -> Bool {
+  match said {
+    :lower_tail(_) | :upper_tail(_) => true
+    :exactly(chance, value) if chance == 0 => every site in sites {
+      site.value != value or site.stated_mass == 0
+    }
+    else => any site in sites { covers(site, said) }
+  }
+}
+
+pub spec fn covers(site: Site, said: Statement) -> Bool {
+  match said {
+    :percentile(chance, value) => site.value == value
+      and site.ranks is some(ranks)
+      and ranks.first <= chance.units <= ranks.last
+    :exactly(chance, value) => site.value == value and site.stated_mass == chance.units
+    :at_least(limit) => site.value >= limit and site.ranks?.first == 0
+    :at_most(limit) => site.value <= limit and site.ranks?.last == whole
+    :lower_tail(_) | :upper_tail(_) => false
+  }
 }
 
 // Whether some distribution agrees with all of the sites. It gives each as little chance as it can,

@@ -55,6 +55,13 @@ pub fn Statement.contradicts(self, other: Statement) -> Bool {
   rules_out(self, other) or rules_out(other, self)
 }
 
+// Whether each statement is valid, and no two contradict each other.
+pub spec fn agree_in_pairs(statements: [Statement]) -> Bool {
+  (every said in statements { said.is_valid() }) and every a in statements {
+    every b in statements { not a.contradicts(b) }
+  }
+}
+
 // Covers each kind of pair in one order only.
 fn rules_out(a: Statement, b: Statement) -> Bool {
   require a.is_valid(), b.is_valid()

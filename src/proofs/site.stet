@@ -1,0 +1,68 @@
+part of site
+
+spec fn needs_site(said: Statement, limits: Limits) -> Bool {
+  match said {
+    :percentile(_, _) | :exactly(_, _) => true
+    :at_least(limit) => limit == limits.low
+    :at_most(limit) => limit == limits.high
+    :lower_tail(_) | :upper_tail(_) => false
+  }
+}
+
+spec fn is_own_site(site: Site, said: Statement) -> Bool {
+  said.value() == site.value and covers(site, said)
+}
+
+spec fn is_gathered(said: Statement, sites: [Site], limits: Limits) -> Bool {
+  not needs_site(said, limits) or any site in sites { is_own_site(site, said) }
+}
+
+fn recorded(site: Site, said: Statement, limits: Limits) -> Site {
+  var after = site
+  after.record(said, limits)
+  after
+}
+
+proof fn recording_is_faithful(site: Site, statements: [Statement], at: Int, limits: Limits) {
+  require 0 <= at < statements.size, agree_in_pairs(statements)
+  require is_stated(site, statements), statements[at].value() == site.value
+
+  spec after = recorded(site, statements[at], limits)
+  claim is_stated(after, statements)
+  claim if needs_site(statements[at], limits) { is_own_site(after, statements[at]) }
+  claim every said in statements {
+    if is_own_site(site, said) { is_own_site(after, said) }
+  }
+}
+
+proof fn stays_gathered(said: Statement, before: [Site], after: [Site], limits: Limits) {
+  require is_gathered(said, before, limits), before.size <= after.size
+  require every i in 0..before.size {
+    if is_own_site(before[i], said) { is_own_site(after[i], said) }
+  }
+
+  claim is_gathered(said, after, limits)
+}
+
+proof fn kept_sites_suffice(
+  statements: [Statement],
+  limits: Limits,
+  sorted: [Statement],
+  gathered: [Site],
+  sites: [Site],
+) {
+  require agree_in_pairs(statements), identical(limits, tightest_limits(statements))
+  require is_permutation(sorted, statements)
+  require values_rise(gathered), every site in gathered { is_stated(site, sorted) }
+  require every said in sorted { is_gathered(said, gathered, limits) }
+  require identical(sites, gathered.filter(site => site.matters()))
+
+  claim are_sites_of(sites, statements)
+
+  prove values_rise(sites)
+  prove every site in gathered { is_stated(site, statements) }
+  prove every site in sites { is_stated(site, statements) and site.matters() }
+  prove every said in statements { is_gathered(said, gathered, limits) }
+  prove every said in statements { is_covered(said, gathered) }
+  prove every said in statements { is_covered(said, sites) }
+}
