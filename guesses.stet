@@ -56,6 +56,8 @@ pub fn fit(statements: [Statement]) -> Distribution fails Refusal {
     not can_all_be_true([first.statement, second.statement])
   }
 
+  claim if fails :group_conflict(group) { refusal.is_impossible_group(group, statements) }
+
   fitted = fit_curve(statements)
   prove every said in statements {
     every uniform: Uniform { allows(said, uniform, fitted.draw(uniform)) }

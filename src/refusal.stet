@@ -3,6 +3,7 @@
 part proofs/refusal
 
 import ./meaning { Scenario, are_true, can_all_be_true, is_distribution, is_true }
+import ./proofs/room
 import ./site { has_room, sites_of }
 import ./statement { Statement, agree_in_pairs }
 
@@ -62,8 +63,19 @@ pub fn check_consistent(statements: [Statement]) fails Refusal {
     not can_all_be_true([first.statement, second.statement])
   }
 
+  claim if fails :group_conflict(group) { is_impossible_group(group, statements) }
+
   check_pairs(statements)
-  if not has_room(sites_of(statements)) { fail :group_conflict(group_to_blame(statements)) }
+  if not fit_together(statements) { fail :group_conflict(group_to_blame(statements)) }
+}
+
+fn fit_together(statements: [Statement]) -> Bool {
+  proved require agree_in_pairs(statements)
+  claim if can_all_be_true(statements) { result }
+
+  sites = sites_of(statements)
+  proof room.truth_needs_room(sites, statements)
+  has_room(sites)
 }
 
 // Fails for the first invalid statement, or else for the first one that contradicts an earlier one.
@@ -87,13 +99,20 @@ fn check_pairs(statements: [Statement]) fails Refusal {
 // Drops each statement that the contradiction can do without, starting from the last.
 fn group_to_blame(statements: [Statement]) -> List<Cited> {
   proved require agree_in_pairs(statements)
+  proved require not can_all_be_true(statements)
+  claim is_impossible_group(result, statements)
 
   var group = List.filled_by(statements.size, index => cite(statements, index))
+  prove identical(group.map(cited => cited.statement), statements)
   for index in reverse 0..statements.size {
-    invariant every cited in group { is_cited_from(cited, statements) }
+    invariant is_impossible_group(group, statements)
 
+    spec before = group
     dropped = group.remove(index)
-    if has_room(sites_of(group.map(cited => cited.statement))) { group.insert(index, dropped) }
+    if fit_together(group.map(cited => cited.statement)) {
+      group.insert(index, dropped)
+      prove identical(group, before)
+    }
   }
 
   group
@@ -126,4 +145,11 @@ pub spec fn no_conflict_before(statements: [Statement], first: Int, second: Int)
       }
     }
   }
+}
+
+// Whether these are some of the statements, in order, and no distribution makes them all true.
+pub spec fn is_impossible_group(group: [Cited], statements: [Statement]) -> Bool {
+  (every cited in group { is_cited_from(cited, statements) })
+    and (every i in 1..group.size { group[i - 1].index < group[i].index })
+    and not can_all_be_true(group.map(cited => cited.statement))
 }

@@ -67,13 +67,13 @@ fn gather(sorted: [Statement], limits: Limits) -> List<Site> {
   }
 
   claim values_rise(result)
-  claim every site in result { is_stated(site, sorted) }
+  claim every site in result { is_stated(site, sorted) and has_no_other_limit(site, limits) }
   claim every said in sorted { is_gathered(said, result, limits) }
 
   var sites = List<Site>()
   for done, statement in sorted {
     invariant values_rise(sites)
-    invariant every site in sites { is_stated(site, sorted) }
+    invariant every site in sites { is_stated(site, sorted) and has_no_other_limit(site, limits) }
     invariant every i in 0..done { is_gathered(sorted[i], sites, limits) }
     invariant every i in done..sorted.size {
       sites.size == 0 or sites[sites.size - 1].value <= sort_key(sorted[i])
@@ -98,6 +98,7 @@ fn gather(sorted: [Statement], limits: Limits) -> List<Site> {
 
 pub spec fn are_sites_of(sites: [Site], statements: [Statement]) -> Bool {
   values_rise(sites)
+    and limits_are_outermost(sites)
     and (every site in sites { is_stated(site, statements) and site.matters() })
     and every said in statements { is_covered(said, sites) }
 }
@@ -158,8 +159,13 @@ pub spec fn covers(site: Site, said: Statement) -> Bool {
 // Whether some distribution agrees with all of the sites. It gives each as little chance as it can,
 // from the lowest up, and sees whether that overshoots a percentile or 100%.
 pub fn has_room(sites: [Site]) -> Bool {
+  claim result == all_fit(sites)
+
   var used = 0
-  for site in sites {
+  for done, site in sites {
+    invariant used == used_by(sites, done)
+    invariant every i in 0..done { fits_at(sites, i) }
+
     if site.ranks is some(ranks) {
       if ranks.last - ranks.first > site.mass() { return false }
 
@@ -172,4 +178,32 @@ pub fn has_room(sites: [Site]) -> Bool {
   }
 
   true
+}
+
+// The least chance that the first few sites can take, along with the gaps below them.
+pub spec fn used_by(sites: [Site], count: Int) -> Int {
+  claim result >= 0
+
+  if not (0 < count <= sites.size) { return 0 }
+  site = sites[count - 1]
+  max(used_by(sites, count - 1) + site.mass(), site.ranks?.last else 0)
+}
+
+pub spec fn all_fit(sites: [Site]) -> Bool {
+  every i in 0..sites.size { fits_at(sites, i) }
+}
+
+pub spec fn fits_at(sites: [Site], i: Int) -> Bool {
+  site = sites.get(i) else return true
+  if used_by(sites, i + 1) > whole { return false }
+  ranks = site.ranks else return true
+  ranks.last - ranks.first <= site.mass()
+    and (not ranks.starts_at_percentile() or used_by(sites, i) < ranks.first)
+}
+
+pub spec fn limits_are_outermost(sites: [Site]) -> Bool {
+  every i in 0..sites.size {
+    (sites[i].ranks?.first != 0 or i == 0)
+      and (sites[i].ranks?.last != whole or i == sites.size - 1)
+  }
 }

@@ -9,6 +9,11 @@ spec fn needs_site(said: Statement, limits: Limits) -> Bool {
   }
 }
 
+spec fn has_no_other_limit(site: Site, limits: Limits) -> Bool {
+  (site.ranks?.first != 0 or site.value == limits.low)
+    and (site.ranks?.last != whole or site.value == limits.high)
+}
+
 spec fn is_own_site(site: Site, said: Statement) -> Bool {
   said.value() == site.value and covers(site, said)
 }
@@ -53,7 +58,8 @@ proof fn kept_sites_suffice(
 ) {
   require agree_in_pairs(statements), identical(limits, tightest_limits(statements))
   require is_permutation(sorted, statements)
-  require values_rise(gathered), every site in gathered { is_stated(site, sorted) }
+  require values_rise(gathered),
+    every site in gathered { is_stated(site, sorted) and has_no_other_limit(site, limits) }
   require every said in sorted { is_gathered(said, gathered, limits) }
   require identical(sites, gathered.filter(site => site.matters()))
 
@@ -65,4 +71,24 @@ proof fn kept_sites_suffice(
   prove every said in statements { is_gathered(said, gathered, limits) }
   prove every said in statements { is_covered(said, gathered) }
   prove every said in statements { is_covered(said, sites) }
+  prove every i in 1..sites.size { sites[i].ranks?.first != 0 } by {
+    no_limit_between(sites[i - 1], sites[i], statements, limits)
+  }
+
+  prove every i in 0..sites.size - 1 { sites[i].ranks?.last != whole } by {
+    no_limit_between(sites[i], sites[i + 1], statements, limits)
+  }
+}
+
+proof fn no_limit_between(lower: Site, upper: Site, statements: [Statement], limits: Limits) {
+  require identical(limits, tightest_limits(statements))
+  require has_no_other_limit(lower, limits), has_no_other_limit(upper, limits)
+  require agree_in_pairs(statements), lower.value < upper.value
+  require is_stated(lower, statements),
+    is_stated(upper, statements),
+    lower.matters(),
+    upper.matters()
+
+  claim upper.ranks?.first != 0
+  claim lower.ranks?.last != whole
 }
