@@ -42,6 +42,12 @@ pub fn fit(statements: [Statement]) -> Distribution fails Refusal {
     }
   }
 
+  // Valid statements are refused as contradictory exactly when no distribution makes them true.
+  claim (fails :invalid(_)) == statements.any(said => not said.is_valid())
+  claim if statements.all(said => said.is_valid()) {
+    ((fails :conflict(_, _)) or (fails :group_conflict(_))) == (not can_all_be_true(statements))
+  }
+
   // Valid statements are refused for a pair exactly when some pair conflicts, and it names one.
   claim if statements.all(said => said.is_valid()) {
     (fails :conflict(_, _)) == refusal.has_conflicting_pair(statements)

@@ -50,6 +50,11 @@ fn cite(statements: [Statement], index: Int) -> Cited {
 
 // Fails unless some distribution makes all of the statements true.
 pub fn check_consistent(statements: [Statement]) fails Refusal {
+  claim (fails :invalid(_)) == statements.any(said => not said.is_valid())
+  claim if statements.all(said => said.is_valid()) {
+    ((fails :conflict(_, _)) or (fails :group_conflict(_))) == (not can_all_be_true(statements))
+  }
+
   claim if statements.all(statement => statement.is_valid()) {
     (fails :conflict(_, _)) == has_conflicting_pair(statements)
   }
@@ -71,10 +76,11 @@ pub fn check_consistent(statements: [Statement]) fails Refusal {
 
 fn fit_together(statements: [Statement]) -> Bool {
   proved require agree_in_pairs(statements)
-  claim if can_all_be_true(statements) { result }
+  claim result == can_all_be_true(statements)
 
   sites = sites_of(statements)
   proof room.truth_needs_room(sites, statements)
+  proof room.room_gives_truth(sites, statements)
   has_room(sites)
 }
 

@@ -47,6 +47,7 @@ pub fn Site.matters(self) -> Bool { @ranks is not none or @mass() > 0 }
 // Returns the sites in rising order. They say all that the statements do, and nothing more.
 pub fn sites_of(statements: [Statement]) -> List<Site> {
   proved require agree_in_pairs(statements)
+  claim never panics
   claim are_sites_of(result, statements)
 
   limits = tightest_limits(statements)

@@ -4,9 +4,10 @@ import ../meaning {
   is_distribution, is_first_to_reach, is_sound, is_true,
 }
 import ../site {
-  Site, all_fit, are_sites_of, fits_at, gives_mass, gives_rank, is_stated, used_by, whole,
+  Site, all_fit, are_sites_of, covers, is_covered, values_rise, sites_of, fits_at, gives_mass,
+  gives_rank, is_stated, used_by, whole,
 }
-import ../statement { Statement, agree_in_pairs }
+import ../statement { Statement, TailStyle, agree_in_pairs }
 
 pub proof fn truth_needs_room(sites: [Site], statements: [Statement]) {
   require agree_in_pairs(statements), are_sites_of(sites, statements)
@@ -77,4 +78,136 @@ proof fn stated_rank_is_true(value: F64, rank: Int, statements: [Statement], sce
     prove is_true(source, scenario)
     chances_rise(scenario.lumps, value, source.value() else 0.0)
   }
+}
+
+pub proof fn room_gives_truth(sites: [Site], statements: [Statement]) {
+  require agree_in_pairs(statements), are_sites_of(sites, statements)
+
+  claim if all_fit(sites) { can_all_be_true(statements) }
+
+  if all_fit(sites) {
+    scenario = Scenario {
+      lumps: example(sites),
+      lower_tail: style_in(statements.first_where(said => said is :lower_tail(_))),
+      upper_tail: style_in(statements.first_where(said => said is :upper_tail(_))),
+    }
+
+    example_is_a_distribution(sites)
+    prove every said in statements { is_true(said, scenario) } by {
+      if said.value() is some(value) { example_makes_true(sites, scenario, said, value) }
+    }
+
+    prove are_true(statements, scenario)
+  }
+}
+
+spec fn style_in(said: Statement?) -> TailStyle {
+  if said is some(:lower_tail(style) | :upper_tail(style)) { style } else { :medium }
+}
+
+// The distribution that puts each bit of chance as high as it can go.
+spec fn example(sites: [Site]) -> [Lump] {
+  rest = Lump { value: F64.infinity(), exactly: 0, just_below: whole - used_by(sites, sites.size) }
+  first_lumps(sites, sites.size) + [rest]
+}
+
+spec fn first_lumps(sites: [Site], count: Int) -> [Lump] {
+  claim is_sound(result)
+  claim chance_up_to(result, F64.infinity()) == used_by(sites, count)
+
+  if not (0 < count <= sites.size) { return [] }
+  last = sites[count - 1]
+  just_below = used_by(sites, count) - used_by(sites, count - 1) - last.mass()
+  first_lumps(sites, count - 1) + [Lump { value: last.value, exactly: last.mass(), just_below }]
+}
+
+proof fn example_is_a_distribution(sites: [Site]) {
+  require all_fit(sites)
+
+  claim is_distribution(example(sites))
+
+  prove sites.size == 0 or fits_at(sites, sites.size - 1)
+}
+
+// How many of the sites are at or below the value.
+spec fn count_up_to(sites: [Site], value: F64) -> Int {
+  sites.find_where(site => site.value > value) else sites.size
+}
+
+proof fn chances_of_first_lumps(sites: [Site], count: Int, value: F64, passed: Int) {
+  require values_rise(sites), 0 <= count <= sites.size, 0 <= passed <= sites.size
+  require passed == 0 or sites[passed - 1].value <= value
+  require passed == sites.size or value < sites[passed].value
+  decreases count
+
+  claim chance_up_to(first_lumps(sites, count), value) == used_by(sites, min(passed, count))
+  claim chance_at(first_lumps(sites, count), value)
+    == if 0 < passed <= count and sites[passed - 1].value == value {
+      sites[passed - 1].mass()
+    } else {
+      0
+    }
+
+  if count > 0 { chances_of_first_lumps(sites, count - 1, value, passed) }
+}
+
+proof fn chances_of_example(sites: [Site], value: F64, passed: Int) {
+  require values_rise(sites), 0 <= passed <= sites.size, value < F64.infinity()
+  require passed == 0 or sites[passed - 1].value <= value
+  require passed == sites.size or value < sites[passed].value
+
+  claim chance_up_to(example(sites), value) == used_by(sites, passed)
+  claim chance_at(example(sites), value)
+    == if passed > 0 and sites[passed - 1].value == value { sites[passed - 1].mass() } else { 0 }
+
+  chances_of_first_lumps(sites, sites.size, value, passed)
+}
+
+proof fn use_rises(sites: [Site], fewer: Int, more: Int) {
+  require 0 <= fewer <= more <= sites.size
+  decreases more
+
+  claim used_by(sites, fewer) <= used_by(sites, more)
+
+  if fewer < more { use_rises(sites, fewer, more - 1) }
+}
+
+proof fn example_makes_true(sites: [Site], scenario: Scenario, said: Statement, value: F64) {
+  require values_rise(sites),
+    site.limits_are_outermost(sites),
+    all_fit(sites),
+    identical(scenario.lumps, example(sites))
+  require said.is_valid(), is_covered(said, sites), identical(said.value(), some(value))
+
+  claim is_true(said, scenario)
+
+  chances_of_example(sites, value, count_up_to(sites, value))
+  if sites.find_where(own => covers(own, said)) is some(i) {
+    prove fits_at(sites, i)
+    if said is :percentile(chance, _) {
+      chances_of_example(sites, value, i + 1)
+      prove used_by(sites, i) < chance.units
+      prove every smaller: F64 {
+        if smaller < value { chance_up_to(scenario.lumps, smaller) < chance.units }
+      } by {
+        chances_of_example(sites, smaller, count_up_to(sites, smaller))
+        use_rises(sites, count_up_to(sites, smaller), i)
+      }
+    }
+  }
+}
+
+// The rule for pairs misses no contradiction.
+pub proof fn agreeing_pair_is_possible(a: Statement, b: Statement) {
+  require a.is_valid(), b.is_valid(), not a.contradicts(b)
+
+  claim can_all_be_true([a, b])
+
+  sites = sites_of([a, b])
+  prove every own in sites { a.value() == own.value or b.value() == own.value }
+  if sites.size > 2 { prove sites[0].value < sites[1].value < sites[2].value }
+  prove sites.size <= 2
+  prove fits_at(sites, 0)
+  prove fits_at(sites, 1)
+  room_gives_truth(sites, [a, b])
 }
