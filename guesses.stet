@@ -58,11 +58,10 @@ pub fn fit(statements: [Statement]) -> Distribution fails Refusal {
     refusal.no_conflict_before(statements, first.index, second.index)
   }
 
-  claim if fails :conflict(first, second) {
-    not can_all_be_true([first.statement, second.statement])
-  }
-
   claim if fails :group_conflict(group) { refusal.is_impossible_group(group, statements) }
+  claim if fails :group_conflict(group) {
+    every i in 0..group.size { refusal.is_needed(group, i) }
+  }
 
   fitted = fit_curve(statements)
   prove every said in statements {

@@ -57,6 +57,21 @@ pub spec fn can_all_be_true(statements: [Statement]) -> Bool {
   any scenario: Scenario { are_true(statements, scenario) }
 }
 
+pub spec fn conflict(a: Statement, b: Statement) -> Bool {
+  opaque
+  not can_all_be_true([a, b])
+}
+
+pub proof fn fewer_can_be_true(statements: [Statement], dropped: Int) {
+  require can_all_be_true(statements), 0 <= dropped < statements.size
+
+  claim can_all_be_true(statements.without(dropped))
+
+  prove every scenario: Scenario {
+    if are_true(statements, scenario) { are_true(statements.without(dropped), scenario) }
+  }
+}
+
 pub proof fn chances_rise(lumps: [Lump], a: F64, b: F64) {
   require is_sound(lumps)
   decreases lumps.size

@@ -2,7 +2,7 @@
 
 part proofs/refusal
 
-import ./meaning { Scenario, are_true, can_all_be_true, is_distribution, is_true }
+import ./meaning { Scenario, are_true, can_all_be_true, conflict, is_distribution, is_true }
 import ./proofs/room
 import ./site { has_room, sites_of }
 import ./statement { Statement, agree_in_pairs }
@@ -64,11 +64,10 @@ pub fn check_consistent(statements: [Statement]) fails Refusal {
     no_conflict_before(statements, first.index, second.index)
   }
 
-  claim if fails :conflict(first, second) {
-    not can_all_be_true([first.statement, second.statement])
-  }
-
   claim if fails :group_conflict(group) { is_impossible_group(group, statements) }
+  claim if fails :group_conflict(group) {
+    every i in 0..group.size { is_needed(group, i) }
+  }
 
   check_pairs(statements)
   if not fit_together(statements) { fail :group_conflict(group_to_blame(statements)) }
@@ -94,8 +93,8 @@ fn check_pairs(statements: [Statement]) fails Refusal {
 
   for later in 0..statements.size {
     for earlier in 0..later {
+      proof rule_for_pairs_is_exact(statements[earlier], statements[later])
       if statements[earlier].contradicts(statements[later]) {
-        proof contradiction_is_real(statements[earlier], statements[later])
         fail :conflict(cite(statements, earlier), cite(statements, later))
       }
     }
@@ -107,14 +106,21 @@ fn group_to_blame(statements: [Statement]) -> List<Cited> {
   proved require agree_in_pairs(statements)
   proved require not can_all_be_true(statements)
   claim is_impossible_group(result, statements)
+  claim every i in 0..result.size { is_needed(result, i) }
 
   var group = List.filled_by(statements.size, index => cite(statements, index))
   prove identical(group.map(cited => cited.statement), statements)
   for index in reverse 0..statements.size {
     invariant is_impossible_group(group, statements)
+    invariant every i in index..group.size { is_needed(group, i) }
 
     spec before = group
     dropped = group.remove(index)
+    prove identical(group, before.without(index))
+    prove every i in index..group.size { is_needed(group, i) } by {
+      stays_needed(before, index, i + 1)
+    }
+
     if fit_together(group.map(cited => cited.statement)) {
       group.insert(index, dropped)
       prove identical(group, before)
@@ -130,7 +136,7 @@ pub spec fn is_cited_from(cited: Cited, statements: [Statement]) -> Bool {
 
 pub spec fn has_conflicting_pair(statements: [Statement]) -> Bool {
   any later in 0..statements.size {
-    any earlier in 0..later { statements[earlier].contradicts(statements[later]) }
+    any earlier in 0..later { conflict(statements[earlier], statements[later]) }
   }
 }
 
@@ -139,7 +145,7 @@ pub spec fn is_conflicting_pair(statements: [Statement], first: Cited, second: C
   is_cited_from(first, statements)
     and is_cited_from(second, statements)
     and first.index < second.index
-    and first.statement.contradicts(second.statement)
+    and conflict(first.statement, second.statement)
 }
 
 // Whether every pair that ends before `second`, or ends there and starts before `first`, is fine.
@@ -147,7 +153,7 @@ pub spec fn no_conflict_before(statements: [Statement], first: Int, second: Int)
   every later in 0..statements.size {
     every earlier in 0..later {
       if later < second or (later == second and earlier < first) {
-        not statements[earlier].contradicts(statements[later])
+        not conflict(statements[earlier], statements[later])
       }
     }
   }
@@ -158,4 +164,9 @@ pub spec fn is_impossible_group(group: [Cited], statements: [Statement]) -> Bool
   (every cited in group { is_cited_from(cited, statements) })
     and (every i in 1..group.size { group[i - 1].index < group[i].index })
     and not can_all_be_true(group.map(cited => cited.statement))
+}
+
+// Whether the rest of the group can all be true without this member.
+pub spec fn is_needed(group: [Cited], member: Int) -> Bool {
+  0 <= member < group.size and can_all_be_true(group.without(member).map(cited => cited.statement))
 }
