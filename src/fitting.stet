@@ -2,6 +2,8 @@
 import ./arc { Arc, Bounds, Knot }
 import ./curve { Curve, Piece, Slope }
 import ./layout { Slot, lay_out, smooth_total }
+import ./meaning { can_all_be_true }
+import ./proofs/room
 import ./numbers { Finite, Uniform, rarest }
 import ./refusal { Refusal, check_consistent }
 import ./site { chance_from_steps, sites_of }
@@ -34,9 +36,10 @@ pub fn honors(fitted: Curve, statement: Statement) -> Bool {
 }
 
 fn build_curve(statements: [Statement]) -> Curve fails Refusal {
-  proved require agree_in_pairs(statements)
+  proved require agree_in_pairs(statements), can_all_be_true(statements)
 
   sites = sites_of(statements)
+  proof room.truth_needs_room(sites, statements)
   slots = lay_out(sites)
   total = smooth_total(sites)
   if total == 0 { return assemble(slots, none) }

@@ -1,42 +1,96 @@
 // Shares out the chance that exact values leave, which is the smooth part, among the gaps between
 // sites.
-import ./site { Site, whole }
+
+part proofs/layout
+
+import ./site { Site, all_fit, fits_at, limits_are_outermost, used_by, whole }
 
 // A site, and how much of the smooth part may lie below it.
 pub data Slot { site: Site, least: Int, most: Int }
 
-pub fn smooth_total(sites: [Site]) -> Int { whole - sites.sum(site => site.mass()) }
+pub fn smooth_total(sites: [Site]) -> Int {
+  proved require all_fit(sites)
+  claim result == left_over(sites) and 0 <= result <= whole
+
+  proof masses_fit(sites)
+  whole - sites.sum(site => site.mass())
+}
 
 // Returns a slot for each site. One that has ranks is settled, so its `least` equals its `most`.
 // The others may go anywhere in their range, as long as they stay in order. There has to be room
 // for the sites.
 pub fn lay_out(sites: [Site]) -> List<Slot> {
+  proved require all_fit(sites), limits_are_outermost(sites)
+  claim is_layout(result, sites)
+
   var slots = widest_slots(sites)
+  spec widest = slots
 
   // A percentile that falls on an exact value may lie anywhere within that value's chance. One such
   // site goes in the middle of its range. Several are staggered, or they could all land together.
-  loose = slots.count(slot => slot.site.ranks is not none and slot.least < slot.most)
+  loose = slots.count(slot => slot.is_loose())
   lowest = sites.find_where(site => site.ranks is not none)
   highest = sites.find_last_where(site => site.ranks is not none)
   var settled = 0
-  for i, edit slot in slots {
-    if slot.site.ranks is none or slot.least == slot.most { continue }
+  for i in 0..slots.size {
+    invariant slots.size == widest.size
+    invariant settled == widest[..i].count(slot => slot.is_loose())
+    invariant every k in i..slots.size { identical(slots[k], widest[k]) }
+    invariant is_narrowing(slots, widest)
+    invariant can_be_ordered(slots)
+    invariant every k in 0..i {
+      every later in i..slots.size {
+        if widest[later].is_loose() {
+          slots[k].least <= part_way(widest[later], settled, loose + 1)
+        }
+      }
+    }
+
+    if not slots[i].is_loose() { continue }
     settled += 1
-    slot.least += Int(i128(slot.most - slot.least) * settled / (loose + 1))
+    prove settled <= loose
+    var place = slots[i].part_way(settled, loose + 1)
+    prove every later in i..slots.size {
+      max(place, part_way(widest[later], settled - 1, loose + 1))
+        <= part_way(widest[later], settled, loose + 1)
+    } by {
+      part_way_rises(widest[i], widest[later], settled, loose + 1)
+    }
 
     // If all of them were rounded down to 0, they would set no scale.
-    if highest == i and lowest != i { slot.least = max(slot.least, 1) }
-    slot.most = slot.least
+    if highest == i and lowest != i { place = max(place, 1) }
+    slots[i].least = place
+    slots[i].most = place
   }
 
   keep_in_order(edit slots)
   slots
 }
 
+fn Slot.is_loose(self) -> Bool { @site.ranks is not none and @least < @most }
+
+fn Slot.part_way(self, steps: Int, out_of: Int) -> Int {
+  proved require 0 <= @least < @most <= whole, 0 <= steps < out_of
+  claim result == part_way(self, steps, out_of) and @least <= result < @most
+
+  @least + Int(i128(@most - @least) * steps / out_of)
+}
+
 fn widest_slots(sites: [Site]) -> List<Slot> {
+  proved require all_fit(sites), limits_are_outermost(sites)
+  claim is_layout(result, sites)
+
   var slots = List<Slot>(), mass_below = 0
   total = smooth_total(sites)
-  for site in sites {
+  for done, site in sites {
+    invariant slots.size == done and mass_below == mass_of_first(sites, done)
+    invariant every i in 0..done {
+      identical(slots[i].site, sites[i]) and slots[i].least == floor_at(sites, i)
+    }
+
+    invariant every i in 0..done - 1 { slots[i].most == ceiling_at(sites, i) }
+    invariant done == 0 or slots[done - 1].most == own_ceiling_at(sites, done - 1)
+
     var slot = Slot { site, least: 0, most: total }
     if site.ranks is some(ranks) {
       slot.least = max(ranks.last - mass_below - site.mass(), 0)
@@ -52,11 +106,85 @@ fn widest_slots(sites: [Site]) -> List<Slot> {
     mass_below += site.mass()
   }
 
+  prove every j in 0..sites.size {
+    every i in 0..=j { floor_at(sites, i) <= ceiling_at(sites, j) }
+  } by {
+    floors_are_under_ceilings(sites, i, j)
+  }
+
   keep_in_order(edit slots)
   slots
 }
 
 fn keep_in_order(edit slots: [Slot]) {
-  for i in 1..slots.size { slots[i].least = max(slots[i].least, slots[i - 1].least) }
-  for i in reverse 1..slots.size { slots[i - 1].most = min(slots[i - 1].most, slots[i].most) }
+  proved require can_be_ordered(slots)
+  claim is_narrowing(slots, old slots) and are_in_order(slots)
+
+  for i in 1..slots.size {
+    invariant is_narrowing(slots, old slots) and can_be_ordered(slots)
+    invariant every k in 0..min(i, slots.size) {
+      every j in 0..k { slots[j].least <= slots[k].least }
+    }
+
+    slots[i].least = max(slots[i].least, slots[i - 1].least)
+  }
+
+  for i in reverse 1..slots.size {
+    invariant is_narrowing(slots, old slots) and can_be_ordered(slots)
+    invariant every k in 0..slots.size {
+      every j in 0..k { slots[j].least <= slots[k].least }
+    }
+
+    invariant every k in 0..slots.size {
+      every j in max(i - 1, 0)..k { slots[j].most <= slots[k].most }
+    }
+
+    slots[i - 1].most = min(slots[i - 1].most, slots[i].most)
+  }
+}
+
+// Whether every percentile and limit is met, wherever each site goes in its slot.
+pub spec fn is_layout(slots: [Slot], sites: [Site]) -> Bool {
+  slots.size == sites.size and are_in_order(slots) and every i in 0..slots.size {
+    identical(slots[i].site, sites[i])
+      and floor_at(sites, i) <= slots[i].least <= slots[i].most <= ceiling_at(sites, i)
+  }
+}
+
+pub spec fn are_in_order(slots: [Slot]) -> Bool {
+  every j in 0..slots.size {
+    every i in 0..j {
+      slots[i].least <= slots[j].least and slots[i].most <= slots[j].most
+    }
+  }
+}
+
+pub spec fn mass_of_first(sites: [Site], count: Int) -> Int {
+  claim result >= 0
+
+  if not (0 < count <= sites.size) { return 0 }
+  mass_of_first(sites, count - 1) + sites[count - 1].mass()
+}
+
+pub spec fn left_over(sites: [Site]) -> Int { whole - mass_of_first(sites, sites.size) }
+
+// With less of the smooth part below it, the site would end before its last rank.
+pub spec fn floor_at(sites: [Site], i: Int) -> Int {
+  ranks = sites.get(i)?.ranks else return 0
+  max(ranks.last - mass_of_first(sites, i + 1), 0)
+}
+
+// With more, it would start after its first rank.
+pub spec fn own_ceiling_at(sites: [Site], i: Int) -> Int {
+  ranks = sites.get(i)?.ranks else return left_over(sites)
+  min(ranks.first - mass_of_first(sites, i), left_over(sites))
+}
+
+// Nor may it reach the next site's percentile.
+pub spec fn ceiling_at(sites: [Site], i: Int) -> Int {
+  if sites.get(i + 1)?.ranks is some(next) and next.starts_at_percentile() {
+    return min(own_ceiling_at(sites, i), next.first - mass_of_first(sites, i + 1) - 1)
+  }
+
+  own_ceiling_at(sites, i)
 }

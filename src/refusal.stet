@@ -50,6 +50,7 @@ fn cite(statements: [Statement], index: Int) -> Cited {
 
 // Fails unless some distribution makes all of the statements true.
 pub fn check_consistent(statements: [Statement]) fails Refusal {
+  claim if succeeds { agree_in_pairs(statements) and can_all_be_true(statements) }
   claim (fails :invalid(_)) == statements.any(said => not said.is_valid())
   claim if statements.all(said => said.is_valid()) {
     ((fails :conflict(_, _)) or (fails :group_conflict(_))) == (not can_all_be_true(statements))

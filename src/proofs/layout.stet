@@ -1,0 +1,88 @@
+part of layout
+
+spec fn can_be_ordered(slots: [Slot]) -> Bool {
+  every j in 0..slots.size {
+    every i in 0..=j { slots[i].least <= slots[j].most }
+  }
+}
+
+spec fn is_narrowing(slots: [Slot], wider: [Slot]) -> Bool {
+  slots.size == wider.size and every i in 0..slots.size {
+    identical(slots[i].site, wider[i].site)
+      and wider[i].least <= slots[i].least <= slots[i].most <= wider[i].most
+  }
+}
+
+spec fn part_way(slot: Slot, steps: Int, out_of: Int) -> Int {
+  opaque
+
+  claim if steps == 0 { result == slot.least }
+
+  slot.least + (slot.most - slot.least) * steps / max(out_of, 1)
+}
+
+proof fn part_way_rises(low: Slot, high: Slot, steps: Int, out_of: Int) {
+  require low.least <= low.most <= high.most,
+    low.least <= high.least <= high.most,
+    0 < steps < out_of
+
+  claim part_way(low, steps, out_of) <= part_way(high, steps, out_of)
+  claim part_way(high, steps - 1, out_of) <= part_way(high, steps, out_of)
+
+  prove low.least * (out_of - steps) <= high.least * (out_of - steps)
+  prove low.most * steps <= high.most * steps
+  prove part_way(low, steps, out_of) * out_of <= low.least * (out_of - steps) + low.most * steps
+  prove (part_way(high, steps, out_of) + 1) * out_of
+    > high.least * (out_of - steps) + high.most * steps
+}
+
+// The part of `used_by` that's smooth.
+spec fn smooth_used_by(sites: [Site], count: Int) -> Int {
+  used_by(sites, count) - mass_of_first(sites, count)
+}
+
+proof fn smooth_use_rises(sites: [Site], fewer: Int, more: Int) {
+  require 0 <= fewer <= more <= sites.size
+  decreases more
+
+  claim smooth_used_by(sites, fewer) <= smooth_used_by(sites, more)
+
+  if fewer < more { smooth_use_rises(sites, fewer, more - 1) }
+}
+
+pub proof fn mass_rises(sites: [Site], fewer: Int, more: Int) {
+  require 0 <= fewer <= more <= sites.size
+  decreases more
+
+  claim mass_of_first(sites, fewer) <= mass_of_first(sites, more)
+
+  if fewer < more { mass_rises(sites, fewer, more - 1) }
+}
+
+proof fn masses_fit(sites: [Site]) {
+  require all_fit(sites)
+
+  claim sites.sum(site => site.mass()) == mass_of_first(sites, sites.size) and left_over(sites) >= 0
+
+  prove every n in 0..=sites.size {
+    sites[..n].sum(site => site.mass()) == mass_of_first(sites, n)
+  }
+
+  prove fits_at(sites, sites.size - 1)
+
+  smooth_use_rises(sites, 0, sites.size)
+}
+
+// What `has_room` uses lies between every floor and ceiling, and rises.
+proof fn floors_are_under_ceilings(sites: [Site], i: Int, j: Int) {
+  require all_fit(sites), limits_are_outermost(sites), 0 <= i <= j < sites.size
+
+  claim floor_at(sites, i) <= ceiling_at(sites, j)
+
+  smooth_use_rises(sites, 0, i + 1)
+  smooth_use_rises(sites, i + 1, j + 1)
+  smooth_use_rises(sites, j + 1, sites.size)
+  prove fits_at(sites, j) and fits_at(sites, j + 1) and fits_at(sites, sites.size - 1)
+  prove floor_at(sites, i) <= smooth_used_by(sites, i + 1)
+  prove smooth_used_by(sites, j + 1) <= own_ceiling_at(sites, j)
+}
