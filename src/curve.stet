@@ -23,6 +23,8 @@ pub data Curve { pieces: List<Piece> }
 
 pub fn Curve.draw(self, uniform: Uniform) -> F64 { @pieces[@index_for(uniform)].draw(uniform) }
 
+pub spec fn Curve.piece_for(self, uniform: Uniform) -> Piece { @pieces[@index_for(uniform)] }
+
 fn Curve.index_for(self, uniform: Uniform) -> Int {
   claim 0 <= result < @pieces.size and uniform <= @pieces[result].until
   claim result == 0 or @pieces[result - 1].until < uniform

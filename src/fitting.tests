@@ -1,7 +1,7 @@
 import random
 import ./model { Guess, is_possible, is_vague, statements_of }
 
-test "the final check notices a missed percentile or a broken limit" {
+test "the claims' measure of a curve notices a missed percentile or a broken limit" {
   fitted = fit_curve([:at_least(0.0), :percentile(0.5, 4.0), :at_most(10.0)])
   expect honors(fitted, :percentile(0.5, 4.0)) and not honors(fitted, :percentile(0.5, 4.001))
   expect honors(fitted, :at_least(0.0)) and not honors(fitted, :at_least(0.001))

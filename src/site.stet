@@ -11,7 +11,17 @@ pub const whole = 1_000_000_000_000_000
 pub type Steps = Int where 0 <= it <= whole
 
 // Returns the nearest float, which is what the same digits give as an F64 literal.
-pub fn chance_from_steps(steps: Int) -> F64 { F64(steps) / F64(whole) }
+pub fn chance_from_steps(steps: Steps) -> F64 {
+  claim identical(result, input_at(steps))
+
+  F64(steps) / F64(whole)
+}
+
+// The uniform input that has this many steps of chance below it.
+pub spec fn input_at(steps: Int) -> F64 {
+  opaque
+  F64(steps.clamp(0, whole)) / 1e15
+}
 
 // The lowest and highest percentiles that are stated for one value. A lower limit counts as the
 // percentile at 0, and an upper limit as the one at `whole`.

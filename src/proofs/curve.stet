@@ -41,3 +41,24 @@ proof fn chance_on_arc_rises(slope: Slope, a: Uniform, b: Uniform) {
 
   rounding.scaling_rises(slope.share, a - slope.skipped, b - slope.skipped)
 }
+
+pub proof fn piece_owns_its_inputs(curve: Curve, i: Int, uniform: Uniform) {
+  require 0 <= i < curve.pieces.size, curve.pieces[i].from < uniform <= curve.pieces[i].until
+
+  claim identical(curve.piece_for(uniform), curve.pieces[i])
+
+  j = curve.index_for(uniform)
+  if j < i - 1 { pieces_are_in_order(curve, j, i - 1) }
+  if i < j - 1 { pieces_are_in_order(curve, i, j - 1) }
+}
+
+pub proof fn draw_is_in_its_piece(curve: Curve, uniform: Uniform) {
+  spec piece = curve.piece_for(uniform)
+
+  claim any own in curve.pieces { identical(own, piece) }
+  claim piece.low <= curve.draw(uniform) <= piece.high
+  claim if curve.pieces[0].from < uniform { piece.from < uniform <= piece.until }
+  claim if uniform == piece.until { curve.draw(uniform) == piece.high }
+
+  piece_rises(curve.piece_for(uniform), uniform, uniform)
+}

@@ -92,3 +92,12 @@ proof fn no_limit_between(lower: Site, upper: Site, statements: [Statement], lim
   claim upper.ranks?.first != 0
   claim lower.ranks?.last != whole
 }
+
+// Rounding never merges two chances.
+pub proof fn inputs_rise(a: Steps, b: Steps) {
+  claim 0.0 <= input_at(a) <= 1.0 and 0.0 <= input_at(b) <= 1.0
+  claim input_at(0) == 0.0 and input_at(whole) == 1.0
+  claim if a < b { input_at(a) < input_at(b) }
+
+  if a < b { prove F64(b) / 1e15 - F64(a) / 1e15 >= 1e-16 }
+}
