@@ -7,7 +7,7 @@ part src/proofs/guesses
 import ./src/curve { Curve }
 import ./src/disagreement
 import ./src/expert { Estimate, fit_estimates, is_estimate_of, pool_of }
-import ./src/fitting { fit_curve, honors }
+import ./src/fitting { fit_curve, gives_chance, honors }
 import ./src/meaning { can_all_be_true }
 import ./src/numbers
 import ./src/pool { Pool }
@@ -40,6 +40,15 @@ pub fn fit(statements: [Statement]) -> Distribution fails Refusal {
     every said in statements {
       every uniform: Uniform { allows(said, uniform, result.draw(uniform)) }
     }
+  }
+
+  claim if succeeds {
+    result.shape is :fitted(own) and every said in statements { gives_chance(own, said) }
+  }
+
+  claim if succeeds {
+    result.shape is :fitted(own)
+      and every uniform: Uniform { identical(result.draw(uniform), own.draw(uniform)) }
   }
 
   // Valid statements are refused as contradictory exactly when no distribution makes them true.

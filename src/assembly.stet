@@ -36,10 +36,12 @@ pub fn assemble(sites: [Site], slots: [Slot], smooth_part: SmoothPart?) -> Curve
   proved require values_rise(sites), limits_are_outermost(sites), is_layout(slots, sites)
   proved require sites.size > 0, (smooth_part?.total else 0) == left_over(sites)
   claim serve_all(result.pieces, sites, sites.size)
+  claim result.pieces[0].from == 0.0 and match_masses(result.pieces, sites, sites.size)
 
   var builder = Builder {}
   for done, slot in slots {
     invariant builder.has_laid(sites, slots, done)
+    invariant match_masses(builder.pieces, sites, done)
 
     value = slot.site.value
     spec before = builder
@@ -51,11 +53,13 @@ pub fn assemble(sites: [Site], slots: [Slot], smooth_part: SmoothPart?) -> Curve
 
     spec sloped = builder
     builder.add_exact(value, slot.site.mass())
+    proof mass_is_laid(before, sloped, builder, sites, slots, done)
     proof site_is_laid(before, sloped, builder, sites, slots, done)
   }
 
   spec laid = builder
   if smooth_part is some(part) { builder.add_slope(part, part.total, F64.infinity()) }
+  proof slope_changes_no_mass(laid, builder, F64.infinity(), sites, sites.size)
   proof curve_is_complete(laid, builder, sites, slots)
   Curve { pieces: builder.pieces }
 }
@@ -131,4 +135,37 @@ pub spec fn keep_limits(pieces: [Piece], site: Site) -> Bool {
     (site.ranks?.first != 0 or piece.low >= site.value)
       and (site.ranks?.last != whole or piece.high <= site.value)
   }
+}
+
+// Whether the pieces without a slope are one for each of the first few sites that has a mass.
+pub spec fn match_masses(pieces: [Piece], sites: [Site], count: Int) -> Bool {
+  0 <= count <= sites.size
+    and (every i in 0..count {
+      sites[i].mass() == 0 or any piece in pieces { is_mass_of(piece, sites[i]) }
+    })
+    and (every piece in pieces {
+      piece.slope is not none or any i in 0..count { is_mass_of(piece, sites[i]) }
+    })
+    and every j in 0..pieces.size {
+      every i in 0..j {
+        if pieces[i].slope is none and pieces[j].slope is none { pieces[i].low < pieces[j].low }
+      }
+    }
+}
+
+pub spec fn is_mass_of(piece: Piece, site: Site) -> Bool {
+  piece.slope is none
+    and piece.low == site.value
+    and piece.high == site.value
+    and has_width(piece, site.mass())
+}
+
+pub spec fn has_width(piece: Piece, steps: Int) -> Bool {
+  any start: Steps { runs_from(piece, start, steps) }
+}
+
+pub spec fn runs_from(piece: Piece, start: Int, steps: Int) -> Bool {
+  start + steps <= whole
+    and piece.from == input_at(start)
+    and piece.until == input_at(start + steps)
 }

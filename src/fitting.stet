@@ -3,7 +3,9 @@
 part proofs/fitting
 
 import ./arc { Arc, Bounds, Knot }
-import ./assembly { SmoothPart, assemble, passes_through, serve_all }
+import ./assembly {
+  SmoothPart, assemble, is_mass_of, match_masses, runs_from, passes_through, serve_all,
+}
 import ./curve { Curve }
 import ./layout { Slot, lay_out, smooth_total }
 import ./meaning { can_all_be_true }
@@ -17,6 +19,10 @@ import ./statement { Limits, Statement, agree_in_pairs }
 pub fn fit_curve(statements: [Statement]) -> Curve fails Refusal {
   claim if succeeds {
     every statement in statements { honors(result, statement) }
+  }
+
+  claim if succeeds {
+    every statement in statements { gives_chance(result, statement) }
   }
 
   check_consistent(statements)
@@ -35,10 +41,30 @@ pub fn honors(fitted: Curve, statement: Statement) -> Bool {
   }
 }
 
+// Whether an exact value has a run of inputs that's as long as its chance.
+pub spec fn gives_chance(fitted: Curve, statement: Statement) -> Bool {
+  :exactly(chance, value) = statement else return true
+  any start: Steps { is_run_of(fitted, value, start, chance.units) }
+}
+
+// Any other input that draws the value is 0, or is on the smooth part and was rounded to it.
+pub spec fn is_run_of(fitted: Curve, value: F64, start: Int, steps: Int) -> Bool {
+  start + steps <= site.whole and every uniform: Uniform {
+    (input_at(start) < uniform <= input_at(start + steps))
+      == (fitted.draw(uniform) == value
+        and uniform > 0.0
+        and fitted.piece_for(uniform).slope is none)
+  }
+}
+
 fn build_curve(statements: [Statement]) -> Curve fails Refusal {
   proved require agree_in_pairs(statements), can_all_be_true(statements)
   claim if succeeds {
     every statement in statements { honors(result, statement) }
+  }
+
+  claim if succeeds {
+    every statement in statements { gives_chance(result, statement) }
   }
 
   sites = sites_of(statements)
@@ -54,6 +80,10 @@ fn build_curve(statements: [Statement]) -> Curve fails Refusal {
   fitted = assemble(sites, slots, smooth_part)
   prove every statement in statements { honors(fitted, statement) } by {
     serving_honors(fitted, sites, statement)
+  }
+
+  prove every statement in statements { gives_chance(fitted, statement) } by {
+    masses_give_chance(fitted, sites, statement)
   }
 
   fitted

@@ -158,3 +158,49 @@ proof fn curve_is_complete(before: Builder, after: Builder, sites: [Site], slots
 
   prove every k in 0..sites.size { keep_limits(after.pieces, sites[k]) }
 }
+
+proof fn slope_changes_no_mass(
+  before: Builder,
+  after: Builder,
+  next_value: F64,
+  sites: [Site],
+  count: Int,
+) {
+  require adds_slope(before, after, next_value), match_masses(before.pieces, sites, count)
+
+  claim match_masses(after.pieces, sites, count)
+}
+
+proof fn mass_is_laid(
+  before: Builder,
+  sloped: Builder,
+  after: Builder,
+  sites: [Site],
+  slots: [Slot],
+  i: Int,
+) {
+  require values_rise(sites), is_layout(slots, sites), 0 <= i < slots.size
+  require before.is_after(sites, slots, i),
+    match_masses(before.pieces, sites, i),
+    after.smooth + after.mass <= whole
+  require adds_slope(before, sloped, sites[i].value),
+    adds_exact(sloped, after, sites[i].value, sites[i].mass())
+
+  claim match_masses(after.pieces, sites, i + 1)
+
+  slope_changes_no_mass(before, sloped, sites[i].value, sites, i)
+  if before.last_value is some(last) { joined_pieces_are_under(before, last, 0) }
+  prove every piece in sloped.pieces { piece.slope is not none or piece.low < sites[i].value }
+  if sites[i].mass() > 0 and after.pieces.last() is some(added) {
+    prove runs_from(added, sloped.smooth + sloped.mass, sites[i].mass())
+    prove is_mass_of(added, sites[i])
+    one_more_mass(sloped.pieces, added, sites, i)
+  }
+}
+
+proof fn one_more_mass(pieces: [Piece], added: Piece, sites: [Site], i: Int) {
+  require 0 <= i < sites.size, match_masses(pieces, sites, i), is_mass_of(added, sites[i])
+  require every piece in pieces { piece.slope is not none or piece.low < sites[i].value }
+
+  claim match_masses(pieces + [added], sites, i + 1)
+}

@@ -19,3 +19,65 @@ proof fn serving_honors(fitted: Curve, sites: [Site], said: Statement) {
     }
   }
 }
+
+proof fn masses_give_chance(fitted: Curve, sites: [Site], said: Statement) {
+  require fitted.pieces[0].from == 0.0, match_masses(fitted.pieces, sites, sites.size)
+  require is_covered(said, sites), said.is_valid()
+
+  claim gives_chance(fitted, said)
+
+  if said is :exactly(chance, value) {
+    if chance == 0 {
+      prove every piece in fitted.pieces {
+        piece.slope is not none or (piece.low == piece.high and piece.low != value)
+      }
+
+      no_piece_is_no_run(fitted, value)
+    } else if sites.first_where(own => covers(own, said)) is some(own)
+        and fitted.pieces.find_where(piece => is_mass_of(piece, own)) is some(i) {
+      prove every start: Steps {
+        if runs_from(fitted.pieces[i], start, own.mass()) {
+          is_run_of(fitted, value, start, chance.units)
+        }
+      } by {
+        only_piece_is_run(fitted, i, value, start, chance.units)
+      }
+    }
+  }
+}
+
+proof fn no_piece_is_no_run(fitted: Curve, value: F64) {
+  require every piece in fitted.pieces {
+    piece.slope is not none or (piece.low == piece.high and piece.low != value)
+  }
+
+  claim is_run_of(fitted, value, 0, 0)
+
+  prove every uniform: Uniform {
+    fitted.draw(uniform) != value or fitted.piece_for(uniform).slope is not none
+  } by {
+    curve.draw_is_in_its_piece(fitted, uniform)
+  }
+}
+
+proof fn only_piece_is_run(fitted: Curve, i: Int, value: F64, start: Steps, steps: Int) {
+  require fitted.pieces[0].from == 0.0, 0 <= i < fitted.pieces.size
+  require runs_from(fitted.pieces[i], start, steps), fitted.pieces[i].slope is none
+  require every j, piece in fitted.pieces {
+    if piece.slope is none { piece.low == piece.high and (piece.low == value) == (j == i) }
+  }
+
+  claim is_run_of(fitted, value, start, steps)
+
+  prove every uniform: Uniform {
+    (fitted.pieces[i].from < uniform <= fitted.pieces[i].until)
+      == (fitted.draw(uniform) == value
+        and uniform > 0.0
+        and fitted.piece_for(uniform).slope is none)
+  } by {
+    curve.draw_is_in_its_piece(fitted, uniform)
+    if fitted.pieces[i].from < uniform <= fitted.pieces[i].until {
+      curve.piece_owns_its_inputs(fitted, i, uniform)
+    }
+  }
+}
