@@ -12,6 +12,7 @@ import ./src/meaning { can_all_be_true }
 import ./src/numbers
 import ./src/pool { Pool }
 import ./src/refusal
+import ./src/site
 import ./src/statement
 
 pub type Chance = statement.Chance
@@ -71,6 +72,12 @@ pub fn fit(statements: [Statement]) -> Distribution fails Refusal {
   claim if fails :group_conflict(group) {
     every i in 0..group.size { refusal.is_needed(group, i) }
   }
+
+  claim if statement.agree_in_pairs(statements) and can_all_be_true(statements) {
+    (fails :too_vague) == fitting.are_vague(site.sites_of(statements))
+  }
+
+  claim if fitting.rises_from_a_limit(statements) { never (fails :too_vague) }
 
   fitted = fit_curve(statements)
   prove every said in statements {

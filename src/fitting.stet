@@ -7,12 +7,12 @@ import ./assembly {
   SmoothPart, assemble, is_mass_of, match_masses, runs_from, passes_through, serve_all,
 }
 import ./curve { Curve }
-import ./layout { Slot, lay_out, smooth_total }
+import ./layout { Slot, are_in_order, has_spread, left_over, sets_scale, lay_out, smooth_total }
 import ./meaning { can_all_be_true }
 import ./proofs/room
 import ./numbers { Finite, Uniform, rarest }
 import ./refusal { Refusal, check_consistent }
-import ./site { Site, Steps, covers, input_at, is_covered, chance_from_steps, sites_of }
+import ./site { Site, Steps, covers, input_at, is_covered, chance_from_steps, sites_of, whole }
 import ./spline { Styles, arcs_through }
 import ./statement { Limits, Statement, agree_in_pairs }
 
@@ -49,11 +49,23 @@ pub spec fn gives_chance(fitted: Curve, statement: Statement) -> Bool {
 
 // Any other input that draws the value is 0, or is on the smooth part and was rounded to it.
 pub spec fn is_run_of(fitted: Curve, value: F64, start: Int, steps: Int) -> Bool {
-  start + steps <= site.whole and every uniform: Uniform {
+  start + steps <= whole and every uniform: Uniform {
     (input_at(start) < uniform <= input_at(start + steps))
       == (fitted.draw(uniform) == value
         and uniform > 0.0
         and fitted.piece_for(uniform).slope is none)
+  }
+}
+
+pub spec fn are_vague(sites: [Site]) -> Bool { left_over(sites) > 0 and not sets_scale(sites) }
+
+// Whether there's a lower limit, and either an upper limit or a percentile above every lower one.
+pub spec fn rises_from_a_limit(statements: [Statement]) -> Bool {
+  (any said in statements { said is :at_least(_) }) and any said in statements {
+    said is :at_most(_)
+      or (said is :percentile(_, value) and every other in statements {
+        if other is :at_least(limit) { limit < value }
+      })
   }
 }
 
@@ -67,10 +79,18 @@ fn build_curve(statements: [Statement]) -> Curve fails Refusal {
     every statement in statements { gives_chance(result, statement) }
   }
 
+  claim fails == are_vague(sites_of(statements))
+  claim succeeds or fails :too_vague
+  claim if rises_from_a_limit(statements) { never (fails :too_vague) }
+
   sites = sites_of(statements)
   proof room.truth_needs_room(sites, statements)
   slots = lay_out(sites)
   total = smooth_total(sites)
+  prove if total > 0 and rises_from_a_limit(statements) { sets_scale(sites) } by {
+    a_limit_gives_scale(sites, statements)
+  }
+
   smooth_part = if total == 0 {
     none
   } else {
@@ -100,8 +120,24 @@ fn styles_of(statements: [Statement]) -> Styles {
 }
 
 fn fit_smooth_part(slots: [Slot], total: Int, styles: Styles) -> SmoothPart fails Refusal {
+  proved require 0 < total <= whole,
+    are_in_order(slots),
+    every slot in slots { 0 <= slot.least <= total }
+  claim fails == (not has_spread(slots, total))
+  claim if succeeds { result.total == total } else { fails :too_vague }
+
   var knots = List<Knot>(), low = -F64.infinity(), high = F64.infinity()
-  for slot in slots {
+  for done, slot in slots {
+    invariant low.is_finite() == any i in 0..done { is_ranked_within(slots[i], 0, 0) }
+    invariant high.is_finite() == any i in 0..done { is_ranked_within(slots[i], total, total) }
+    invariant (knots.size > 0) == any i in 0..done { is_ranked_within(slots[i], 1, total - 1) }
+    invariant (knots.size > 1) == any j in 0..done {
+      is_ranked_within(slots[j], 1, total - 1)
+        and any i in 0..j { is_ranked_within(slots[i], 1, total - 1) }
+    }
+
+    invariant high > -F64.infinity()
+
     if slot.site.ranks is none { continue }
 
     // A site that has all of the smooth part on one side is a limit for it.

@@ -23,6 +23,8 @@ pub fn lay_out(sites: [Site]) -> List<Slot> {
   proved require all_fit(sites), limits_are_outermost(sites)
   claim is_layout(result, sites)
 
+  claim if left_over(sites) > 0 { has_spread(result, left_over(sites)) == sets_scale(sites) }
+
   var slots = widest_slots(sites)
   spec widest = slots
 
@@ -38,6 +40,14 @@ pub fn lay_out(sites: [Site]) -> List<Slot> {
     invariant every k in i..slots.size { identical(slots[k], widest[k]) }
     invariant is_narrowing(slots, widest)
     invariant can_be_ordered(slots)
+    invariant if lowest is some(k) and widest[k].is_loose() {
+      slots[k].least < widest[k].most and (k >= i or slots[k].most == slots[k].least)
+    }
+
+    invariant if highest is some(k) and lowest != k and k < i and widest[k].most > 0 {
+      slots[k].least > 0
+    }
+
     invariant every k in 0..i {
       every later in i..slots.size {
         if widest[later].is_loose() {
@@ -64,6 +74,14 @@ pub fn lay_out(sites: [Site]) -> List<Slot> {
   }
 
   keep_in_order(edit slots)
+  proof if lowest is some(low)
+      and highest is some(high)
+      and left_over(sites) > 0
+      and sets_scale(sites) {
+    outer_slots_are_free(widest, sites, low, high)
+    prove are_spread(slots[low], slots[high], left_over(sites))
+  }
+
   slots
 }
 
@@ -79,6 +97,8 @@ fn Slot.part_way(self, steps: Int, out_of: Int) -> Int {
 fn widest_slots(sites: [Site]) -> List<Slot> {
   proved require all_fit(sites), limits_are_outermost(sites)
   claim is_layout(result, sites)
+
+  claim are_widest(result, sites)
 
   var slots = List<Slot>(), mass_below = 0
   total = smooth_total(sites)
@@ -119,9 +139,11 @@ fn widest_slots(sites: [Site]) -> List<Slot> {
 fn keep_in_order(edit slots: [Slot]) {
   proved require can_be_ordered(slots)
   claim is_narrowing(slots, old slots) and are_in_order(slots)
+  claim is_forced(slots, old slots)
 
   for i in 1..slots.size {
     invariant is_narrowing(slots, old slots) and can_be_ordered(slots)
+    invariant is_forced(slots, old slots)
     invariant every k in 0..min(i, slots.size) {
       every j in 0..k { slots[j].least <= slots[k].least }
     }
@@ -131,6 +153,7 @@ fn keep_in_order(edit slots: [Slot]) {
 
   for i in reverse 1..slots.size {
     invariant is_narrowing(slots, old slots) and can_be_ordered(slots)
+    invariant is_forced(slots, old slots)
     invariant every k in 0..slots.size {
       every j in 0..k { slots[j].least <= slots[k].least }
     }
@@ -149,6 +172,28 @@ pub spec fn is_layout(slots: [Slot], sites: [Site]) -> Bool {
     identical(slots[i].site, sites[i])
       and floor_at(sites, i) <= slots[i].least <= slots[i].most <= ceiling_at(sites, i)
   }
+}
+
+// Whether two sites have ranks, and the lowest that does needn't have all of the smooth part below
+// it.
+pub spec fn sets_scale(sites: [Site]) -> Bool {
+  lowest = sites.find_where(site => site.ranks is not none) else return false
+  floor_at(sites, lowest) < left_over(sites)
+    and any i in lowest + 1..sites.size { sites[i].ranks is not none }
+}
+
+// Whether the smooth part has two points to be fitted through.
+pub spec fn has_spread(slots: [Slot], total: Int) -> Bool {
+  any j in 0..slots.size {
+    any i in 0..j { are_spread(slots[i], slots[j], total) }
+  }
+}
+
+pub spec fn are_spread(low: Slot, high: Slot, total: Int) -> Bool {
+  low.site.ranks is not none
+    and high.site.ranks is not none
+    and low.least < total
+    and high.least > 0
 }
 
 pub spec fn are_in_order(slots: [Slot]) -> Bool {

@@ -81,3 +81,21 @@ proof fn only_piece_is_run(fitted: Curve, i: Int, value: F64, start: Steps, step
     }
   }
 }
+
+spec fn is_ranked_within(slot: Slot, least: Int, most: Int) -> Bool {
+  slot.site.ranks is not none and least <= slot.least <= most
+}
+
+proof fn a_limit_gives_scale(sites: [Site], statements: [Statement]) {
+  require agree_in_pairs(statements)
+  require site.are_sites_of(sites, statements), site.all_fit(sites), left_over(sites) > 0
+
+  claim if rises_from_a_limit(statements) { sets_scale(sites) }
+
+  if rises_from_a_limit(statements) {
+    prove sites.size > 0 and sites[0].ranks?.first == 0
+    prove site.fits_at(sites, 0) and site.is_stated(sites[0], statements)
+    layout.mass_rises(sites, 1, sites.size)
+    prove any i in 1..sites.size { sites[i].ranks is not none }
+  }
+}

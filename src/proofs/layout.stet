@@ -86,3 +86,40 @@ proof fn floors_are_under_ceilings(sites: [Site], i: Int, j: Int) {
   prove floor_at(sites, i) <= smooth_used_by(sites, i + 1)
   prove smooth_used_by(sites, j + 1) <= own_ceiling_at(sites, j)
 }
+
+// Whether each slot's ends come from the slots that it has to stay in order with.
+spec fn is_forced(slots: [Slot], wider: [Slot]) -> Bool {
+  slots.size == wider.size
+    and (every i in 0..slots.size {
+      any j in 0..=i { slots[i].least == wider[j].least }
+    })
+    and every i in 0..slots.size {
+      any j in i..slots.size { slots[i].most == wider[j].most }
+    }
+}
+
+spec fn are_widest(slots: [Slot], sites: [Site]) -> Bool {
+  (every i in 0..slots.size {
+    any j in 0..=i { slots[i].least == floor_at(sites, j) }
+  })
+    and every i in 0..slots.size {
+      any j in i..slots.size { slots[i].most == ceiling_at(sites, j) }
+    }
+}
+
+proof fn outer_slots_are_free(slots: [Slot], sites: [Site], lowest: Int, highest: Int) {
+  require all_fit(sites),
+    limits_are_outermost(sites),
+    slots.size == sites.size,
+    are_widest(slots, sites)
+  require 0 <= lowest < highest < sites.size, left_over(sites) > 0
+  require every i in 0..sites.size { sites[i].ranks is none or lowest <= i <= highest }
+
+  claim slots[lowest].least <= floor_at(sites, lowest)
+  claim slots[highest].most > 0
+
+  smooth_use_rises(sites, 0, highest)
+  mass_rises(sites, highest, sites.size)
+  prove fits_at(sites, highest)
+  prove every j in highest..sites.size { ceiling_at(sites, j) > 0 }
+}
