@@ -13,6 +13,8 @@ import ./src/numbers
 import ./src/pool { Pool }
 import ./src/refusal
 import ./src/site
+import ./src/spline
+import ./src/assembly
 import ./src/statement
 
 pub type Chance = statement.Chance
@@ -37,6 +39,7 @@ type Shape = fitted(Curve) | mixed(Pool) | averaged(Pool)
 
 // Returns a distribution that makes every statement true. Their order doesn't matter.
 pub fn fit(statements: [Statement]) -> Distribution fails Refusal {
+  // The draws meet every percentile and limit, and give each exact value its chance.
   claim if succeeds {
     every said in statements {
       every uniform: Uniform { allows(said, uniform, result.draw(uniform)) }
@@ -52,13 +55,14 @@ pub fn fit(statements: [Statement]) -> Distribution fails Refusal {
       and every uniform: Uniform { identical(result.draw(uniform), own.draw(uniform)) }
   }
 
-  // Valid statements are refused as contradictory exactly when no distribution makes them true.
   claim (fails :invalid(_)) == statements.any(said => not said.is_valid())
+
+  // Valid statements are refused as contradictory exactly when no distribution makes them true.
   claim if statements.all(said => said.is_valid()) {
     ((fails :conflict(_, _)) or (fails :group_conflict(_))) == (not can_all_be_true(statements))
   }
 
-  // Valid statements are refused for a pair exactly when some pair conflicts, and it names one.
+  // They're refused for a pair exactly when some pair conflicts, and it names the first.
   claim if statements.all(said => said.is_valid()) {
     (fails :conflict(_, _)) == refusal.has_conflicting_pair(statements)
   }
@@ -68,16 +72,21 @@ pub fn fit(statements: [Statement]) -> Distribution fails Refusal {
     refusal.no_conflict_before(statements, first.index, second.index)
   }
 
+  // A group that's named can't all be true, but without any one member it can.
   claim if fails :group_conflict(group) { refusal.is_impossible_group(group, statements) }
   claim if fails :group_conflict(group) {
     every i in 0..group.size { refusal.is_needed(group, i) }
   }
 
+  // Statements that can all be true are refused only if they set no scale.
   claim if statement.agree_in_pairs(statements) and can_all_be_true(statements) {
     (fails :too_vague) == fitting.are_vague(site.sites_of(statements))
   }
 
   claim if fitting.rises_from_a_limit(statements) { never (fails :too_vague) }
+
+  // The exceptions rely on the ranges of exp and ln, which the prover doesn't know.
+  claim never panics except [spline.steepness, spline.Side.tail, assembly.SmoothPart.amount_below]
 
   fitted = fit_curve(statements)
   prove every said in statements {
@@ -102,6 +111,9 @@ pub spec fn allows(said: Statement, uniform: F64, draw: F64) -> Bool {
 // Turns a uniform number into a draw. This is also the quantile function, so `draw(0.9)` is the
 // 90th percentile.
 pub fn Distribution.draw(self, uniform: Uniform) -> F64 {
+  // A mixed draw recurses 64 levels deep.
+  claim never panics except ["deep recursion"]
+
   match @shape {
     :fitted(fitted) => fitted.draw(uniform)
     :mixed(pooled) => pooled.mixed_draw(uniform)

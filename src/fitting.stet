@@ -120,6 +120,10 @@ fn styles_of(statements: [Statement]) -> Styles {
 }
 
 fn fit_smooth_part(slots: [Slot], total: Int, styles: Styles) -> SmoothPart fails Refusal {
+  proved require every j in 0..slots.size {
+    every i in 0..j { slots[i].site.value < slots[j].site.value }
+  }
+
   proved require 0 < total <= whole,
     are_in_order(slots),
     every slot in slots { 0 <= slot.least <= total }
@@ -136,7 +140,12 @@ fn fit_smooth_part(slots: [Slot], total: Int, styles: Styles) -> SmoothPart fail
         and any i in 0..j { is_ranked_within(slots[i], 1, total - 1) }
     }
 
-    invariant high > -F64.infinity()
+    invariant low < high
+    invariant every i in done..slots.size { low < slots[i].site.value }
+    invariant every i in 1..knots.size { knots[i - 1].value < knots[i].value }
+    invariant every knot in knots {
+      every i in done..slots.size { knot.value < slots[i].site.value }
+    }
 
     if slot.site.ranks is none { continue }
 
@@ -147,6 +156,7 @@ fn fit_smooth_part(slots: [Slot], total: Int, styles: Styles) -> SmoothPart fail
     } else if slot.least == total {
       high = min(high, value)
     } else {
+      proof share_is_inner(slot.least, total)
       knots.push(Knot { chance: F64(slot.least) / F64(total), value })
     }
   }

@@ -35,6 +35,9 @@ fn compound_2(rate: F64) -> F64 { rate * (rate + 2.0) }
 
 // Within 0.2% of ln(chance / (1 - chance)) for chances from 1e-12 to 1 - 1e-12.
 pub fn log_odds(chance: Inner) -> F64 {
+  claim -100.0 <= result <= 100.0
+
+  proof root_of_odds_is_near_one(chance)
   root = root_256(chance / (1.0 - chance))
   128.0 * (root - 1.0 / root)
 }

@@ -24,6 +24,8 @@ data Chord { width: F64, log_slope: F64 }
 pub fn arcs_through(knots: [Knot], limits: Limits, styles: Styles) -> List<Arc> {
   require knots.size >= 2
     or (knots.size == 1 and (limits.low.is_finite() or limits.high.is_finite()))
+  proved require every i in 1..knots.size { knots[i - 1].value < knots[i].value }
+  claim result.size == knots.size + 1
 
   first = knots[0]
   last = knots[knots.size - 1]

@@ -1,3 +1,5 @@
+import random
+
 const no_limits = Limits { low: -F64.infinity(), high: F64.infinity() }
 
 fn knots_of(points: [(F64, F64)]) -> List<Knot> {
@@ -53,4 +55,44 @@ test "three percentiles of a normal, with light tails, give about that normal" {
 test "a sudden jump doesn't squeeze the spans beside it" {
   knots = knots_of([(0.1, 0.0), (0.5, 1.0), (0.51, 100.0), (0.9, 101.0)])
   expect 0.1 < arcs_through(knots, no_limits, Styles {})[1].value_at(0.3) < 0.9
+}
+
+const extreme_chances: List<F64> = [1e-15, 2e-15, 0.3, 0.5, 0.500000000000001, 0.999999999999999]
+
+// The proof that `fit` never panics leaves out steepness, a tail's scale and an arc's chances.
+test "any rising knots give arcs with a chance for every value" (
+  seed: Int,
+  floats: List<F64>,
+  styles: Styles,
+) {
+  var rng = random.new(seed), values = List<F64>()
+  for value in floats.first_items(6) {
+    values.push(value)
+    if rng.below(3) == 0 { values.push(value.nextafter(0.0)) }
+    if rng.below(3) == 0 {
+      values.push((rng.float() - 0.5).ldexp(rng.below(2100) - 1074))
+    }
+  }
+
+  values.retain(value => value.is_finite())
+  values.sort_by(value => value)
+  values.dedup()
+  if values.size < 3 { return }
+
+  // Exact values can leave two knots with the same chance.
+  inner = values[1..values.size - 1]
+  chances =
+    inner.map(_ => extreme_chances[rng.below(extreme_chances.size)]).sorted_by(chance => chance)
+  knots = List.filled_by(inner.size, i => Knot { chance: chances[i], value: inner[i] })
+  var limits = no_limits
+  if rng.below(2) == 0 { limits.low = values[0] }
+  if rng.below(2) == 0 or (knots.size == 1 and limits == no_limits) {
+    limits.high = values[values.size - 1]
+  }
+
+  for arc in arcs_through(knots, limits, styles) {
+    for value in values + [F64.min_value(), 0.0, F64.max_value(), arc.value_at(0.4)] {
+      expect 0.0 <= arc.chance_at(value) <= 1.0
+    }
+  }
 }

@@ -99,3 +99,9 @@ proof fn a_limit_gives_scale(sites: [Site], statements: [Statement]) {
     prove any i in 1..sites.size { sites[i].ranks is not none }
   }
 }
+
+proof fn share_is_inner(steps: Steps, total: Steps) {
+  require 0 < steps < total
+
+  claim numbers.rarest <= F64(steps) / F64(total) <= 1.0 - numbers.rarest
+}

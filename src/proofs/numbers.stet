@@ -66,3 +66,12 @@ pub proof fn log_odds_rises(a: Inner, b: Inner) {
   rounding.shift_rises(high, 1.0 / high, 1.0 / low)
   rounding.scaling_rises(128.0, low - 1.0 / low, high - 1.0 / high)
 }
+
+proof fn root_of_odds_is_near_one(chance: Inner) {
+  claim 0.8 <= root_256(chance / (1.0 - chance)) <= 1.2
+
+  odds = chance / (1.0 - chance)
+  prove 1e-17 <= odds <= 1e17
+  root_256_rises(1e-17, odds)
+  root_256_rises(odds, 1e17)
+}
