@@ -185,8 +185,6 @@ pub proof fn pools_stay_among_experts(experts: [Expert], uniform: Uniform, low: 
     prove every i in 0..experts.size {
       if experts[i].weight > 0.0 { low <= panel.estimates[i].curve.draw(uniform) <= high }
     } by {
-      prove is_estimate_of(panel.estimates[i], experts[i])
-      prove fit(experts[i].statements) returns _
       fit_wraps_curve(experts[i].statements, uniform)
     }
 

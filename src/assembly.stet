@@ -40,8 +40,8 @@ pub fn assemble(sites: [Site], slots: [Slot], smooth_part: SmoothPart?) -> Curve
 
   var builder = Builder {}
   for done, slot in slots {
-    invariant builder.has_laid(sites, slots, done)
-    invariant match_masses(builder.pieces, sites, done)
+    // The pieces so far are joined up, and do all that the earlier sites ask.
+    invariant builder.has_laid(sites, slots, done) and match_masses(builder.pieces, sites, done)
 
     value = slot.site.value
     spec before = builder
@@ -59,7 +59,6 @@ pub fn assemble(sites: [Site], slots: [Slot], smooth_part: SmoothPart?) -> Curve
 
   spec laid = builder
   if smooth_part is some(part) { builder.add_slope(part, part.total, F64.infinity()) }
-  proof slope_changes_no_mass(laid, builder, F64.infinity(), sites, sites.size)
   proof curve_is_complete(laid, builder, sites, slots)
   Curve { pieces: builder.pieces }
 }
@@ -99,7 +98,6 @@ fn Builder.add_exact(edit self, value: Finite, mass: Steps) {
   @last_value = value
   if mass == 0 { return }
 
-  proof inputs_rise(@smooth + @mass, @smooth + @mass + mass)
   from = chance_from_steps(@smooth + @mass)
   @mass += mass
   until = chance_from_steps(@smooth + @mass)

@@ -45,9 +45,6 @@ pub fn fit_estimates(experts: [Expert]) -> List<Estimate> fails PanelRefusal {
   for done, expert in experts {
     invariant estimates.size == done
     invariant every i in 0..done { is_estimate_of(estimates[i], experts[i]) }
-    invariant every i in 0..done {
-      if fit_curve(experts[i].statements) returns own { identical(estimates[i].curve, own) }
-    }
 
     name = expert.name
     if names.has(name) { fail :repeated_name(name) }

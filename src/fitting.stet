@@ -87,9 +87,7 @@ fn build_curve(statements: [Statement]) -> Curve fails Refusal {
   proof room.truth_needs_room(sites, statements)
   slots = lay_out(sites)
   total = smooth_total(sites)
-  prove if total > 0 and rises_from_a_limit(statements) { sets_scale(sites) } by {
-    a_limit_gives_scale(sites, statements)
-  }
+  prove if total > 0 and rises_from_a_limit(statements) { sets_scale(sites) }
 
   smooth_part = if total == 0 {
     none
@@ -142,7 +140,6 @@ fn fit_smooth_part(slots: [Slot], total: Int, styles: Styles) -> SmoothPart fail
 
     invariant low < high
     invariant every i in done..slots.size { low < slots[i].site.value }
-    invariant every i in 1..knots.size { knots[i - 1].value < knots[i].value }
     invariant every knot in knots {
       every i in done..slots.size { knot.value < slots[i].site.value }
     }
@@ -156,7 +153,6 @@ fn fit_smooth_part(slots: [Slot], total: Int, styles: Styles) -> SmoothPart fail
     } else if slot.least == total {
       high = min(high, value)
     } else {
-      proof share_is_inner(slot.least, total)
       knots.push(Knot { chance: F64(slot.least) / F64(total), value })
     }
   }

@@ -12,7 +12,6 @@ pub fn smooth_total(sites: [Site]) -> Int {
   proved require all_fit(sites)
   claim result == left_over(sites) and 0 <= result <= whole
 
-  proof masses_fit(sites)
   whole - sites.sum(site => site.mass())
 }
 
@@ -35,7 +34,6 @@ pub fn lay_out(sites: [Site]) -> List<Slot> {
   highest = sites.find_last_where(site => site.ranks is not none)
   var settled = 0
   for i in 0..slots.size {
-    invariant slots.size == widest.size
     invariant settled == widest[..i].count(slot => slot.is_loose())
     invariant every k in i..slots.size { identical(slots[k], widest[k]) }
     invariant is_narrowing(slots, widest)
@@ -143,7 +141,6 @@ fn keep_in_order(edit slots: [Slot]) {
 
   for i in 1..slots.size {
     invariant is_narrowing(slots, old slots) and can_be_ordered(slots)
-    invariant is_forced(slots, old slots)
     invariant every k in 0..min(i, slots.size) {
       every j in 0..k { slots[j].least <= slots[k].least }
     }
@@ -152,12 +149,6 @@ fn keep_in_order(edit slots: [Slot]) {
   }
 
   for i in reverse 1..slots.size {
-    invariant is_narrowing(slots, old slots) and can_be_ordered(slots)
-    invariant is_forced(slots, old slots)
-    invariant every k in 0..slots.size {
-      every j in 0..k { slots[j].least <= slots[k].least }
-    }
-
     invariant every k in 0..slots.size {
       every j in max(i - 1, 0)..k { slots[j].most <= slots[k].most }
     }

@@ -66,10 +66,6 @@ pub proof fn fewer_can_be_true(statements: [Statement], dropped: Int) {
   require can_all_be_true(statements), 0 <= dropped < statements.size
 
   claim can_all_be_true(statements.without(dropped))
-
-  prove every scenario: Scenario {
-    if are_true(statements, scenario) { are_true(statements.without(dropped), scenario) }
-  }
 }
 
 pub proof fn chances_rise(lumps: [Lump], a: F64, b: F64) {

@@ -117,7 +117,6 @@ fn group_to_blame(statements: [Statement]) -> List<Cited> {
 
     spec before = group
     dropped = group.remove(index)
-    prove identical(group, before.without(index))
     prove every i in index..group.size { is_needed(group, i) } by {
       stays_needed(before, index, i + 1)
     }

@@ -83,25 +83,14 @@ fn gather(sorted: [Statement], limits: Limits) -> List<Site> {
 
   var sites = List<Site>()
   for done, statement in sorted {
-    invariant values_rise(sites)
-    invariant every site in sites { is_stated(site, sorted) and has_no_other_limit(site, limits) }
     invariant every i in 0..done { is_gathered(sorted[i], sites, limits) }
     invariant every i in done..sorted.size {
       sites.size == 0 or sites[sites.size - 1].value <= sort_key(sorted[i])
     }
 
     value = statement.value() else continue
-    spec before = sites
     if sites.last()?.value != value { sites.push(Site { value }) }
-    spec site = sites[sites.size - 1]
-    prove is_stated(site, sorted)
-    prove values_rise(sites)
     sites[sites.size - 1].record(statement, limits)
-    prove identical(sites[sites.size - 1], recorded(site, statement, limits))
-    proof recording_is_faithful(site, sorted, done, limits)
-    prove every i in 0..done { is_gathered(sorted[i], sites, limits) } by {
-      stays_gathered(sorted[i], before, sites, limits)
-    }
   }
 
   sites
@@ -175,7 +164,6 @@ pub fn has_room(sites: [Site]) -> Bool {
   var used = 0
   for done, site in sites {
     invariant used == used_by(sites, done)
-    invariant every i in 0..done { fits_at(sites, i) }
 
     if site.ranks is some(ranks) {
       if ranks.last - ranks.first > site.mass() { return false }

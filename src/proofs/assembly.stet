@@ -62,8 +62,6 @@ proof fn slot_is_next(builder: Builder, sites: [Site], slots: [Slot], i: Int) {
   claim 0 <= slots[i].least <= slots[i].most <= left_over(sites) and builder.smooth <= slots[i].most
   claim slots[i].most + builder.mass + slots[i].site.mass() <= whole
   claim if builder.last_value is some(last) { last < slots[i].site.value }
-
-  layout.mass_rises(sites, i + 1, sites.size)
 }
 
 proof fn site_is_laid(
@@ -86,13 +84,11 @@ proof fn site_is_laid(
 
   slot_is_next(before, sites, slots, i)
   inputs_rise(0, whole)
-  prove sloped.is_joined(sites[i].value)
-  prove after.is_joined(sites[i].value)
-  prove after.is_after(sites, slots, i + 1)
   if sites[i].ranks is some(ranks) {
     prove every rank in max(ranks.first, 1)..=min(ranks.last, whole - 1) {
       pass_through(after.pieces, rank, sites[i].value)
     } by {
+      // The layout ends the previous site before this rank.
       prove before.smooth + before.mass < rank
       rank_is_met(before, sloped, after, sites[i], rank)
     }
@@ -101,15 +97,10 @@ proof fn site_is_laid(
   prove meet_ranks(after.pieces, sites[i])
   prove before.pieces.size <= after.pieces.size
     and identical(after.pieces[..before.pieces.size], before.pieces)
-  prove every k in 0..i { meet_ranks(after.pieces, sites[k]) } by {
-    ranks_stay_met(before.pieces, after.pieces, sites[k])
-  }
+  prove every k in 0..i { meet_ranks(after.pieces, sites[k]) }
 
   joined_pieces_are_under(after, sites[i].value, 0)
   prove keep_limits(after.pieces, sites[i])
-  prove every k in 0..i { keep_limits(after.pieces, sites[k]) } by {
-    prove keep_limits(sloped.pieces, sites[k])
-  }
 }
 
 // A rank is either at the end of the slope that leads to its site, or within the site's own chance.
@@ -122,16 +113,6 @@ proof fn rank_is_met(before: Builder, sloped: Builder, after: Builder, site: Sit
 
   inputs_rise(sloped.smooth + sloped.mass, rank)
   inputs_rise(rank, after.smooth + after.mass)
-  at = if rank == sloped.smooth + sloped.mass { sloped.pieces.size - 1 } else { sloped.pieces.size }
-  prove passes_through(after.pieces[at], input_at(rank), site.value)
-}
-
-proof fn ranks_stay_met(before: [Piece], after: [Piece], site: Site) {
-  require meet_ranks(before, site),
-    before.size <= after.size,
-    identical(after[..before.size], before)
-
-  claim meet_ranks(after, site)
 }
 
 proof fn joined_pieces_are_under(builder: Builder, top: F64, from: Int) {
@@ -152,11 +133,6 @@ proof fn curve_is_complete(before: Builder, after: Builder, sites: [Site], slots
   claim serve_all(after.pieces, sites, sites.size)
 
   inputs_rise(0, whole)
-  prove every k in 0..sites.size { meet_ranks(after.pieces, sites[k]) } by {
-    ranks_stay_met(before.pieces, after.pieces, sites[k])
-  }
-
-  prove every k in 0..sites.size { keep_limits(after.pieces, sites[k]) }
 }
 
 proof fn slope_changes_no_mass(
@@ -189,18 +165,4 @@ proof fn mass_is_laid(
   claim match_masses(after.pieces, sites, i + 1)
 
   slope_changes_no_mass(before, sloped, sites[i].value, sites, i)
-  if before.last_value is some(last) { joined_pieces_are_under(before, last, 0) }
-  prove every piece in sloped.pieces { piece.slope is not none or piece.low < sites[i].value }
-  if sites[i].mass() > 0 and after.pieces.last() is some(added) {
-    prove runs_from(added, sloped.smooth + sloped.mass, sites[i].mass())
-    prove is_mass_of(added, sites[i])
-    one_more_mass(sloped.pieces, added, sites, i)
-  }
-}
-
-proof fn one_more_mass(pieces: [Piece], added: Piece, sites: [Site], i: Int) {
-  require 0 <= i < sites.size, match_masses(pieces, sites, i), is_mass_of(added, sites[i])
-  require every piece in pieces { piece.slope is not none or piece.low < sites[i].value }
-
-  claim match_masses(pieces + [added], sites, i + 1)
 }

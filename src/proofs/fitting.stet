@@ -31,8 +31,6 @@ proof fn masses_give_chance(fitted: Curve, sites: [Site], said: Statement) {
       prove every piece in fitted.pieces {
         piece.slope is not none or (piece.low == piece.high and piece.low != value)
       }
-
-      no_piece_is_no_run(fitted, value)
     } else if sites.first_where(own => covers(own, said)) is some(own)
         and fitted.pieces.find_where(piece => is_mass_of(piece, own)) is some(i) {
       prove every start: Steps {
@@ -43,20 +41,6 @@ proof fn masses_give_chance(fitted: Curve, sites: [Site], said: Statement) {
         only_piece_is_run(fitted, i, value, start, chance.units)
       }
     }
-  }
-}
-
-proof fn no_piece_is_no_run(fitted: Curve, value: F64) {
-  require every piece in fitted.pieces {
-    piece.slope is not none or (piece.low == piece.high and piece.low != value)
-  }
-
-  claim is_run_of(fitted, value, 0, 0)
-
-  prove every uniform: Uniform {
-    fitted.draw(uniform) != value or fitted.piece_for(uniform).slope is not none
-  } by {
-    curve.draw_is_in_its_piece(fitted, uniform)
   }
 }
 
@@ -84,24 +68,4 @@ proof fn only_piece_is_run(fitted: Curve, i: Int, value: F64, start: Steps, step
 
 spec fn is_ranked_within(slot: Slot, least: Int, most: Int) -> Bool {
   slot.site.ranks is not none and least <= slot.least <= most
-}
-
-proof fn a_limit_gives_scale(sites: [Site], statements: [Statement]) {
-  require agree_in_pairs(statements)
-  require site.are_sites_of(sites, statements), site.all_fit(sites), left_over(sites) > 0
-
-  claim if rises_from_a_limit(statements) { sets_scale(sites) }
-
-  if rises_from_a_limit(statements) {
-    prove sites.size > 0 and sites[0].ranks?.first == 0
-    prove site.fits_at(sites, 0) and site.is_stated(sites[0], statements)
-    layout.mass_rises(sites, 1, sites.size)
-    prove any i in 1..sites.size { sites[i].ranks is not none }
-  }
-}
-
-proof fn share_is_inner(steps: Steps, total: Steps) {
-  require 0 < steps < total
-
-  claim numbers.rarest <= F64(steps) / F64(total) <= 1.0 - numbers.rarest
 }

@@ -29,11 +29,7 @@ proof fn part_way_rises(low: Slot, high: Slot, steps: Int, out_of: Int) {
   claim part_way(low, steps, out_of) <= part_way(high, steps, out_of)
   claim part_way(high, steps - 1, out_of) <= part_way(high, steps, out_of)
 
-  prove low.least * (out_of - steps) <= high.least * (out_of - steps)
-  prove low.most * steps <= high.most * steps
   prove part_way(low, steps, out_of) * out_of <= low.least * (out_of - steps) + low.most * steps
-  prove (part_way(high, steps, out_of) + 1) * out_of
-    > high.least * (out_of - steps) + high.most * steps
 }
 
 // The part of `used_by` that's smooth.
@@ -59,32 +55,13 @@ pub proof fn mass_rises(sites: [Site], fewer: Int, more: Int) {
   if fewer < more { mass_rises(sites, fewer, more - 1) }
 }
 
-proof fn masses_fit(sites: [Site]) {
-  require all_fit(sites)
-
-  claim sites.sum(site => site.mass()) == mass_of_first(sites, sites.size) and left_over(sites) >= 0
-
-  prove every n in 0..=sites.size {
-    sites[..n].sum(site => site.mass()) == mass_of_first(sites, n)
-  }
-
-  prove fits_at(sites, sites.size - 1)
-
-  smooth_use_rises(sites, 0, sites.size)
-}
-
 // What `has_room` uses lies between every floor and ceiling, and rises.
 proof fn floors_are_under_ceilings(sites: [Site], i: Int, j: Int) {
   require all_fit(sites), limits_are_outermost(sites), 0 <= i <= j < sites.size
 
   claim floor_at(sites, i) <= ceiling_at(sites, j)
 
-  smooth_use_rises(sites, 0, i + 1)
   smooth_use_rises(sites, i + 1, j + 1)
-  smooth_use_rises(sites, j + 1, sites.size)
-  prove fits_at(sites, j) and fits_at(sites, j + 1) and fits_at(sites, sites.size - 1)
-  prove floor_at(sites, i) <= smooth_used_by(sites, i + 1)
-  prove smooth_used_by(sites, j + 1) <= own_ceiling_at(sites, j)
 }
 
 // Whether each slot's ends come from the slots that it has to stay in order with.
@@ -119,7 +96,4 @@ proof fn outer_slots_are_free(slots: [Slot], sites: [Site], lowest: Int, highest
   claim slots[highest].most > 0
 
   smooth_use_rises(sites, 0, highest)
-  mass_rises(sites, highest, sites.size)
-  prove fits_at(sites, highest)
-  prove every j in highest..sites.size { ceiling_at(sites, j) > 0 }
 }

@@ -15,7 +15,6 @@ proof fn contradiction_is_real(a: Statement, b: Statement) {
 
   prove every scenario: Scenario { not are_true([a, b], scenario) } by {
     one_is_false(a, b, scenario)
-    prove identical([a, b][0], a) and identical([a, b][1], b)
   }
 }
 
@@ -37,8 +36,4 @@ proof fn stays_needed(group: [Cited], dropped: Int, needed: Int) {
 
   others = group.without(needed).map(cited => cited.statement)
   meaning.fewer_can_be_true(others, dropped)
-  prove identical(
-    others.without(dropped),
-    group.without(dropped).without(needed - 1).map(cited => cited.statement),
-  )
 }

@@ -36,13 +36,6 @@ proof fn first_sites_fit(sites: [Site], statements: [Statement], scenario: Scena
     last = sites[count - 1]
     first_sites_fit(sites, statements, scenario, count - 1)
     stated_site_is_true(last, statements, scenario)
-    chances_rise(scenario.lumps, last.value, last.value)
-    if count > 1 {
-      chances_rise(scenario.lumps, sites[count - 2].value, last.value)
-    }
-
-    prove used_by(sites, count) <= chance_up_to(scenario.lumps, last.value)
-    prove fits_at(sites, count - 1)
   }
 }
 
@@ -60,12 +53,6 @@ proof fn stated_site_is_true(stated: Site, statements: [Statement], scenario: Sc
 
   if stated.ranks is some(ranks) {
     stated_rank_is_true(stated.value, ranks.first, statements, scenario)
-    stated_rank_is_true(stated.value, ranks.last, statements, scenario)
-  }
-
-  if stated.stated_mass is some(mass)
-      and statements.first_where(said => gives_mass(said, stated.value, mass)) is some(source) {
-    chances_rise(scenario.lumps, stated.value, source.value() else 0.0)
   }
 }
 
@@ -75,7 +62,6 @@ proof fn stated_rank_is_true(value: F64, rank: Int, statements: [Statement], sce
   claim has_rank(scenario.lumps, value, rank)
 
   if statements.first_where(said => gives_rank(said, value, rank)) is some(source) {
-    prove is_true(source, scenario)
     chances_rise(scenario.lumps, value, source.value() else 0.0)
   }
 }
@@ -92,12 +78,11 @@ pub proof fn room_gives_truth(sites: [Site], statements: [Statement]) {
       upper_tail: style_in(statements.first_where(said => said is :upper_tail(_))),
     }
 
-    example_is_a_distribution(sites)
+    // The sites take no more than all of the chance, so the rest isn't negative.
+    prove fits_at(sites, sites.size - 1) and is_distribution(scenario.lumps)
     prove every said in statements { is_true(said, scenario) } by {
       if said.value() is some(value) { example_makes_true(sites, scenario, said, value) }
     }
-
-    prove are_true(statements, scenario)
   }
 }
 
@@ -119,14 +104,6 @@ spec fn first_lumps(sites: [Site], count: Int) -> [Lump] {
   last = sites[count - 1]
   just_below = used_by(sites, count) - used_by(sites, count - 1) - last.mass()
   first_lumps(sites, count - 1) + [Lump { value: last.value, exactly: last.mass(), just_below }]
-}
-
-proof fn example_is_a_distribution(sites: [Site]) {
-  require all_fit(sites)
-
-  claim is_distribution(example(sites))
-
-  prove sites.size == 0 or fits_at(sites, sites.size - 1)
 }
 
 // How many of the sites are at or below the value.
@@ -204,10 +181,7 @@ pub proof fn agreeing_pair_is_possible(a: Statement, b: Statement) {
   claim can_all_be_true([a, b])
 
   sites = sites_of([a, b])
-  prove every own in sites { a.value() == own.value or b.value() == own.value }
   if sites.size > 2 { prove sites[0].value < sites[1].value < sites[2].value }
-  prove sites.size <= 2
   prove fits_at(sites, 0)
-  prove fits_at(sites, 1)
   room_gives_truth(sites, [a, b])
 }

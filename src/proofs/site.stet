@@ -22,33 +22,6 @@ spec fn is_gathered(said: Statement, sites: [Site], limits: Limits) -> Bool {
   not needs_site(said, limits) or any site in sites { is_own_site(site, said) }
 }
 
-fn recorded(site: Site, said: Statement, limits: Limits) -> Site {
-  var after = site
-  after.record(said, limits)
-  after
-}
-
-proof fn recording_is_faithful(site: Site, statements: [Statement], at: Int, limits: Limits) {
-  require 0 <= at < statements.size, agree_in_pairs(statements)
-  require is_stated(site, statements), statements[at].value() == site.value
-
-  spec after = recorded(site, statements[at], limits)
-  claim is_stated(after, statements)
-  claim if needs_site(statements[at], limits) { is_own_site(after, statements[at]) }
-  claim every said in statements {
-    if is_own_site(site, said) { is_own_site(after, said) }
-  }
-}
-
-proof fn stays_gathered(said: Statement, before: [Site], after: [Site], limits: Limits) {
-  require is_gathered(said, before, limits), before.size <= after.size
-  require every i in 0..before.size {
-    if is_own_site(before[i], said) { is_own_site(after[i], said) }
-  }
-
-  claim is_gathered(said, after, limits)
-}
-
 proof fn kept_sites_suffice(
   statements: [Statement],
   limits: Limits,
@@ -98,6 +71,4 @@ pub proof fn inputs_rise(a: Steps, b: Steps) {
   claim 0.0 <= input_at(a) <= 1.0 and 0.0 <= input_at(b) <= 1.0
   claim input_at(0) == 0.0 and input_at(whole) == 1.0
   claim if a < b { input_at(a) < input_at(b) }
-
-  if a < b { prove F64(b) / 1e15 - F64(a) / 1e15 >= 1e-16 }
 }
