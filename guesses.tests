@@ -66,6 +66,16 @@ test "percentiles on neighboring exact values leave a smooth part of a sensible 
   expect -5.0 < size.draw(0.01) and size.draw(0.99) < 20.0
 }
 
+test "a percentile on an exact value goes in the middle of that value's chance" {
+  size = fit([:at_least(0.0), :at_most(10.0), :exactly(0.2, 2.0), :percentile(0.5, 2.0)])
+  expect size.chance_at_most(2.0) == 0.6
+}
+
+test "the smooth part ends at a percentile, if exact values take all of the chance above it" {
+  size = fit([:at_least(0.0), :percentile(0.5, 1.0), :exactly(0.5, 2.0), :at_most(3.0)])
+  expect [0.25, 0.5, 0.51, 1.0].map(uniform => size.draw(uniform)) == [0.5, 1.0, 2.0, 2.0]
+}
+
 test "statements that set no scale are refused" {
   expect fit([]) fails :too_vague
   expect fit([:percentile(0.5, 4.0), :upper_tail(:heavy)]) fails :too_vague

@@ -21,7 +21,7 @@ pub fn smooth_total(sites: [Site]) -> Int {
 pub fn lay_out(sites: [Site]) -> List<Slot> {
   proved require all_fit(sites), limits_are_outermost(sites)
   claim is_layout(result, sites)
-
+  claim every slot in result { not slot.is_loose() }
   claim if left_over(sites) > 0 { has_spread(result, left_over(sites)) == sets_scale(sites) }
 
   var slots = widest_slots(sites)
@@ -38,6 +38,7 @@ pub fn lay_out(sites: [Site]) -> List<Slot> {
     invariant every k in i..slots.size { identical(slots[k], widest[k]) }
     invariant is_narrowing(slots, widest)
     invariant can_be_ordered(slots)
+    invariant every k in 0..i { not slots[k].is_loose() }
     invariant if lowest is some(k) and widest[k].is_loose() {
       slots[k].least < widest[k].most and (k >= i or slots[k].most == slots[k].least)
     }
@@ -95,7 +96,6 @@ fn Slot.part_way(self, steps: Int, out_of: Int) -> Int {
 fn widest_slots(sites: [Site]) -> List<Slot> {
   proved require all_fit(sites), limits_are_outermost(sites)
   claim is_layout(result, sites)
-
   claim are_widest(result, sites)
 
   var slots = List<Slot>(), mass_below = 0
