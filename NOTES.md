@@ -12,7 +12,7 @@
 3. A larger uniform input never gives me a smaller draw, not even by a rounding error.
 4. An exact value comes up with the chance that I gave it.
 5. My statements are refused as contradictory only if they are, and then I'm told exactly which ones conflict.
-6. A pooled draw is never outside the range of the experts' own draws, so what they all agree on survives pooling.
+6. A pooled draw is never outside the range of the experts' own draws, so what they all agree on survives pooling. For exact values, see the open questions.
 
 ## Other rules
 - A percentile is the smallest value whose chance of that or less reaches the stated one. So "20% chance of exactly 0" conflicts with "the 20% point is 4", while "20% chance of exactly 30" fits "the 80% point is 4".

@@ -58,15 +58,33 @@ Between two lone percentiles the curve is a logistic distribution. More percenti
 In bench/main.stet, a draw takes about 40 ns from one estimate, 0.2 µs from five that are averaged, and 15 µs from five that are mixed, which needs a search. `fit` compares every pair of statements, so 10,000 take 0.2 s to fit and 1.5 s to refuse as a group.
 
 ## What's proved
-These proofs are about the actual floating-point operations, with their rounding.
-- A larger uniform input never gives a smaller draw, and every draw is finite. That holds for one estimate and for both kinds of pool.
-- A pooled draw is never below or above all of the pooled experts' own draws for the same input.
-- Valid statements are refused as a `:conflict` exactly when two of them break the package's rule for pairs, and the two that are named do break it. That this rule matches what the statements mean is only tested.
+These proofs are about the actual floating-point operations, with their rounding. The claims are in guesses.stet.
 
-**Checked on every fit:** the curve passes exactly through each percentile, and its two ends are within the hard limits. A fit would panic otherwise. Given that check, it's proved that no draw from a fitted estimate breaks a limit. An input to `draw` that's outside 0 to 1 panics, and so does a NaN for `chance_at_most`.
+**One estimate**
+- `draw` gives exactly the stated value at each stated percentile, and never breaks a hard limit.
+- Each exact value is drawn for a run of inputs that's as long as its chance, with the run's two ends rounded to floats. Any other input above 0 that draws it is on the smooth part of the curve. How many of those round onto it is only tested.
+- A larger input never gives a smaller draw, and every draw is finite.
+
+**Refusals** are judged by src/meaning.stet, which says when a statement is true of a distribution, and shares no logic with the code. It counts chances in steps of 1e-15, as statements do.
+- Valid statements are refused as contradictory exactly when no distribution makes them all true.
+- A pair is named whenever two of them can't both be true. It's the first such pair to be complete as the list is read, with the earliest partner.
+- A group that's named can't all be true, and without any one member it can.
+- Valid statements that can all be true are fitted, unless they're too vague by the rule in NOTES.md. That rule is stated over the values and chances that the code gathers from them. Statements are never too vague if they have both limits, or a percentile above their tightest lower limit.
+
+**Pools,** of both kinds, where only experts with weight count
+- A larger input never gives a smaller draw, and every draw is finite.
+- A draw is never below or above all of the draws that `fit` gives for the experts' own statements.
+- A percentile that every expert stated is met exactly. A limit is kept if every expert stated it or a tighter one.
+
+**Panics.** The claims above are about calls that return. `draw` never panics for an input from 0 to 1, given the stack for a search that's 64 calls deep. `fit` never panics outside three small functions that rely on `exp` and `ln`: `steepness`, `Side.tail` and `SmoothPart.amount_below`.
+
+**Checked at run time:** an input to `draw` that's outside 0 to 1 panics, and so does a NaN for `chance_at_most`.
 
 **Only tested:**
-- Which statements are refused and which are blamed, against a brute-force search for a distribution.
-- That fitting succeeds, on random statements that include extreme and neighboring floats.
-- The chances of exact values, the curve's shape and smoothness, and `chance_at_most`.
-- That a panel fits each expert's own statements, that its pools are the right weighted averages, and its reports of disagreement.
+- That those three functions don't panic, on random input that includes extreme and neighboring floats. The same goes for `chance_at_most` and a panel's calls.
+- That an exact value gains under 1e-9 of chance by rounding at ordinary sizes, and under 1e-5 at extreme ones. There's no such bound for the largest float, or for a value that's very close to another stated one (see NOTES.md).
+- Which single statements are invalid, and the wording of refusals.
+- The curve's shape and smoothness, the tail styles, and `chance_at_most`.
+- Which panels are accepted, that pools are the right weighted averages, and the reports of disagreement.
+
+The tests also compare refusals, including `:too_vague`, with a brute-force search for a distribution.
