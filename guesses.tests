@@ -120,6 +120,24 @@ test "a panel pools by weight" {
     .is_near(0.75 * 0.9 + 0.25 * fit(bob.statements).chance_at_most(12.0), 1e-12)
 }
 
+test "a mixed percentile doesn't jump the gap between two camps" {
+  experts = List.filled_by(10, i => {
+    (low, high) = if i < 9 { (4.0, 12.0) } else { (100.0, 120.0) }
+    Expert { name: "{i}", statements: [:at_least(low), :at_most(high)] }
+  })
+
+  expect Panel.new(experts).mixed().draw(0.9).is_near(12.0, 1e-12)
+}
+
+test "a mixed percentile doesn't jump to the next exact value" {
+  panel = Panel.new([
+    Expert { name: "Ann", statements: [:exactly(0.1, 0.0), :exactly(0.9, 100.0)] },
+    Expert { name: "Bob", statements: [:exactly(0.7, 0.0), :exactly(0.3, 100.0)] },
+  ])
+
+  expect panel.mixed().draw(0.4) == 0.0
+}
+
 test "an expert without weight is left out of the pools" {
   panel = Panel.new([ann, Expert { ..bob, weight: 0.0 }])
   expect panel.mixed().draw(1.0) == fit(four_to_twelve).draw(1.0)
