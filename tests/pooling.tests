@@ -1,5 +1,5 @@
 // Pools of random experts, compared with the experts' own distributions.
-import guesses { Distribution, Expert, Panel, fit }
+import guesses { Chance, Distribution, Expert, Panel, Statement, fit }
 import random
 import ./samples { Temper, probing_inputs, random_experts }
 
@@ -47,6 +47,44 @@ test "a mixed draw is where the experts' mean chance reaches the input" (seed: I
   expect weighted_mean(experts, own => own.chance_at_most(draw + 1e-9)) >= input - 1e-9
   expect pool.chance_at_most(draw)
     .is_near(weighted_mean(experts, own => own.chance_at_most(draw)), 1e-12)
+}
+
+// Returns an expert who shares ten tenths of chance among some of the places 0 to 3, along with the
+// tenths at each. A lone place may be the top of a range instead of an exact value.
+fn expert_on_grid(edit rng: random.Rng, name: Str, weight: F64) -> (Expert, [Int; 4]) {
+  var tenths = [0; 4], statements = List<Statement>()
+  if rng.below(2) == 0 {
+    place = rng.below(4)
+    tenths[place] = 10
+    statements = [:at_least(F64(place) - 0.5), :at_most(F64(place))]
+  } else {
+    tenth: Chance = 0.1
+    for _ in 0..10 { tenths[rng.below(4)] += 1 }
+    for place, count in tenths { statements.push(:exactly(tenth * count, F64(place))) }
+  }
+
+  (Expert { name, statements, weight }, tenths)
+}
+
+// The expected chances are worked out in whole numbers, so no rounding decides the right answer.
+test "a mixed percentile is the smallest value whose exact chance reaches it" (seed: Int) {
+  var rng = random.new(seed), experts = List<Expert>(), amounts = [0; 4]
+  most_weight = each(1, 9)
+  weight_divisor = each(1.0, 10.0)
+  for i in 0..=rng.below(each(4, 200)) {
+    weight = 1 + rng.below(most_weight)
+    (expert, tenths) = expert_on_grid(edit rng, "{i}", F64(weight) / weight_divisor)
+    experts.push(expert)
+    for place, count in tenths { amounts[place] += weight * count }
+  }
+
+  pool = pooled(experts, :mixed)
+  for place, amount in amounts {
+    if amount == 0 { continue }
+    chance = F64(amounts[..place + 1].sum()) / F64(amounts.sum())
+    expect pool.draw(chance).is_near(F64(place), 1e-9)
+    if chance < 1.0 { expect pool.draw(chance + 1e-12) >= F64(place) + 0.5 }
+  }
 }
 
 test "an averaged draw is the mean of the experts' draws" (seed: Int) {
