@@ -77,9 +77,19 @@ pub fn Pool.mixed_chance_at_most(self, value: F64) -> F64 {
 // Returns the smallest value whose mixed chance reaches the input. Picking a member at random and
 // drawing from it would be faster, but a larger input could then give a smaller draw.
 pub fn Pool.mixed_draw(self, uniform: Uniform) -> F64 {
-  key = @first_key_reaching(uniform, lowest_key, highest_key)
-  tally(@members, uniform).confine(value_of(key))
+  tally(@members, uniform).confine(value_of(@key_for(uniform)))
 }
+
+fn Pool.key_for(self, uniform: Uniform) -> u64 {
+  chance = if uniform < 1.0 { uniform / @rounding_allowance() } else { 1.0 }
+  @first_key_reaching(chance, lowest_key, highest_key)
+}
+
+// A mixed chance counts as reaching an input that's this many times as large. Nine shares of 0.1
+// add up to just under 0.9, which would otherwise send that input across any gap to the next value.
+// Each member adds one rounding to the total weight and one to the total chance, of half an epsilon
+// each, and the 4 covers the rest.
+fn Pool.rounding_allowance(self) -> F64 { 1.0 + F64(@members.size + 4) * F64.epsilon() }
 
 // A key is a float's place among all floats.
 const lowest_key: u64 = F64.min_value().ordered_bits()
@@ -92,7 +102,7 @@ fn value_of(key: u64) -> F64 { F64.from_ordered_bits(key) + 0.0 }
 // depend on the input, so two inputs follow one path until the larger goes right and the smaller
 // goes left. That keeps draws in order even where rounding makes the chances wobble, which a faster
 // root finder or a narrower first range wouldn't.
-fn Pool.first_key_reaching(self, uniform: Uniform, low: u64, high: u64) -> u64 {
+fn Pool.first_key_reaching(self, chance: F64, low: u64, high: u64) -> u64 {
   require low <= high
   decreases high - low
 
@@ -100,9 +110,9 @@ fn Pool.first_key_reaching(self, uniform: Uniform, low: u64, high: u64) -> u64 {
 
   if low == high { return low }
   middle = low + (high - low) / 2
-  if @mixed_chance_at_most(value_of(middle)) >= uniform {
-    @first_key_reaching(uniform, low, middle)
+  if @mixed_chance_at_most(value_of(middle)) >= chance {
+    @first_key_reaching(chance, low, middle)
   } else {
-    @first_key_reaching(uniform, middle + 1, high)
+    @first_key_reaching(chance, middle + 1, high)
   }
 }

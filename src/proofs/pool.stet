@@ -18,9 +18,11 @@ pub proof fn mixed_rises(pool: Pool, a: Uniform, b: Uniform) {
   claim pool.mixed_draw(a).is_finite()
 
   tally_rises(pool.members, a, b)
-  search_rises(pool, a, b, lowest_key, highest_key)
-  left = pool.first_key_reaching(a, lowest_key, highest_key)
-  right = pool.first_key_reaching(b, lowest_key, highest_key)
+  allowance = pool.rounding_allowance()
+  rounding.scaling_rises(allowance, a, b)
+  search_rises(pool, a / allowance, b / allowance, lowest_key, highest_key)
+  search_rises(pool, a / allowance, 1.0, lowest_key, highest_key)
+  (left, right) = (pool.key_for(a), pool.key_for(b))
   keys_are_in_order(left, right)
   confine_rises(
     tally_of(pool.members, a),
@@ -38,7 +40,7 @@ pub proof fn pool_stays_among_members(pool: Pool, uniform: Uniform, low: F64, hi
 
   tally_rises(pool.members, uniform, uniform)
   tally_is_within(pool.members, uniform, low, high)
-  key = pool.first_key_reaching(uniform, lowest_key, highest_key)
+  key = pool.key_for(uniform)
   keys_are_in_order(key, key)
 }
 
@@ -101,7 +103,7 @@ proof fn tally_is_within(members: [Member], uniform: Uniform, low: F64, high: F6
 }
 
 // This holds whatever `mixed_chance_at_most` returns.
-proof fn search_rises(pool: Pool, a: Uniform, b: Uniform, low: u64, high: u64) {
+proof fn search_rises(pool: Pool, a: F64, b: F64, low: u64, high: u64) {
   require a <= b, low <= high
   decreases high - low
 
