@@ -138,6 +138,15 @@ test "a mixed percentile doesn't jump to the next exact value" {
   expect panel.mixed().draw(0.4) == 0.0
 }
 
+test "inputs of 0 and 1 give a mixed pool's hard limits" {
+  pooled = Panel.new([
+    Expert { name: "Ann", statements: four_to_twelve + [:at_least(-30.0), :at_most(30.0)] },
+    Expert { name: "Bob", statements: four_to_twelve + [:at_least(-365.0), :at_most(365.0)] },
+  ]).mixed()
+
+  expect pooled.draw(0.0) == -365.0 and pooled.draw(1.0) == 365.0
+}
+
 test "an expert without weight is left out of the pools" {
   panel = Panel.new([ann, Expert { ..bob, weight: 0.0 }])
   expect panel.mixed().draw(1.0) == fit(four_to_twelve).draw(1.0)
