@@ -192,6 +192,20 @@ pub proof fn pools_stay_among_experts(experts: [Expert], uniform: Uniform, low: 
   }
 }
 
+// A mixed pool's range takes in every draw of every expert with weight.
+pub proof fn mixing_spans_experts(experts: [Expert], i: Int, uniform: Uniform) {
+  require 0 <= i < experts.size, experts[i].weight > 0.0
+
+  claim if fit(experts[i].statements) returns own
+      and Panel.new(experts) returns panel
+      and panel.mixed() returns pooled {
+    pooled.draw(0.0) <= own.draw(uniform) <= pooled.draw(1.0)
+  }
+
+  fit_wraps_curve(experts[i].statements, uniform)
+  if Panel.new(experts) returns panel { mixing_spans_estimate(panel, i, uniform) }
+}
+
 // Both pools keep a percentile that all the experts with weight stated, and a limit if each of them
 // stated it or a tighter one.
 pub proof fn pools_keep_what_all_said(experts: [Expert], said: Statement, uniform: Uniform) {

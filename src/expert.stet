@@ -74,6 +74,12 @@ pub fn pool_of(estimates: [Estimate]) -> Pool {
     }
   }
 
+  claim every estimate in estimates {
+    if estimate.weight > 0.0 {
+      any member in result.members { identical(member.curve, estimate.curve) }
+    }
+  }
+
   counted = estimates.filter(estimate => estimate.weight > 0.0)
 
   // Dividing by the heaviest weight first keeps the total from overflowing.

@@ -31,6 +31,18 @@ proof fn pools_stay_among_estimates(panel: Panel, uniform: Uniform, low: F64, hi
   }
 }
 
+proof fn mixing_spans_estimate(panel: Panel, i: Int, uniform: Uniform) {
+  require 0 <= i < panel.estimates.size, panel.estimates[i].weight > 0.0
+
+  claim if panel.mixed() returns pooled {
+    pooled.draw(0.0) <= panel.estimates[i].curve.draw(uniform) <= pooled.draw(1.0)
+  }
+
+  if pool_of(panel.estimates) returns pooled {
+    pool.mixing_spans_member(pooled, panel.estimates[i].curve, uniform)
+  }
+}
+
 proof fn estimate_allows(estimate: Estimate, expert: Expert, said: Statement, uniform: Uniform) {
   require is_estimate_of(estimate, expert), any own in expert.statements { implies(own, said) }
 

@@ -44,6 +44,20 @@ pub proof fn pool_stays_among_members(pool: Pool, uniform: Uniform, low: F64, hi
   keys_are_in_order(key, key)
 }
 
+pub proof fn mixing_spans_member(pool: Pool, own: Curve, uniform: Uniform) {
+  require any member in pool.members { identical(member.curve, own) }
+
+  claim pool.mixed_draw(0.0) <= own.draw(uniform) <= pool.mixed_draw(1.0)
+
+  curve.curve_rises(own, 0.0, uniform)
+  curve.curve_rises(own, uniform, 1.0)
+  tally_rises(pool.members, 0.0, 1.0)
+  tally_spans(pool.members, own, 0.0)
+  tally_spans(pool.members, own, 1.0)
+  prove pool.mixed_draw(0.0) == tally_of(pool.members, 0.0).lowest
+  prove pool.mixed_draw(1.0) == tally_of(pool.members, 1.0).highest
+}
+
 spec fn is_sound(own: Tally) -> Bool {
   own.lowest <= own.highest and own.lowest.is_finite() and own.highest.is_finite()
 }
@@ -100,6 +114,19 @@ proof fn tally_is_within(members: [Member], uniform: Uniform, low: F64, high: F6
   if members.size > 0 {
     tally_is_within(members[..members.size - 1], uniform, low, high)
   }
+}
+
+proof fn tally_spans(members: [Member], own: Curve, uniform: Uniform) {
+  require any member in members { identical(member.curve, own) }
+  decreases members.size
+
+  claim tally_of(members, uniform).lowest <= own.draw(uniform) <= tally_of(members, uniform).highest
+
+  rest = members[..members.size - 1]
+  last = members[members.size - 1]
+  tally_rises(rest, uniform, uniform)
+  curve.curve_rises(last.curve, uniform, uniform)
+  if not identical(last.curve, own) { tally_spans(rest, own, uniform) }
 }
 
 // This holds whatever `mixed_chance_at_most` returns.
