@@ -23,6 +23,6 @@
 - Unless exact values take all of the chance, the rest needs percentiles or limits at two different values. An exact value alone sets no scale. The statements are also too vague if all of the rest has to lie below the lowest of those values, as with "the median is 1, there's a 50% chance of exactly 2, and it's at most 3". Nothing else is too vague.
 - Two limits with no percentile between them give a uniform distribution, and tail styles then have no effect.
 - An exact value goes where the smooth curve crosses it, unless that would move a percentile. A percentile that falls on an exact value is put within that value's chance, away from its ends if there's room.
-- Inputs of 0 and 1 give the hard limits, if any chance lies next to them. A tail without a limit ends where one draw in 2^53 would pass it.
+- Inputs of 0 and 1 give the hard limits, if any chance lies next to them. A tail without a limit ends where one draw in 2^53 would pass it. For a mixed pool, they give the lowest and highest of the experts' own ends.
 - A mixed pool's chance counts as reaching an input if it's short by no more than rounding could explain, which is about 2e-16 for each expert. So if nine experts in ten say "at most 12" and the other says "at least 100", the 90th percentile is 12, up to rounding.
 - An expert whose weight is 0 is left out of the pools, but still appears in the reports of disagreement. A panel refuses a repeated name, a negative or infinite weight, and having no weight at all.

@@ -81,8 +81,11 @@ pub fn Pool.mixed_draw(self, uniform: Uniform) -> F64 {
 }
 
 fn Pool.key_for(self, uniform: Uniform) -> u64 {
-  chance = if uniform < 1.0 { uniform / @rounding_allowance() } else { 1.0 }
-  @first_key_reaching(chance, lowest_key, highest_key)
+  // The ends are the members' outermost draws. A search would stop short at the top, where a chance
+  // rounds to 1 long before its tail ends.
+  if uniform == 0.0 { return lowest_key }
+  if uniform == 1.0 { return highest_key }
+  @first_key_reaching(uniform / @rounding_allowance(), lowest_key, highest_key)
 }
 
 // A mixed chance counts as reaching an input that's this many times as large. Nine shares of 0.1

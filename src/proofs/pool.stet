@@ -21,7 +21,6 @@ pub proof fn mixed_rises(pool: Pool, a: Uniform, b: Uniform) {
   allowance = pool.rounding_allowance()
   rounding.scaling_rises(allowance, a, b)
   search_rises(pool, a / allowance, b / allowance, lowest_key, highest_key)
-  search_rises(pool, a / allowance, 1.0, lowest_key, highest_key)
   (left, right) = (pool.key_for(a), pool.key_for(b))
   keys_are_in_order(left, right)
   confine_rises(
