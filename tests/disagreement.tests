@@ -27,6 +27,13 @@ test "each pair's widest gap is shown, with the widest first" {
   ]
 }
 
+test "the widest gap is found at a value that the draws skip" {
+  start = 4_503_599_627_370_496.0  // From here up, floats are 1 apart.
+  bob = Expert { name: "Bob", statements: [:exactly(0.1, start), :exactly(0.9, start + 4.0)] }
+  found = Panel.new([uniform_expert("Ann", start, start + 4.0), bob]).disagreements()[0]
+  expect found.value == start + 3.0 and found.gap().is_near(0.65, 1e-12)
+}
+
 test "experts who agree have no gap and no disputes" {
   panel = Panel.new([uniform_expert("Ann", 0.0, 1.0), uniform_expert("Bob", 0.0, 1.0)])
   expect panel.disagreements().map(disagreement => disagreement.gap()) == [0.0]
