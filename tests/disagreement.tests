@@ -1,4 +1,4 @@
-import guesses { Expert, Panel, fit }
+import guesses { Chance, Expert, Panel, Statement, fit }
 import random
 import ./samples { Temper, random_experts }
 
@@ -97,6 +97,41 @@ test "no value has a much wider gap than the one that's reported" (seed: Int) {
       expect (first.chance_at_most(value) - second.chance_at_most(value)).abs()
         <= found.gap() + 0.001001
     }
+  }
+}
+
+// Returns an expert whose limits are the first and last of these rising values, and whose other
+// statements are about them too.
+fn expert_among(edit rng: random.Rng, name: Str, values: [F64]) -> Expert {
+  step: Chance = 0.001
+  var statements: List<Statement> = [:at_least(values[0]), :at_most(values[values.size - 1])]
+  for _ in 0..rng.below(6) {
+    (chance, value) = (step * rng.below(1000), values[rng.below(values.size)])
+    statements.push(
+      if rng.below(2) == 0 { :percentile(chance, value) } else { :exactly(chance, value) }
+    )
+    _ = fit(statements) catch _ {
+      _ = statements.pop()
+      continue
+    }
+  }
+
+  Expert { name, statements }
+}
+
+test "the reported gap is the widest, when there are few enough floats to try them all" (
+  seed: Int,
+) {
+  var rng = random.new(seed), values: List<F64> = [each(-2e-323, 1.0, -1e15, 1e300)]
+  for i in 0..=rng.below(each(8, 200)) { values.push(values[i].nextafter(F64.infinity())) }
+  (a, b) = (expert_among(edit rng, "Ann", values), expert_among(edit rng, "Bob", values))
+  (first, second) = (fit(a.statements), fit(b.statements))
+  found = Panel.new([a, b]).disagreements()[0]
+  expect (first.chance_at_most(found.value) - second.chance_at_most(found.value)).abs()
+    == found.gap()
+  for value in values {
+    expect (first.chance_at_most(value) - second.chance_at_most(value)).abs()
+      <= found.gap() + 0.001001
   }
 }
 
