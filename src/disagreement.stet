@@ -1,4 +1,5 @@
 // Shows where the members of a panel differ.
+import ./curve { Curve }
 import ./expert { Estimate }
 import ./numbers { Uniform }
 import ./statement { Statement }
@@ -55,9 +56,30 @@ pub fn widest_gaps(estimates: [Estimate]) -> List<Disagreement> {
 
 fn probes_of(estimate: Estimate) -> List<Probe> {
   List.filled_by(probe_steps + 1, step => {
-    value = estimate.curve.draw(F64(step) / F64(probe_steps))
+    value = first_value_reaching(estimate.curve, F64(step) / F64(probe_steps))
     Probe { value, chance: estimate.curve.chance_at_most(value) }
   })
+}
+
+// A draw is that value, near enough, unless floats are so sparse that rounding it skips some
+// chance.
+fn first_value_reaching(curve: Curve, chance: Uniform) -> F64 {
+  draw = curve.draw(chance)
+  chance_below = curve.chance_at_most(draw.nextafter(-F64.infinity()))
+  if chance_below - 1e-9 <= chance <= curve.chance_at_most(draw) + 1e-9 { return draw }
+
+  var low = curve.draw(0.0).ordered_bits(), high = curve.draw(1.0).ordered_bits()
+  while low < high {
+    middle = low + (high - low) / 2
+    if curve.chance_at_most(F64.from_ordered_bits(middle)) >= chance {
+      high = middle
+    } else {
+      low = middle + 1
+    }
+  }
+
+  // Adding 0 turns -0 into 0.
+  F64.from_ordered_bits(low) + 0.0
 }
 
 // Finds where `lower`'s chance is furthest ahead of `higher`'s.

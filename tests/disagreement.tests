@@ -84,9 +84,9 @@ test "weights change none of the reports" (seed: Int, temper: Temper) {
   expect weighted.disputed_limits() == level.disputed_limits()
 }
 
-test "no value has a much wider gap than the one that's reported" (seed: Int) {
+test "no value has a much wider gap than the one that's reported" (seed: Int, temper: Temper) {
   var rng = random.new(seed)
-  experts = random_experts(edit rng, :tame)
+  experts = random_experts(edit rng, temper)
   [a, b, ..] = experts else return
   (first, second) = (fit(a.statements), fit(b.statements))
   [found] = Panel.new([a, b]).disagreements() else panic("two experts are one pair")
