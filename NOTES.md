@@ -4,7 +4,7 @@
 - **What if no pair is to blame?** SPEC.md says that a refusal names the pair that conflicts, but three exact values at 40% each are impossible although any two are fine. A pair is named whenever there is one. Otherwise the refusal names a group in which every statement is needed for the contradiction.
 - **Whose hard limits bind a pool?** If Ann says "at most 10" and Bob expects 20, no pool can follow both. A pool keeps a limit that every pooled expert keeps, and the panel reports each limit that another expert disputes.
 - **Should averaging keep an exact value that everyone stated?** It doesn't, unless the experts' curves reach it at the same inputs, since that's what averaging percentiles means. Mixing keeps it.
-- **May a smooth draw round onto an exact value?** It does today, so rule 4 holds up to that rounding. An exact value never loses chance. It gains a noticeable amount only if few floats lie beside it, as when the limits are 1 and 1.0000000000000002, or the value is the largest float. Some such statements can't be met by any floats, and they're fitted rather than refused.
+- **May a smooth draw round onto an exact value?** It does today, so rule 4 holds up to that rounding. An exact value never loses chance. It gains a noticeable amount only if few floats lie beside it, as when the limits are 1 and 1.0000000000000002, or the value is the largest float. Some such statements can't be met by any floats, and they're fitted rather than refused. `chance_at_most` and the reports describe the curve before that rounding, so in such a range they don't match how often each float is drawn.
 
 ## Rules that must always hold
 1. The curve passes through every percentile that I stated.

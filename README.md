@@ -25,7 +25,7 @@ fn main() {
 ```
 
 ## Statements
-A chance is an exact decimal from 0 to 1 with up to 15 places, and always comes before the value. To use a float, write `Chance.from_float(x, :half_even)`.
+A chance is an exact decimal from 0 to 1 with up to 15 places, and always comes before the value. To use a float, write `Chance.from_float(x, :half_even)`, which returns an optional.
 
 | Statement | Meaning |
 |-|-|
@@ -55,7 +55,7 @@ Between two lone percentiles the curve is a logistic distribution. More percenti
 | `disputed_limits()` | Each hard limit that another expert's draws can break. **A pool may break these too.** |
 
 ## Speed
-In bench/main.stet, a draw takes about 40 ns from one estimate, 0.2 µs from five that are averaged, and 15 µs from five that are mixed, which needs a search. `fit` compares every pair of statements, so 10,000 take 0.2 s to fit and 1.5 s to refuse as a group.
+In bench/main.stet, a draw takes about 40 ns from one estimate, 0.2 µs from five that are averaged, and 15 µs from five that are mixed, which needs a search. `fit` compares every pair of statements, so its time grows with the square of their number. 10,000 take 0.2 s to fit. Refusing them as a group takes 1.5 s if they're in order of value, and 6 s if they're shuffled.
 
 ## What's proved
 These proofs are about the actual floating-point operations, with their rounding. The claims are in guesses.stet.
@@ -74,6 +74,7 @@ These proofs are about the actual floating-point operations, with their rounding
 **Pools,** of both kinds, where only experts with weight count
 - A larger input never gives a smaller draw, and every draw is finite.
 - A draw is never below or above all of the draws that `fit` gives for the experts' own statements.
+- A mixed pool's range, from `draw(0.0)` to `draw(1.0)`, takes in every expert's draws.
 - A percentile that every expert stated is met exactly. A limit is kept if every expert stated it or a tighter one.
 
 **Panics.** The claims above are about calls that return. `draw` never panics for an input from 0 to 1, given the stack for a search that's 64 calls deep. `fit` never panics outside three small functions that rely on `exp` and `ln`: `steepness`, `Side.tail` and `SmoothPart.amount_below`.
@@ -85,6 +86,6 @@ These proofs are about the actual floating-point operations, with their rounding
 - That an exact value gains under 1e-9 of chance by rounding at ordinary sizes, and under 1e-5 at extreme ones. There's no such bound for the largest float, or for a value that's very close to another stated one (see NOTES.md).
 - Which single statements are invalid, and the wording of refusals.
 - The curve's shape and smoothness, the tail styles, and `chance_at_most`.
-- Which panels are accepted, that pools are the right weighted averages, and the reports of disagreement.
+- Which panels are accepted, that pools are the right weighted averages, which side of a gap a mixed percentile falls on, and the reports of disagreement.
 
 The tests also compare refusals, including `:too_vague`, with a brute-force search for a distribution.
