@@ -184,8 +184,6 @@ pub proof fn pools_stay_among_experts(experts: [Expert], uniform: Uniform, low: 
   if Panel.new(experts) returns panel {
     prove every i in 0..experts.size {
       if experts[i].weight > 0.0 { low <= panel.estimates[i].curve.draw(uniform) <= high }
-    } by {
-      fit_wraps_curve(experts[i].statements, uniform)
     }
 
     pools_stay_among_estimates(panel, uniform, low, high)
@@ -202,7 +200,6 @@ pub proof fn mixing_spans_experts(experts: [Expert], i: Int, uniform: Uniform) {
     pooled.draw(0.0) <= own.draw(uniform) <= pooled.draw(1.0)
   }
 
-  fit_wraps_curve(experts[i].statements, uniform)
   if Panel.new(experts) returns panel { mixing_spans_estimate(panel, i, uniform) }
 }
 

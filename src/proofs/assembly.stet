@@ -100,7 +100,6 @@ proof fn site_is_laid(
   prove every k in 0..i { meet_ranks(after.pieces, sites[k]) }
 
   joined_pieces_are_under(after, sites[i].value, 0)
-  prove keep_limits(after.pieces, sites[i])
 }
 
 // A rank is either at the end of the slope that leads to its site, or within the site's own chance.
@@ -112,7 +111,6 @@ proof fn rank_is_met(before: Builder, sloped: Builder, after: Builder, site: Sit
   claim pass_through(after.pieces, rank, site.value)
 
   inputs_rise(sloped.smooth + sloped.mass, rank)
-  inputs_rise(rank, after.smooth + after.mass)
 }
 
 proof fn joined_pieces_are_under(builder: Builder, top: F64, from: Int) {
@@ -135,18 +133,6 @@ proof fn curve_is_complete(before: Builder, after: Builder, sites: [Site], slots
   inputs_rise(0, whole)
 }
 
-proof fn slope_changes_no_mass(
-  before: Builder,
-  after: Builder,
-  next_value: F64,
-  sites: [Site],
-  count: Int,
-) {
-  require adds_slope(before, after, next_value), match_masses(before.pieces, sites, count)
-
-  claim match_masses(after.pieces, sites, count)
-}
-
 proof fn mass_is_laid(
   before: Builder,
   sloped: Builder,
@@ -163,6 +149,4 @@ proof fn mass_is_laid(
     adds_exact(sloped, after, sites[i].value, sites[i].mass())
 
   claim match_masses(after.pieces, sites, i + 1)
-
-  slope_changes_no_mass(before, sloped, sites[i].value, sites, i)
 }

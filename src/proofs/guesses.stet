@@ -55,9 +55,3 @@ proof fn estimate_allows(estimate: Estimate, expert: Expert, said: Statement, un
     honoring_allows(estimate.curve, own, uniform)
   }
 }
-
-proof fn fit_wraps_curve(statements: [Statement], uniform: Uniform) {
-  claim if fit(statements) returns own {
-    fit_curve(statements) returns fitted and identical(own.draw(uniform), fitted.draw(uniform))
-  }
-}

@@ -61,6 +61,7 @@ proof fn floors_are_under_ceilings(sites: [Site], i: Int, j: Int) {
 
   claim floor_at(sites, i) <= ceiling_at(sites, j)
 
+  // The sites up to a later one need at least as much of the smooth part.
   smooth_use_rises(sites, i + 1, j + 1)
 }
 

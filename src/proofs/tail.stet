@@ -33,7 +33,6 @@ proof fn free_distance_rises(style: TailStyle, a: F64, b: F64) {
   claim 0.0 <= free_distance(style, a) <= free_distance(style, b)
 
   if style is :light {
-    rounding.sum_rises(1.0, 1.0, a, b)
     rounding.shift_rises(1.0, (1.0 + a).sqrt(), (1.0 + b).sqrt())
     rounding.scaling_rises(2.0, (1.0 + a).sqrt() - 1.0, (1.0 + b).sqrt() - 1.0)
   } else if style is :heavy {
@@ -55,6 +54,8 @@ proof fn bend_rises(depth: F64, deeper: F64, free: F64, farther: F64, reach: Rea
     if depth > 0.0 and free > 0.0 {
       // Deeper values are closer to the limit, and so farther along the way to it.
       closeness_rises(depth, deeper, free, farther, reach)
+
+      // The distance rises with the closeness.
       approach_rises(closeness_of(depth, free, reach), most, reach)
     }
   }
