@@ -73,7 +73,7 @@ fn Builder.add_slope(edit self, part: SmoothPart, smooth: Steps, next_value: F64
 
   // Where no site bounds a tail, it ends at its rarest value that a float can hold.
   stretch = part.arc_up_to(next_value)
-  proof arc.arc_rises(stretch, rarest, 1.0 - rarest)
+  proof arc.arc_rises(stretch, rarest, 1.0 - rarest, :linear)
   low = @last_value else stretch.value_at(rarest).clamp(F64.min_value(), next_value)
   high = Finite.of(next_value) else stretch.value_at(1.0 - rarest).clamp(low, F64.max_value())
 

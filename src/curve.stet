@@ -5,10 +5,11 @@ part proofs/curve
 import ./arc { Arc }
 import ./numbers { Finite, Inner, Positive, Uniform, rarest }
 import ./proofs/rounding
+import ./statement { Axis }
 
 // An arc, squeezed into the `share` of chance that the exact values leave, and moved along by the
 // chance of those that come before it.
-pub data Slope { arc: Arc, skipped: Uniform, share: Positive }
+pub data Slope { arc: Arc, skipped: Uniform, share: Positive, axis: Axis = :linear }
 
 // Turns the inputs from `from` to `until` into the values from `low` to `high`. A piece that has no
 // slope is an exact value.
@@ -39,7 +40,7 @@ fn Piece.draw(self, uniform: Uniform) -> F64 {
   slope = @slope else return @high
 
   // An arc may overshoot the piece's ends by a rounding error.
-  slope.arc.value_at(slope.chance_on_arc(uniform)).clamp(@low, @high)
+  slope.arc.value_at(slope.chance_on_arc(uniform), slope.axis).clamp(@low, @high)
 }
 
 fn Slope.chance_on_arc(self, uniform: Uniform) -> Inner {
@@ -52,5 +53,7 @@ pub fn Curve.chance_at_most(self, value: F64) -> F64 {
   piece = @pieces.get(@pieces.partition_point(piece => piece.high <= value)) else return 1.0
   if value <= piece.low { return piece.from }
   slope = piece.slope else return piece.from
-  (slope.skipped + slope.share * slope.arc.chance_at(value)).clamp(piece.from, piece.until)
+  (slope.skipped + slope.share * slope.arc.chance_at(value, slope.axis)).clamp(
+    piece.from, piece.until,
+  )
 }

@@ -1,10 +1,11 @@
 // Chooses the slopes that join a curve's arcs smoothly.
 //
-// Slopes are in value per log of the odds, where a straight line is a logistic distribution.
-// They're kept as logarithms, since a quotient of extreme values could overflow.
+// Slopes are in distance along the axis per log of the odds, where a straight line is a logistic
+// distribution. They're kept as logarithms, since a quotient of extreme values could overflow.
 import ./arc { Arc, Bounds, Knot, Span, Steepness }
 import ./numbers { log_odds, log_odds_slope }
-import ./statement { Limits, TailStyle }
+import ./ratios { log_ratio }
+import ./statement { Axis, Limits, TailStyle }
 import ./tail { Reach, Tail }
 
 pub data Styles { lower: TailStyle = :medium, upper: TailStyle = :medium }
@@ -21,7 +22,12 @@ data Chord { width: F64, log_slope: F64 }
 
 // Returns the lower tail, the spans and the upper tail, so arc i ends at knot i. The knots have to
 // rise, and lie strictly inside the limits. A lone knot needs a limit to give it a scale.
-pub fn arcs_through(knots: [Knot], limits: Limits, styles: Styles) -> List<Arc> {
+pub fn arcs_through(
+  knots: [Knot],
+  limits: Limits,
+  styles: Styles,
+  axis: Axis = :linear,
+) -> List<Arc> {
   require knots.size >= 2
     or (knots.size == 1 and (limits.low.is_finite() or limits.high.is_finite()))
   proved require every i in 1..knots.size { knots[i - 1].value < knots[i].value }
@@ -29,9 +35,9 @@ pub fn arcs_through(knots: [Knot], limits: Limits, styles: Styles) -> List<Arc> 
 
   first = knots[0]
   last = knots[knots.size - 1]
-  lower = Side.new(first, first.chance, log_gap(limits.low, first.value))
-  upper = Side.new(last, 1.0 - last.chance, log_gap(last.value, limits.high))
-  chords = List.filled_by(knots.size - 1, i => chord(knots[i], knots[i + 1]))
+  lower = Side.new(first, first.chance, log_gap(limits.low, first.value, axis))
+  upper = Side.new(last, 1.0 - last.chance, log_gap(last.value, limits.high, axis))
+  chords = List.filled_by(knots.size - 1, i => chord(knots[i], knots[i + 1], axis))
 
   var slopes = log_slopes(chords)
   slopes[0] = min(slopes[0], lower.steepest_log_slope())
@@ -52,14 +58,17 @@ pub fn arcs_through(knots: [Knot], limits: Limits, styles: Styles) -> List<Arc> 
   arcs
 }
 
-fn chord(from: Knot, to: Knot) -> Chord {
+fn chord(from: Knot, to: Knot, axis: Axis) -> Chord {
   width = max(log_odds(to.chance) - log_odds(from.chance), narrowest_span)
-  Chord { width, log_slope: log_gap(from.value, to.value) - width.ln() }
+  Chord { width, log_slope: log_gap(from.value, to.value, axis) - width.ln() }
 }
 
-// Returns ln(high - low), even if the difference overflows.
-fn log_gap(low: F64, high: F64) -> F64 {
-  if (high - low).is_finite() {
+// Returns the log of the distance from `low` to `high`, even if that distance overflows. A missing
+// limit is infinitely far away on either axis.
+fn log_gap(low: F64, high: F64, axis: Axis) -> F64 {
+  if axis is :ratio and low.is_finite() {
+    log_ratio(low, high).ln()
+  } else if (high - low).is_finite() {
     (high - low).ln()
   } else {
     (high / 2.0 - low / 2.0).ln() + F64(2.0).ln()

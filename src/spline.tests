@@ -29,6 +29,23 @@ test "chance_at undoes value_at" {
   }
 }
 
+test "arcs on the ratio axis are those through the logarithms" {
+  (limits, log_limits) = each(
+    (no_limits, no_limits),
+    (Limits { low: 0.9, high: 365.0 }, Limits { low: F64(0.9).ln(), high: F64(365.0).ln() }),
+  )
+
+  styles = Styles { lower: each(TailStyle.all), upper: each(TailStyle.all) }
+  arcs = arcs_through(skewed, limits, styles, :ratio)
+  logs =
+    arcs_through(skewed.map(knot => Knot { ..knot, value: knot.value.ln() }), log_limits, styles)
+  for i, chance in [0.001, 0.1, 0.49, 0.8, 0.9999] {
+    value = arcs[i].value_at(chance, :ratio)
+    expect value.ln().is_near(logs[i].value_at(chance), 1e-12)
+    expect arcs[i].chance_at(value, :ratio).is_near(chance, 1e-12)
+  }
+}
+
 test "two knots give a logistic distribution between them" {
   span = arcs_through(knots_of([(0.1, 4.0), (0.9, 12.0)]), no_limits, Styles {})[1]
   expect span.value_at(0.5).is_near(8.0, 1e-12)
@@ -74,6 +91,11 @@ test "any rising knots give arcs with a chance for every value" (
     }
   }
 
+  axis = each(Axis.all)
+  if axis is :ratio {
+    values = values.map(value => value.abs()).filter(value => value > 0.0)
+  }
+
   values.retain(value => value.is_finite())
   values.sort_by(value => value)
   values.dedup()
@@ -90,9 +112,10 @@ test "any rising knots give arcs with a chance for every value" (
     limits.high = values[values.size - 1]
   }
 
-  for arc in arcs_through(knots, limits, styles) {
-    for value in values + [F64.min_value(), 0.0, F64.max_value(), arc.value_at(0.4)] {
-      expect 0.0 <= arc.chance_at(value) <= 1.0
+  lowest = if axis is :ratio { 5e-324 } else { F64.min_value() }
+  for arc in arcs_through(knots, limits, styles, axis) {
+    for value in values + [lowest, 0.0, F64.max_value(), arc.value_at(0.4, axis)] {
+      expect 0.0 <= arc.chance_at(value, axis) <= 1.0
     }
   }
 }

@@ -8,6 +8,11 @@ pub type Chance = Decimal(15)
 // exponential's, or like a power law's.
 pub type TailStyle = light | medium | heavy
 
+// What the curve is fitted to: the values themselves, or on the ratio scale their logarithms.
+// Values are always kept in the user's units, and this only says how to measure the distances
+// between them.
+pub type Axis = linear | ratio
+
 pub type Statement =
   // The value is the smallest that the quantity stays at or under with this chance.
   | percentile(Chance, F64)

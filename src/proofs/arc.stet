@@ -1,21 +1,21 @@
 part of arc
 
-pub proof fn arc_rises(arc: Arc, a: Inner, b: Inner) {
+pub proof fn arc_rises(arc: Arc, a: Inner, b: Inner, axis: Axis) {
   require a <= b
 
-  claim arc.value_at(a) <= arc.value_at(b)
+  claim arc.value_at(a, axis) <= arc.value_at(b, axis)
 
   match arc {
     :below(knot, lower) => {
       rarity_falls(knot.chance, a, b)
       (near, far) = (rarity_of(b, knot.chance), rarity_of(a, knot.chance))
       tail.distance_rises(lower, near, far)
-      move_rises(knot, -lower.distance(far), -lower.distance(near))
+      move_rises(knot, -lower.distance(far), -lower.distance(near), axis)
     }
     :between(span) => {
       numbers.log_odds_rises(a, b)
       share_rises(span, log_odds(a), log_odds(b))
-      value_rises(span.values, span.share_risen(log_odds(a)), span.share_risen(log_odds(b)))
+      value_rises(span.values, span.share_risen(log_odds(a)), span.share_risen(log_odds(b)), axis)
     }
     :above(knot, upper) => {
       // This mirrors the lower tail, with the chances above a value in place of those below it.
@@ -25,16 +25,16 @@ pub proof fn arc_rises(arc: Arc, a: Inner, b: Inner) {
 
       // Rarer values are farther from the knot.
       tail.distance_rises(upper, near, far)
-      move_rises(knot, upper.distance(near), upper.distance(far))
+      move_rises(knot, upper.distance(near), upper.distance(far), axis)
     }
-    :even(values) => value_rises(values, a, b)
+    :even(values) => value_rises(values, a, b, axis)
   }
 }
 
-proof fn move_rises(knot: Knot, a: F64, b: F64) {
+proof fn move_rises(knot: Knot, a: F64, b: F64, axis: Axis) {
   require a <= b
 
-  claim knot.moved_twice(a) <= knot.moved_twice(b)
+  claim knot.moved_twice(a, axis) <= knot.moved_twice(b, axis)
 
   rounding.shift_rises(knot.value / 2.0, a, b)
   rounding.scaling_rises(2.0, knot.value / 2.0 + a, knot.value / 2.0 + b)
@@ -55,10 +55,10 @@ proof fn rarity_falls(at_knot: Inner, a: Inner, b: Inner) {
   prove at_knot / a <= 1e17
 }
 
-proof fn value_rises(bounds: Bounds, a: F64, b: F64) {
+proof fn value_rises(bounds: Bounds, a: F64, b: F64, axis: Axis) {
   require 0.0 <= a <= b <= 1.0
 
-  claim bounds.value_at(a) <= bounds.value_at(b)
+  claim bounds.value_at(a, axis) <= bounds.value_at(b, axis)
 
   half = bounds.half_width()
   half_width_fits(bounds)

@@ -30,7 +30,7 @@ proof fn piece_rises(piece: Piece, a: Uniform, b: Uniform) {
 
   if piece.slope is some(slope) {
     chance_on_arc_rises(slope, a, b)
-    arc.arc_rises(slope.arc, slope.chance_on_arc(a), slope.chance_on_arc(b))
+    arc.arc_rises(slope.arc, slope.chance_on_arc(a), slope.chance_on_arc(b), slope.axis)
   }
 }
 
