@@ -103,6 +103,7 @@ pub spec fn allows(said: Statement, uniform: F64, draw: F64) -> Bool {
   match said {
     :percentile(chance, value) => uniform != F64(chance.units) / 1e15 or draw == value
     :at_least(limit) => draw >= limit
+    :ratio_scale => draw >= 0.0
     :at_most(limit) => draw <= limit
     else => true
   }
@@ -235,6 +236,7 @@ pub proof fn pools_keep_what_all_said(experts: [Expert], said: Statement, unifor
 pub spec fn implies(own: Statement, said: Statement) -> Bool {
   match (own, said) {
     (:at_least(tighter), :at_least(limit)) => tighter >= limit
+    (:ratio_scale, :at_least(limit)) => 0.0 >= limit
     (:at_most(tighter), :at_most(limit)) => tighter <= limit
     else => own == said
   }

@@ -9,9 +9,10 @@ import ./numbers { Finite, rarest }
 import ./site {
   Site, Steps, chance_from_steps, input_at, inputs_rise, limits_are_outermost, values_rise, whole,
 }
+import ./statement { Axis }
 
 // The distribution that's left when the exact values are taken out. It has `total` of the chance.
-pub data SmoothPart { total: Steps, knots: List<Knot>, arcs: List<Arc> }
+pub data SmoothPart { total: Steps, knots: List<Knot>, arcs: List<Arc>, axis: Axis }
   where arcs.size == knots.size + 1
 
 fn SmoothPart.arc_up_to(self, value: F64) -> read Arc {
@@ -20,7 +21,7 @@ fn SmoothPart.arc_up_to(self, value: F64) -> read Arc {
 
 // How much of the smooth part the arcs put below this value.
 fn SmoothPart.amount_below(self, value: F64) -> Int {
-  (@arc_up_to(value).chance_at(value) * F64(@total)).round().to_int()
+  (@arc_up_to(value).chance_at(value, @axis) * F64(@total)).round().to_int()
     else panic("an arc's chance is from 0 to 1")
 }
 
@@ -71,11 +72,14 @@ fn Builder.add_slope(edit self, part: SmoothPart, smooth: Steps, next_value: F64
 
   if smooth <= @smooth { return }
 
-  // Where no site bounds a tail, it ends at its rarest value that a float can hold.
+  // Where no site bounds a tail, it ends at its rarest value that a float can hold. On the ratio
+  // axis 0 doesn't bound one, so no smooth draw is 0.
   stretch = part.arc_up_to(next_value)
-  proof arc.arc_rises(stretch, rarest, 1.0 - rarest, :linear)
-  low = @last_value else stretch.value_at(rarest).clamp(F64.min_value(), next_value)
-  high = Finite.of(next_value) else stretch.value_at(1.0 - rarest).clamp(low, F64.max_value())
+  proof arc.arc_rises(stretch, rarest, 1.0 - rarest, part.axis)
+  bound = if part.axis is :ratio and @last_value == 0.0 { none } else { @last_value }
+  low = bound else stretch.value_at(rarest, part.axis).clamp(F64.min_value(), next_value)
+  high =
+    Finite.of(next_value) else stretch.value_at(1.0 - rarest, part.axis).clamp(low, F64.max_value())
 
   proof inputs_rise(@smooth + @mass, smooth + @mass)
   proof inputs_rise(0, part.total)
@@ -86,6 +90,7 @@ fn Builder.add_slope(edit self, part: SmoothPart, smooth: Steps, next_value: F64
     arc: stretch,
     skipped: chance_from_steps(@mass),
     share: chance_from_steps(part.total),
+    axis: part.axis,
   }
 
   @pieces.push(Piece { from, until: chance_from_steps(@smooth + @mass), low, high, slope })

@@ -5,6 +5,7 @@ part proofs/curve
 import ./arc { Arc }
 import ./numbers { Finite, Inner, Positive, Uniform, rarest }
 import ./proofs/rounding
+import ./ratios { smallest_positive }
 import ./statement { Axis }
 
 // An arc, squeezed into the `share` of chance that the exact values leave, and moved along by the
@@ -51,9 +52,17 @@ fn Slope.chance_on_arc(self, uniform: Uniform) -> Inner {
 
 pub fn Curve.chance_at_most(self, value: F64) -> F64 {
   piece = @pieces.get(@pieces.partition_point(piece => piece.high <= value)) else return 1.0
-  if value <= piece.low { return piece.from }
+  if value <= piece.low and not piece.underflows_to(value) { return piece.from }
   slope = piece.slope else return piece.from
   (slope.skipped + slope.share * slope.arc.chance_at(value, slope.axis)).clamp(
     piece.from, piece.until,
   )
+}
+
+// Whether this value stands in for all of a tail's values that are too small for a float.
+fn Piece.underflows_to(self, value: F64) -> Bool {
+  value == smallest_positive
+    and value == @low
+    and @slope is some(Slope { axis: :ratio, arc: :below(_, tail), .. })
+    and tail.reach is none
 }

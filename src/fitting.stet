@@ -14,7 +14,7 @@ import ./numbers { Finite, Uniform, rarest }
 import ./refusal { Refusal, check_consistent }
 import ./site { Site, Steps, covers, input_at, is_covered, chance_from_steps, sites_of, whole }
 import ./spline { Styles, arcs_through }
-import ./statement { Limits, Statement, agree_in_pairs }
+import ./statement { Axis, Limits, Statement, agree_in_pairs, axis_of }
 
 pub fn fit_curve(statements: [Statement]) -> Curve fails Refusal {
   claim if succeeds {
@@ -36,6 +36,7 @@ pub fn honors(fitted: Curve, statement: Statement) -> Bool {
       and Uniform.of(chance_from_steps(steps)) is some(uniform)
       and fitted.draw(uniform) == value
     :at_least(limit) => fitted.draw(0.0) >= limit
+    :ratio_scale => fitted.draw(0.0) >= 0.0
     :at_most(limit) => fitted.draw(1.0) <= limit
     :exactly(_, _) | :lower_tail(_) | :upper_tail(_) => true
   }
@@ -83,6 +84,7 @@ fn build_curve(statements: [Statement]) -> Curve fails Refusal {
   claim succeeds or fails :too_vague
   claim if rises_from_a_limit(statements) { never (fails :too_vague) }
 
+  axis = axis_of(statements)
   sites = sites_of(statements)
   proof room.truth_needs_room(sites, statements)
   slots = lay_out(sites)
@@ -92,7 +94,7 @@ fn build_curve(statements: [Statement]) -> Curve fails Refusal {
   smooth_part = if total == 0 {
     none
   } else {
-    some(fit_smooth_part(slots, total, styles_of(statements)))
+    some(fit_smooth_part(slots, total, styles_of(statements, axis), axis))
   }
 
   fitted = assemble(sites, slots, smooth_part)
@@ -107,8 +109,8 @@ fn build_curve(statements: [Statement]) -> Curve fails Refusal {
   fitted
 }
 
-fn styles_of(statements: [Statement]) -> Styles {
-  var styles = Styles {}
+fn styles_of(statements: [Statement], axis: Axis) -> Styles {
+  var styles = if axis is :ratio { Styles { lower: :light, upper: :light } } else { Styles {} }
   for statement in statements {
     if statement is :lower_tail(style) { styles.lower = style }
     if statement is :upper_tail(style) { styles.upper = style }
@@ -117,7 +119,8 @@ fn styles_of(statements: [Statement]) -> Styles {
   styles
 }
 
-fn fit_smooth_part(slots: [Slot], total: Int, styles: Styles) -> SmoothPart fails Refusal {
+fn fit_smooth_part(slots: [Slot], total: Int, styles: Styles, axis: Axis) -> SmoothPart
+    fails Refusal {
   proved require every j in 0..slots.size {
     every i in 0..j { slots[i].site.value < slots[j].site.value }
   }
@@ -144,7 +147,7 @@ fn fit_smooth_part(slots: [Slot], total: Int, styles: Styles) -> SmoothPart fail
       every i in done..slots.size { knot.value < slots[i].site.value }
     }
 
-    if slot.site.ranks is none { continue }
+    if not slot.site.is_anchor(axis) { continue }
 
     // A site that has all of the smooth part on one side is a limit for it.
     value = slot.site.value
@@ -159,8 +162,8 @@ fn fit_smooth_part(slots: [Slot], total: Int, styles: Styles) -> SmoothPart fail
 
   if knots.size + [low, high].count(limit => limit.is_finite()) < 2 { fail :too_vague }
   if knots.is_empty() {
-    return SmoothPart { total, knots, arcs: [:even(Bounds { low, high })] }
+    return SmoothPart { total, knots, arcs: [:even(Bounds { low, high })], axis }
   }
 
-  SmoothPart { total, knots, arcs: arcs_through(knots, Limits { low, high }, styles) }
+  SmoothPart { total, knots, arcs: arcs_through(knots, Limits { low, high }, styles, axis), axis }
 }

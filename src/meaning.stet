@@ -36,6 +36,7 @@ pub spec fn is_true(said: Statement, scenario: Scenario) -> Bool {
     :percentile(chance, value) => is_first_to_reach(lumps, value, chance.units)
     :exactly(chance, value) => chance_at(lumps, value) == chance.units
     :at_least(limit) => chance_below(lumps, limit) == 0
+    :ratio_scale => chance_below(lumps, 0.0) == 0
     :at_most(limit) => chance_up_to(lumps, limit) == certain
     :lower_tail(style) => scenario.lower_tail == style
     :upper_tail(style) => scenario.upper_tail == style

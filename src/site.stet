@@ -3,7 +3,7 @@
 part proofs/site
 
 import ./numbers { Finite }
-import ./statement { Limits, Statement, agree_in_pairs, tightest_limits }
+import ./statement { Axis, Limits, Statement, agree_in_pairs, tightest_limits }
 
 // Chances here are whole numbers of a Chance's smallest step, and this many make certainty.
 pub const whole = 1_000_000_000_000_000
@@ -48,11 +48,20 @@ fn Site.record(edit self, statement: Statement, limits: Limits) {
     :exactly(chance, _) => @stated_mass = chance.units
     :at_least(limit) => if limit == limits.low { @add_rank(0) }
     :at_most(limit) => if limit == limits.high { @add_rank(whole) }
+    :ratio_scale => {
+      @value = 0.0  // Another statement may have said -0, which would look like a negative draw.
+      if limits.low == 0.0 { @add_rank(0) }
+    }
     :lower_tail(_) | :upper_tail(_) => {}
   }
 }
 
 pub fn Site.matters(self) -> Bool { @ranks is not none or @mass() > 0 }
+
+// Whether the smooth part is fitted to this site. On the ratio axis, 0 is infinitely far away.
+pub fn Site.is_anchor(self, axis: Axis) -> Bool {
+  @ranks is not none and (axis is :linear or @value > 0.0)
+}
 
 // Returns the sites in rising order. They say all that the statements do, and nothing more.
 pub fn sites_of(statements: [Statement]) -> List<Site> {
@@ -124,6 +133,7 @@ pub spec fn gives_rank(said: Statement, value: F64, rank: Int) -> Bool {
   match said {
     :percentile(chance, at) => at == value and rank == chance.units
     :at_least(limit) => limit == value and rank == 0
+    :ratio_scale => value == 0.0 and rank == 0
     :at_most(limit) => limit == value and rank == whole
     else => false
   }
@@ -151,6 +161,7 @@ pub spec fn covers(site: Site, said: Statement) -> Bool {
       and ranks.first <= chance.units <= ranks.last
     :exactly(chance, value) => site.value == value and site.stated_mass == chance.units
     :at_least(limit) => site.value >= limit and site.ranks?.first == 0
+    :ratio_scale => site.value >= 0.0 and site.ranks?.first == 0
     :at_most(limit) => site.value <= limit and site.ranks?.last == whole
     :lower_tail(_) | :upper_tail(_) => false
   }

@@ -22,6 +22,8 @@ pub type Statement =
   | at_most(F64)
   | lower_tail(TailStyle)
   | upper_tail(TailStyle)
+  // The quantity is at least 0, and the curve is fitted to its logarithm.
+  | ratio_scale
 
 Statement is Shown {
   fn text(self) -> Text {
@@ -32,6 +34,7 @@ Statement is Shown {
       :at_most(limit) => "it's at most {limit}"
       :lower_tail(style) => "the lower tail is {style.name}"
       :upper_tail(style) => "the upper tail is {style.name}"
+      :ratio_scale => "it's on a ratio scale"
     }
   }
 }
@@ -49,7 +52,7 @@ pub fn Statement.is_valid(self) -> Bool {
     :percentile(chance, value) => 0 < chance < 1 and value.is_finite()
     :exactly(chance, value) => 0 <= chance <= 1 and value.is_finite()
     :at_least(limit) | :at_most(limit) => limit.is_finite()
-    :lower_tail(_) | :upper_tail(_) => true
+    :lower_tail(_) | :upper_tail(_) | :ratio_scale => true
   }
 }
 
@@ -78,6 +81,8 @@ fn rules_out(a: Statement, b: Statement) -> Bool {
     (:at_least(limit), :percentile(chance, x) | :exactly(chance, x)) => x < limit and chance > 0
     (:at_most(limit), :percentile(chance, x) | :exactly(chance, x)) => x > limit and chance > 0
     (:at_least(low), :at_most(high)) => high < low
+    (:ratio_scale, :percentile(chance, x) | :exactly(chance, x)) => x < 0.0 and chance > 0
+    (:ratio_scale, :at_most(high)) => high < 0.0
     (:lower_tail(s), :lower_tail(t)) | (:upper_tail(s), :upper_tail(t)) => s != t
     else => false
   }
@@ -87,8 +92,13 @@ fn rules_out(a: Statement, b: Statement) -> Bool {
 pub fn Statement.value(self) -> F64? {
   match self {
     :percentile(_, value) | :exactly(_, value) | :at_least(value) | :at_most(value) => value
+    :ratio_scale => 0.0
     :lower_tail(_) | :upper_tail(_) => none
   }
+}
+
+pub fn axis_of(statements: [Statement]) -> Axis {
+  if statements.any(said => said is :ratio_scale) { :ratio } else { :linear }
 }
 
 // A side that has no limit is infinite.
@@ -103,7 +113,12 @@ pub fn tightest_limits(statements: [Statement]) -> Limits {
     if said is :at_most(limit) { not (limit < result.high) }
   }
 
+  claim every said in statements {
+    if said is :ratio_scale { result.low >= 0.0 }
+  }
+
   claim result.low == -F64.infinity()
+    or (result.low == 0.0 and any said in statements { said is :ratio_scale })
     or any said in statements { said is :at_least(limit) and limit == result.low }
   claim result.high == F64.infinity()
     or any said in statements { said is :at_most(limit) and limit == result.high }
@@ -111,6 +126,7 @@ pub fn tightest_limits(statements: [Statement]) -> Limits {
   var low = -F64.infinity(), high = F64.infinity()
   for statement in statements {
     if statement is :at_least(limit) and limit > low { low = limit }
+    if statement is :ratio_scale and low < 0.0 { low = 0.0 }
     if statement is :at_most(limit) and limit < high { high = limit }
   }
 

@@ -13,6 +13,7 @@ spec fn allowed_range(said: Statement, uniform: F64) -> (F64, F64) {
   match said {
     :percentile(chance, value) if uniform == F64(chance.units) / 1e15 => (value, value)
     :at_least(limit) => (limit, F64.infinity())
+    :ratio_scale => (0.0, F64.infinity())
     :at_most(limit) => (-F64.infinity(), limit)
     else => (-F64.infinity(), F64.infinity())
   }

@@ -4,6 +4,7 @@ spec fn needs_site(said: Statement, limits: Limits) -> Bool {
   match said {
     :percentile(_, _) | :exactly(_, _) => true
     :at_least(limit) => limit == limits.low
+    :ratio_scale => limits.low == 0.0
     :at_most(limit) => limit == limits.high
     :lower_tail(_) | :upper_tail(_) => false
   }
