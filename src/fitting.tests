@@ -42,6 +42,7 @@ fn random_guess(edit rng: random.Rng) -> Guess {
 
 test "possible statements are too vague just when the model says so" (seed: Int) {
   var rng = random.new(seed), kept = List<Guess>()
+  if each(false, true) { kept.push(:ratio_scale) }
   for _ in 0..12 {
     guess = random_guess(edit rng)
     if not is_possible(kept + [guess]) { continue }

@@ -11,6 +11,7 @@ pub type Guess =
   | exactly(Tenths, Place)
   | at_least(Place)
   | at_most(Place)
+  | ratio_scale
 
 pub fn statements_of(guesses: [Guess]) -> List<Statement> { guesses.map(statement_of) }
 
@@ -21,6 +22,7 @@ fn statement_of(guess: Guess) -> Statement {
     :exactly(tenths, place) => :exactly(tenth * tenths, F64(place))
     :at_least(place) => :at_least(F64(place))
     :at_most(place) => :at_most(F64(place))
+    :ratio_scale => :ratio_scale
   }
 }
 
@@ -35,11 +37,13 @@ pub fn is_vague(guesses: [Guess]) -> Bool {
   marked.size < 2 or highest_spread < 2 * marked[0]
 }
 
-// Whether the place has a percentile, or a limit that no other limit beats.
+// Whether the place has a percentile, or a limit that no other limit beats. On the ratio scale, 0
+// doesn't count.
 fn is_marked(guesses: [Guess], place: Int) -> Bool {
+  if place == 0 and guesses.has(:ratio_scale) { return false }
   guesses.any(guess => match guess {
     :percentile(_, at) => at == place
-    :exactly(_, _) => false
+    :exactly(_, _) | :ratio_scale => false
     :at_least(at) => at == place and not guesses.any(other => other is :at_least(x) and x > at)
     :at_most(at) => at == place and not guesses.any(other => other is :at_most(x) and x < at)
   })
@@ -75,5 +79,6 @@ fn allows(guess: Guess, halves: Int, below: Int, total: Int) -> Bool {
     :exactly(tenths, place) => halves != 2 * place or total - below == 5 * tenths
     :at_least(place) => halves >= 2 * place or total == below
     :at_most(place) => halves <= 2 * place or total == below
+    :ratio_scale => halves >= 0 or total == below
   }
 }

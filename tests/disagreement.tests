@@ -148,11 +148,13 @@ test "a limit is disputed once by each expert who can break it, and by nobody el
       found = disputes.filter(
         dispute => dispute.name == owner.name and dispute.doubter.name == other.name
       )
-      goes_under = owner.statements.any(said => said is :at_least(limit) and own.draw(0.0) < limit)
-      goes_over = owner.statements.any(said => said is :at_most(limit) and own.draw(1.0) > limit)
+      stated =
+        owner.statements.map(said => if said is :ratio_scale { :at_least(0.0) } else { said })
+      goes_under = stated.any(said => said is :at_least(limit) and own.draw(0.0) < limit)
+      goes_over = stated.any(said => said is :at_most(limit) and own.draw(1.0) > limit)
       expect found.count(dispute => dispute.limit is :at_least(_)) == Int(goes_under)
       expect found.count(dispute => dispute.limit is :at_most(_)) == Int(goes_over)
-      expect found.all(dispute => owner.statements.has(dispute.limit))
+      expect found.all(dispute => stated.has(dispute.limit))
     }
   }
 }

@@ -1,7 +1,9 @@
 // The rules in NOTES.md, tried on random statements through the public calls.
 import guesses { Chance, Statement, fit }
 import random
-import ./samples { Temper, as_float, probing_inputs, random_statement, random_statements }
+import ./samples {
+  Temper, as_float, just_under, probing_inputs, random_statement, random_statements,
+}
 
 test "the curve passes through every percentile" (seed: Int, temper: Temper) {
   var rng = random.new(seed)
@@ -108,7 +110,7 @@ test "chance_at_most agrees with the draws" (seed: Int, temper: Temper) {
     draw = fitted.draw(input)
     expect 0.0 <= fitted.chance_at_most(draw) <= 1.0
     if temper == :tame {
-      expect fitted.chance_at_most(draw - 1e-9) <= input + 1e-9
+      expect fitted.chance_at_most(just_under(draw)) <= input + 1e-9
       expect fitted.chance_at_most(draw + 1e-9) >= input - 1e-9
     }
   }

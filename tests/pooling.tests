@@ -1,7 +1,7 @@
 // Pools of random experts, compared with the experts' own distributions.
 import guesses { Chance, Distribution, Expert, Panel, Statement, fit }
 import random
-import ./samples { Temper, probing_inputs, random_experts }
+import ./samples { Temper, just_under, probing_inputs, random_experts }
 
 type Method = mixed | averaged
 
@@ -43,7 +43,7 @@ test "a mixed draw is where the experts' mean chance reaches the input" (seed: I
   pool = pooled(experts, :mixed)
   input = rng.float()
   draw = pool.draw(input)
-  expect weighted_mean(experts, own => own.chance_at_most(draw - 1e-9)) <= input + 1e-9
+  expect weighted_mean(experts, own => own.chance_at_most(just_under(draw))) <= input + 1e-9
   expect weighted_mean(experts, own => own.chance_at_most(draw + 1e-9)) >= input - 1e-9
   expect pool.chance_at_most(draw)
     .is_near(weighted_mean(experts, own => own.chance_at_most(draw)), 1e-12)

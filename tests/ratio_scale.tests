@@ -1,5 +1,7 @@
 // Guesses that span orders of magnitude.
-import guesses { Statement, fit }
+import guesses { Chance, Statement, fit }
+import random
+import ./samples { Temper, as_float, completed, probing_inputs, random_statement }
 
 const ann: List<Statement> = [:ratio_scale, :percentile(0.05, 10.0), :percentile(0.95, 1000.0)]
 
@@ -71,4 +73,97 @@ test "0 sets no scale" {
   expect fit([:ratio_scale]) fails :too_vague
   expect fit([:ratio_scale, :at_least(0.0), :percentile(0.9, 100.0)]) fails :too_vague
   expect fit([:ratio_scale, :percentile(0.5, 0.0), :at_most(100.0)]) fails :too_vague
+}
+
+fn chance_of_zero(statements: [Statement]) -> Chance {
+  var most: Chance = 0
+  for said in statements {
+    if said.value() != 0.0 { continue }
+    if said is :percentile(chance, _) | :exactly(chance, _) { most = max(most, chance) }
+    if said is :at_most(_) { most = 1 }
+  }
+
+  most
+}
+
+// What a user would state without the ratio scale. The lowest float stands in for the log of 0.
+fn as_logarithms(statements: [Statement]) -> List<Statement> {
+  var logs: List<Statement> = [:exactly(chance_of_zero(statements), F64.min_value())]
+  if not statements.any(said => said is :lower_tail(_)) { logs.push(:lower_tail(:light)) }
+  if not statements.any(said => said is :upper_tail(_)) { logs.push(:upper_tail(:light)) }
+  for said in statements {
+    match said {
+      :percentile(chance, value) if value > 0.0 => logs.push(:percentile(chance, value.ln()))
+      :exactly(chance, value) if value > 0.0 => logs.push(:exactly(chance, value.ln()))
+      :at_least(limit) if limit > 0.0 => logs.push(:at_least(limit.ln()))
+      :at_most(limit) if limit > 0.0 => logs.push(:at_most(limit.ln()))
+      :lower_tail(_) | :upper_tail(_) => logs.push(said)
+      else => {}
+    }
+  }
+
+  logs
+}
+
+fn undo_logarithm(log: F64) -> F64 {
+  if log == F64.min_value() { 0.0 } else { log.exp().clamp(5e-324, F64.max_value()) }
+}
+
+test "a draw is what stating the logarithms would give" (seed: Int, temper: Temper) {
+  var rng = random.new(seed)
+  statements = completed(edit rng, [:ratio_scale], temper)
+  (fitted, logs) = (fit(statements), fit(as_logarithms(statements)))
+  for input in probing_inputs(edit rng, statements, 30) {
+    expected = undo_logarithm(logs.draw(input))
+
+    // The smallest floats are further apart than a millionth of their size.
+    expect fitted.draw(input).is_near(expected, max(1e-6 * expected, 5e-324))
+  }
+}
+
+test "no draw is negative, and 0 has just the chance that it was given" (
+  seed: Int,
+  temper: Temper,
+) {
+  var rng = random.new(seed)
+  statements = completed(edit rng, [:ratio_scale], temper)
+  (fitted, chance) = (fit(statements), as_float(chance_of_zero(statements)))
+  expect fitted.chance_at_most(0.0) == chance and fitted.chance_at_most(-5e-324) == 0.0
+  for input in probing_inputs(edit rng, statements, 5) {
+    draw = fitted.draw(input)
+    expect if chance > 0.0 and input <= chance { "{draw}" == "0" } else { draw > 0.0 }
+  }
+}
+
+test "a lower limit of 0 or less changes no draw" (seed: Int, temper: Temper) {
+  var rng = random.new(seed)
+  statements = completed(edit rng, [:ratio_scale], temper)
+  limit: List<Statement> = [:at_least(each(0.0, -0.0, -5.0))]
+  (plain, limited) = (fit(statements), fit(limit + statements))
+  for input in probing_inputs(edit rng, statements, 5) {
+    expect plain.draw(input).bits() == limited.draw(input).bits()
+  }
+}
+
+test "it contradicts what a limit of 0 would, and is as vague as the logarithms" (
+  seed: Int,
+  temper: Temper,
+) {
+  var rng = random.new(seed), statements: List<Statement> = [:ratio_scale]
+  for _ in 0..20 {
+    place = rng.below(statements.size + 1)
+    statements.insert(place, random_statement(edit rng, temper))
+    limited = statements.map(said => if said is :ratio_scale { :at_least(0.0) } else { said })
+    if is_possible(limited) {
+      expect verdict(statements) == verdict(as_logarithms(statements))
+    } else {
+      expect verdict(statements).replace("on a ratio scale", "at least 0") == verdict(limited)
+      _ = statements.remove(place)
+    }
+  }
+}
+
+fn is_possible(statements: [Statement]) -> Bool {
+  _ = fit(statements) catch refusal { return refusal is :too_vague }
+  true
 }

@@ -55,14 +55,20 @@ pub fn random_statement(edit rng: Rng, temper: Temper) -> Statement {
   }
 }
 
-// Returns statements that can be fitted.
+// Returns statements that can be fitted, on either scale.
 pub fn random_statements(edit rng: Rng, temper: Temper) -> List<Statement> {
-  var statements = List<Statement>(), tries = rng.below(30)
+  start: List<Statement> = if rng.below(2) == 0 { [:ratio_scale] } else { [] }
+  completed(edit rng, start, temper)
+}
+
+// Returns statements that can be fitted, and that begin with these.
+pub fn completed(edit rng: Rng, start: [Statement], temper: Temper) -> List<Statement> {
+  var statements = copy start, tries = rng.below(30)
   loop {
     tries -= 1
 
     // Nothing can make some lists definite, such as one whose lower limit is the largest float.
-    if tries < -30 { return random_statements(edit rng, temper) }
+    if tries < -30 { return completed(edit rng, start, temper) }
     statements.push(random_statement(edit rng, temper))
     _ = fit(statements) catch refusal {
       if refusal is not :too_vague { _ = statements.pop() }
@@ -74,6 +80,10 @@ pub fn random_statements(edit rng: Rng, temper: Temper) -> List<Statement> {
 }
 
 pub fn as_float(chance: Chance) -> F64 { "{chance}".to_float() else panic("a decimal is a number") }
+
+// Returns a value that's lower by 1e-9, or the next float down if floats are further apart than
+// that.
+pub fn just_under(value: F64) -> F64 { min(value - 1e-9, value.nextafter(-F64.infinity())) }
 
 // Returns rising inputs, in runs of neighboring floats around the ends, each stated chance and some
 // random places.
