@@ -35,7 +35,7 @@ pub type Uniform = numbers.Uniform
 // One person's estimate, or a pool of several.
 pub type Distribution { shape: Shape }
 
-type Shape = fitted(Curve) | mixed(Pool) | averaged(Pool)
+type Shape = fitted(Curve) | mixed(Pool) | averaged(Pool) | geometric(Pool)
 
 // Returns a distribution that makes every statement true. Their order doesn't matter.
 pub fn fit(statements: [Statement]) -> Distribution fails Refusal {
@@ -112,13 +112,14 @@ pub spec fn allows(said: Statement, uniform: F64, draw: F64) -> Bool {
 // Turns a uniform number into a draw. This is also the quantile function, so `draw(0.9)` is the
 // 90th percentile.
 pub fn Distribution.draw(self, uniform: Uniform) -> F64 {
-  // A mixed draw recurses 64 levels deep.
+  // A mixed or geometric draw recurses 64 levels deep.
   claim never panics except ["deep recursion"]
 
   match @shape {
     :fitted(fitted) => fitted.draw(uniform)
     :mixed(pooled) => pooled.mixed_draw(uniform)
     :averaged(pooled) => pooled.averaged_draw(uniform)
+    :geometric(pooled) => pooled.geometric_draw(uniform)
   }
 }
 
@@ -133,6 +134,7 @@ pub proof fn draws_rise(distribution: Distribution, smaller: Uniform, larger: Un
     :fitted(fitted) => curve.curve_rises(fitted, smaller, larger)
     :mixed(pooled) => pool.mixed_rises(pooled, smaller, larger)
     :averaged(pooled) => pool.averaged_rises(pooled, smaller, larger)
+    :geometric(_) => {}
   }
 }
 
@@ -144,6 +146,7 @@ pub fn Distribution.chance_at_most(self, value: F64) -> F64 {
     :fitted(fitted) => fitted.chance_at_most(value)
     :mixed(pooled) => pooled.mixed_chance_at_most(value)
     :averaged(pooled) => pooled.averaged_chance_at_most(value)
+    :geometric(pooled) => pooled.geometric_chance_at_most(value)
   }
 }
 
@@ -163,6 +166,19 @@ pub fn Panel.mixed(self) -> Distribution { Distribution { shape: :mixed(pool_of(
 // and may center on a value that none of them expects.
 pub fn Panel.averaged(self) -> Distribution {
   Distribution { shape: :averaged(pool_of(@estimates)) }
+}
+
+// Pools by the geometric mean of the experts' percentiles, so the middle ground between 100 and
+// 10,000 is 1,000. A draw is 0 if any expert's is. It fails for the first expert with weight who
+// can draw below 0.
+pub fn Panel.geometric(self) -> Distribution fails PanelRefusal {
+  for estimate in @estimates {
+    if estimate.weight > 0.0 and estimate.curve.draw(0.0) < 0.0 {
+      fail :can_draw_below_zero(estimate.name)
+    }
+  }
+
+  Distribution { shape: :geometric(pool_of(@estimates)) }
 }
 
 // Both pools keep any bounds that all the experts with weight would keep, if each called `fit`.

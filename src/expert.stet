@@ -15,6 +15,8 @@ pub type PanelRefusal =
   // This would count one person twice, or make it unclear who disagrees.
   | repeated_name(Text)
   | nobody_to_pool
+  // Only the geometric pool is refused for this.
+  | can_draw_below_zero(Text)
 
 PanelRefusal is Shown {
   fn text(self) -> Text {
@@ -23,6 +25,7 @@ PanelRefusal is Shown {
       :invalid_weight(name) => "{name}: a weight has to be finite, and 0 or more"
       :repeated_name(name) => "{name} is on the panel twice"
       :nobody_to_pool => "a panel needs an expert whose weight is above 0"
+      :can_draw_below_zero(name) => "{name} can draw below 0, so there's no geometric pool"
     }
   }
 }

@@ -5,13 +5,14 @@ part proofs/pool
 import ./curve { Curve }
 import ./numbers { Finite, Uniform }
 import ./proofs/rounding
+import ./ratios { power }
 
 // A pool's shares add up to 1, to within rounding.
 pub data Member { curve: Curve, share: Uniform }
 
 pub data Pool { members: List<Member> } where members.size > 0
 
-// The members' own draws for one input. Either kind of pooled draw lies between the lowest and the
+// The members' own draws for one input. Every kind of pooled draw lies between the lowest and the
 // highest, apart from rounding. Removing that error keeps a limit or a percentile that the members
 // all share.
 data Tally { lowest: F64, highest: F64, mean: F64 }
@@ -47,14 +48,40 @@ pub fn Pool.averaged_draw(self, uniform: Uniform) -> F64 {
 }
 
 pub fn Pool.averaged_chance_at_most(self, value: F64) -> F64 {
-  if value >= @averaged_draw(1.0) { return 1.0 }
-  if value < @averaged_draw(0.0) { return 0.0 }
+  last_input_at_most(value, uniform => @averaged_draw(uniform))
+}
+
+// Takes the geometric mean of the members' percentiles, none of which should be negative.
+pub fn Pool.geometric_draw(self, uniform: Uniform) -> F64 {
+  own = tally(@members, uniform)
+  if own.lowest <= 0.0 { return 0.0 }
+  root = root_of_geometric_mean(@members, uniform)
+  own.confine(root * root)
+}
+
+// Working with square roots keeps every step far from overflow and underflow.
+fn root_of_geometric_mean(members: [Member], uniform: Uniform) -> F64 {
+  var product = 1.0
+  for member in members { product *= member.factor_at(uniform) }
+  product
+}
+
+fn Member.factor_at(self, uniform: Uniform) -> F64 { power(@curve.draw(uniform).sqrt(), @share) }
+
+pub fn Pool.geometric_chance_at_most(self, value: F64) -> F64 {
+  last_input_at_most(value, uniform => @geometric_draw(uniform))
+}
+
+// Returns the largest input whose draw is this value or less, or 0 if there's none.
+fn last_input_at_most(value: F64, draw: fn(Uniform) -> F64) -> F64 {
+  if value >= draw(1.0) { return 1.0 }
+  if value < draw(0.0) { return 0.0 }
 
   // The floats from 0 to 1 are in the order of their bits.
   var under = F64(0.0).bits(), over = F64(1.0).bits()
   while over - under > 1 {
     middle = under + (over - under) / 2
-    if @averaged_draw(F64.from_bits(middle)) <= value { under = middle } else { over = middle }
+    if draw(F64.from_bits(middle)) <= value { under = middle } else { over = middle }
   }
 
   F64.from_bits(under)

@@ -2,7 +2,7 @@
 //
 // Nothing here keeps a value as its own logarithm. That would merge values that are close together,
 // since hundreds of large floats can share one.
-import ./numbers { Finite, compound_256 }
+import ./numbers { Finite, Uniform, compound_256 }
 
 pub const smallest_positive = 5e-324
 
@@ -41,3 +41,21 @@ fn small_rate(log: F64) -> F64 {
 }
 
 fn term(log: F64, place: F64, later_terms: F64) -> F64 { log / place * (1.0 + later_terms) }
+
+// Returns base^exponent. Unlike the library's pow, it never reverses the order of two bases.
+pub fn power(base: F64, exponent: Uniform) -> F64 {
+  // Later digits are worth less than a rounding error, even for the largest base.
+  power_by_digits(base.sqrt(), exponent, 64)
+}
+
+// Takes a square root for each binary digit of the exponent. `root` is the base's square root.
+fn power_by_digits(root: F64, exponent: F64, digits: Int) -> F64 {
+  decreases digits
+
+  if digits <= 0 or exponent == 0.0 { return 1.0 }
+  if exponent < 0.5 {
+    return power_by_digits(root, 2.0 * exponent, digits - 1).sqrt()
+  }
+
+  root * power_by_digits(root, 2.0 * exponent - 1.0, digits - 1).sqrt()
+}

@@ -27,5 +27,11 @@ test "a result that no float can hold is the nearest positive one" {
   expect shrunk(F64.max_value(), log) == smallest_positive
 }
 
+test "power agrees with the library's pow" {
+  base = each(1e-162, 0.3, 1.0, 1000.0, 1e154)
+  exponent = each(0.0, 5e-324, 1e-17, 1e-5, 0.1, 1.0 / 3.0, 0.5, 0.999, 1.0)
+  expect (power(base, exponent) / base.pow(exponent)).is_near(1.0, 1e-15)
+}
+
 expect log_ratio(0.0, 1.0) == F64.infinity() and log_ratio(1.0, F64.infinity()) == F64.infinity()
 expect smallest_positive == F64.from_bits(1)

@@ -1,13 +1,17 @@
 // Pools of random experts, compared with the experts' own distributions.
 import guesses { Chance, Distribution, Expert, Panel, Statement, fit }
 import random
-import ./samples { Temper, just_under, probing_inputs, random_experts }
+import ./samples { Temper, just_under, probing_inputs, random_experts, random_nonnegative_experts }
 
-type Method = mixed | averaged
+type Method = mixed | averaged | geometric
 
 fn pooled(experts: [Expert], method: Method) -> Distribution {
   panel = Panel.new(experts)
-  if method == :mixed { panel.mixed() } else { panel.averaged() }
+  match method {
+    :mixed => panel.mixed()
+    :averaged => panel.averaged()
+    :geometric => panel.geometric()
+  }
 }
 
 fn weighted_mean(experts: [Expert], measure: fn(Distribution) -> F64) -> F64 {
@@ -26,7 +30,12 @@ test "pooled draws rise, and stay among the experts' own" (
   method: Method,
 ) {
   var rng = random.new(seed), previous = F64.min_value()
-  experts = random_experts(edit rng, temper)
+  experts = if method is :geometric {
+    random_nonnegative_experts(edit rng, temper)
+  } else {
+    random_experts(edit rng, temper)
+  }
+
   fits = experts.filter(expert => expert.weight > 0.0).map(expert => fit(expert.statements))
   pool = pooled(experts, method)
   for input in probing_inputs(edit rng, experts[0].statements, 3) {
@@ -97,4 +106,22 @@ test "an averaged draw is the mean of the experts' draws" (seed: Int) {
   expect draw.is_near(weighted_mean(experts, own => own.draw(input)), 1e-12 * size)
   expect pool.chance_at_most(draw.nextafter(-F64.infinity())) < input
   expect pool.chance_at_most(draw) >= input
+}
+
+test "a geometric draw undoes the mean of the logarithms of the experts' draws" (
+  seed: Int,
+  temper: Temper,
+) {
+  var rng = random.new(seed)
+  experts = random_nonnegative_experts(edit rng, temper)
+  counted = experts.filter(expert => expert.weight > 0.0)
+  pool = pooled(experts, :geometric)
+  for input in [0.0, rng.float(), 1.0] {
+    draw = pool.draw(input)
+    expected = min(weighted_mean(counted, own => own.draw(input).ln()).exp(), F64.max_value())
+    expect draw.is_near(expected, max(1e-12 * expected, 5e-324))
+    expect (draw == 0.0) == counted.any(expert => fit(expert.statements).draw(input) == 0.0)
+    expect pool.chance_at_most(draw.nextafter(-F64.infinity())) < input or input == 0.0
+    expect pool.chance_at_most(draw) >= input
+  }
 }

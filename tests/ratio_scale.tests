@@ -1,5 +1,5 @@
 // Guesses that span orders of magnitude.
-import guesses { Chance, Statement, fit }
+import guesses { Chance, Expert, Panel, Statement, fit }
 import random
 import ./samples { Temper, as_float, completed, probing_inputs, random_statement }
 
@@ -73,6 +73,82 @@ test "0 sets no scale" {
   expect fit([:ratio_scale]) fails :too_vague
   expect fit([:ratio_scale, :at_least(0.0), :percentile(0.9, 100.0)]) fails :too_vague
   expect fit([:ratio_scale, :percentile(0.5, 0.0), :at_most(100.0)]) fails :too_vague
+}
+
+const bob = Expert {
+  name: "Bob",
+  statements: [:ratio_scale, :percentile(0.05, 1000.0), :percentile(0.95, 100_000.0)],
+}
+
+const cy = Expert { name: "Cy", statements: [:percentile(0.1, 4.0), :percentile(0.9, 12.0)] }
+
+const dee = Expert {
+  name: "Dee",
+  statements: [
+    :ratio_scale,
+    :exactly(0.7, 0.0),
+    :percentile(0.715, 10.0),
+    :percentile(0.985, 1000.0),
+  ],
+}
+
+fn with_ann(other: Expert, her_weight: F64 = 1.0) -> Panel {
+  Panel.new([Expert { name: "Ann", statements: ann, weight: her_weight }, other])
+}
+
+test "the geometric pool finds the middle ground in ratios" {
+  pooled = with_ann(bob).geometric()
+  expect is_about(pooled.draw(0.05), 100.0) and is_about(pooled.draw(0.5), 1000.0)
+  expect is_about(pooled.chance_at_most(1000.0), 0.5)
+  expect is_about(with_ann(bob).averaged().draw(0.5), 5050.0)
+  expect is_about(with_ann(bob, her_weight: 3.0).geometric().draw(0.5), 316.2278)
+}
+
+test "every pool keeps exactly what experts on both scales stated" {
+  panel = with_ann(Expert { ..cy, statements: [:at_least(0.0), :percentile(0.95, 1000.0)] }, 2.0)
+  expect each(panel.mixed(), panel.averaged(), panel.geometric()).draw(0.95) == 1000.0
+}
+
+test "the ratio scale is disputed as a limit of 0, unless there's a tighter one" {
+  expect with_ann(cy).disputed_limits().map(dispute => "{dispute}")
+    == ["Ann says it's at least 0, and Cy gives 1.4% to values beyond that"]
+
+  (stated, reported) = each((-5.0, 0.0), (1.0, 1.0))
+  panel = Panel.new([Expert { name: "Ann", statements: ann + [:at_least(stated)] }, cy])
+  expect panel.disputed_limits().map(dispute => dispute.limit) == [:at_least(reported)]
+}
+
+test "the geometric pool is refused for the first expert with weight who can draw below 0" {
+  crowd = [Expert { ..cy, name: "Al", weight: 0.0 }, bob, cy, Expert { ..cy, name: "Eve" }]
+  _ = each(with_ann(cy), Panel.new(crowd)).geometric() catch refusal {
+    expect "{refusal}" == "Cy can draw below 0, so there's no geometric pool"
+    return
+  }
+
+  panic("the pool wasn't refused")
+}
+
+test "a negative limit that has no chance beside it doesn't stop the geometric pool" {
+  certain = Expert { ..cy, statements: [:at_least(-5.0), :exactly(1, 4.0)] }
+  expect is_about(with_ann(certain).geometric().draw(0.5), 20.0)
+}
+
+test "an expert without weight is left out of the geometric pool" {
+  pooled = with_ann(Expert { ..each(cy, dee), weight: 0.0 }).geometric()
+  input = each(0.0, 0.05, 0.3, 0.5, 1.0)
+  expect pooled.draw(input) == fit(ann).draw(input)
+}
+
+test "the geometric pool accepts an expert who isn't on the ratio scale" {
+  pooled = with_ann(Expert { ..cy, statements: cy.statements + [:at_least(0.0)] }).geometric()
+  expect pooled.draw(0.0) == 0.0 and is_about(pooled.draw(0.5), 28.28427)
+}
+
+test "a geometric draw is 0 if any expert's is, however small their weight" {
+  pooled = with_ann(dee).geometric()
+  expect pooled.draw(0.7) == 0.0 and is_about(pooled.draw(0.85), 197.0386)
+  expect pooled.chance_at_most(0.0) == 0.7 and pooled.chance_at_most(-1.0) == 0.0
+  expect with_ann(Expert { ..dee, weight: 5e-324 }, 1e300).geometric().draw(0.7) == 0.0
 }
 
 fn chance_of_zero(statements: [Statement]) -> Chance {

@@ -106,6 +106,18 @@ pub fn probing_inputs(edit rng: Rng, statements: [Statement], random_places: Int
   inputs.sorted_by(input => input)
 }
 
+// None of these can draw below 0, on either scale.
+pub fn random_nonnegative_experts(edit rng: Rng, temper: Temper) -> List<Expert> {
+  var experts = random_experts(edit rng, temper)
+  for edit expert in experts {
+    if fit(expert.statements).draw(0.0) < 0.0 {
+      expert.statements = completed(edit rng, [:at_least(0.0)], temper)
+    }
+  }
+
+  experts
+}
+
 // Any expert but the first may have no weight.
 pub fn random_experts(edit rng: Rng, temper: Temper) -> List<Expert> {
   var experts = List<Expert>()
