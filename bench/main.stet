@@ -12,6 +12,8 @@ fn estimate(typical: F64) -> List<Statement> {
   ]
 }
 
+const in_ratios: List<Statement> = [:ratio_scale, :percentile(0.05, 10.0), :percentile(0.95, 1e3)]
+
 fn panel_of(size: Int) -> Panel {
   Panel.new(List.filled_by(size, i => Expert { name: "{i}", statements: estimate(F64(8 + i)) }))
 }
@@ -37,7 +39,9 @@ fn verdict(statements: [Statement]) -> Text {
 
 fn main() {
   time_draws("one estimate", fit(estimate(8.0)), 10_000_000)
+  time_draws("one on the ratio scale", fit(in_ratios), 10_000_000)
   time_draws("5 averaged", panel_of(5).averaged(), 1_000_000)
+  time_draws("5 geometric", panel_of(5).geometric(), 100_000)
   time_draws("5 mixed", panel_of(5).mixed(), 100_000)
 
   crowd = panel_of(200)
