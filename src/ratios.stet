@@ -2,7 +2,11 @@
 //
 // Nothing here keeps a value as its own logarithm. That would merge values that are close together,
 // since hundreds of large floats can share one.
+
+part proofs/ratios
+
 import ./numbers { Finite, Uniform, compound_256 }
+import ./proofs/rounding
 
 pub const smallest_positive = 5e-324
 
@@ -25,7 +29,7 @@ pub fn shrunk(value: Finite, log: F64) -> F64 {
   nearest_positive(value / factor(log) / factor(log - stride) / factor(log - 2.0 * stride))
 }
 
-fn nearest_positive(value: F64) -> F64 { value.clamp(smallest_positive, F64.max_value()) }
+pub fn nearest_positive(value: F64) -> F64 { value.clamp(smallest_positive, F64.max_value()) }
 
 // Returns exp of the part of `log` that's from 0 to `stride`. Unlike the library's exp, it never
 // reverses the order of two inputs (see numbers.stet).
@@ -49,6 +53,7 @@ pub fn power(base: F64, exponent: Uniform) -> F64 {
 }
 
 // Takes a square root for each binary digit of the exponent. `root` is the base's square root.
+// allow(deep-input): `power` asks for 64 digits.
 fn power_by_digits(root: F64, exponent: F64, digits: Int) -> F64 {
   decreases digits
 

@@ -4,6 +4,7 @@ pub proof fn arc_rises(arc: Arc, a: Inner, b: Inner, axis: Axis) {
   require a <= b
 
   claim arc.value_at(a, axis) <= arc.value_at(b, axis)
+  claim if axis is :ratio { arc.value_at(a, axis) > 0.0 }
 
   match arc {
     :below(knot, lower) => {
@@ -35,9 +36,17 @@ proof fn move_rises(knot: Knot, a: F64, b: F64, axis: Axis) {
   require a <= b
 
   claim knot.moved_twice(a, axis) <= knot.moved_twice(b, axis)
+  claim if axis is :ratio { knot.moved_twice(a, axis) > 0.0 }
 
-  rounding.shift_rises(knot.value / 2.0, a, b)
-  rounding.scaling_rises(2.0, knot.value / 2.0 + a, knot.value / 2.0 + b)
+  if axis is :linear {
+    rounding.shift_rises(knot.value / 2.0, a, b)
+    rounding.scaling_rises(2.0, knot.value / 2.0 + a, knot.value / 2.0 + b)
+  } else {
+    rounding.scaling_rises(2.0, a, b)
+    rounding.scaling_rises(2.0, -b, -a)
+    ratios.growth_rises(knot.value, 2.0 * a, 2.0 * b)
+    ratios.growth_rises(knot.value, 2.0 * -b, 2.0 * -a)
+  }
 }
 
 proof fn complement_falls(a: Inner, b: Inner) {
@@ -59,11 +68,23 @@ proof fn value_rises(bounds: Bounds, a: F64, b: F64, axis: Axis) {
   require 0.0 <= a <= b <= 1.0
 
   claim bounds.value_at(a, axis) <= bounds.value_at(b, axis)
+  claim if axis is :ratio { bounds.value_at(a, axis) > 0.0 }
+
+  // This holds whatever `log_ratio` returns, since the prover doesn't know ln.
+  width = log_ratio(bounds.low, bounds.high)
+  part_of_width_rises(width, a, b)
+  ratios.growth_rises(bounds.low, width * a, width * b)
 
   half = bounds.half_width()
   half_width_fits(bounds)
   rounding.product_rises(half, a, b)
   rounding.total_rises(bounds.low + half * a, bounds.low + half * b, half * a, half * b)
+}
+
+proof fn part_of_width_rises(width: F64, a: F64, b: F64) {
+  require 0.0 <= a <= b <= 1.0
+
+  claim width * a <= width * b or not (width * a > 0.0)
 }
 
 proof fn half_width_fits(bounds: Bounds) {

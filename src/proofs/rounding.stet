@@ -45,6 +45,15 @@ pub proof fn product_rises(factor: F64, a: F64, b: F64) {
   claim factor * a <= factor * b
 }
 
+pub proof fn both_factors_rise(a: F64, b: F64, c: F64, d: F64) {
+  require 0.0 <= a <= b, 0.0 <= c <= d, b.is_finite(), d.is_finite()
+
+  claim 0.0 <= a * c <= b * d
+
+  product_rises(a, c, d)
+  product_rises(d, a, b)
+}
+
 pub proof fn inverse_falls(top: F64, a: F64, b: F64) {
   require 0.0 < a <= b, top >= 0.0, top.is_finite()
 
