@@ -80,7 +80,8 @@ pub fn fit(statements: [Statement]) -> Distribution fails Refusal {
 
   // Statements that can all be true are refused only if they set no scale.
   claim if statement.agree_in_pairs(statements) and can_all_be_true(statements) {
-    (fails :too_vague) == fitting.are_vague(site.sites_of(statements))
+    (fails :too_vague)
+      == fitting.are_vague(site.sites_of(statements), statement.axis_of(statements))
   }
 
   claim if fitting.rises_from_a_limit(statements) { never (fails :too_vague) }

@@ -58,11 +58,16 @@ pub spec fn is_run_of(fitted: Curve, value: F64, start: Int, steps: Int) -> Bool
   }
 }
 
-pub spec fn are_vague(sites: [Site]) -> Bool { left_over(sites) > 0 and not sets_scale(sites) }
+pub spec fn are_vague(sites: [Site], axis: Axis) -> Bool {
+  left_over(sites) > 0 and not sets_scale(sites, axis)
+}
 
 // Whether there's a lower limit, and either an upper limit or a percentile above every lower one.
+// On the ratio scale, that limit has to be above 0.
 pub spec fn rises_from_a_limit(statements: [Statement]) -> Bool {
-  (any said in statements { said is :at_least(_) }) and any said in statements {
+  is_ratio = statements.any(said => said is :ratio_scale)
+  has_limit = any said in statements { said is :at_least(limit) and (limit > 0.0 or not is_ratio) }
+  has_limit and any said in statements {
     said is :at_most(_)
       or (said is :percentile(_, value) and every other in statements {
         if other is :at_least(limit) { limit < value }
@@ -80,16 +85,17 @@ fn build_curve(statements: [Statement]) -> Curve fails Refusal {
     every statement in statements { gives_chance(result, statement) }
   }
 
-  claim fails == are_vague(sites_of(statements))
+  claim fails == are_vague(sites_of(statements), axis_of(statements))
   claim succeeds or fails :too_vague
   claim if rises_from_a_limit(statements) { never (fails :too_vague) }
 
   axis = axis_of(statements)
   sites = sites_of(statements)
   proof room.truth_needs_room(sites, statements)
-  slots = lay_out(sites)
+  proof site.sites_suit_axis(sites, statements)
+  slots = lay_out(sites, axis)
   total = smooth_total(sites)
-  prove if total > 0 and rises_from_a_limit(statements) { sets_scale(sites) }
+  prove if total > 0 and rises_from_a_limit(statements) { sets_scale(sites, axis) }
 
   smooth_part = if total == 0 {
     none
@@ -128,17 +134,19 @@ fn fit_smooth_part(slots: [Slot], total: Int, styles: Styles, axis: Axis) -> Smo
   proved require 0 < total <= whole,
     are_in_order(slots),
     every slot in slots { 0 <= slot.least <= total }
-  claim fails == (not has_spread(slots, total))
-  claim if succeeds { result.total == total } else { fails :too_vague }
+  claim fails == (not has_spread(slots, total, axis))
+  claim if succeeds { result.total == total and result.axis == axis } else { fails :too_vague }
 
   var knots = List<Knot>(), low = -F64.infinity(), high = F64.infinity()
   for done, slot in slots {
-    invariant low.is_finite() == any i in 0..done { is_ranked_within(slots[i], 0, 0) }
-    invariant high.is_finite() == any i in 0..done { is_ranked_within(slots[i], total, total) }
-    invariant (knots.size > 0) == any i in 0..done { is_ranked_within(slots[i], 1, total - 1) }
+    invariant low.is_finite() == any i in 0..done { is_anchor_within(slots[i], axis, 0, 0) }
+    invariant high.is_finite()
+      == any i in 0..done { is_anchor_within(slots[i], axis, total, total) }
+    invariant (knots.size > 0)
+      == any i in 0..done { is_anchor_within(slots[i], axis, 1, total - 1) }
     invariant (knots.size > 1) == any j in 0..done {
-      is_ranked_within(slots[j], 1, total - 1)
-        and any i in 0..j { is_ranked_within(slots[i], 1, total - 1) }
+      is_anchor_within(slots[j], axis, 1, total - 1)
+        and any i in 0..j { is_anchor_within(slots[i], axis, 1, total - 1) }
     }
 
     invariant low < high

@@ -3,7 +3,8 @@
 
 part proofs/layout
 
-import ./site { Site, all_fit, fits_at, limits_are_outermost, used_by, whole }
+import ./site { Site, all_fit, fits_at, limits_are_outermost, suit_axis, used_by, whole }
+import ./statement { Axis }
 
 // A site, and how much of the smooth part may lie below it.
 pub data Slot { site: Site, least: Int, most: Int }
@@ -18,11 +19,13 @@ pub fn smooth_total(sites: [Site]) -> Int {
 // Returns a slot for each site. One that has ranks is settled, so its `least` equals its `most`.
 // The others may go anywhere in their range, as long as they stay in order. There has to be room
 // for the sites.
-pub fn lay_out(sites: [Site]) -> List<Slot> {
-  proved require all_fit(sites), limits_are_outermost(sites)
+pub fn lay_out(sites: [Site], axis: Axis) -> List<Slot> {
+  proved require all_fit(sites), limits_are_outermost(sites), suit_axis(sites, axis)
   claim is_layout(result, sites)
   claim every slot in result { not slot.is_loose() }
-  claim if left_over(sites) > 0 { has_spread(result, left_over(sites)) == sets_scale(sites) }
+  claim if left_over(sites) > 0 {
+    has_spread(result, left_over(sites), axis) == sets_scale(sites, axis)
+  }
 
   var slots = widest_slots(sites)
   spec widest = slots
@@ -30,8 +33,8 @@ pub fn lay_out(sites: [Site]) -> List<Slot> {
   // A percentile that falls on an exact value may lie anywhere within that value's chance. One such
   // site goes in the middle of its range. Several are staggered, or they could all land together.
   loose = slots.count(slot => slot.is_loose())
-  lowest = sites.find_where(site => site.ranks is not none)
-  highest = sites.find_last_where(site => site.ranks is not none)
+  lowest = sites.find_where(site => site.is_anchor(axis))
+  highest = sites.find_last_where(site => site.is_anchor(axis))
   var settled = 0
   for i in 0..slots.size {
     invariant settled == widest[..i].count(slot => slot.is_loose())
@@ -76,9 +79,9 @@ pub fn lay_out(sites: [Site]) -> List<Slot> {
   proof if lowest is some(low)
       and highest is some(high)
       and left_over(sites) > 0
-      and sets_scale(sites) {
-    outer_slots_are_free(widest, sites, low, high)
-    prove are_spread(slots[low], slots[high], left_over(sites))
+      and sets_scale(sites, axis) {
+    outer_slots_are_free(widest, sites, low, high, axis)
+    prove are_spread(slots[low], slots[high], left_over(sites), axis)
   }
 
   slots
@@ -165,26 +168,22 @@ pub spec fn is_layout(slots: [Slot], sites: [Site]) -> Bool {
   }
 }
 
-// Whether two sites have ranks, and the lowest that does needn't have all of the smooth part below
-// it.
-pub spec fn sets_scale(sites: [Site]) -> Bool {
-  lowest = sites.find_where(site => site.ranks is not none) else return false
+// Whether there are two anchors, and the lowest needn't have all of the smooth part below it.
+pub spec fn sets_scale(sites: [Site], axis: Axis) -> Bool {
+  lowest = sites.find_where(site => site.is_anchor(axis)) else return false
   floor_at(sites, lowest) < left_over(sites)
-    and any i in lowest + 1..sites.size { sites[i].ranks is not none }
+    and any i in lowest + 1..sites.size { sites[i].is_anchor(axis) }
 }
 
 // Whether the smooth part has two points to be fitted through.
-pub spec fn has_spread(slots: [Slot], total: Int) -> Bool {
+pub spec fn has_spread(slots: [Slot], total: Int, axis: Axis) -> Bool {
   any j in 0..slots.size {
-    any i in 0..j { are_spread(slots[i], slots[j], total) }
+    any i in 0..j { are_spread(slots[i], slots[j], total, axis) }
   }
 }
 
-pub spec fn are_spread(low: Slot, high: Slot, total: Int) -> Bool {
-  low.site.ranks is not none
-    and high.site.ranks is not none
-    and low.least < total
-    and high.least > 0
+pub spec fn are_spread(low: Slot, high: Slot, total: Int, axis: Axis) -> Bool {
+  low.site.is_anchor(axis) and high.site.is_anchor(axis) and low.least < total and high.least > 0
 }
 
 pub spec fn are_in_order(slots: [Slot]) -> Bool {

@@ -217,3 +217,10 @@ pub spec fn limits_are_outermost(sites: [Site]) -> Bool {
       and (sites[i].ranks?.last != whole or i == sites.size - 1)
   }
 }
+
+// On the ratio axis, each site has to be above 0, or be a lower limit of 0.
+pub spec fn suit_axis(sites: [Site], axis: Axis) -> Bool {
+  axis is :linear or every site in sites {
+    site.value > 0.0 or (site.value == 0.0 and site.ranks?.first == 0)
+  }
+}

@@ -11,10 +11,15 @@ spec fn adds_piece(before: Builder, after: Builder, piece: Piece) -> Bool {
 spec fn adds_slope(before: Builder, after: Builder, next_value: F64) -> Bool {
   if after.smooth <= before.smooth { return identical(after, before) }
   piece = after.pieces.last() else return false
+  avoids_zero = piece.slope?.axis == :ratio and before.last_value == 0.0
   adds_piece(before, after, piece)
     and after.mass == before.mass
     and piece.slope is not none
-    and piece.low == (before.last_value else piece.low)
+    and (if avoids_zero {
+      piece.low > 0.0
+    } else {
+      piece.low == (before.last_value else piece.low)
+    })
     and (piece.high == next_value or not next_value.is_finite())
 }
 

@@ -66,6 +66,6 @@ proof fn only_piece_is_run(fitted: Curve, i: Int, value: F64, start: Steps, step
   }
 }
 
-spec fn is_ranked_within(slot: Slot, least: Int, most: Int) -> Bool {
-  slot.site.ranks is not none and least <= slot.least <= most
+spec fn is_anchor_within(slot: Slot, axis: Axis, least: Int, most: Int) -> Bool {
+  slot.site.is_anchor(axis) and least <= slot.least <= most
 }

@@ -85,13 +85,14 @@ spec fn are_widest(slots: [Slot], sites: [Site]) -> Bool {
     }
 }
 
-proof fn outer_slots_are_free(slots: [Slot], sites: [Site], lowest: Int, highest: Int) {
+proof fn outer_slots_are_free(slots: [Slot], sites: [Site], lowest: Int, highest: Int, axis: Axis) {
   require all_fit(sites),
+    suit_axis(sites, axis),
     limits_are_outermost(sites),
     slots.size == sites.size,
     are_widest(slots, sites)
   require 0 <= lowest < highest < sites.size, left_over(sites) > 0
-  require every i in 0..sites.size { sites[i].ranks is none or lowest <= i <= highest }
+  require every i in 0..sites.size { not sites[i].is_anchor(axis) or lowest <= i <= highest }
 
   claim slots[lowest].least <= floor_at(sites, lowest)
   claim slots[highest].most > 0

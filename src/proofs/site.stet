@@ -67,6 +67,12 @@ proof fn no_limit_between(lower: Site, upper: Site, statements: [Statement], lim
   claim lower.ranks?.last != whole
 }
 
+pub proof fn sites_suit_axis(sites: [Site], statements: [Statement]) {
+  require are_sites_of(sites, statements)
+
+  claim if statements.any(said => said is :ratio_scale) { suit_axis(sites, :ratio) }
+}
+
 // Rounding never merges two chances.
 pub proof fn inputs_rise(a: Steps, b: Steps) {
   claim 0.0 <= input_at(a) <= 1.0 and 0.0 <= input_at(b) <= 1.0
