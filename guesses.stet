@@ -135,7 +135,7 @@ pub proof fn draws_rise(distribution: Distribution, smaller: Uniform, larger: Un
     :fitted(fitted) => curve.curve_rises(fitted, smaller, larger)
     :mixed(pooled) => pool.mixed_rises(pooled, smaller, larger)
     :averaged(pooled) => pool.averaged_rises(pooled, smaller, larger)
-    :geometric(_) => {}
+    :geometric(pooled) => pool.geometric_rises(pooled, smaller, larger)
   }
 }
 
@@ -173,7 +173,24 @@ pub fn Panel.averaged(self) -> Distribution {
 // 10,000 is 1,000. A draw is 0 if any expert's is. It fails for the first expert with weight who
 // can draw below 0.
 pub fn Panel.geometric(self) -> Distribution fails PanelRefusal {
-  for estimate in @estimates {
+  claim fails == any estimate in @estimates { bars_geometric_pool(estimate) }
+  claim succeeds or fails :can_draw_below_zero(_)
+  claim if fails :can_draw_below_zero(name) {
+    any i, estimate in @estimates {
+      estimate.name == name
+        and bars_geometric_pool(estimate)
+        and every earlier in 0..i { not bars_geometric_pool(@estimates[earlier]) }
+    }
+  }
+
+  claim if succeeds {
+    (pool_of(@estimates) returns _) and identical(result.shape, :geometric(pool_of(@estimates)))
+  }
+
+  for done, estimate in @estimates {
+    invariant every i in 0..done { not bars_geometric_pool(@estimates[i]) }
+
+    proof lowest_draw_decides(estimate)
     if estimate.weight > 0.0 and estimate.curve.draw(0.0) < 0.0 {
       fail :can_draw_below_zero(estimate.name)
     }
@@ -182,7 +199,11 @@ pub fn Panel.geometric(self) -> Distribution fails PanelRefusal {
   Distribution { shape: :geometric(pool_of(@estimates)) }
 }
 
-// Both pools keep any bounds that all the experts with weight would keep, if each called `fit`.
+spec fn bars_geometric_pool(estimate: Estimate) -> Bool {
+  estimate.weight > 0.0 and not every uniform: Uniform { estimate.curve.draw(uniform) >= 0.0 }
+}
+
+// Every pool keeps any bounds that all the experts with weight would keep, if each called `fit`.
 pub proof fn pools_stay_among_experts(experts: [Expert], uniform: Uniform, low: F64, high: F64) {
   require every expert in experts { fit(expert.statements) returns _ }
   require every expert in experts {
@@ -196,6 +217,10 @@ pub proof fn pools_stay_among_experts(experts: [Expert], uniform: Uniform, low: 
   }
 
   claim if Panel.new(experts) returns panel and panel.averaged() returns pooled {
+    low <= pooled.draw(uniform) <= high
+  }
+
+  claim if Panel.new(experts) returns panel and panel.geometric() returns pooled {
     low <= pooled.draw(uniform) <= high
   }
 
@@ -221,8 +246,21 @@ pub proof fn mixing_spans_experts(experts: [Expert], i: Int, uniform: Uniform) {
   if Panel.new(experts) returns panel { mixing_spans_estimate(panel, i, uniform) }
 }
 
-// Both pools keep a percentile that all the experts with weight stated, and a limit if each of them
-// stated it or a tighter one.
+// A geometric draw is 0 if that of any expert with weight is.
+pub proof fn geometric_pool_keeps_zero(experts: [Expert], i: Int, uniform: Uniform) {
+  require 0 <= i < experts.size, experts[i].weight > 0.0
+
+  claim if fit(experts[i].statements) returns own
+      and Panel.new(experts) returns panel
+      and panel.geometric() returns pooled {
+    own.draw(uniform) != 0.0 or pooled.draw(uniform) == 0.0
+  }
+
+  if Panel.new(experts) returns panel { geometric_keeps_estimates_zero(panel, i, uniform) }
+}
+
+// Every pool keeps a percentile that all the experts with weight stated, and a limit if each of
+// them stated it or a tighter one.
 pub proof fn pools_keep_what_all_said(experts: [Expert], said: Statement, uniform: Uniform) {
   require every expert in experts {
     if expert.weight > 0.0 {
@@ -235,6 +273,10 @@ pub proof fn pools_keep_what_all_said(experts: [Expert], said: Statement, unifor
   }
 
   claim if Panel.new(experts) returns panel and panel.averaged() returns pooled {
+    allows(said, uniform, pooled.draw(uniform))
+  }
+
+  claim if Panel.new(experts) returns panel and panel.geometric() returns pooled {
     allows(said, uniform, pooled.draw(uniform))
   }
 

@@ -61,9 +61,16 @@ pub fn Pool.geometric_draw(self, uniform: Uniform) -> F64 {
 
 // Working with square roots keeps every step far from overflow and underflow.
 fn root_of_geometric_mean(members: [Member], uniform: Uniform) -> F64 {
+  claim identical(result, product_of_factors(members, uniform))
+
   var product = 1.0
   for member in members { product *= member.factor_at(uniform) }
   product
+}
+
+spec fn product_of_factors(members: [Member], uniform: Uniform) -> F64 {
+  last = members.last() else return 1.0
+  product_of_factors(members[..members.size - 1], uniform) * last.factor_at(uniform)
 }
 
 fn Member.factor_at(self, uniform: Uniform) -> F64 { power(@curve.draw(uniform).sqrt(), @share) }

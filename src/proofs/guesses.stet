@@ -26,9 +26,34 @@ proof fn pools_stay_among_estimates(panel: Panel, uniform: Uniform, low: F64, hi
 
   claim if panel.mixed() returns pooled { low <= pooled.draw(uniform) <= high }
   claim if panel.averaged() returns pooled { low <= pooled.draw(uniform) <= high }
+  claim if panel.geometric() returns pooled { low <= pooled.draw(uniform) <= high }
 
   if pool_of(panel.estimates) returns pooled {
     pool.pool_stays_among_members(pooled, uniform, low, high)
+  }
+
+  if panel.geometric() returns distribution and distribution.shape is :geometric(pooled) {
+    pool.geometric_stays_among_members(pooled, uniform, low, high)
+  }
+}
+
+proof fn geometric_keeps_estimates_zero(panel: Panel, i: Int, uniform: Uniform) {
+  require 0 <= i < panel.estimates.size, panel.estimates[i].weight > 0.0
+
+  claim if panel.estimates[i].curve.draw(uniform) == 0.0 and panel.geometric() returns pooled {
+    pooled.draw(uniform) == 0.0
+  }
+
+  if panel.geometric() returns distribution and distribution.shape is :geometric(pooled) {
+    pool.geometric_keeps_zero(pooled, panel.estimates[i].curve, uniform)
+  }
+}
+
+proof fn lowest_draw_decides(estimate: Estimate) {
+  claim bars_geometric_pool(estimate) == (estimate.weight > 0.0 and estimate.curve.draw(0.0) < 0.0)
+
+  prove every uniform: Uniform { estimate.curve.draw(0.0) <= estimate.curve.draw(uniform) } by {
+    curve.curve_rises(estimate.curve, 0.0, uniform)
   }
 }
 

@@ -31,6 +31,91 @@ pub proof fn mixed_rises(pool: Pool, a: Uniform, b: Uniform) {
   )
 }
 
+pub proof fn geometric_rises(pool: Pool, a: Uniform, b: Uniform) {
+  require a <= b
+
+  claim pool.geometric_draw(a) <= pool.geometric_draw(b)
+  claim pool.geometric_draw(a).is_finite()
+
+  tally_rises(pool.members, a, b)
+  geometric_is_confined(pool, b)
+  (less, more) = (tally_of(pool.members, a), tally_of(pool.members, b))
+  if less.lowest > 0.0 {
+    (low, high) = (product_of_factors(pool.members, a), product_of_factors(pool.members, b))
+    product_rises(pool.members, a, b)
+    rounding.square_rises(low, high)
+    confine_rises(less, more, low * low, high * high)
+  }
+}
+
+proof fn geometric_is_confined(pool: Pool, uniform: Uniform) {
+  spec own = tally_of(pool.members, uniform)
+
+  claim if own.lowest > 0.0 {
+    own.lowest <= pool.geometric_draw(uniform) <= own.highest
+  } else {
+    pool.geometric_draw(uniform) == 0.0
+  }
+
+  tally_rises(pool.members, uniform, uniform)
+  if own.lowest > 0.0 {
+    root = product_of_factors(pool.members, uniform)
+    product_rises(pool.members, uniform, uniform)
+    rounding.square_rises(root, root)
+  }
+}
+
+proof fn product_rises(members: [Member], a: Uniform, b: Uniform) {
+  require a <= b, tally_of(members, a).lowest > 0.0
+  decreases members.size
+
+  claim 0.0 <= product_of_factors(members, a) <= product_of_factors(members, b)
+
+  if members.last() is some(last) {
+    rest = members[..members.size - 1]
+    product_rises(rest, a, b)
+    curve.curve_rises(last.curve, a, b)
+    with_factor_rises(
+      product_of_factors(rest, a),
+      product_of_factors(rest, b),
+      last.curve.draw(a),
+      last.curve.draw(b),
+      last.share,
+    )
+  }
+}
+
+proof fn with_factor_rises(less: F64, more: F64, a: Finite, b: Finite, share: Uniform) {
+  require 0.0 <= less <= more, 0.0 < a <= b
+
+  claim 0.0 <= less * power(a.sqrt(), share) <= more * power(b.sqrt(), share)
+
+  rounding.root_rises(ratios.smallest_positive, a)
+  rounding.root_rises(a, b)
+  rounding.root_rises(b, F64.max_value())
+  ratios.power_rises(a.sqrt(), b.sqrt(), share)
+  rounding.scale_and_amount_rise(less, more, power(a.sqrt(), share), power(b.sqrt(), share))
+}
+
+pub proof fn geometric_stays_among_members(pool: Pool, uniform: Uniform, low: F64, high: F64) {
+  require every member in pool.members { low <= member.curve.draw(uniform) <= high }
+  require every member in pool.members { member.curve.draw(uniform) >= 0.0 }
+
+  claim low <= pool.geometric_draw(uniform) <= high
+
+  tally_rises(pool.members, uniform, uniform)
+  tally_is_within(pool.members, uniform, low, high)
+  geometric_is_confined(pool, uniform)
+}
+
+pub proof fn geometric_keeps_zero(pool: Pool, own: Curve, uniform: Uniform) {
+  require any member in pool.members { identical(member.curve, own) }
+
+  claim if own.draw(uniform) == 0.0 { pool.geometric_draw(uniform) == 0.0 }
+
+  tally_spans(pool.members, own, uniform)
+}
+
 pub proof fn pool_stays_among_members(pool: Pool, uniform: Uniform, low: F64, high: F64) {
   require every member in pool.members { low <= member.curve.draw(uniform) <= high }
 

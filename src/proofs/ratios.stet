@@ -108,3 +108,49 @@ proof fn term_rises(a: F64, b: F64, place: Finite, less: F64, more: F64) {
   rounding.both_factors_rise(a / place, b / place, 1.0 + less, 1.0 + more)
   rounding.both_factors_rise(b / place, 0.5, 1.0 + more, 2.0)
 }
+
+pub proof fn power_rises(a: F64, b: F64, exponent: Uniform) {
+  require 1e-170 <= a <= b <= 1e170
+
+  claim 0.0 < power(a, exponent) <= power(b, exponent) and power(b, exponent).is_finite()
+
+  rounding.root_rises(1e-170, a)
+  rounding.root_rises(a, b)
+  rounding.root_rises(b, 1e170)
+  digits_keep_order(a.sqrt(), b.sqrt(), exponent, 64)
+}
+
+proof fn digits_keep_order(a: F64, b: F64, exponent: F64, digits: Size) {
+  require 1e-100 <= a <= b <= 1e100
+  decreases digits
+
+  claim 1e-202
+    <= power_by_digits(a, exponent, digits)
+    <= power_by_digits(b, exponent, digits)
+    <= 1e202
+
+  if digits > 0 {
+    rest = if exponent < 0.5 { 2.0 * exponent } else { 2.0 * exponent - 1.0 }
+    digits_keep_order(a, b, rest, digits - 1)
+    digit_keeps_order(
+      a,
+      b,
+      power_by_digits(a, rest, digits - 1),
+      power_by_digits(b, rest, digits - 1),
+    )
+  }
+}
+
+proof fn digit_keeps_order(a: F64, b: F64, less: F64, more: F64) {
+  require 1e-100 <= a <= b <= 1e100, 1e-202 <= less <= more <= 1e202
+
+  claim 5e-102 <= less.sqrt() <= more.sqrt() <= 2e101
+  claim 1e-202 <= a * less.sqrt() <= b * more.sqrt() <= 1e202
+
+  rounding.root_rises(1e-202, less)
+  rounding.root_rises(less, more)
+  rounding.root_rises(more, 1e202)
+  rounding.both_factors_rise(1e-100, a, 5e-102, less.sqrt())
+  rounding.both_factors_rise(a, b, less.sqrt(), more.sqrt())
+  rounding.both_factors_rise(b, 1e100, more.sqrt(), 2e101)
+}

@@ -54,6 +54,25 @@ pub proof fn both_factors_rise(a: F64, b: F64, c: F64, d: F64) {
   product_rises(d, a, b)
 }
 
+// The same for an amount that may be infinite.
+pub proof fn scale_and_amount_rise(a: F64, b: F64, c: F64, d: F64) {
+  require 0.0 <= a <= b, 0.0 < c <= d, d.is_finite()
+
+  claim 0.0 <= a * c <= b * d
+
+  prove a * c <= a * d
+
+  scaling_rises(d, a, b)
+}
+
+pub proof fn square_rises(a: F64, b: F64) {
+  require 0.0 <= a <= b
+
+  claim a * a <= b * b
+
+  if b.is_finite() { both_factors_rise(a, b, a, b) }
+}
+
 pub proof fn inverse_falls(top: F64, a: F64, b: F64) {
   require 0.0 < a <= b, top >= 0.0, top.is_finite()
 
