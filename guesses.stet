@@ -55,6 +55,13 @@ pub fn fit(statements: [Statement]) -> Distribution fails Refusal {
       and every uniform: Uniform { identical(result.draw(uniform), own.draw(uniform)) }
   }
 
+  // On the ratio scale, 0 is drawn for just the inputs that the statements give it.
+  claim if succeeds and statements.any(said => said is :ratio_scale) {
+    every uniform: Uniform {
+      (result.draw(uniform) == 0.0) == fitting.give_zero(statements, uniform)
+    }
+  }
+
   claim (fails :invalid(_)) == statements.any(said => not said.is_valid())
 
   // Valid statements are refused as contradictory exactly when no distribution makes them true.

@@ -7,7 +7,8 @@ import ./curve { Curve, Piece, Slope }
 import ./layout { Slot, is_layout, left_over, mass_of_first }
 import ./numbers { Finite, rarest }
 import ./site {
-  Site, Steps, chance_from_steps, input_at, inputs_rise, limits_are_outermost, values_rise, whole,
+  Site, Steps, chance_from_steps, input_at, inputs_rise, limits_are_outermost, suit_axis,
+  values_rise, whole,
 }
 import ./statement { Axis }
 
@@ -39,10 +40,15 @@ pub fn assemble(sites: [Site], slots: [Slot], smooth_part: SmoothPart?) -> Curve
   claim serve_all(result.pieces, sites, sites.size)
   claim result.pieces[0].from == 0.0 and match_masses(result.pieces, sites, sites.size)
 
+  spec is_in_ratios = smooth_part?.axis != :linear and suit_axis(sites, :ratio)
+
+  claim if is_in_ratios { slopes_are_positive(result.pieces) }
+
   var builder = Builder {}
   for done, slot in slots {
     // The pieces so far are joined up, and do all that the earlier sites ask.
     invariant builder.has_laid(sites, slots, done) and match_masses(builder.pieces, sites, done)
+    invariant if is_in_ratios { slopes_are_positive(builder.pieces) }
 
     value = slot.site.value
     spec before = builder
@@ -69,6 +75,12 @@ fn Builder.add_slope(edit self, part: SmoothPart, smooth: Steps, next_value: F64
   proved require smooth <= part.total, smooth + @mass <= whole
   proved require if @last_value is some(last) { last < next_value } else { next_value.is_finite() }
   claim @smooth == max(smooth, old @smooth) and adds_slope(old self, self, next_value)
+  claim if part.axis is :ratio
+      and slopes_are_positive(old @pieces)
+      and (old @last_value else 0.0) >= 0.0
+      and (next_value > 0.0 or smooth == 0) {
+    slopes_are_positive(@pieces)
+  }
 
   if smooth <= @smooth { return }
 
@@ -107,6 +119,10 @@ fn Builder.add_exact(edit self, value: Finite, mass: Steps) {
   @mass += mass
   until = chance_from_steps(@smooth + @mass)
   @pieces.push(Piece { from, until, low: value, high: value, slope: none })
+}
+
+pub spec fn slopes_are_positive(pieces: [Piece]) -> Bool {
+  every piece in pieces { piece.slope is none or piece.low > 0.0 }
 }
 
 // Whether the pieces do what the first few sites ask.

@@ -5,6 +5,7 @@ part proofs/fitting
 import ./arc { Arc, Bounds, Knot }
 import ./assembly {
   SmoothPart, assemble, is_mass_of, match_masses, runs_from, passes_through, serve_all,
+  slopes_are_positive,
 }
 import ./curve { Curve }
 import ./layout { Slot, are_in_order, has_spread, left_over, sets_scale, lay_out, smooth_total }
@@ -23,6 +24,12 @@ pub fn fit_curve(statements: [Statement]) -> Curve fails Refusal {
 
   claim if succeeds {
     every statement in statements { gives_chance(result, statement) }
+  }
+
+  claim if succeeds and axis_of(statements) is :ratio {
+    every uniform: Uniform {
+      (result.draw(uniform) == 0.0) == give_zero(statements, uniform)
+    }
   }
 
   check_consistent(statements)
@@ -58,6 +65,20 @@ pub spec fn is_run_of(fitted: Curve, value: F64, start: Int, steps: Int) -> Bool
   }
 }
 
+// Whether this input is within a chance that's stated for 0, counting from the lowest input.
+pub spec fn give_zero(statements: [Statement], uniform: F64) -> Bool {
+  any said in statements { gives_zero(said, uniform) }
+}
+
+spec fn gives_zero(said: Statement, uniform: F64) -> Bool {
+  match said {
+    :percentile(chance, value) | :exactly(chance, value) =>
+      value == 0.0 and chance > 0 and uniform <= input_at(chance.units)
+    :at_most(limit) => limit == 0.0
+    else => false
+  }
+}
+
 pub spec fn are_vague(sites: [Site], axis: Axis) -> Bool {
   left_over(sites) > 0 and not sets_scale(sites, axis)
 }
@@ -83,6 +104,12 @@ fn build_curve(statements: [Statement]) -> Curve fails Refusal {
 
   claim if succeeds {
     every statement in statements { gives_chance(result, statement) }
+  }
+
+  claim if succeeds and axis_of(statements) is :ratio {
+    every uniform: Uniform {
+      (result.draw(uniform) == 0.0) == give_zero(statements, uniform)
+    }
   }
 
   claim fails == are_vague(sites_of(statements), axis_of(statements))
@@ -112,6 +139,7 @@ fn build_curve(statements: [Statement]) -> Curve fails Refusal {
     masses_give_chance(fitted, sites, statement)
   }
 
+  proof if axis is :ratio { zero_has_its_chance(fitted, sites, statements) }
   fitted
 }
 

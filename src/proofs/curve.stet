@@ -13,7 +13,7 @@ pub proof fn curve_rises(curve: Curve, a: Uniform, b: Uniform) {
   if j < i - 1 { pieces_are_in_order(curve, j, i - 1) }
 }
 
-proof fn pieces_are_in_order(curve: Curve, i: Int, j: Int) {
+pub proof fn pieces_are_in_order(curve: Curve, i: Int, j: Int) {
   require 0 <= i < j < curve.pieces.size
   decreases j
 

@@ -66,6 +66,112 @@ proof fn only_piece_is_run(fitted: Curve, i: Int, value: F64, start: Steps, step
   }
 }
 
+proof fn zero_has_its_chance(fitted: Curve, sites: [Site], statements: [Statement]) {
+  require every said in statements {
+    said.is_valid() and honors(fitted, said) and gives_chance(fitted, said)
+  }
+
+  require fitted.draw(0.0) >= 0.0, is_laid_in_ratios(fitted, sites)
+  require every own in sites { site.is_stated(own, statements) }
+
+  claim every uniform: Uniform {
+    (fitted.draw(uniform) == 0.0) == give_zero(statements, uniform)
+  }
+
+  prove every uniform: Uniform {
+    if fitted.draw(uniform) == 0.0 { give_zero(statements, uniform) }
+  } by {
+    drawn_zero_is_given(fitted, sites, statements, uniform)
+  }
+
+  prove every uniform: Uniform {
+    every said in statements {
+      if gives_zero(said, uniform) { fitted.draw(uniform) == 0.0 }
+    }
+  } by {
+    given_zero_is_drawn(fitted, said, uniform)
+  }
+}
+
+spec fn is_laid_in_ratios(fitted: Curve, sites: [Site]) -> Bool {
+  site.suit_axis(sites, :ratio)
+    and fitted.pieces[0].from == 0.0
+    and slopes_are_positive(fitted.pieces)
+    and match_masses(fitted.pieces, sites, sites.size)
+}
+
+// Some input that's at least as large draws 0, and no draw is lower than that.
+proof fn given_zero_is_drawn(fitted: Curve, said: Statement, uniform: Uniform) {
+  require said.is_valid(), honors(fitted, said), gives_chance(fitted, said)
+  require fitted.draw(0.0) >= 0.0, gives_zero(said, uniform)
+
+  claim fitted.draw(uniform) == 0.0
+
+  curve.curve_rises(fitted, 0.0, uniform)
+  match said {
+    :percentile(chance, _) => {
+      site.inputs_rise(0, chance.units)
+      curve.curve_rises(fitted, uniform, input_at(chance.units))
+    }
+    :exactly(chance, value) => {
+      prove every start: Steps {
+        if is_run_of(fitted, value, start, chance.units) { fitted.draw(uniform) <= value }
+      } by {
+        run_ends_later(fitted, value, start, chance.units, uniform)
+      }
+    }
+    else => curve.curve_rises(fitted, uniform, 1.0)
+  }
+}
+
+proof fn run_ends_later(fitted: Curve, value: F64, start: Steps, steps: Steps, uniform: Uniform) {
+  require is_run_of(fitted, value, start, steps), steps > 0, uniform <= input_at(steps)
+
+  claim fitted.draw(uniform) <= value
+
+  site.inputs_rise(start, start + steps)
+  site.inputs_rise(steps, start + steps)
+  curve.curve_rises(fitted, uniform, input_at(start + steps))
+}
+
+// Only the exact value's own piece can draw 0, and no piece can come before it.
+proof fn drawn_zero_is_given(
+  fitted: Curve,
+  sites: [Site],
+  statements: [Statement],
+  uniform: Uniform,
+) {
+  require is_laid_in_ratios(fitted, sites), fitted.draw(uniform) == 0.0
+  require every own in sites { site.is_stated(own, statements) }
+
+  claim give_zero(statements, uniform)
+
+  curve.draw_is_in_its_piece(fitted, uniform)
+  piece = fitted.piece_for(uniform)
+  prove every i in 1..fitted.pieces.size { fitted.pieces[i].low > 0.0 } by {
+    curve.pieces_are_in_order(fitted, 0, i)
+  }
+
+  prove piece.from == 0.0 and piece.slope is none
+  prove any own in sites { is_mass_of(piece, own) }
+  if sites.first_where(own => is_mass_of(piece, own)) is some(own) {
+    prove every start: Steps {
+      if runs_from(piece, start, own.mass()) { uniform <= input_at(own.mass()) }
+    } by {
+      site.inputs_rise(0, start)
+    }
+
+    mass_of_zero_is_given(own, statements, uniform)
+  }
+}
+
+proof fn mass_of_zero_is_given(zero: Site, statements: [Statement], uniform: Uniform) {
+  require zero.value == 0.0, zero.ranks?.first == 0, site.is_stated(zero, statements)
+  require zero.mass() > 0, uniform <= input_at(zero.mass())
+
+  claim give_zero(statements, uniform)
+}
+
 spec fn is_anchor_within(slot: Slot, axis: Axis, least: Int, most: Int) -> Bool {
   slot.site.is_anchor(axis) and least <= slot.least <= most
 }
