@@ -194,9 +194,7 @@ pub fn Panel.geometric(self) -> Distribution fails PanelRefusal {
     (pool_of(@estimates) returns _) and identical(result.shape, :geometric(pool_of(@estimates)))
   }
 
-  for done, estimate in @estimates {
-    invariant every i in 0..done { not bars_geometric_pool(@estimates[i]) }
-
+  for estimate in @estimates {
     proof lowest_draw_decides(estimate)
     if estimate.weight > 0.0 and estimate.curve.draw(0.0) < 0.0 {
       fail :can_draw_below_zero(estimate.name)

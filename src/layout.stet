@@ -41,7 +41,6 @@ pub fn lay_out(sites: [Site], axis: Axis) -> List<Slot> {
     invariant every k in i..slots.size { identical(slots[k], widest[k]) }
     invariant is_narrowing(slots, widest)
     invariant can_be_ordered(slots)
-    invariant every k in 0..i { not slots[k].is_loose() }
     invariant if lowest is some(k) and widest[k].is_loose() {
       slots[k].least < widest[k].most and (k >= i or slots[k].most == slots[k].least)
     }

@@ -70,6 +70,8 @@ pub fn check_consistent(statements: [Statement]) fails Refusal {
     every i in 0..group.size { is_needed(group, i) }
   }
 
+  claim never (fails :too_vague)
+
   check_pairs(statements)
   if not fit_together(statements) { fail :group_conflict(group_to_blame(statements)) }
 }

@@ -109,10 +109,7 @@ proof fn given_zero_is_drawn(fitted: Curve, said: Statement, uniform: Uniform) {
 
   curve.curve_rises(fitted, 0.0, uniform)
   match said {
-    :percentile(chance, _) => {
-      site.inputs_rise(0, chance.units)
-      curve.curve_rises(fitted, uniform, input_at(chance.units))
-    }
+    :percentile(chance, _) => curve.curve_rises(fitted, uniform, input_at(chance.units))
     :exactly(chance, value) => {
       prove every start: Steps {
         if is_run_of(fitted, value, start, chance.units) { fitted.draw(uniform) <= value }
@@ -130,7 +127,6 @@ proof fn run_ends_later(fitted: Curve, value: F64, start: Steps, steps: Steps, u
   claim fitted.draw(uniform) <= value
 
   site.inputs_rise(start, start + steps)
-  site.inputs_rise(steps, start + steps)
   curve.curve_rises(fitted, uniform, input_at(start + steps))
 }
 
@@ -146,14 +142,15 @@ proof fn drawn_zero_is_given(
 
   claim give_zero(statements, uniform)
 
+  // The input's piece holds 0, and every piece but the first lies above 0.
   curve.draw_is_in_its_piece(fitted, uniform)
   piece = fitted.piece_for(uniform)
   prove every i in 1..fitted.pieces.size { fitted.pieces[i].low > 0.0 } by {
     curve.pieces_are_in_order(fitted, 0, i)
   }
 
+  // So this is the first piece, and its run of inputs starts at 0.
   prove piece.from == 0.0 and piece.slope is none
-  prove any own in sites { is_mass_of(piece, own) }
   if sites.first_where(own => is_mass_of(piece, own)) is some(own) {
     prove every start: Steps {
       if runs_from(piece, start, own.mass()) { uniform <= input_at(own.mass()) }

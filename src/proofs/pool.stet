@@ -43,7 +43,6 @@ pub proof fn geometric_rises(pool: Pool, a: Uniform, b: Uniform) {
   if less.lowest > 0.0 {
     (low, high) = (product_of_factors(pool.members, a), product_of_factors(pool.members, b))
     product_rises(pool.members, a, b)
-    rounding.square_rises(low, high)
     confine_rises(less, more, low * low, high * high)
   }
 }
@@ -91,7 +90,6 @@ proof fn with_factor_rises(less: F64, more: F64, a: Finite, b: Finite, share: Un
   claim 0.0 <= less * power(a.sqrt(), share) <= more * power(b.sqrt(), share)
 
   rounding.root_rises(ratios.smallest_positive, a)
-  rounding.root_rises(a, b)
   rounding.root_rises(b, F64.max_value())
   ratios.power_rises(a.sqrt(), b.sqrt(), share)
   rounding.scale_and_amount_rise(less, more, power(a.sqrt(), share), power(b.sqrt(), share))
@@ -103,7 +101,6 @@ pub proof fn geometric_stays_among_members(pool: Pool, uniform: Uniform, low: F6
 
   claim low <= pool.geometric_draw(uniform) <= high
 
-  tally_rises(pool.members, uniform, uniform)
   tally_is_within(pool.members, uniform, low, high)
   geometric_is_confined(pool, uniform)
 }

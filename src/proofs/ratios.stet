@@ -60,9 +60,11 @@ proof fn factor_rises(a: F64, b: F64) {
   claim 1.0 <= factor(a) <= factor(b) and factor(b).is_finite()
 
   if b > 0.0 {
+    // The factors are in order.
     positive_factor_rises(if a > 0.0 { a } else { b }, b)
+
+    // None is larger than that of a whole stride, which is finite.
     positive_factor_rises(b, F64.infinity())
-    prove factor(F64.infinity()) <= 1e300
   }
 }
 
@@ -71,7 +73,6 @@ proof fn positive_factor_rises(a: F64, b: F64) {
 
   claim 1.0 <= factor(a) <= factor(b)
 
-  rounding.scaling_rises(65536.0, min(a, stride), min(b, stride))
   (low, high) = (min(a, stride) / 65536.0, min(b, stride) / 65536.0)
   small_rate_rises(low, high)
   numbers.compounding_rises(small_rate(low), small_rate(high))
@@ -85,7 +86,6 @@ proof fn small_rate_rises(a: F64, b: F64) {
 
   claim 0.0 <= small_rate(a) <= small_rate(b)
 
-  term_rises(a, b, 6.0, 0.0, 0.0)
   (a6, b6) = (term(a, 6.0, 0.0), term(b, 6.0, 0.0))
   term_rises(a, b, 5.0, a6, b6)
   (a5, b5) = (term(a, 5.0, a6), term(b, 5.0, b6))
@@ -104,9 +104,6 @@ proof fn term_rises(a: F64, b: F64, place: Finite, less: F64, more: F64) {
 
   rounding.scaling_rises(place, a, b)
   rounding.inverse_falls(b, 1.0, place)
-  rounding.sum_rises(1.0, 1.0, less, more)
-  rounding.both_factors_rise(a / place, b / place, 1.0 + less, 1.0 + more)
-  rounding.both_factors_rise(b / place, 0.5, 1.0 + more, 2.0)
 }
 
 pub proof fn power_rises(a: F64, b: F64, exponent: Uniform) {
@@ -115,7 +112,6 @@ pub proof fn power_rises(a: F64, b: F64, exponent: Uniform) {
   claim 0.0 < power(a, exponent) <= power(b, exponent) and power(b, exponent).is_finite()
 
   rounding.root_rises(1e-170, a)
-  rounding.root_rises(a, b)
   rounding.root_rises(b, 1e170)
   digits_keep_order(a.sqrt(), b.sqrt(), exponent, 64)
 }
@@ -148,9 +144,6 @@ proof fn digit_keeps_order(a: F64, b: F64, less: F64, more: F64) {
   claim 1e-202 <= a * less.sqrt() <= b * more.sqrt() <= 1e202
 
   rounding.root_rises(1e-202, less)
-  rounding.root_rises(less, more)
   rounding.root_rises(more, 1e202)
   rounding.both_factors_rise(1e-100, a, 5e-102, less.sqrt())
-  rounding.both_factors_rise(a, b, less.sqrt(), more.sqrt())
-  rounding.both_factors_rise(b, 1e100, more.sqrt(), 2e101)
 }

@@ -163,7 +163,6 @@ proof fn example_makes_true(sites: [Site], scenario: Scenario, said: Statement, 
     prove fits_at(sites, i)
     if said is :percentile(chance, _) {
       chances_of_example(sites, value, i + 1)
-      prove used_by(sites, i) < chance.units
       prove every smaller: F64 {
         if smaller < value { chance_up_to(scenario.lumps, smaller) < chance.units }
       } by {
@@ -182,6 +181,5 @@ pub proof fn agreeing_pair_is_possible(a: Statement, b: Statement) {
 
   sites = sites_of([a, b])
   if sites.size > 2 { prove sites[0].value < sites[1].value < sites[2].value }
-  prove fits_at(sites, 0)
   room_gives_truth(sites, [a, b])
 }

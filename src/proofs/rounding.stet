@@ -51,7 +51,6 @@ pub proof fn both_factors_rise(a: F64, b: F64, c: F64, d: F64) {
   claim 0.0 <= a * c <= b * d
 
   product_rises(a, c, d)
-  product_rises(d, a, b)
 }
 
 // The same for an amount that may be infinite.
