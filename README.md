@@ -32,7 +32,8 @@ A chance is an exact decimal from 0 to 1 with up to 15 places, and always comes 
 | `:percentile(0.9, 12.0)` | The 90th percentile is 12. It counts the exact values too. |
 | `:exactly(0.2, 0.0)` | There's a 20% chance of exactly 0. |
 | `:at_least(0.0)`, `:at_most(30.0)` | Hard limits. Without `:at_least(0.0)`, a duration can come out negative. |
-| `:lower_tail(:light)`, `:upper_tail(:heavy)` | How fast the chances fade beyond the outermost percentile. `:light` is like a normal distribution, `:medium` (the default) like an exponential, and `:heavy` like a power law of index 4. |
+| `:lower_tail(:light)`, `:upper_tail(:heavy)` | How fast the chances fade beyond the outermost percentile. `:light` is like a normal distribution, `:medium` like an exponential, and `:heavy` like a power law of index 4. The default is medium, or light on the ratio scale. |
+| `:ratio_scale` | It's at least 0, and is guessed in ratios. See below. |
 
 Between two lone percentiles the curve is a logistic distribution. More percentiles skew it, and its density has no jumps at them. A tail bends toward a hard limit, so draws don't pile up there.
 
@@ -45,17 +46,35 @@ Between two lone percentiles the curve is a logistic distribution. More percenti
 | `:group_conflict(statements)` | No pair conflicts, but these do together, as three exact values at 40% each would. All of them are needed for the contradiction. |
 | `:too_vague` | Nothing sets a scale, as with a lone percentile. |
 
+## The ratio scale
+Losses and failure rates are guessed in ratios: "90% sure it's from 10 to 1,000" means about 100, give or take a factor of ten. With `:ratio_scale` anywhere in the list, the curve is fitted to the logarithm. All that you state, draw or are told stays in your own units.
+
+```stet
+loss = guesses.fit([:ratio_scale, :percentile(0.05, 10.0), :percentile(0.95, 1000.0)])
+Console.print(loss.draw(0.5).to_fixed(0))  // 100
+Console.print(loss.draw(0.99).to_fixed(0))  // 2761
+```
+
+- Tail styles describe the logarithm. The default is light, which is close to a lognormal. **A medium or heavy tail can swamp an average,** since one rare draw may outweigh all of the others together. If you use one, give an `:at_most` too.
+- A draw that's too large or too small for a float is the largest or smallest positive one.
+- For contradictions and disputed limits, it counts as "at least 0".
+- You can give 0 a chance, as with `:exactly(0.7, 0.0)`, a percentile at 0 or `:at_most(0.0)`. It then takes the lowest inputs. Otherwise every draw is above 0.
+- 0 sets no scale, so the curve needs percentiles or limits at two values above 0.
+
 ## Panels
+Experts on both scales may share a panel.
+
 | Call | What it returns |
 |-|-|
-| `mixed()` | The distribution that averages the experts' chances. It keeps each opinion, and may have several peaks. |
+| `mixed()` | The distribution that averages the experts' chances. It keeps each opinion, and may have several peaks. **Only mixing is sure to keep an exact value that everyone stated.** |
 | `averaged()` | The distribution that averages their percentiles, which finds the middle ground. |
+| `geometric()` | The distribution that takes the weighted geometric mean of their percentiles, so the middle ground between 100 and 10,000 is 1,000. A draw is 0 if any expert's is. If an expert with weight can draw below 0, it fails with the `PanelRefusal` `:can_draw_below_zero(name)`, for the first of them. |
 | `answers_at(0.9)` | Each expert's value for that percentile, from the lowest up. |
 | `disagreements()` | For each pair, the value where their chances are furthest apart (to within 0.001), with the widest gap first. |
 | `disputed_limits()` | Each hard limit that another expert's draws can break. **A pool may break these too.** |
 
 ## Speed
-In bench/main.stet, a draw takes about 40 ns from one estimate, 0.2 µs from five that are averaged, and 15 µs from five that are mixed, which needs a search. `fit` compares every pair of statements, so its time grows with the square of their number. 10,000 take 0.2 s to fit. Refusing them as a group takes 1.5 s if they're in order of value, and 6 s if they're shuffled.
+In bench/main.stet, a draw takes about 40 ns from one estimate, 0.2 µs from five that are averaged, and 15 µs from five that are mixed, which needs a search. One estimate on the ratio scale takes about 0.1 µs, and a geometric pool of five takes 3 µs. `fit` compares every pair of statements, so its time grows with the square of their number. 10,000 take 0.2 s to fit. Refusing them as a group takes 1.5 s if they're in order of value, and 6 s if they're shuffled.
 
 ## What's proved
 These proofs are about the actual floating-point operations, with their rounding. The claims are in guesses.stet.
@@ -64,28 +83,31 @@ These proofs are about the actual floating-point operations, with their rounding
 - `draw` gives exactly the stated value at each stated percentile, and never breaks a hard limit.
 - Each exact value is drawn for a run of inputs that's as long as its chance, with the run's two ends rounded to floats. Any other input above 0 that draws it is on the smooth part of the curve. How many of those round onto it is only tested.
 - A larger input never gives a smaller draw, and every draw is finite.
+- All of that holds on both scales. On the ratio scale no draw is negative, and a draw is 0 exactly when 0 was given a chance and the input is no more than that chance.
 
 **Refusals** are judged by src/meaning.stet, which says when a statement is true of a distribution, and shares no logic with the code. It counts chances in steps of 1e-15, as statements do.
 - Valid statements are refused as contradictory exactly when no distribution makes them all true.
 - A pair is named whenever two of them can't both be true. It's the first such pair to be complete as the list is read, with the earliest partner.
 - A group that's named can't all be true, and without any one member it can.
-- Valid statements that can all be true are fitted, unless they're too vague by the rule in NOTES.md. That rule is stated over the values and chances that the code gathers from them. Statements are never too vague if they have both limits, or a percentile above their tightest lower limit.
+- Valid statements that can all be true are fitted, unless they're too vague by the rule in NOTES.md. That rule is stated over the values and chances that the code gathers from them. Statements are never too vague if they have both limits, or a percentile above their tightest lower limit. On the ratio scale, that takes a lower limit above 0.
 
-**Pools,** of both kinds, where only experts with weight count
+**Pools,** of all three kinds, where only experts with weight count
 - A larger input never gives a smaller draw, and every draw is finite.
 - A draw is never below or above all of the draws that `fit` gives for the experts' own statements.
 - A mixed pool's range, from `draw(0.0)` to `draw(1.0)`, takes in every expert's draws.
 - A percentile that every expert stated is met exactly. A limit is kept if every expert stated it or a tighter one.
+- A geometric draw is 0 exactly when some expert's is. That pool is refused exactly when an expert can draw below 0, and it names the first who can.
 
-**Panics.** The claims above are about calls that return. `draw` never panics for an input from 0 to 1, given the stack for a search that's 64 calls deep. `fit` never panics outside three small functions that rely on `exp` and `ln`: `steepness`, `Side.tail` and `SmoothPart.amount_below`.
+**Panics.** The claims above are about calls that return. `draw` never panics for an input from 0 to 1, given the stack for a recursion that's 64 calls deep. `fit` never panics outside three small functions that rely on `exp` and `ln`: `steepness`, `Side.tail` and `SmoothPart.amount_below`.
 
 **Checked at run time:** an input to `draw` that's outside 0 to 1 panics, and so does a NaN for `chance_at_most`.
 
 **Only tested:**
 - That those three functions don't panic, on random input that includes extreme and neighboring floats. The same goes for `chance_at_most` and a panel's calls.
-- That an exact value gains under 1e-9 of chance by rounding at ordinary sizes, and under 1e-5 at extreme ones. There's no such bound for the largest float, or for a value that's very close to another stated one (see NOTES.md).
+- That an exact value gains under 1e-9 of chance by rounding at ordinary sizes, and under 1e-5 at extreme ones. There's no such bound for the largest float, for the smallest positive one on the ratio scale, or for a value that's very close to another stated one (see NOTES.md).
 - Which single statements are invalid, and the wording of refusals.
 - The curve's shape and smoothness, the tail styles, and `chance_at_most`.
-- Which panels are accepted, that pools are the right weighted averages, which side of a gap a mixed percentile falls on, and the reports of disagreement.
+- That draws on the ratio scale are within a millionth of what stating the logarithms gives.
+- Which panels are accepted, that pools are the right weighted averages or geometric means, which side of a gap a mixed percentile falls on, and the reports of disagreement.
 
 The tests also compare refusals, including `:too_vague`, with a brute-force search for a distribution.
