@@ -54,9 +54,8 @@ pub fn Curve.chance_at_most(self, value: F64) -> F64 {
   piece = @pieces.get(@pieces.partition_point(piece => piece.high <= value)) else return 1.0
   if value <= piece.low and not piece.underflows_to(value) { return piece.from }
   slope = piece.slope else return piece.from
-  (slope.skipped + slope.share * slope.arc.chance_at(value, slope.axis)).clamp(
-    piece.from, piece.until,
-  )
+  on_arc = slope.arc.chance_at(value, slope.axis)
+  (slope.skipped + slope.share * on_arc).clamp(piece.from, piece.until)
 }
 
 // Whether this value stands in for all of a tail's values that are too small for a float.

@@ -10,8 +10,8 @@ pub proof fn growth_rises(value: Finite, a: F64, b: F64) {
   (a1, a2, a3) = (factor(a), factor(a - stride), factor(a - 2.0 * stride))
   (b1, b2, b3) = (factor(b), factor(b - stride), factor(b - 2.0 * stride))
   factor_rises(a, b)
-  factor_rises(a - stride, b - stride)
-  factor_rises(a - 2.0 * stride, b - 2.0 * stride)
+  later_factor_rises(a, b, stride)
+  later_factor_rises(a, b, 2.0 * stride)
 
   multiplying_rises(value, value, value, a1, b1)
   multiplying_rises(value, value * a1, value * b1, a2, b2)
@@ -52,6 +52,15 @@ proof fn dividing_falls(start: Finite, near: F64, far: F64, a: Finite, b: Finite
     rounding.inverse_falls(near, a, b)
     rounding.scaling_rises(b, far, near)
   }
+}
+
+// The prover is much slower to find this within the whole product.
+proof fn later_factor_rises(a: F64, b: F64, passed: Finite) {
+  require a <= b or not (a > 0.0), passed > 0.0
+
+  claim 1.0 <= factor(a - passed) <= factor(b - passed) and factor(b - passed).is_finite()
+
+  factor_rises(a - passed, b - passed)
 }
 
 proof fn factor_rises(a: F64, b: F64) {
