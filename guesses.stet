@@ -15,7 +15,8 @@ import ./src/refusal
 import ./src/site
 import ./src/spline
 import ./src/assembly
-import ./src/statement
+import ./src/statement { Axis, Limits, axis_of, tightest_limits }
+import ./src/whole_numbers { round_within }
 
 pub type Chance = statement.Chance
 pub type TailStyle = statement.TailStyle
@@ -35,7 +36,7 @@ pub type Uniform = numbers.Uniform
 // One person's estimate, or a pool of several.
 pub type Distribution { shape: Shape }
 
-type Shape = fitted(Curve) | mixed(Pool) | averaged(Pool) | geometric(Pool)
+type Shape = fitted(Curve, Limits, Axis) | mixed(Pool) | averaged(Pool) | geometric(Pool)
 
 // Returns a distribution that makes every statement true. Their order doesn't matter.
 pub fn fit(statements: [Statement]) -> Distribution fails Refusal {
@@ -47,11 +48,11 @@ pub fn fit(statements: [Statement]) -> Distribution fails Refusal {
   }
 
   claim if succeeds {
-    result.shape is :fitted(own) and every said in statements { gives_chance(own, said) }
+    result.shape is :fitted(own, _, _) and every said in statements { gives_chance(own, said) }
   }
 
   claim if succeeds {
-    result.shape is :fitted(own)
+    result.shape is :fitted(own, _, _)
       and every uniform: Uniform { identical(result.draw(uniform), own.draw(uniform)) }
   }
 
@@ -87,8 +88,7 @@ pub fn fit(statements: [Statement]) -> Distribution fails Refusal {
 
   // Statements that can all be true are refused only if they set no scale.
   claim if statement.agree_in_pairs(statements) and can_all_be_true(statements) {
-    (fails :too_vague)
-      == fitting.are_vague(site.sites_of(statements), statement.axis_of(statements))
+    (fails :too_vague) == fitting.are_vague(site.sites_of(statements), axis_of(statements))
   }
 
   claim if fitting.rises_from_a_limit(statements) { never (fails :too_vague) }
@@ -103,7 +103,7 @@ pub fn fit(statements: [Statement]) -> Distribution fails Refusal {
     honoring_allows(fitted, said, uniform)
   }
 
-  Distribution { shape: :fitted(fitted) }
+  Distribution { shape: :fitted(fitted, tightest_limits(statements), axis_of(statements)) }
 }
 
 // Whether a percentile or a hard limit allows this draw for this input.
@@ -124,7 +124,7 @@ pub fn Distribution.draw(self, uniform: Uniform) -> F64 {
   claim never panics except ["deep recursion"]
 
   match @shape {
-    :fitted(fitted) => fitted.draw(uniform)
+    :fitted(fitted, _, _) => fitted.draw(uniform)
     :mixed(pooled) => pooled.mixed_draw(uniform)
     :averaged(pooled) => pooled.averaged_draw(uniform)
     :geometric(pooled) => pooled.geometric_draw(uniform)
@@ -139,10 +139,22 @@ pub proof fn draws_rise(distribution: Distribution, smaller: Uniform, larger: Un
   claim distribution.draw(smaller).is_finite()
 
   match distribution.shape {
-    :fitted(fitted) => curve.curve_rises(fitted, smaller, larger)
+    :fitted(fitted, _, _) => curve.curve_rises(fitted, smaller, larger)
     :mixed(pooled) => pool.mixed_rises(pooled, smaller, larger)
     :averaged(pooled) => pool.averaged_rises(pooled, smaller, larger)
     :geometric(pooled) => pool.geometric_rises(pooled, smaller, larger)
+  }
+}
+
+// Returns `draw` rounded to the nearest whole number, with halves going up, and never -0. It rounds
+// the other way to keep a hard limit, to stay off 0 on the ratio scale, or to keep a pool among its
+// experts' whole draws. If neither way would do, the draw keeps its fraction.
+pub fn Distribution.draw_whole(self, uniform: Uniform) -> F64 {
+  match @shape {
+    :fitted(fitted, limits, axis) => round_within(fitted.draw(uniform), limits, axis)
+    :mixed(pooled) => pooled.round(pooled.mixed_draw(uniform), uniform)
+    :averaged(pooled) => pooled.averaged_whole_draw(uniform)
+    :geometric(pooled) => pooled.round(pooled.geometric_draw(uniform), uniform)
   }
 }
 
@@ -151,7 +163,7 @@ pub fn Distribution.chance_at_most(self, value: F64) -> F64 {
   require not value.is_nan()
 
   match @shape {
-    :fitted(fitted) => fitted.chance_at_most(value)
+    :fitted(fitted, _, _) => fitted.chance_at_most(value)
     :mixed(pooled) => pooled.mixed_chance_at_most(value)
     :averaged(pooled) => pooled.averaged_chance_at_most(value)
     :geometric(pooled) => pooled.geometric_chance_at_most(value)

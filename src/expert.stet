@@ -3,7 +3,7 @@ import ./curve { Curve }
 import ./fitting { fit_curve, honors }
 import ./pool { Member, Pool }
 import ./refusal { Refusal }
-import ./statement { Limits, Statement, tightest_limits }
+import ./statement { Axis, Limits, Statement, axis_of, tightest_limits }
 
 // Only the ratios between weights matter. An expert whose weight is 0 is left out of the pools.
 pub data Expert { name: Text, statements: List<Statement>, weight: F64 = 1.0 }
@@ -30,7 +30,7 @@ PanelRefusal is Shown {
   }
 }
 
-pub data Estimate { name: Text, curve: Curve, limits: Limits, weight: F64 }
+pub data Estimate { name: Text, curve: Curve, limits: Limits, axis: Axis, weight: F64 }
 
 pub fn fit_estimates(experts: [Expert]) -> List<Estimate> fails PanelRefusal {
   claim if succeeds { result.size == experts.size }
@@ -56,7 +56,8 @@ pub fn fit_estimates(experts: [Expert]) -> List<Estimate> fails PanelRefusal {
     if not (expert.weight.is_finite() and expert.weight >= 0.0) { fail :invalid_weight(name) }
     curve = fit_curve(expert.statements) catch refusal { fail :statements(name, refusal) }
     limits = tightest_limits(expert.statements)
-    estimates.push(Estimate { name, curve, limits, weight: expert.weight })
+    axis = axis_of(expert.statements)
+    estimates.push(Estimate { name, curve, limits, axis, weight: expert.weight })
   }
 
   if not estimates.any(estimate => estimate.weight > 0.0) { fail :nobody_to_pool }
@@ -92,7 +93,8 @@ pub fn pool_of(estimates: [Estimate]) -> Pool {
 
   Pool {
     members: counted.map(estimate => {
-      Member { curve: estimate.curve, share: estimate.weight / heaviest / total }
+      share = estimate.weight / heaviest / total
+      Member { curve: estimate.curve, limits: estimate.limits, axis: estimate.axis, share }
     }),
   }
 }

@@ -1,7 +1,13 @@
 import ./fitting { fit_curve }
+import ./statement { Statement, axis_of, tightest_limits }
+
+fn member_of(statements: [Statement], share: F64) -> Member {
+  (limits, axis) = (tightest_limits(statements), axis_of(statements))
+  Member { curve: fit_curve(statements), limits, axis, share }
+}
 
 fn uniform_member(low: F64, high: F64, share: F64) -> Member {
-  Member { curve: fit_curve([:at_least(low), :at_most(high)]), share }
+  member_of([:at_least(low), :at_most(high)], share)
 }
 
 fn far_apart() -> Pool {
@@ -24,11 +30,8 @@ test "averaging finds the middle ground" {
 }
 
 test "a mixed exact value has its share of the chance" {
-  sometimes_zero = fit_curve([:exactly(0.4, 0.0), :at_least(0.0), :at_most(6.0)])
-  pool = Pool {
-    members: [Member { curve: sometimes_zero, share: 0.5 }, uniform_member(-1.0, 9.0, 0.5)],
-  }
-
+  sometimes_zero = member_of([:exactly(0.4, 0.0), :at_least(0.0), :at_most(6.0)], 0.5)
+  pool = Pool { members: [sometimes_zero, uniform_member(-1.0, 9.0, 0.5)] }
   expect pool.mixed_draw(0.049) < 0.0 and pool.mixed_draw(0.251) > 0.0
   expect "{pool.mixed_draw(0.051)} {pool.mixed_draw(0.249)}" == "0 0"
 }
