@@ -1,5 +1,9 @@
 // Draws in whole numbers.
 import guesses { Distribution, Expert, Panel, Statement, fit }
+import random
+import ./samples {
+  Temper, probing_inputs, random_experts, random_nonnegative_experts, random_statements,
+}
 
 fn between(low: F64, high: F64) -> List<Statement> { [:at_least(low), :at_most(high)] }
 
@@ -106,4 +110,100 @@ test "an expert without weight has no say in a whole draw" {
 
   pool = each(panel.mixed(), panel.averaged(), panel.geometric())
   expect whole_draws(pool, [0.0, 1.0]) == [1.0, 10.0]
+}
+
+// A slow model. It lists the whole numbers less than 1 from the draw, nearest first, and takes the
+// first that's allowed.
+fn model_whole(draw: F64, is_allowed: fn(F64) -> Bool) -> F64 {
+  away = draw.round()  // This takes halves away from 0.
+  nearest = if draw - away == 0.5 { away + 1.0 } else { away }
+  other = if nearest == draw {
+    draw
+  } else if nearest < draw {
+    nearest + 1.0
+  } else {
+    nearest - 1.0
+  }
+
+  for candidate in [nearest, other] {
+    if is_allowed(candidate) { return candidate }
+  }
+
+  draw
+}
+
+fn permits(said: Statement, draw: F64, whole: F64) -> Bool {
+  match said {
+    :at_least(limit) => whole >= limit
+    :at_most(limit) => whole <= limit
+    :ratio_scale => whole > 0.0 or draw == 0.0
+    else => true
+  }
+}
+
+test "whole draws rise, and are the nearest that the statements permit" (
+  seed: Int,
+  temper: Temper,
+) {
+  var rng = random.new(seed), previous = F64.min_value()
+  statements = random_statements(edit rng, temper)
+  fitted = fit(statements)
+  for input in probing_inputs(edit rng, statements, 20) {
+    (draw, whole) = (fitted.draw(input), fitted.draw_whole(input))
+    expect whole == model_whole(draw, near => statements.all(said => permits(said, draw, near)))
+    expect statements.all(said => permits(said, draw, whole))
+    expect previous <= whole and "{whole}" != "-0"
+    previous = whole
+  }
+}
+
+// Shrinking the values brings many draws within 1 of a limit, and of 0.
+fn shrunk(said: Statement, divisor: F64) -> Statement {
+  match said {
+    :percentile(chance, value) => :percentile(chance, value / divisor)
+    :exactly(chance, value) => :exactly(chance, value / divisor)
+    :at_least(limit) => :at_least(limit / divisor)
+    :at_most(limit) => :at_most(limit / divisor)
+    else => said
+  }
+}
+
+test "pooled whole draws rise, and are the nearest among the experts' own" (seed: Int) {
+  var rng = random.new(seed)
+  (temper, divisor) = each((Temper.wild, 1.0), (Temper.tame, 1.0), (Temper.tame, 64.0))
+  is_nonnegative = rng.below(2) == 0
+  var experts = if is_nonnegative {
+    random_nonnegative_experts(edit rng, temper)
+  } else {
+    random_experts(edit rng, temper)
+  }
+
+  for edit expert in experts {
+    expert.statements = expert.statements.map(said => shrunk(said, divisor))
+  }
+
+  counted = experts.filter(expert => expert.weight > 0.0)
+  fits = counted.map(expert => fit(expert.statements))
+  is_ratio = counted.all(expert => expert.statements.has(:ratio_scale))
+  panel = Panel.new(experts)
+  var pools: List<Distribution> = [panel.mixed(), panel.averaged()]
+  if is_nonnegative { pools.push(panel.geometric()) }
+
+  for pool in pools {
+    var previous = F64.min_value()
+    for input in probing_inputs(edit rng, experts[0].statements, 3) {
+      (draw, whole) = (pool.draw(input), pool.draw_whole(input))
+      wholes = fits.map(own => own.draw_whole(input))
+      expect whole == model_whole(draw, near => {
+        is_among(near, wholes) and (permits(:ratio_scale, draw, near) or not is_ratio)
+      })
+
+      expect is_among(whole, wholes) and previous <= whole and "{whole}" != "-0"
+      previous = whole
+    }
+  }
+}
+
+fn is_among(value: F64, others: [F64]) -> Bool {
+  others.any(other => other <= value) and others.any(other => other >= value)
 }
