@@ -150,11 +150,10 @@ pub proof fn draws_rise(distribution: Distribution, smaller: Uniform, larger: Un
 // the other way to keep a hard limit, to stay off 0 on the ratio scale, or to keep a pool among its
 // experts' whole draws. If neither way would do, the draw keeps its fraction.
 pub fn Distribution.draw_whole(self, uniform: Uniform) -> F64 {
+  draw = @draw(uniform)
   match @shape {
-    :fitted(fitted, limits, axis) => round_within(fitted.draw(uniform), limits, axis)
-    :mixed(pooled) => pooled.round(pooled.mixed_draw(uniform), uniform)
-    :averaged(pooled) => pooled.averaged_whole_draw(uniform)
-    :geometric(pooled) => pooled.round(pooled.geometric_draw(uniform), uniform)
+    :fitted(_, limits, axis) => round_within(draw, limits, axis)
+    :mixed(pooled) | :averaged(pooled) | :geometric(pooled) => pooled.round(draw, uniform)
   }
 }
 

@@ -1,5 +1,5 @@
 // Times fitting and drawing.
-import guesses { Chance, Distribution, Expert, Panel, Statement, fit }
+import guesses { Chance, Distribution, Expert, Panel, Statement, Uniform, fit }
 import random
 
 fn estimate(typical: F64) -> List<Statement> {
@@ -19,9 +19,14 @@ fn panel_of(size: Int) -> Panel {
 }
 
 fn time_draws(label: Str, distribution: Distribution, count: Int) {
+  time_calls(label, count, uniform => distribution.draw(uniform))
+  time_calls("{label}, whole", count, uniform => distribution.draw_whole(uniform))
+}
+
+fn time_calls(label: Str, count: Int, draw: fn(Uniform) -> F64) {
   var rng = random.new(1), total = 0.0
   start = Clock.monotonic()
-  for _ in 0..count { total += distribution.draw(rng.float()) }
+  for _ in 0..count { total += draw(rng.float()) }
   nanos = (Clock.monotonic() - start).float_seconds() * 1e9 / F64(count)
   Console.print("{label}: {nanos.to_fixed(0)} ns a draw, mean {(total / F64(count)).to_fixed(2)}")
 }

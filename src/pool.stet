@@ -7,7 +7,7 @@ import ./numbers { Finite, Uniform }
 import ./proofs/rounding
 import ./ratios { power }
 import ./statement { Axis, Limits }
-import ./whole_numbers { round_within }
+import ./whole_numbers { nearest_whole, round_within }
 
 // A pool's shares add up to 1, to within rounding.
 pub data Member { curve: Curve, limits: Limits, axis: Axis, share: Uniform }
@@ -43,42 +43,10 @@ fn Tally.with_draw(self, draw: F64, share: Uniform) -> Tally {
   Tally { lowest: min(@lowest, draw), highest: max(@highest, draw), mean: @mean + share * draw }
 }
 
-// The members' draws, and their whole draws. Drawing is the slow part, so one pass tallies both.
-fn tallies(members: [Member], uniform: Uniform) -> (Tally, Tally) {
-  var own = no_draws, wholes = no_draws
-  for member in members {
-    draw = member.curve.draw(uniform)
-    own = own.with_draw(draw, member.share)
-    wholes = wholes.with_draw(round_within(draw, member.limits, member.axis), member.share)
-  }
-
-  (own, wholes)
-}
-
-// Rounds this input's pooled draw to a whole number.
-pub fn Pool.round(self, draw: F64, uniform: Uniform) -> F64 {
-  @round_among(draw, tallies(@members, uniform).1)
-}
-
-// Staying among the members' own whole draws keeps any limit that they all share.
-fn Pool.round_among(self, draw: F64, wholes: Tally) -> F64 {
-  round_within(draw, Limits { low: wholes.lowest, high: wholes.highest }, @axis())
-}
-
-fn Pool.axis(self) -> Axis {
-  if @members.all(member => member.axis is :ratio) { :ratio } else { :linear }
-}
-
 // Averages the members' percentiles.
 pub fn Pool.averaged_draw(self, uniform: Uniform) -> F64 {
   own = tally(@members, uniform)
   own.confine(own.mean)
-}
-
-// The same as `@round(@averaged_draw(uniform), uniform)`, which would take twice as long.
-pub fn Pool.averaged_whole_draw(self, uniform: Uniform) -> F64 {
-  (own, wholes) = tallies(@members, uniform)
-  @round_among(own.confine(own.mean), wholes)
 }
 
 pub fn Pool.averaged_chance_at_most(self, value: F64) -> F64 {
@@ -186,4 +154,37 @@ fn Pool.first_key_reaching(self, chance: F64, low: u64, high: u64) -> u64 {
   } else {
     @first_key_reaching(chance, middle + 1, high)
   }
+}
+
+// Rounds this input's pooled draw to a whole number. It stays among the members' own whole draws,
+// which keeps any limit that they all share.
+pub fn Pool.round(self, draw: F64, uniform: Uniform) -> F64 {
+  // Only a limit that's in the way can put the nearest outside those, so they're seldom needed.
+  nearest = nearest_whole(draw)
+  if not @members.any(member => member.is_in_the_way(draw, nearest)) { return nearest }
+  round_within(draw, whole_range(@members, uniform), @axis())
+}
+
+fn Member.is_in_the_way(self, draw: F64, nearest: F64) -> Bool {
+  nearest < @limits.low <= draw
+    or nearest > @limits.high >= draw
+    or (@axis is :ratio and nearest == 0.0 and draw != 0.0)
+}
+
+fn whole_range(members: [Member], uniform: Uniform) -> Limits {
+  var range = Limits { low: F64.infinity(), high: -F64.infinity() }
+  for member in members {
+    own = member.draw_whole(uniform)
+    range = Limits { low: min(range.low, own), high: max(range.high, own) }
+  }
+
+  range
+}
+
+fn Member.draw_whole(self, uniform: Uniform) -> F64 {
+  round_within(@curve.draw(uniform), @limits, @axis)
+}
+
+fn Pool.axis(self) -> Axis {
+  if @members.all(member => member.axis is :ratio) { :ratio } else { :linear }
 }
