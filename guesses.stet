@@ -16,7 +16,7 @@ import ./src/site
 import ./src/spline
 import ./src/assembly
 import ./src/statement { Axis, Limits, axis_of, tightest_limits }
-import ./src/whole_numbers { round_within }
+import ./src/whole_numbers { nearest_whole, round_within }
 
 pub type Chance = statement.Chance
 pub type TailStyle = statement.TailStyle
@@ -56,10 +56,30 @@ pub fn fit(statements: [Statement]) -> Distribution fails Refusal {
       and every uniform: Uniform { identical(result.draw(uniform), own.draw(uniform)) }
   }
 
+  claim if succeeds {
+    result.shape is :fitted(_, limits, axis)
+      and identical(limits, tightest_limits(statements))
+      and axis == axis_of(statements)
+  }
+
   // On the ratio scale, 0 is drawn for just the inputs that the statements give it.
   claim if succeeds and statements.any(said => said is :ratio_scale) {
     every uniform: Uniform {
       (result.draw(uniform) == 0.0) == fitting.give_zero(statements, uniform)
+    }
+  }
+
+  // A whole draw breaks no hard limit, and on the ratio scale it's 0 only if the draw is.
+  claim if succeeds {
+    every uniform: Uniform {
+      permit(statements, result.draw(uniform), result.draw_whole(uniform))
+    }
+  }
+
+  // It's the nearest whole number if that's permitted, and is whole if either neighbor is.
+  claim if succeeds {
+    every uniform: Uniform {
+      is_best_rounding(statements, result.draw(uniform), result.draw_whole(uniform))
     }
   }
 
@@ -103,7 +123,20 @@ pub fn fit(statements: [Statement]) -> Distribution fails Refusal {
     honoring_allows(fitted, said, uniform)
   }
 
-  Distribution { shape: :fitted(fitted, tightest_limits(statements), axis_of(statements)) }
+  (limits, axis) = (tightest_limits(statements), axis_of(statements))
+  prove every uniform: Uniform {
+    permit(statements, fitted.draw(uniform), round_within(fitted.draw(uniform), limits, axis))
+      and is_best_rounding(
+        statements,
+        fitted.draw(uniform),
+        round_within(fitted.draw(uniform), limits, axis),
+      )
+  } by {
+    curve.curve_rises(fitted, uniform, uniform)
+    rounding_is_permitted(statements, fitted.draw(uniform), uniform)
+  }
+
+  Distribution { shape: :fitted(fitted, limits, axis) }
 }
 
 // Whether a percentile or a hard limit allows this draw for this input.
@@ -114,6 +147,30 @@ pub spec fn allows(said: Statement, uniform: F64, draw: F64) -> Bool {
     :ratio_scale => draw >= 0.0
     :at_most(limit) => draw <= limit
     else => true
+  }
+}
+
+// Whether the hard limits and the scale let this draw be rounded to this value.
+pub spec fn permit(statements: [Statement], draw: F64, rounded: F64) -> Bool {
+  every said in statements {
+    match said {
+      :at_least(limit) => rounded >= limit
+      :at_most(limit) => rounded <= limit
+      :ratio_scale => rounded >= 0.0 and (rounded == 0.0) == (draw == 0.0)
+      else => true
+    }
+  }
+}
+
+pub spec fn is_best_rounding(statements: [Statement], draw: F64, rounded: F64) -> Bool {
+  if permit(statements, draw, nearest_whole(draw)) {
+    rounded == nearest_whole(draw)
+  } else if permit(statements, draw, draw.floor()) {
+    rounded == draw.floor()
+  } else if permit(statements, draw, draw.ceil()) {
+    rounded == draw.ceil()
+  } else {
+    rounded == draw
   }
 }
 
@@ -150,10 +207,37 @@ pub proof fn draws_rise(distribution: Distribution, smaller: Uniform, larger: Un
 // the other way to keep a hard limit, to stay off 0 on the ratio scale, or to keep a pool among its
 // experts' whole draws. If neither way would do, the draw keeps its fraction.
 pub fn Distribution.draw_whole(self, uniform: Uniform) -> F64 {
+  claim never panics except ["deep recursion"]
+
   draw = @draw(uniform)
   match @shape {
     :fitted(_, limits, axis) => round_within(draw, limits, axis)
     :mixed(pooled) | :averaged(pooled) | :geometric(pooled) => pooled.round(draw, uniform)
+  }
+}
+
+// A larger input never gives a smaller whole draw. Each is finite, and is the draw or a whole
+// number next to it.
+pub proof fn whole_draws_rise(distribution: Distribution, smaller: Uniform, larger: Uniform) {
+  require smaller <= larger
+
+  claim distribution.draw_whole(smaller) <= distribution.draw_whole(larger)
+  claim distribution.draw_whole(smaller).is_finite()
+  claim whole_numbers.is_beside(distribution.draw_whole(smaller), distribution.draw(smaller))
+
+  draws_rise(distribution, smaller, larger)
+  draws_rise(distribution, larger, larger)
+  (a, b) = (distribution.draw(smaller), distribution.draw(larger))
+  match distribution.shape {
+    :fitted(_, limits, axis) => {
+      whole_numbers.rounding_rises(a, b, limits, limits, axis)
+      whole_numbers.rounding_is_beside(a, limits, axis)
+    }
+    :mixed(pooled) | :averaged(pooled) | :geometric(pooled) => {
+      pool.draws_are_confined(pooled, smaller)
+      pool.draws_are_confined(pooled, larger)
+      pool.pooled_rounding_rises(pooled, a, b, smaller, larger)
+    }
   }
 }
 
@@ -247,6 +331,62 @@ pub proof fn pools_stay_among_experts(experts: [Expert], uniform: Uniform, low: 
 
     pools_stay_among_estimates(panel, uniform, low, high)
   }
+}
+
+// The same goes for whole draws, so a pool's keep any limit that all of those experts stated.
+pub proof fn whole_pools_stay_among_experts(
+  experts: [Expert],
+  uniform: Uniform,
+  low: F64,
+  high: F64,
+) {
+  require every expert in experts { fit(expert.statements) returns _ }
+  require every expert in experts {
+    if expert.weight > 0.0 and fit(expert.statements) returns own {
+      low <= own.draw_whole(uniform) <= high
+    }
+  }
+
+  claim if Panel.new(experts) returns panel and panel.mixed() returns pooled {
+    low <= pooled.draw_whole(uniform) <= high
+  }
+
+  claim if Panel.new(experts) returns panel and panel.averaged() returns pooled {
+    low <= pooled.draw_whole(uniform) <= high
+  }
+
+  claim if Panel.new(experts) returns panel and panel.geometric() returns pooled {
+    low <= pooled.draw_whole(uniform) <= high
+  }
+
+  if Panel.new(experts) returns panel {
+    prove every i in 0..experts.size {
+      if experts[i].weight > 0.0 { low <= whole_draw_of(panel.estimates[i], uniform) <= high }
+    }
+
+    whole_pools_stay_among_estimates(panel, uniform, low, high)
+  }
+}
+
+// If every expert with weight is on the ratio scale, a pool's whole draw is 0 only if its draw is.
+pub proof fn ratio_pools_keep_off_zero(experts: [Expert], uniform: Uniform) {
+  require every expert in experts {
+    if expert.weight > 0.0 { expert.statements.any(said => said is :ratio_scale) }
+  }
+
+  claim if Panel.new(experts) returns panel and panel.mixed() returns pooled {
+    (pooled.draw_whole(uniform) == 0.0) == (pooled.draw(uniform) == 0.0)
+  }
+
+  claim if Panel.new(experts) returns panel and panel.averaged() returns pooled {
+    (pooled.draw_whole(uniform) == 0.0) == (pooled.draw(uniform) == 0.0)
+  }
+
+  claim if Panel.new(experts) returns panel and panel.geometric() returns pooled {
+    (pooled.draw_whole(uniform) == 0.0) == (pooled.draw(uniform) == 0.0)
+  }
+
+  if Panel.new(experts) returns panel { ratio_estimates_keep_off_zero(panel, uniform) }
 }
 
 // A mixed pool's range takes in every draw of every expert with weight.

@@ -68,13 +68,17 @@ pub spec fn is_estimate_of(estimate: Estimate, expert: Expert) -> Bool {
   estimate.name == expert.name
     and estimate.weight == expert.weight
     and identical(estimate.limits, tightest_limits(expert.statements))
+    and estimate.axis == axis_of(expert.statements)
     and every statement in expert.statements { honors(estimate.curve, statement) }
 }
 
 pub fn pool_of(estimates: [Estimate]) -> Pool {
   claim every member in result.members {
     any estimate in estimates {
-      estimate.weight > 0.0 and identical(member.curve, estimate.curve)
+      estimate.weight > 0.0
+        and identical(member.curve, estimate.curve)
+        and identical(member.limits, estimate.limits)
+        and member.axis == estimate.axis
     }
   }
 

@@ -1,6 +1,6 @@
 // Combines several people's curves.
 
-part proofs/pool
+part proofs/pool, proofs/pool_rounding
 
 import ./curve { Curve }
 import ./numbers { Finite, Uniform }
@@ -11,6 +11,7 @@ import ./whole_numbers { nearest_whole, round_within }
 
 // A pool's shares add up to 1, to within rounding.
 pub data Member { curve: Curve, limits: Limits, axis: Axis, share: Uniform }
+  where limits.low <= curve.draw(0.0) and curve.draw(1.0) <= limits.high
 
 pub data Pool { members: List<Member> } where members.size > 0
 
@@ -171,8 +172,12 @@ fn Member.is_in_the_way(self, draw: F64, nearest: F64) -> Bool {
     or (@axis is :ratio and nearest == 0.0 and draw != 0.0)
 }
 
+const no_range = Limits { low: F64.infinity(), high: -F64.infinity() }
+
 fn whole_range(members: [Member], uniform: Uniform) -> Limits {
-  var range = Limits { low: F64.infinity(), high: -F64.infinity() }
+  claim identical(result, whole_range_of(members, uniform))
+
+  var range = no_range
   for member in members {
     own = member.draw_whole(uniform)
     range = Limits { low: min(range.low, own), high: max(range.high, own) }
@@ -181,7 +186,13 @@ fn whole_range(members: [Member], uniform: Uniform) -> Limits {
   range
 }
 
-fn Member.draw_whole(self, uniform: Uniform) -> F64 {
+spec fn whole_range_of(members: [Member], uniform: Uniform) -> Limits {
+  last = members.last() else return no_range
+  (rest, own) = (whole_range_of(members[..members.size - 1], uniform), last.draw_whole(uniform))
+  Limits { low: min(rest.low, own), high: max(rest.high, own) }
+}
+
+pub fn Member.draw_whole(self, uniform: Uniform) -> F64 {
   round_within(@curve.draw(uniform), @limits, @axis)
 }
 

@@ -1,8 +1,14 @@
 // Rounds a draw to a whole number, without breaking what was stated.
+
+part proofs/whole_numbers
+
+import ./numbers { Finite }
 import ./statement { Axis, Limits }
 
-// Halves go up. Adding 0 turns -0 into 0.
-pub fn nearest_whole(draw: F64) -> F64 { draw.round_half_ceiling() + 0.0 }
+// This is `round_half_ceiling`, in a form that the prover can follow. Adding 0 turns -0 into 0.
+pub fn nearest_whole(draw: F64) -> F64 {
+  (if draw < draw.floor() + 0.5 { draw.floor() } else { draw.ceil() }) + 0.0
+}
 
 // Returns the nearest whole number. If the limits rule that out, or it would turn a positive draw
 // into 0 on the ratio scale, it returns the one on the draw's other side. If both are ruled out,

@@ -34,3 +34,10 @@ test "a draw keeps its fraction if no whole number is allowed" {
   expect round_all([0.2, 0.5, 0.8], Limits { low: 0.2, high: 0.8 }) == [0.2, 0.5, 0.8]
   expect round_all([0.0, 0.3], Limits { low: 0.0, high: 0.8 }, :ratio) == [0.0, 0.3]
 }
+
+test "nearest_whole agrees with std's rounding, beside halves of every size" (mantissa: i32) {
+  half = F64(mantissa).ldexp(each(-40, -20, 0, 19, 20, 21, 22, 40)).floor() + 0.5
+  for draw in [half.nextafter(-F64.infinity()), half, half.nextafter(F64.infinity())] {
+    expect nearest_whole(draw) == draw.round_half_ceiling()
+  }
+}

@@ -1,0 +1,222 @@
+part of pool
+
+// Whether the members' own draws for this input lie on both sides of the value.
+pub spec fn surrounds(pool: Pool, value: F64, uniform: Uniform) -> Bool {
+  tally_of(pool.members, uniform).lowest <= value <= tally_of(pool.members, uniform).highest
+}
+
+pub proof fn draws_are_confined(pool: Pool, uniform: Uniform) {
+  claim surrounds(pool, pool.averaged_draw(uniform), uniform)
+  claim surrounds(pool, pool.mixed_draw(uniform), uniform)
+  claim surrounds(pool, pool.geometric_draw(uniform), uniform)
+    or pool.geometric_draw(uniform) == 0.0
+  claim if every member in pool.members { member.curve.draw(uniform) >= 0.0 } {
+    surrounds(pool, pool.geometric_draw(uniform), uniform)
+  }
+
+  if every member in pool.members { member.curve.draw(uniform) >= 0.0 } {
+    tally_is_within(pool.members, uniform, 0.0, F64.infinity())
+  }
+
+  tally_rises(pool.members, uniform, uniform)
+  key = pool.key_for(uniform)
+  keys_are_in_order(key, key)
+  geometric_is_confined(pool, uniform)
+}
+
+pub proof fn pooled_rounding_rises(pool: Pool, a: Finite, b: Finite, at_a: Uniform, at_b: Uniform) {
+  require a <= b, at_a <= at_b
+  require surrounds(pool, a, at_a) or a == 0.0, surrounds(pool, b, at_b) or b == 0.0
+
+  claim pool.round(a, at_a) <= pool.round(b, at_b)
+  claim whole_numbers.is_beside(pool.round(a, at_a), a) and pool.round(a, at_a).is_finite()
+
+  (less, more) = (whole_range_of(pool.members, at_a), whole_range_of(pool.members, at_b))
+  pooled_rounding_is_beside(pool, a, at_a)
+  pooled_rounding_is_beside(pool, b, at_b)
+  whole_numbers.neighbors_rise(a, b)
+  if a != 0.0 and b != 0.0 {
+    shortcut_changes_nothing(pool, a, at_a)
+    shortcut_changes_nothing(pool, b, at_b)
+    whole_range_rises(pool.members, at_a, at_b)
+    whole_numbers.rounding_rises(a, b, less, more, pool.axis())
+  } else {
+    prove a.ceil() <= b.floor()
+  }
+}
+
+pub proof fn rounding_stays_among_members(
+  pool: Pool,
+  draw: Finite,
+  uniform: Uniform,
+  low: F64,
+  high: F64,
+) {
+  require surrounds(pool, draw, uniform)
+  require every member in pool.members { low <= member.draw_whole(uniform) <= high }
+
+  claim low <= pool.round(draw, uniform) <= high
+
+  shortcut_changes_nothing(pool, draw, uniform)
+  whole_range_is_within(pool.members, uniform, low, high)
+}
+
+pub proof fn rounding_keeps_off_zero(pool: Pool, draw: Finite, uniform: Uniform) {
+  require every member in pool.members { member.axis is :ratio }
+
+  claim (pool.round(draw, uniform) == 0.0) == (draw == 0.0)
+
+  prove pool.members[0].axis is :ratio
+
+  whole_numbers.rounding_is_beside(draw, whole_range_of(pool.members, uniform), pool.axis())
+}
+
+proof fn whole_range_is_within(members: [Member], uniform: Uniform, low: F64, high: F64) {
+  require low <= high, every member in members { low <= member.draw_whole(uniform) <= high }
+  decreases members.size
+
+  claim low <= whole_range_of(members, uniform).low
+  claim whole_range_of(members, uniform).high <= high
+
+  if members.size > 0 {
+    whole_range_is_within(members[..members.size - 1], uniform, low, high)
+  }
+}
+
+proof fn pooled_rounding_is_beside(pool: Pool, draw: Finite, uniform: Uniform) {
+  spec rounded = pool.round(draw, uniform)
+
+  claim whole_numbers.is_beside(rounded, draw) and rounded.is_finite()
+  claim draw.floor() <= rounded <= draw.ceil()
+
+  whole_numbers.neighbors_agree(draw)
+  whole_numbers.rounding_is_beside(draw, whole_range_of(pool.members, uniform), pool.axis())
+}
+
+// `Pool.round` gives the same answer whether or not it looks at the members' whole draws.
+proof fn shortcut_changes_nothing(pool: Pool, draw: Finite, uniform: Uniform) {
+  require surrounds(pool, draw, uniform)
+
+  spec range = whole_range_of(pool.members, uniform)
+
+  claim pool.round(draw, uniform) == round_within(draw, range, pool.axis())
+  claim whole_numbers.are_near(range, draw)
+  claim range.low <= pool.round(draw, uniform) <= range.high
+
+  whole_numbers.neighbors_agree(draw)
+  whole_range_rises(pool.members, uniform, uniform)
+  range_reaches_down(pool.members, draw, uniform)
+  range_reaches_up(pool.members, draw, uniform)
+  prove pool.axis() is :linear or pool.members[0].axis is :ratio
+  prove pool.round(draw, uniform) == round_within(draw, range, pool.axis())
+  whole_numbers.rounding_reaches_limits(draw, range, pool.axis())
+}
+
+proof fn range_reaches_down(members: [Member], draw: Finite, uniform: Uniform) {
+  require tally_of(members, uniform).lowest <= draw
+  decreases members.size
+
+  spec range = whole_range_of(members, uniform)
+
+  claim range.low <= draw.ceil()
+  claim range.low <= draw
+    or (draw.ceil() <= range.high
+      and (draw.ceil() != 0.0 or any member in members { member.axis is :linear }))
+  claim range.low <= nearest_whole(draw)
+    or any member in members { member.is_in_the_way(draw, nearest_whole(draw)) }
+
+  if members.last() is some(last) {
+    rest = members[..members.size - 1]
+    tally_rises(rest, uniform, uniform)
+    whole_range_rises(rest, uniform, uniform)
+    member_rounding_rises(last, uniform, uniform)
+    if last.curve.draw(uniform) <= draw {
+      member_rounds_under(last, draw, uniform)
+    } else {
+      range_reaches_down(rest, draw, uniform)
+    }
+  }
+}
+
+proof fn range_reaches_up(members: [Member], draw: Finite, uniform: Uniform) {
+  require tally_of(members, uniform).highest >= draw
+  decreases members.size
+
+  spec range = whole_range_of(members, uniform)
+
+  claim range.high >= draw.floor()
+  claim range.high >= draw
+    or (draw.floor() >= range.low
+      and (draw.floor() != 0.0 or any member in members { member.axis is :linear }))
+  claim range.high >= nearest_whole(draw)
+    or any member in members { member.is_in_the_way(draw, nearest_whole(draw)) }
+
+  if members.last() is some(last) {
+    rest = members[..members.size - 1]
+    tally_rises(rest, uniform, uniform)
+    whole_range_rises(rest, uniform, uniform)
+    member_rounding_rises(last, uniform, uniform)
+    if last.curve.draw(uniform) >= draw {
+      member_rounds_over(last, draw, uniform)
+    } else {
+      range_reaches_up(rest, draw, uniform)
+    }
+  }
+}
+
+proof fn member_rounds_under(member: Member, draw: Finite, uniform: Uniform) {
+  require member.curve.draw(uniform) <= draw
+
+  spec own = member.draw_whole(uniform)
+
+  claim own <= draw.ceil() and (own <= draw or own == draw.ceil())
+  claim own <= draw or own != 0.0 or member.axis is :linear
+  claim own <= nearest_whole(draw) or member.is_in_the_way(draw, nearest_whole(draw))
+
+  member_rounding_rises(member, uniform, uniform)
+  whole_numbers.neighbors_agree(draw)
+  whole_numbers.neighbors_rise(member.curve.draw(uniform), draw)
+  whole_numbers.rounding_is_beside(member.curve.draw(uniform), member.limits, member.axis)
+}
+
+proof fn member_rounds_over(member: Member, draw: Finite, uniform: Uniform) {
+  require member.curve.draw(uniform) >= draw
+
+  spec own = member.draw_whole(uniform)
+
+  claim own >= draw.floor() and (own >= draw or own == draw.floor())
+  claim own >= draw or own != 0.0 or member.axis is :linear
+  claim own >= nearest_whole(draw) or member.is_in_the_way(draw, nearest_whole(draw))
+
+  member_rounding_rises(member, uniform, uniform)
+  whole_numbers.neighbors_agree(draw)
+  whole_numbers.neighbors_rise(draw, member.curve.draw(uniform))
+  whole_numbers.rounding_is_beside(member.curve.draw(uniform), member.limits, member.axis)
+}
+
+proof fn member_rounding_rises(member: Member, a: Uniform, b: Uniform) {
+  require a <= b
+
+  claim member.draw_whole(a) <= member.draw_whole(b)
+  claim member.curve.draw(a).is_finite()
+  claim member.limits.low <= member.curve.draw(a) <= member.limits.high
+
+  curve.curve_rises(member.curve, 0.0, a)
+  curve.curve_rises(member.curve, a, b)
+  curve.curve_rises(member.curve, a, 1.0)
+  (low, high) = (member.curve.draw(a), member.curve.draw(b))
+  whole_numbers.rounding_rises(low, high, member.limits, member.limits, member.axis)
+}
+
+proof fn whole_range_rises(members: [Member], a: Uniform, b: Uniform) {
+  require a <= b
+  decreases members.size
+
+  claim whole_range_of(members, a).low <= whole_range_of(members, b).low
+  claim whole_range_of(members, a).high <= whole_range_of(members, b).high
+
+  if members.last() is some(last) {
+    whole_range_rises(members[..members.size - 1], a, b)
+    member_rounding_rises(last, a, b)
+  }
+}
