@@ -158,6 +158,8 @@ proof fn ratio_estimates_keep_off_zero(panel: Panel, uniform: Uniform) {
     pool.mixed_rises(pooled, uniform, uniform)
     pool.averaged_rises(pooled, uniform, uniform)
     pool.geometric_rises(pooled, uniform, uniform)
+
+    // The prover needs just one of these, but the reason is the same for each kind of pool.
     pool.rounding_keeps_off_zero(pooled, pooled.mixed_draw(uniform), uniform)
     pool.rounding_keeps_off_zero(pooled, pooled.averaged_draw(uniform), uniform)
     pool.rounding_keeps_off_zero(pooled, pooled.geometric_draw(uniform), uniform)

@@ -34,7 +34,6 @@ pub proof fn pooled_rounding_rises(pool: Pool, a: Finite, b: Finite, at_a: Unifo
   (less, more) = (whole_range_of(pool.members, at_a), whole_range_of(pool.members, at_b))
   pooled_rounding_is_beside(pool, a, at_a)
   pooled_rounding_is_beside(pool, b, at_b)
-  whole_numbers.neighbors_rise(a, b)
   if a != 0.0 and b != 0.0 {
     shortcut_changes_nothing(pool, a, at_a)
     shortcut_changes_nothing(pool, b, at_b)

@@ -7,13 +7,6 @@ pub proof fn neighbors_agree(draw: Finite) {
   claim (draw.floor() == draw) == (draw.ceil() == draw)
 
   prove draw.floor().ceil() == draw.floor() and draw.ceil().floor() == draw.ceil()
-
-  ends_rise(draw, draw.floor())
-  ends_rise(draw.ceil(), draw)
-}
-
-proof fn ends_rise(a: F64, b: F64) {
-  claim if a <= b { a.floor() <= b.floor() and a.ceil() <= b.ceil() }
 }
 
 // Two draws either have a whole number between them, or share both neighbors.
@@ -26,13 +19,6 @@ pub proof fn neighbors_rise(a: Finite, b: Finite) {
 
   prove a.ceil().floor() == a.ceil() and a.ceil().ceil() == a.ceil()
   prove b.floor().floor() == b.floor() and b.floor().ceil() == b.floor()
-
-  neighbors_agree(a)
-  neighbors_agree(b)
-  ends_rise(a.ceil(), b)
-  ends_rise(b, a.ceil())
-  ends_rise(a, b.floor())
-  ends_rise(b.floor(), a)
 }
 
 pub spec fn is_beside(rounded: F64, draw: F64) -> Bool {
