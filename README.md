@@ -12,6 +12,7 @@ fn main() {
   var rng = random.new(1)
   Console.print("{days.draw(rng.float())}")  // A random draw.
   Console.print("{days.draw(0.9)}")  // 12
+  Console.print("{days.draw_whole(0.7)}")  // 10, where `draw` gives 9.54247137641819
   Console.print(days.chance_at_most(10.0).to_fixed(2))  // 0.75
 
   panel = Panel.new([
@@ -61,6 +62,16 @@ Console.print(loss.draw(0.99).to_fixed(0))  // 2761
 - You can give 0 a chance, as with `:exactly(0.7, 0.0)`, a percentile at 0 or `:at_most(0.0)`. It then takes the lowest inputs. Otherwise every draw is above 0.
 - 0 sets no scale, so the curve needs percentiles or limits at two values above 0.
 
+## Whole numbers
+`draw_whole` takes the same input as `draw`, and rounds that draw to the nearest whole number. Halves go up, so 2.5 gives 3 and -2.5 gives -2. The answer is a float, and is never -0. A pool rounds its pooled draw.
+
+It rounds the other way where the nearest would break one of these rules:
+- **Hard limits hold.** With `:at_most(10.6)`, a draw of 10.55 gives 10.
+- **On the ratio scale, only 0 gives 0,** so 0.3 gives 1. To let a count be 0 there, give 0 a chance. The same goes for a pool whose experts are all on that scale.
+- **A pool stays among its experts' own whole draws** for that input.
+
+**If neither way is allowed, the draw keeps its fraction,** as with "at least 0.2, at most 0.8". That never happens if your limits are whole numbers. `chance_at_most` and the panel's reports describe the draws before rounding.
+
 ## Panels
 Experts on both scales may share a panel.
 
@@ -74,7 +85,7 @@ Experts on both scales may share a panel.
 | `disputed_limits()` | Each hard limit that another expert's draws can break. **A pool may break these too.** |
 
 ## Speed
-In bench/main.stet, a draw takes about 40 ns from one estimate, 0.2 µs from five that are averaged, and 15 µs from five that are mixed, which needs a search. One estimate on the ratio scale takes about 0.1 µs, and a geometric pool of five takes 3 µs. `fit` compares every pair of statements, so its time grows with the square of their number. 10,000 take 0.2 s to fit. Refusing them as a group takes 1.5 s if they're in order of value, and 6 s if they're shuffled.
+In bench/main.stet, a draw takes about 40 ns from one estimate, 0.2 µs from five that are averaged, and 15 µs from five that are mixed, which needs a search. One estimate on the ratio scale takes about 0.1 µs, and a geometric pool of five takes 3 µs. `draw_whole` adds some 10 to 30 ns to these. Where rounding a pooled draw would cross an expert's limit, or give 0 with an expert on the ratio scale, it also draws from each expert once more. `fit` compares every pair of statements, so its time grows with the square of their number. 10,000 take 0.2 s to fit. Refusing them as a group takes 1.5 s if they're in order of value, and 6 s if they're shuffled.
 
 ## What's proved
 These proofs are about the actual floating-point operations, with their rounding. The claims are in guesses.stet.
@@ -98,9 +109,14 @@ These proofs are about the actual floating-point operations, with their rounding
 - A percentile that every expert stated is met exactly. A limit is kept if every expert stated it or a tighter one.
 - A geometric draw is 0 exactly when some expert's is. That pool is refused exactly when an expert can draw below 0, and it names the first who can.
 
-**Panics.** The claims above are about calls that return. `draw` never panics for an input from 0 to 1, given the stack for a recursion that's 64 calls deep. `fit` never panics outside three small functions that rely on `exp` and `ln`: `steepness`, `Side.tail` and `SmoothPart.amount_below`.
+**Whole draws**
+- A larger input never gives a smaller whole draw, on either scale and for every pool. Each is finite, and is the draw itself or a whole number next to it.
+- One estimate's whole draw never breaks a hard limit, and on the ratio scale it's 0 exactly when the draw is. It departs from plain rounding only to keep those two rules, and keeps a fraction only if they rule out both neighbors.
+- A pool's whole draw is never below or above all of its experts' own, so it keeps a limit that they all stated. If they're all on the ratio scale, it's 0 exactly when the pooled draw is.
 
-**Checked at run time:** an input to `draw` that's outside 0 to 1 panics, and so does a NaN for `chance_at_most`.
+**Panics.** The claims above are about calls that return. `draw` and `draw_whole` never panic for an input from 0 to 1, given the stack for a recursion that's 64 calls deep. `fit` never panics outside three small functions that rely on `exp` and `ln`: `steepness`, `Side.tail` and `SmoothPart.amount_below`.
+
+**Checked at run time:** an input to `draw` or `draw_whole` that's outside 0 to 1 panics, and so does a NaN for `chance_at_most`.
 
 **Only tested:**
 - That those three functions don't panic, on random input that includes extreme and neighboring floats. The same goes for `chance_at_most` and a panel's calls.
@@ -108,6 +124,7 @@ These proofs are about the actual floating-point operations, with their rounding
 - Which single statements are invalid, and the wording of refusals.
 - The curve's shape and smoothness, the tail styles, and `chance_at_most`.
 - That draws on the ratio scale are within a millionth of what stating the logarithms gives.
+- That plain rounding picks the nearer whole number, with halves going up, that a pool picks the nearest one that's allowed, and that a whole draw is never -0.
 - Which panels are accepted, that pools are the right weighted averages or geometric means, which side of a gap a mixed percentile falls on, and the reports of disagreement.
 
 The tests also compare refusals, including `:too_vague`, with a brute-force search for a distribution.
