@@ -92,19 +92,19 @@ These proofs are about the actual floating-point operations, with their rounding
 
 **One estimate**
 - `draw` gives exactly the stated value at each stated percentile, and never breaks a hard limit.
-- Each exact value is drawn for a run of inputs that's as long as its chance, with the run's two ends rounded to floats. Any other input above 0 that draws it is on the smooth part of the curve. How many of those round onto it is only tested.
+- Each exact value gets its stated chance: it's drawn for that share of the inputs, as nearly as floats allow. Draws from the smooth curve around it may also round onto it, and how often is only tested.
 - A larger input never gives a smaller draw, and every draw is finite.
-- All of that holds on both scales. On the ratio scale no draw is negative, and a draw is 0 exactly when 0 was given a chance and the input is no more than that chance.
+- All of that holds on both scales. On the ratio scale no draw is negative, and 0 is drawn only if you gave it a chance, and then for exactly the inputs up to that chance.
 
-**Refusals** are judged by src/meaning.stet, which says when a statement is true of a distribution, and shares no logic with the code. It counts chances in steps of 1e-15, as statements do.
+**Refusals.** The proofs judge these by a separate definition of when a statement is true, in src/meaning.stet. It counts chances in steps of 1e-15, as statements do.
 - Valid statements are refused as contradictory exactly when no distribution makes them all true.
-- A pair is named whenever two of them can't both be true. It's the first such pair to be complete as the list is read, with the earliest partner.
+- A pair is named whenever two of them can't both be true. It's the first statement that conflicts with an earlier one, and the first one that it conflicts with.
 - A group that's named can't all be true, and without any one member it can.
-- Valid statements that can all be true are fitted, unless they're too vague by the rule in NOTES.md. That rule is stated over the values and chances that the code gathers from them. Statements are never too vague if they have both limits, or a percentile above their tightest lower limit. On the ratio scale, that takes a lower limit above 0.
+- Valid statements that can all be true are fitted, unless they're too vague. They never are if they have a lower limit (above 0, on the ratio scale), and either an upper limit or a percentile above every lower limit. In other cases they're too vague exactly by the rule in NOTES.md, though that proof shares some helpers with the code.
 
-**Pools,** of all three kinds, where only experts with weight count
+**Pools** of all three kinds. Here "expert" means one whose weight is above 0.
 - A larger input never gives a smaller draw, and every draw is finite.
-- A draw is never below or above all of the draws that `fit` gives for the experts' own statements.
+- A draw lies between the lowest and the highest of the experts' own draws for that input. Where it lies between them, and so what the weights do, is only tested.
 - A mixed pool's range, from `draw(0.0)` to `draw(1.0)`, takes in every expert's draws.
 - A percentile that every expert stated is met exactly. A limit is kept if every expert stated it or a tighter one.
 - A geometric draw is 0 exactly when some expert's is. That pool is refused exactly when an expert can draw below 0, and it names the first who can.
@@ -112,7 +112,8 @@ These proofs are about the actual floating-point operations, with their rounding
 **Whole draws**
 - A larger input never gives a smaller whole draw, on either scale and for every pool. Each is finite, and is the draw itself or a whole number next to it.
 - One estimate's whole draw never breaks a hard limit, and on the ratio scale it's 0 exactly when the draw is. It departs from plain rounding only to keep those two rules, and keeps a fraction only if they rule out both neighbors.
-- A pool's whole draw is never below or above all of its experts' own, so it keeps a limit that they all stated. If they're all on the ratio scale, it's 0 exactly when the pooled draw is.
+- A pool's whole draw lies between the lowest and the highest of its experts' own, so it keeps a limit that they all stated. If they're all on the ratio scale, it's 0 exactly when the pooled draw is.
+- Stated percentiles and exact values are proved for `draw` alone. A whole draw rounds them like any other.
 
 **Panics.** The claims above are about calls that return. `draw` and `draw_whole` never panic for an input from 0 to 1, given the stack for a recursion that's 64 calls deep. `fit` never panics outside three small functions that rely on `exp` and `ln`: `steepness`, `Side.tail` and `SmoothPart.amount_below`.
 
@@ -124,7 +125,10 @@ These proofs are about the actual floating-point operations, with their rounding
 - Which single statements are invalid, and the wording of refusals.
 - The curve's shape and smoothness, the tail styles, and `chance_at_most`.
 - That draws on the ratio scale are within a millionth of what stating the logarithms gives.
-- That plain rounding picks the nearer whole number, with halves going up, that a pool picks the nearest one that's allowed, and that a whole draw is never -0.
-- Which panels are accepted, that pools are the right weighted averages or geometric means, which side of a gap a mixed percentile falls on, and the reports of disagreement.
+- That plain rounding picks the nearer whole number, with halves going up, and that a whole draw is never -0.
+- That a pool's whole draw is the nearest whole number that's allowed, and keeps a fraction only if neither neighbor is.
+- That pools are the right weighted averages or geometric means, to within rounding. Where every expert is on an exact value, that rounding can change `chance_at_most` and `draw_whole` noticeably (see REVIEWS.md).
+- That mixing keeps the chance of an exact value that everyone stated, and which side of a gap a mixed percentile falls on.
+- Which panels are accepted, and the panel's reports, including that `disputed_limits()` lists every limit that a pool's `draw` can break.
 
 The tests also compare refusals, including `:too_vague`, with a brute-force search for a distribution.
