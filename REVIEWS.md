@@ -31,3 +31,24 @@ These follow README.md and NOTES.md, but could hurt a user.
 5. **Any weight at all can turn a geometric pool to 0.** An expert with a weight of 0.000001 who gives 70% to exactly 0 makes 70% of the pool's draws 0, against an expert with a weight of 1 who says 10 to 1,000.
 6. **Thirds and sixths can't be stated.** Three exact values at 0.333333333333333 are refused with "add a percentile or a limit", and a fair die at 0.166666666666667 a face is refused as contradictory. Neither message says that the chances miss 100% by a rounding error.
 7. **Very large inputs are slow.** Fitting 100,000 percentiles took 34 s, and refusing 60,000 shuffled exact values at 0.000016666666667 each took over 5 minutes. `disagreements()` took 0.6 s for 100 experts and 58 s for 1,000, which README.md doesn't mention.
+
+## 2027-01-07, of b48c778
+
+### What I tried
+I looked where the review above didn't, again from a program that isn't committed.
+- 10,280 fitted lists of small whole values, many with ties, each with one thing changed: its units, a shift of 1.8e9, far limits, or an exact value with little or no chance.
+- 6,000 mixed pools of up to 100 experts who state only exact values, against exact fractions at every boundary.
+- 2,000 panels in all three pools, with an expert split in two and a weightless one added. 5,000 widest gaps, against a grid.
+- Percentiles of known distributions, means of simulations, two camps with a gap between them, and the wording of refusals.
+- A caller built as JavaScript and as WebAssembly, which matched the native one on 4,604 lists and panels. Also a fit at build time, one pool in four tasks, the demo, and the benchmark before and after `draw_whole`.
+
+I found no new bug. The code hasn't changed, so the one above is still open.
+
+### For the owner to decide
+These follow the documents' rules, but could hurt a user.
+
+8. **The ratio scale's default tail can swamp an average too.** README.md warns only of medium and heavy tails. "Ratio scale, the median is 20, the 95% point is 1,000" has a 99.9% point of 31,000. Add "the 5% point is 10", which is about the other end, and it's 3,400,000. The means of 20 runs of 10,000 draws then went from 8,700 to 195,000, and in 5 of them one draw outweighed all of the rest.
+9. **A likely exact value between two percentiles stretches the tails.** "The 10% point is 4, the 90% point is 12, at least 0" has a 99% point of 17. With a 75% chance of exactly 8 it's 50, and with 79% it's 197, so being surer of 8 days makes overruns far longer. For README.md's loss of 10 to 1,000, an 85% chance of exactly 100 takes the 99% point from 2,761 to 468,000.
+10. **A mixed percentile at a gap can fall well short of the limit.** NOTES.md says that if nine experts in ten say "at most 12" and the other says "at least 100", the 90th percentile is "12, up to rounding". If the nine also say "the 10% point is 2, the 90% point is 4", `mixed().draw(0.9)` is 11.0, or 7.8 with a light upper tail. It's the chance that's right up to rounding, as the rule before that example says, so random draws aren't affected. Should the example change, or the answer?
+11. **Tied observations lose their chance without warning.** A repeated statement counts once. So if past jobs of 4, 4, 4, 5 and 12 days are entered as `:exactly(0.2, …)` each, with limits of 0 and 100, then 4 gets 20% and not 60%. The rest is spread up to 100, and the 90% point is 75.
+12. **A median that should be a half usually rounds down.** "The 10% point is 4, the 90% point is 11" draws 7.499999999999989 at 0.5, so `draw_whole(0.5)` is 7, though halves go up. That happened for 88 of 100 such ranges, and for 68 of 81 mixed pools.
