@@ -1,12 +1,5 @@
 # Notes
 
-## Open questions
-The ticket for `draw_whole` asks for the nearest whole number, and doesn't mention the rules below. It's a way to draw, so I kept rules 2, 6 and 7 on just the inputs where they clash with it. "Whole draws" has the details.
-- **May a whole draw break a hard limit?** I assumed not. With "at most 10.6", a draw of 10.55 gives 10 and not 11.
-- **What if no whole number is allowed,** as with "at least 0.2, at most 0.8"? There's to be no new refusal, so the draw comes back with its fraction.
-- **May a whole draw round onto 0 on the ratio scale?** I assumed not, so 0.3 gives 1 there. That raises the mean of a quantity that's often under a half.
-- **Should a stated percentile or exact value keep its fraction?** I assumed not, since no whole number could meet it. Rules 1 and 4 are about the curve that's rounded, so "exactly 2.5" comes up as 3.
-
 ## Rules that must always hold
 1. The curve passes through every percentile that I stated.
 2. No draw breaks a hard limit that I stated, and every draw is a finite number.
@@ -17,7 +10,7 @@ The ticket for `draw_whole` asks for the nearest whole number, and doesn't menti
 7. On the ratio scale no draw is negative, and 0 comes up only with the chance that I gave it. A smooth draw never rounds onto 0 there.
 8. A larger input never gives me a smaller whole draw.
 
-These hold as strictly on the ratio scale and for the geometric pool. If I said 1,000, I get 1,000, and not 999.9999999999998. Rules 2, 6 and 7 hold for whole draws too.
+These hold as strictly on the ratio scale and for the geometric pool. If I said 1,000, I get 1,000, and not 999.9999999999998. Rules 2, 6 and 7 hold for whole draws too. Rules 1 and 4 are about the curve that a whole draw rounds.
 
 ## Other rules
 - A percentile is the smallest value whose chance of that or less reaches the stated one. So "20% chance of exactly 0" conflicts with "the 20% point is 4", while "20% chance of exactly 30" fits "the 80% point is 4".
@@ -48,5 +41,8 @@ These hold as strictly on the ratio scale and for the geometric pool. If I said 
 
 ### Whole draws
 - A whole draw is the draw rounded to the nearest whole number, with halves going up. It's never -0, and a draw that's already whole is unchanged.
-- If the nearest would break a stated limit, or turn a positive draw into 0 on the ratio scale, it's the whole number on the draw's other side. If that's ruled out too, it's the draw itself. Only stated limits count, and not where a tail or a list of exact values happens to end.
+- If the nearest would break a stated limit, it's the whole number on the draw's other side. With "at most 10.6", a draw of 10.55 gives 10. Only stated limits count, and not where a tail or a list of exact values happens to end.
+- On the ratio scale a positive draw never rounds onto 0, so 0.3 gives 1. That raises the mean of a quantity that's often under a half.
+- If both neighbors are ruled out, as with "at least 0.2, at most 0.8", the draw comes back with its fraction, and nothing is refused.
+- A stated percentile or exact value is rounded like any other draw, so "exactly 2.5" comes up as 3.
 - A pool rounds its pooled draw in the same way. Its limits for an input are the lowest and highest whole draws that the experts with weight give for that input, so it keeps any limit that they all stated. It's on the ratio scale if all of them are.
