@@ -1,5 +1,7 @@
 // How far a light tail reaches.
-import guesses { Statement, fit }
+import guesses { Chance, Statement, fit }
+import random
+import ./samples { Temper, completed, probing_inputs }
 
 const skewed_up: List<Statement> = [
   :ratio_scale,
@@ -26,4 +28,91 @@ test "off the ratio scale too, only a light tail is held back" {
   days: List<Statement> = [:percentile(0.1, 4.0), :percentile(0.5, 6.0), :percentile(0.9, 20.0)]
   expect fit(days).draw(0.99).to_fixed(1) == "63.3"
   expect fit(days + [:upper_tail(:light)]).draw(0.99) <= 31.62
+}
+
+// Returns three to six percentiles with uneven gaps. Some fall on an exact value, or share a value.
+fn skewed_percentiles(edit rng: random.Rng) -> List<Statement> {
+  step: Chance = 0.01
+  var statements = List<Statement>(), chance: Chance = 0, value = 1.0
+  for _ in 0..3 + rng.below(4) {
+    chance += step * (6 + rng.below(6))
+    value += F64(1 + rng.below(9)).powi(2)
+    statements.push(:percentile(chance, value))
+    match rng.below(4) {
+      0 | 1 => statements.push(:exactly(step * (1 + rng.below(5)), value))
+      2 => {
+        chance += step * rng.below(2) * 5
+        statements.push(:percentile(chance, value))
+      }
+      else => {}
+    }
+
+    if statements.last() is some(:exactly(mass, _)) { chance += mass }
+  }
+
+  statements
+}
+
+// The values that have a percentile, from the lowest up. One that's at a limit only says how much
+// chance the limit has.
+fn percentile_values(statements: [Statement]) -> List<F64> {
+  var values = statements
+    .filter_map(said => if said is :percentile(_, value) { some(value) } else { none })
+    .filter(value => not statements.any(said => is_limit_at(said, value)))
+    .sorted_by(value => value)
+  values.dedup()
+  values
+}
+
+fn is_limit_at(said: Statement, value: F64) -> Bool {
+  said is :at_least(_) | :at_most(_) | :ratio_scale and said.value() == value
+}
+
+// Leaves out the percentiles at this value, but keeps the chance that several of them give it.
+fn without_percentiles_at(statements: [Statement], value: F64) -> List<Statement> {
+  var kept = List<Statement>(), first: Chance = 1, last: Chance = 0
+  for said in statements {
+    if said is :percentile(chance, at) and at == value {
+      first = min(first, chance)
+      last = max(last, chance)
+    } else {
+      kept.push(said)
+    }
+  }
+
+  if not kept.any(said => said is :exactly(_, at) and at == value) {
+    kept.push(:exactly(last - first, value))
+  }
+
+  kept
+}
+
+type Side = lower | upper
+
+test "a light tail reaches no further than its two outermost percentiles alone take it" (
+  seed: Int,
+  temper: Temper,
+  is_ratio: Bool,
+) {
+  var rng = random.new(seed)
+  side = each(Side.all)
+  var start = if each(false, true) { skewed_percentiles(edit rng) } else { [] }
+  start.push(if side is :lower { :lower_tail(:light) } else { :upper_tail(:light) })
+  if is_ratio { start.push(:ratio_scale) }
+  statements = completed(edit rng, start, temper)
+
+  var values = percentile_values(statements), fewer = copy statements
+  if values.size < 3 { return }
+  if side is :upper { values.reverse() }
+  for value in values[2..] { fewer = without_percentiles_at(fewer, value) }
+
+  // Exact values can take all of the chance beyond the outermost, which leaves no tail to compare.
+  alone = fit(fewer) catch :too_vague { return }
+  fitted = fit(statements)
+  for input in probing_inputs(edit rng, statements, 30) {
+    (draw, farthest) = (fitted.draw(input), alone.draw(input))
+    rounding = 1e-9 * max(farthest.abs(), values[0].abs())
+    if side is :lower and draw < values[0] { expect draw >= farthest - rounding }
+    if side is :upper and draw > values[0] { expect draw <= farthest + rounding }
+  }
 }
