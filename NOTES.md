@@ -1,5 +1,9 @@
 # Notes
 
+## Open questions
+- **Which are a light tail's "two outermost percentiles", if some only mark an exact value or an end?** I counted several at one value as one, and the chance between them as an exact value. I left out one that has none of the rest of the chance beyond it, such as a percentile at a hard limit.
+- **May rule 9 move an exact value?** I assumed not, so the rule has one gap. If the two lowest percentiles both fall on exact values, and the next has only 1e-15 of chance to itself, the lower tail can start at a larger input than it would alone. It's still no wider.
+
 ## Rules that must always hold
 1. The curve passes through every percentile that I stated.
 2. No draw breaks a hard limit that I stated, and every draw is a finite number.
@@ -9,6 +13,7 @@
 6. A pooled draw is never outside the range of the experts' own draws, so what they all agree on survives pooling. Only mixing is sure to keep an exact value that they all stated.
 7. On the ratio scale no draw is negative, and 0 comes up only with the chance that I gave it. A smooth draw never rounds onto 0 there.
 8. A larger input never gives me a smaller whole draw.
+9. A light tail never reaches further, up to rounding, than the two outermost percentiles on its side would take it alone, with the same limits and exact values.
 
 These hold as strictly on the ratio scale and for the geometric pool. If I said 1,000, I get 1,000, and not 999.9999999999998. Rules 2, 6 and 7 hold for whole draws too. Rules 1 and 4 are about the curve that a whole draw rounds.
 
@@ -21,6 +26,7 @@ These hold as strictly on the ratio scale and for the geometric pool. If I said 
 - A pair is named whenever there is one. Otherwise the refusal names a group in which every statement is needed for the contradiction, as with three exact values at 40% each.
 - Unless exact values take all of the chance, the rest needs percentiles or limits at two different values. An exact value alone sets no scale, and on the ratio scale only values above 0 count. The statements are also too vague if all of the rest has to lie below the lowest of those values, as with "the median is 1, there's a 50% chance of exactly 2, and it's at most 3". Nothing else is too vague.
 - Two limits with no percentile between them give a uniform distribution (of the logarithm, on the ratio scale), and tail styles then have no effect.
+- A tail carries on the trend of the percentiles before it, unless it's light and would start out wider than its two outermost would make it alone. It then starts just that wide, and the draws between those two bend to meet it.
 - An exact value goes where the smooth curve crosses it, unless that would move a percentile. A percentile that falls on an exact value is put within that value's chance, away from its ends if there's room.
 - A smooth draw may round onto an exact value, which never loses chance. It gains a noticeable amount only if few floats lie beside it, as when the limits are 1 and 1.0000000000000002, or the value is the largest float, or on the ratio scale the smallest positive one. Some such statements can't be met by any floats, and they're fitted rather than refused. `chance_at_most` and the reports describe the curve before that rounding, so in such a range they don't match how often each float is drawn.
 - Inputs of 0 and 1 give the hard limits, if any chance lies next to them. A tail without a limit ends where one draw in 2^53 would pass it. For a mixed pool, they give the lowest and highest of the experts' own ends.

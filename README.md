@@ -36,7 +36,7 @@ A chance is an exact decimal from 0 to 1 with up to 15 places, and always comes 
 | `:lower_tail(:light)`, `:upper_tail(:heavy)` | How fast the chances fade beyond the outermost percentile. `:light` is like a normal distribution, `:medium` like an exponential, and `:heavy` like a power law of index 4. The default is medium, or light on the ratio scale. |
 | `:ratio_scale` | It's at least 0, and is guessed in ratios. See below. |
 
-Between two lone percentiles the curve is a logistic distribution. More percentiles skew it, and its density has no jumps at them. A tail bends toward a hard limit, so draws don't pile up there.
+Between two lone percentiles the curve is a logistic distribution. More percentiles skew it, and its density has no jumps at them. A tail bends toward a hard limit, so draws don't pile up there. A light tail reaches no further than the two outermost percentiles on its side would take it alone, while skew can stretch a medium or heavy one.
 
 `fit` fails with a `Refusal`, which prints as a sentence and holds each blamed statement with its index.
 
@@ -123,7 +123,7 @@ These proofs are about the actual floating-point operations, with their rounding
 - That those three functions don't panic, on random input that includes extreme and neighboring floats. The same goes for `chance_at_most` and a panel's calls.
 - That an exact value gains under 1e-9 of chance by rounding at ordinary sizes, and under 1e-5 at extreme ones. There's no such bound for the largest float, for the smallest positive one on the ratio scale, or for a value that's very close to another stated one (see NOTES.md).
 - Which single statements are invalid, and the wording of refusals.
-- The curve's shape and smoothness, the tail styles, and `chance_at_most`.
+- The curve's shape and smoothness, the tail styles, how far a light tail reaches, and `chance_at_most`.
 - That draws on the ratio scale are within a millionth of what stating the logarithms gives.
 - That plain rounding picks the nearer whole number, with halves going up, and that a whole draw is never -0.
 - That a pool's whole draw is the nearest whole number that's allowed, and keeps a fraction only if neither neighbor is.

@@ -8,13 +8,19 @@ import ./assembly {
   slopes_are_positive,
 }
 import ./curve { Curve }
-import ./layout { Slot, are_in_order, has_spread, left_over, sets_scale, lay_out, smooth_total }
+import ./layout {
+  Slot, are_in_order, has_spread, is_layout, lay_out, lay_out_alone, left_over, sets_scale,
+  smooth_total,
+}
 import ./meaning { can_all_be_true }
 import ./proofs/room
 import ./numbers { Finite, Uniform, rarest }
 import ./refusal { Refusal, check_consistent }
-import ./site { Site, Steps, covers, input_at, is_covered, chance_from_steps, sites_of, whole }
-import ./spline { Styles, arcs_through }
+import ./site {
+  Site, Steps, all_fit, chance_from_steps, covers, input_at, is_covered, limits_are_outermost,
+  sites_of, suit_axis, values_rise, whole,
+}
+import ./spline { Pair, Restraints, Styles, arcs_through }
 import ./statement { Axis, Limits, Statement, agree_in_pairs, axis_of }
 
 pub fn fit_curve(statements: [Statement]) -> Curve fails Refusal {
@@ -127,7 +133,7 @@ fn build_curve(statements: [Statement]) -> Curve fails Refusal {
   smooth_part = if total == 0 {
     none
   } else {
-    some(fit_smooth_part(slots, total, styles_of(statements, axis), axis))
+    some(fit_smooth_part(sites, slots, total, styles_of(statements, axis), axis))
   }
 
   fitted = assemble(sites, slots, smooth_part)
@@ -153,8 +159,57 @@ fn styles_of(statements: [Statement], axis: Axis) -> Styles {
   styles
 }
 
-fn fit_smooth_part(slots: [Slot], total: Int, styles: Styles, axis: Axis) -> SmoothPart
-    fails Refusal {
+fn fit_smooth_part(
+  sites: [Site],
+  slots: [Slot],
+  total: Int,
+  styles: Styles,
+  axis: Axis,
+) -> SmoothPart fails Refusal {
+  proved require all_fit(sites), limits_are_outermost(sites), suit_axis(sites, axis)
+  proved require values_rise(sites), is_layout(slots, sites), 0 < total == left_over(sites)
+  claim fails == (not has_spread(slots, total, axis))
+  claim if succeeds { result.total == total and result.axis == axis } else { fails :too_vague }
+
+  (knots, limits) = knots_and_limits(slots, total, axis)
+  if knots.size + [limits.low, limits.high].count(limit => limit.is_finite()) < 2 {
+    fail :too_vague
+  }
+
+  if knots.is_empty() {
+    even = Arc.even(Bounds { low: limits.low, high: limits.high })
+    return SmoothPart { total, knots, arcs: [even], axis }
+  }
+
+  // A third knot sets a trend, which a light tail mustn't follow outward.
+  var restraints = Restraints {}
+  if knots.size > 2 and styles.lower is :light {
+    restraints.lower = placed_alone(Pair { low: knots[0], high: knots[1] }, sites, total, axis)
+  }
+
+  if knots.size > 2 and styles.upper is :light {
+    highest = Pair { low: knots[knots.size - 2], high: knots[knots.size - 1] }
+    restraints.upper = placed_alone(highest, sites, total, axis)
+  }
+
+  SmoothPart { total, knots, arcs: arcs_through(knots, limits, styles, axis, restraints), axis }
+}
+
+// Returns the pair as it would be if no other percentile were stated. That differs only for a
+// percentile on an exact value, whose place within that value's chance depends on the others.
+fn placed_alone(pair: Pair, sites: [Site], total: Int, axis: Axis) -> Pair {
+  proved require all_fit(sites), limits_are_outermost(sites), suit_axis(sites, axis)
+  proved require values_rise(sites), 0 < total == left_over(sites)
+
+  slots = lay_out_alone(sites, pair.low.value, pair.high.value, axis)
+  (knots, _) = knots_and_limits(slots, total, axis)
+
+  // One that has only a step or two of chance to move in may have been rounded into a limit.
+  if knots is [low, high] { Pair { low, high } } else { pair }
+}
+
+// Returns the points that the smooth part passes through, and its ends.
+fn knots_and_limits(slots: [Slot], total: Int, axis: Axis) -> (List<Knot>, Limits) {
   proved require every j in 0..slots.size {
     every i in 0..j { slots[i].site.value < slots[j].site.value }
   }
@@ -162,8 +217,6 @@ fn fit_smooth_part(slots: [Slot], total: Int, styles: Styles, axis: Axis) -> Smo
   proved require 0 < total <= whole,
     are_in_order(slots),
     every slot in slots { 0 <= slot.least <= total }
-  claim fails == (not has_spread(slots, total, axis))
-  claim if succeeds { result.total == total and result.axis == axis } else { fails :too_vague }
 
   var knots = List<Knot>(), low = -F64.infinity(), high = F64.infinity()
   for done, slot in slots {
@@ -196,10 +249,5 @@ fn fit_smooth_part(slots: [Slot], total: Int, styles: Styles, axis: Axis) -> Smo
     }
   }
 
-  if knots.size + [low, high].count(limit => limit.is_finite()) < 2 { fail :too_vague }
-  if knots.is_empty() {
-    return SmoothPart { total, knots, arcs: [:even(Bounds { low, high })], axis }
-  }
-
-  SmoothPart { total, knots, arcs: arcs_through(knots, Limits { low, high }, styles, axis), axis }
+  (knots, Limits { low, high })
 }

@@ -10,6 +10,12 @@ import ./tail { Reach, Tail }
 
 pub data Styles { lower: TailStyle = :medium, upper: TailStyle = :medium }
 
+// Two neighboring knots.
+pub data Pair { low: Knot, high: Knot }
+
+// A tail that has a pair here reaches no further than it would if they were the only knots.
+pub data Restraints { lower: Pair? = none, upper: Pair? = none }
+
 // A knot's slope is at most this many times the average slope of a span beside it. A much steeper
 // one would crowd that span's draws against its other end.
 const steepest = 4.0
@@ -27,6 +33,7 @@ pub fn arcs_through(
   limits: Limits,
   styles: Styles,
   axis: Axis = :linear,
+  restraints: Restraints = Restraints {},
 ) -> List<Arc> {
   require knots.size >= 2
     or (knots.size == 1 and (limits.low.is_finite() or limits.high.is_finite()))
@@ -42,6 +49,16 @@ pub fn arcs_through(
   var slopes = log_slopes(chords)
   slopes[0] = min(slopes[0], lower.steepest_log_slope())
   slopes[chords.size] = min(slopes[chords.size], upper.steepest_log_slope())
+  if restraints.lower is some(Pair { low, high }) {
+    alone = Side.new(low, low.chance, lower.log_room)
+    slopes[0] = min(slopes[0], lower.log_slope_to_match(alone, chord(low, high, axis)))
+  }
+
+  if restraints.upper is some(Pair { low, high }) {
+    alone = Side.new(high, 1.0 - high.chance, upper.log_room)
+    slopes[chords.size] =
+      min(slopes[chords.size], upper.log_slope_to_match(alone, chord(low, high, axis)))
+  }
 
   var arcs: List<Arc> = [:below(first, lower.tail(styles.lower, slopes[0]))]
   for i, chord in chords {
@@ -112,6 +129,11 @@ fn Side.new(knot: Knot, chance_beyond: F64, log_room: F64) -> Side {
 
 // This slope spreads a medium tail evenly up to its limit. A steeper one would crowd draws there.
 fn Side.steepest_log_slope(self) -> F64 { @log_room - @log_stretch }
+
+// This slope gives the tail the scale that another side's has if it starts along the chord.
+fn Side.log_slope_to_match(self, other: Side, chord: Chord) -> F64 {
+  chord.log_slope + (other.log_stretch - @log_stretch)
+}
 
 fn Side.tail(self, style: TailStyle, log_slope: F64) -> Tail {
   // An arc's tail is at half scale, which is kept to what a float can hold.

@@ -8,10 +8,19 @@ fn knots_of(points: [(F64, F64)]) -> List<Knot> {
 
 const skewed = knots_of([(0.05, 1.0), (0.3, 3.0), (0.5, 4.0), (0.95, 30.0)])
 
+fn outermost_pairs(knots: [Knot]) -> Restraints {
+  if knots.size < 2 { return Restraints {} }
+  Restraints {
+    lower: Pair { low: knots[0], high: knots[1] },
+    upper: Pair { low: knots[knots.size - 2], high: knots[knots.size - 1] },
+  }
+}
+
 test "arcs meet at each knot, with the same slope" {
   limits = each(no_limits, Limits { low: 0.9, high: 365.0 })
-  arcs =
-    arcs_through(skewed, limits, Styles { lower: each(TailStyle.all), upper: each(TailStyle.all) })
+  styles = Styles { lower: each(TailStyle.all), upper: each(TailStyle.all) }
+  restraints = each(Restraints {}, outermost_pairs(skewed))
+  arcs = arcs_through(skewed, limits, styles, :linear, restraints)
   for i, knot in skewed {
     expect arcs[i].value_at(knot.chance).is_near(knot.value, 1e-12)
     expect arcs[i + 1].value_at(knot.chance).is_near(knot.value, 1e-12)
@@ -113,7 +122,8 @@ test "any rising knots give arcs with a chance for every value" (
   }
 
   lowest = if axis is :ratio { 5e-324 } else { F64.min_value() }
-  for arc in arcs_through(knots, limits, styles, axis) {
+  restraints = each(Restraints {}, outermost_pairs(knots))
+  for arc in arcs_through(knots, limits, styles, axis, restraints) {
     for value in values + [lowest, 0.0, F64.max_value(), arc.value_at(0.4, axis)] {
       expect 0.0 <= arc.chance_at(value, axis) <= 1.0
     }

@@ -30,6 +30,27 @@ test "off the ratio scale too, only a light tail is held back" {
   expect fit(days + [:upper_tail(:light)]).draw(0.99) <= 31.62
 }
 
+test "a light tail that's already short enough stays as it is" {
+  days =
+    fit([:percentile(0.1, 4.0), :percentile(0.5, 6.0), :percentile(0.9, 20.0), :lower_tail(:light)])
+
+  expect days.draw(0.01).is_near(3.372950725048963, 1e-12)
+    and days.draw(0.3).is_near(4.751707423442014, 1e-12)
+}
+
+// Adding it moves the median within the chance of exactly 6.
+test "a percentile on an exact value doesn't stretch the light tail at the other end" {
+  both: List<Statement> = [
+    :exactly(0.05, 4.0),
+    :exactly(0.3, 6.0),
+    :percentile(0.5, 6.0),
+    :percentile(0.9, 20.0),
+    :upper_tail(:light),
+  ]
+
+  expect fit(both + [:percentile(0.1, 4.0)]).draw(0.999).is_near(fit(both).draw(0.999), 1e-9)
+}
+
 // Returns three to six percentiles with uneven gaps. Some fall on an exact value, or share a value.
 fn skewed_percentiles(edit rng: random.Rng) -> List<Statement> {
   step: Chance = 0.01
