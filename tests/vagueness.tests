@@ -1,5 +1,5 @@
 // One percentile and one bound, which is the least that can set a scale.
-import guesses { Statement, fit }
+import guesses { Chance, Statement, fit }
 
 const lopsided: List<List<Statement>> = [
   [:ratio_scale, :percentile(0.9, 1000.0), :at_most(10_000.0)],
@@ -23,4 +23,13 @@ test "a quarter of the rest of the chance is enough" {
 test "so is a limit on the other side" {
   loss = fit([:ratio_scale, :at_least(1.0), :percentile(0.9, 1000.0), :at_most(10_000.0)])
   expect loss.draw(0.5).to_fixed(1) == "46.4"
+}
+
+// This says what an absurd spread is, without the rule. The percentile is 1 from the limit.
+test "if a lone percentile and a limit are fitted, the median is not far off" {
+  thousandth: Chance = 0.001
+  chance = thousandth * each(1..1000)
+  (limit, value) = each((Statement.at_least(0.0), 1.0), (Statement.at_most(0.0), -1.0))
+  fitted = fit([limit, :percentile(chance, value)]) catch :too_vague { return }
+  expect fitted.draw(0.5).abs() <= 2.5
 }
