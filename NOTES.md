@@ -24,7 +24,8 @@ These hold as strictly on the ratio scale and for the geometric pool. If I said 
 - An exact value with a chance of 0 may lie outside the limits.
 - If several pairs conflict, the one that's named is the first to be complete as the list is read in order. If its later statement conflicts with several earlier ones, the earliest is named. An invalid statement is named before any conflict. Messages count statements from 1, and `index` counts from 0.
 - A pair is named whenever there is one. Otherwise the refusal names a group in which every statement is needed for the contradiction, as with three exact values at 40% each.
-- Unless exact values take all of the chance, the rest needs percentiles or limits at two different values. An exact value alone sets no scale, and on the ratio scale only values above 0 count. The statements are also too vague if all of the rest has to lie below the lowest of those values, as with "the median is 1, there's a 50% chance of exactly 2, and it's at most 3". Nothing else is too vague.
+- Unless exact values take all of the chance, the rest needs percentiles or limits at two different values. An exact value alone sets no scale, and on the ratio scale only values above 0 count. The statements are also too vague if all of the rest has to lie below the lowest of those values, as with "the median is 1, there's a 50% chance of exactly 2, and it's at most 3".
+- They're too vague as well if the rest is bounded on one side only, has just one percentile inside it, and has less than a quarter of itself between the two. A percentile that has all of the rest on one side is a bound, and several at one value count as one. One that falls on an exact value counts where it's put, which is halfway through the range that it could have. Nothing else is too vague.
 - Two limits with no percentile between them give a uniform distribution (of the logarithm, on the ratio scale), and tail styles then have no effect.
 - A tail carries on the trend of the percentiles before it, unless it's light and would start out wider than its two outermost would make it alone. It then starts just that wide, and the draws between those two bend to meet it.
 - An exact value goes where the smooth curve crosses it, unless that would move a percentile. A percentile that falls on an exact value is put within that value's chance, away from its ends if there's room.

@@ -45,7 +45,9 @@ Between two lone percentiles the curve is a logistic distribution. More percenti
 | `:invalid(statement)` | A number isn't finite, or a chance is out of range. A percentile can't be at 0 or 1: use a limit. |
 | `:conflict(first, second)` | These two can't both be true. |
 | `:group_conflict(statements)` | No pair conflicts, but these do together, as three exact values at 40% each would. All of them are needed for the contradiction. |
-| `:too_vague` | Nothing sets a scale, as with a lone percentile. |
+| `:too_vague` | Too little sets a scale, as with a lone percentile, or one that's near the only limit. |
+
+**One percentile and one limit need a quarter of the chance between them.** Leave the exact values aside. If the rest of the chance is bounded on one side only, has just one percentile inside it, and has less than a quarter of itself between that percentile and the bound, the statements are too vague. So "at least 0, the 25% point is 4" is fitted, but "the 95% point is 12, at most 30" needs another percentile or a lower limit. On the ratio scale, 0 is no bound.
 
 ## The ratio scale
 Losses and failure rates are guessed in ratios: "90% sure it's from 10 to 1,000" means about 100, give or take a factor of ten. With `:ratio_scale` anywhere in the list, the curve is fitted to the logarithm. All that you state, draw or are told stays in your own units.

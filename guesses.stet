@@ -111,7 +111,12 @@ pub fn fit(statements: [Statement]) -> Distribution fails Refusal {
     (fails :too_vague) == fitting.are_vague(site.sites_of(statements), axis_of(statements))
   }
 
-  claim if fitting.rises_from_a_limit(statements) { never (fails :too_vague) }
+  // A lower limit sets one with any upper limit, or with a percentile that isn't too close to it.
+  claim if fitting.rises_from_a_limit(statements) and (fails :too_vague) {
+    statement.agree_in_pairs(statements)
+      and fitting.are_lopsided(site.sites_of(statements), axis_of(statements))
+      and not statements.any(said => said is :at_most(_))
+  }
 
   // The exceptions rely on the ranges of exp and ln, which the prover doesn't know.
   claim never panics except [spline.steepness, spline.Side.tail, assembly.SmoothPart.amount_below]

@@ -97,8 +97,16 @@ test "a percentile or a limit sets no scale if exact values take all of the chan
 }
 
 test "two values set a scale, even if the least chance is all that can go between them" {
-  expect fit([:at_least(0.0), :exactly(0.5, 1.0), :percentile(0.000000000000001, 1.0)]) succeeds
   expect fit([:at_least(0.0), :exactly(0.999999999999999, 1.0), :percentile(0.5, 1.0)]) succeeds
+
+  // Here that leaves nearly all of the rest above them, so it needs an end.
+  barely_apart: List<Statement> = [
+    :at_least(0.0),
+    :exactly(0.5, 1.0),
+    :percentile(0.000000000000001, 1.0),
+  ]
+  expect fit(barely_apart) fails :too_vague
+  expect fit(barely_apart + [:at_most(2.0)]) succeeds
 }
 
 test "a contradiction is refused with its pair" {

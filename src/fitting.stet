@@ -9,8 +9,8 @@ import ./assembly {
 }
 import ./curve { Curve }
 import ./layout {
-  Slot, are_in_order, has_spread, is_layout, lay_out, lay_out_alone, left_over, sets_scale,
-  smooth_total,
+  Slot, are_in_order, has_spread, is_layout, is_lopsided, lay_out, lay_out_alone, left_over,
+  sets_scale, smooth_total,
 }
 import ./meaning { can_all_be_true }
 import ./proofs/room
@@ -86,7 +86,14 @@ spec fn gives_zero(said: Statement, uniform: F64) -> Bool {
 }
 
 pub spec fn are_vague(sites: [Site], axis: Axis) -> Bool {
-  left_over(sites) > 0 and not sets_scale(sites, axis)
+  left_over(sites) > 0 and (not sets_scale(sites, axis) or are_lopsided(sites, axis))
+}
+
+pub spec fn are_lopsided(sites: [Site], axis: Axis) -> Bool {
+  all_fit(sites)
+    and limits_are_outermost(sites)
+    and suit_axis(sites, axis)
+    and is_lopsided(lay_out(sites, axis), smooth_total(sites), axis)
 }
 
 // Whether there's a lower limit, and either an upper limit or a percentile above every lower one.
@@ -120,7 +127,10 @@ fn build_curve(statements: [Statement]) -> Curve fails Refusal {
 
   claim fails == are_vague(sites_of(statements), axis_of(statements))
   claim succeeds or fails :too_vague
-  claim if rises_from_a_limit(statements) { never (fails :too_vague) }
+  claim if rises_from_a_limit(statements) and fails {
+    are_lopsided(sites_of(statements), axis_of(statements))
+      and not statements.any(said => said is :at_most(_))
+  }
 
   axis = axis_of(statements)
   sites = sites_of(statements)
@@ -168,14 +178,12 @@ fn fit_smooth_part(
 ) -> SmoothPart fails Refusal {
   proved require all_fit(sites), limits_are_outermost(sites), suit_axis(sites, axis)
   proved require values_rise(sites), is_layout(slots, sites), 0 < total == left_over(sites)
-  claim fails == (not has_spread(slots, total, axis))
+  claim fails == (not has_spread(slots, total, axis) or is_lopsided(slots, total, axis))
   claim if succeeds { result.total == total and result.axis == axis } else { fails :too_vague }
 
   (knots, limits) = knots_and_limits(slots, total, axis)
-  if knots.size + [limits.low, limits.high].count(limit => limit.is_finite()) < 2 {
-    fail :too_vague
-  }
-
+  bounds = [limits.low, limits.high].count(limit => limit.is_finite())
+  if knots.size + bounds < 2 or is_lopsided(slots, total, axis) { fail :too_vague }
   if knots.is_empty() {
     even = Arc.even(Bounds { low: limits.low, high: limits.high })
     return SmoothPart { total, knots, arcs: [even], axis }
@@ -220,14 +228,12 @@ fn knots_and_limits(slots: [Slot], total: Int, axis: Axis) -> (List<Knot>, Limit
 
   var knots = List<Knot>(), low = -F64.infinity(), high = F64.infinity()
   for done, slot in slots {
-    invariant low.is_finite() == any i in 0..done { is_anchor_within(slots[i], axis, 0, 0) }
-    invariant high.is_finite()
-      == any i in 0..done { is_anchor_within(slots[i], axis, total, total) }
-    invariant (knots.size > 0)
-      == any i in 0..done { is_anchor_within(slots[i], axis, 1, total - 1) }
+    invariant low.is_finite() == any i in 0..done { slots[i].is_anchor_within(axis, 0, 0) }
+    invariant high.is_finite() == any i in 0..done { slots[i].is_anchor_within(axis, total, total) }
+    invariant (knots.size > 0) == any i in 0..done { slots[i].is_anchor_within(axis, 1, total - 1) }
     invariant (knots.size > 1) == any j in 0..done {
-      is_anchor_within(slots[j], axis, 1, total - 1)
-        and any i in 0..j { is_anchor_within(slots[i], axis, 1, total - 1) }
+      slots[j].is_anchor_within(axis, 1, total - 1)
+        and any i in 0..j { slots[i].is_anchor_within(axis, 1, total - 1) }
     }
 
     invariant low < high

@@ -18,7 +18,7 @@ test "possible statements are fitted, if they put two percentiles apart" (guesse
   // Exact values can take all of the chance on one side of a percentile, so that it sets no scale.
   has_exact_value = kept.any(guess => guess is :exactly(_, _))
   _ = fit_curve(statements_of(kept)) catch refusal {
-    expect refusal is :too_vague and has_exact_value
+    expect refusal is :too_vague and (has_exact_value or model.is_lopsided(kept))
     return
   }
 }

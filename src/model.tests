@@ -34,15 +34,15 @@ pub fn is_possible(guesses: [Guess]) -> Bool { can_share_out(guesses, none) }
 pub fn is_vague(guesses: [Guess]) -> Bool {
   spreads = [-1, 1, 3, 5, 7].filter(stretch => can_share_out(guesses, stretch))
   highest_spread = spreads.last() else return false
-  marked = [0, 1, 2, 3].filter(place => is_marked(guesses, place))
-  marked.size < 2 or highest_spread < 2 * marked[0] or is_lopsided(guesses, marked)
+  marked = marked_places(guesses)
+  marked.size < 2 or highest_spread < 2 * marked[0] or is_lopsided(guesses)
 }
 
 // Whether the rest of the chance is bounded on one side only, has just one percentile inside it,
 // and has less than a quarter of itself between the two. Amounts are in twentieths.
-fn is_lopsided(guesses: [Guess], marked: [Int]) -> Bool {
+pub fn is_lopsided(guesses: [Guess]) -> Bool {
   rest = 20 - 2 * tenths_exactly_below(guesses, 4)
-  amounts = marked.map(place => rest_below(guesses, place, rest / 2))
+  amounts = marked_places(guesses).map(place => rest_below(guesses, place, rest / 2))
   [inside] = amounts.filter(amount => 0 < amount < rest) else return false
   match (amounts.has(0), amounts.has(rest)) {
     (true, false) => 4 * inside < rest
@@ -93,10 +93,12 @@ fn is_tightest(limit: Guess, guesses: [Guess]) -> Bool {
   })
 }
 
-// Whether the place has a percentile, or a limit that no other limit beats. On the ratio scale, 0
+// The places that have a percentile, or a limit that no other limit beats. On the ratio scale, 0
 // doesn't count.
-fn is_marked(guesses: [Guess], place: Int) -> Bool {
-  not ranks_at(guesses, place).is_empty() and not (place == 0 and guesses.has(:ratio_scale))
+fn marked_places(guesses: [Guess]) -> List<Int> {
+  up_to(4).filter(place => {
+    not ranks_at(guesses, place).is_empty() and not (place == 0 and guesses.has(:ratio_scale))
+  })
 }
 
 // Tries every way to share out 50 fiftieths among the places, which are even numbers of halves, and

@@ -29,7 +29,7 @@ test "draws are finite, rise, and keep within the limits" (seed: Int, temper: Te
 
 // `random_statements` keeps only what `fit` accepts, so it can't notice a list that's wrongly
 // vague.
-test "a lower limit, and a percentile or a limit above it, always set a scale" (
+test "a lower limit, and a limit or enough of a percentile above it, always set a scale" (
   seed: Int,
   temper: Temper,
 ) {
@@ -51,7 +51,21 @@ test "a lower limit, and a percentile or a limit above it, always set a scale" (
 fn rises_from_a_limit(statements: [Statement]) -> Bool {
   lows = statements.filter_map(said => if said is :at_least(limit) { some(limit) } else { none })
   low = lows.max() else return false
-  statements.any(said => said is :percentile(_, value) | :at_most(value) and value > low)
+  if statements.any(said => said is :at_most(high) and high > low) { return true }
+
+  // A lone percentile needs a quarter of the chance below it, besides what exact values may take.
+  above = statements.filter_map(said => {
+    if said is :percentile(chance, value) and value > low { some((chance, value)) } else { none }
+  })
+
+  (first_chance, first_value) = above.min_by(percentile => percentile.0) else return false
+  var between = first_chance
+  for said in statements {
+    if said is :exactly(chance, value) and value <= first_value { between -= chance }
+    if said is :percentile(chance, value) and value == low { between -= chance }
+  }
+
+  between >= 0.25 or (between > 0 and above.any(percentile => percentile.1 > first_value))
 }
 
 test "an exact value is drawn with its chance" (seed: Int) {

@@ -168,7 +168,3 @@ proof fn mass_of_zero_is_given(zero: Site, statements: [Statement], uniform: Uni
 
   claim give_zero(statements, uniform)
 }
-
-spec fn is_anchor_within(slot: Slot, axis: Axis, least: Int, most: Int) -> Bool {
-  slot.site.is_anchor(axis) and least <= slot.least <= most
-}
