@@ -1,5 +1,6 @@
 // Averaged and geometric pools, at inputs where every expert is on an exact value.
-import guesses { Expert, Panel, Statement }
+import guesses { Distribution, Expert, Panel, Statement }
+import random
 
 fn likely(value: F64) -> List<Statement> {
   [:at_least(value), :exactly(0.6, value), :percentile(0.9, 20.0)]
@@ -47,4 +48,92 @@ test "a geometric pool counts the chance of its experts' mean" {
   losses = in_each_order([100.0, 10_000.0])
   pool = panel_of(losses.map(value => (sure_of(value) + [:ratio_scale], 1.0))).geometric()
   expect pool.chance_at_most(1000.0) == 1.0 and pool.chance_at_most(999.999) == 0.0
+}
+
+type Method = averaged | geometric
+
+// An expert who is sure of a value.
+data Vote { value: F64, weight: F64 }
+
+fn pool_of(votes: [Vote], method: Method) -> Distribution {
+  panel = panel_of(votes.map(vote => (sure_of(vote.value), vote.weight)))
+  if method is :averaged { panel.averaged() } else { panel.geometric() }
+}
+
+// Returns votes whose true mean is digits * 10^exponent, as a person would write them in decimals.
+// They come in pairs that balance, by differences or by powers of ten, and may be of either sign.
+fn votes_around(edit rng: random.Rng, digits: Int, exponent: Int, method: Method) -> List<Vote> {
+  var votes = List<Vote>()
+  weight_exponent = -rng.below(3)
+  for _ in 0..=rng.below([2, 4, 50][rng.below(3)]) {
+    (a, b) = (1 + rng.below(9), 1 + rng.below(9))
+    step = rng.below(if method is :averaged { 10.pow(1 + rng.below(7)) } else { 33 })
+    for (weight, offset) in [(a, b * step), (b, -a * step)] {
+      value = match method {
+        :averaged => F64.from_decimal(digits + offset, exponent)
+        :geometric => F64.from_decimal(digits, exponent + offset)
+      }
+
+      votes.push(Vote { value, weight: F64.from_decimal(weight, weight_exponent) })
+    }
+  }
+
+  rng.shuffle(edit votes)
+  votes
+}
+
+// How far below the true mean README.md lets a value be, and still have the mean's chance.
+fn allowed_miss(votes: [Vote], mean: F64, method: Method) -> F64 {
+  size = votes.sum(vote => vote.weight * vote.value.abs()) / votes.sum(vote => vote.weight)
+  F64(votes.size + 4) * if method is :averaged { 5e-16 * size + 1e-323 } else { 2e-13 * mean }
+}
+
+test "the true mean has its chance, and a value that misses it by more than rounding hasn't" (
+  seed: Int,
+) {
+  var rng = random.new(seed)
+  method = each(Method.all)
+  (digits, exponent) = match method {
+    :averaged => (rng.below(2000) - 1000, each(0, -1, -2, -323, rng.below(600) - 310))
+    :geometric => (1 + rng.below(1000), rng.below(20) - 10)
+  }
+
+  mean = F64.from_decimal(digits, exponent)
+  votes = votes_around(edit rng, digits, exponent, method)
+  pool = pool_of(votes, method)
+  expect pool.chance_at_most(mean) == 1.0
+  expect pool.chance_at_most(mean - allowed_miss(votes, mean, method)) == 0.0
+}
+
+test "a true mean that's a half goes up" (seed: Int) {
+  var rng = random.new(seed)
+  method = each(Method.all)
+  below = rng.below(10.pow(rng.below(12))) * if method is :averaged { each(1, -1) } else { 1 }
+  pool = pool_of(votes_around(edit rng, 10 * below + 5, -1, method), method)
+  expect pool.draw_whole(0.3) == F64(below + 1)
+}
+
+// Bisects the positive floats.
+fn lowest_value_with_chance(pool: Distribution) -> F64 {
+  var low: u64 = 0, high = F64.max_value().bits()
+  while low < high {
+    middle = low + (high - low) / 2
+    if pool.chance_at_most(F64.from_bits(middle)) > 0.0 { high = middle } else { low = middle + 1 }
+  }
+
+  F64.from_bits(low)
+}
+
+test "the experts' order doesn't move the value where their mean's chance starts" (seed: Int) {
+  var rng = random.new(seed), votes = List<Vote>()
+  for _ in 0..2 + rng.below(6) {
+    votes.push(Vote { value: 0.1 + rng.float(), weight: F64(1 + rng.below(3)) / 10.0 })
+  }
+
+  method = each(Method.all)
+  pool = pool_of(votes, method)
+  rng.shuffle(edit votes)
+  shuffled = pool_of(votes, method)
+  expect lowest_value_with_chance(pool) == lowest_value_with_chance(shuffled)
+  expect pool.draw(0.3) == shuffled.draw(0.3)
 }
