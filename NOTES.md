@@ -14,6 +14,7 @@
 7. On the ratio scale no draw is negative, and 0 comes up only with the chance that I gave it. A smooth draw never rounds onto 0 there.
 8. A larger input never gives me a smaller whole draw.
 9. A light tail never reaches further, up to rounding, than the two outermost percentiles on its side would take it alone, with the same limits and exact values.
+10. The order of the experts never decides whether a pool counts an exact value's chance.
 
 These hold as strictly on the ratio scale and for the geometric pool. If I said 1,000, I get 1,000, and not 999.9999999999998. Rules 2, 6 and 7 hold for whole draws too. Rules 1 and 4 are about the curve that a whole draw rounds.
 

@@ -6,7 +6,7 @@ part src/proofs/guesses
 
 import ./src/curve { Curve }
 import ./src/disagreement
-import ./src/expert { Estimate, fit_estimates, is_estimate_of, pool_of }
+import ./src/expert { Estimate, fit_estimates, is_estimate_of, pool_of, sorted_pool_of }
 import ./src/fitting { fit_curve, gives_chance, honors }
 import ./src/meaning { can_all_be_true }
 import ./src/numbers
@@ -273,7 +273,7 @@ pub fn Panel.mixed(self) -> Distribution { Distribution { shape: :mixed(pool_of(
 // Pools by averaging the experts' percentiles. The result is about as wide as a typical expert's,
 // and may center on a value that none of them expects.
 pub fn Panel.averaged(self) -> Distribution {
-  Distribution { shape: :averaged(pool_of(@estimates)) }
+  Distribution { shape: :averaged(sorted_pool_of(@estimates)) }
 }
 
 // Pools by the geometric mean of the experts' percentiles, so the middle ground between 100 and
@@ -291,7 +291,8 @@ pub fn Panel.geometric(self) -> Distribution fails PanelRefusal {
   }
 
   claim if succeeds {
-    (pool_of(@estimates) returns _) and identical(result.shape, :geometric(pool_of(@estimates)))
+    (sorted_pool_of(@estimates) returns _)
+      and identical(result.shape, :geometric(sorted_pool_of(@estimates)))
   }
 
   for estimate in @estimates {
@@ -301,7 +302,7 @@ pub fn Panel.geometric(self) -> Distribution fails PanelRefusal {
     }
   }
 
-  Distribution { shape: :geometric(pool_of(@estimates)) }
+  Distribution { shape: :geometric(sorted_pool_of(@estimates)) }
 }
 
 spec fn bars_geometric_pool(estimate: Estimate) -> Bool {

@@ -72,21 +72,36 @@ pub spec fn is_estimate_of(estimate: Estimate, expert: Expert) -> Bool {
     and every statement in expert.statements { honors(estimate.curve, statement) }
 }
 
-pub fn pool_of(estimates: [Estimate]) -> Pool {
-  claim every member in result.members {
+// Whether the pool's members are just the estimates that have weight.
+pub spec fn is_pool_of(pool: Pool, estimates: [Estimate]) -> Bool {
+  (every member in pool.members {
     any estimate in estimates {
       estimate.weight > 0.0
         and identical(member.curve, estimate.curve)
         and identical(member.limits, estimate.limits)
         and member.axis == estimate.axis
     }
-  }
-
-  claim every estimate in estimates {
-    if estimate.weight > 0.0 {
-      any member in result.members { identical(member.curve, estimate.curve) }
+  })
+    and every estimate in estimates {
+      if estimate.weight > 0.0 {
+        any member in pool.members { identical(member.curve, estimate.curve) }
+      }
     }
-  }
+}
+
+// Puts the members in an order of their own, so that a mean rounds in the same way however they
+// were listed. Two that tie on all but their names have the same exact values at the same inputs.
+pub fn sorted_pool_of(estimates: [Estimate]) -> Pool {
+  claim is_pool_of(result, estimates)
+
+  pool_of(estimates.sorted_by(estimate => {
+    ends = estimate.curve.pieces.map(piece => (piece.until, piece.low, piece.high))
+    (estimate.weight, ends, estimate.name[..])
+  }))
+}
+
+pub fn pool_of(estimates: [Estimate]) -> Pool {
+  claim is_pool_of(result, estimates)
 
   counted = estimates.filter(estimate => estimate.weight > 0.0)
 

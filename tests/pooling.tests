@@ -125,3 +125,15 @@ test "a geometric draw undoes the mean of the logarithms of the experts' draws" 
     expect pool.chance_at_most(draw) >= input
   }
 }
+
+test "the order of the experts changes no averaged or geometric draw" (seed: Int, temper: Temper) {
+  var rng = random.new(seed)
+  method = each(Method.averaged, Method.geometric)
+  var experts = random_nonnegative_experts(edit rng, temper)
+  pool = pooled(experts, method)
+  rng.shuffle(edit experts)
+  shuffled = pooled(experts, method)
+  for input in probing_inputs(edit rng, experts[0].statements, 3) {
+    expect pool.draw(input) == shuffled.draw(input)
+  }
+}
