@@ -3,6 +3,7 @@
 ## Open questions
 - **Which are a light tail's "two outermost percentiles", if some only mark an exact value or an end?** I counted several at one value as one, and the chance between them as an exact value. I left out one that has none of the rest of the chance beyond it, such as a percentile at a hard limit.
 - **May rule 9 move an exact value?** I assumed not, so the rule has one gap. If the two lowest percentiles both fall on exact values, and the next has only 1e-15 of chance to itself, the lower tail can start at a larger input than it would alone. It's still no wider.
+- **Must a half go up in a pool of huge values?** It does wherever rounding can't move the mean by a quarter. Five experts are sure of that up to 1e14 in the averaged pool, and 2e11 in the geometric. Beyond that the whole draw can be the lower neighbor, though it's the same in any order. I assumed that's better than slowing every draw with exact arithmetic.
 
 ## Rules that must always hold
 1. The curve passes through every percentile that I stated.
@@ -34,6 +35,7 @@ These hold as strictly on the ratio scale and for the geometric pool. If I said 
 - Inputs of 0 and 1 give the hard limits, if any chance lies next to them. A tail without a limit ends where one draw in 2^53 would pass it. For a mixed pool, they give the lowest and highest of the experts' own ends.
 - A pool keeps a limit that every pooled expert keeps. It may break any other, and the panel reports each limit that another expert disputes.
 - The averaged and geometric pools keep an exact value that everyone stated only where the experts' curves reach it at the same inputs.
+- Those two pools count their experts' true mean as that value, even where floats miss it. README.md says how near a miss is treated alike. A value that's below every expert's draw never gets that draw's chance.
 - A mixed pool's chance counts as reaching an input if it's short by no more than rounding could explain, which is about 2e-16 for each expert. So if nine experts in ten say "at most 12" and the other says "at least 100", the 90th percentile is 12, up to rounding.
 - An expert whose weight is 0 is left out of the pools, but still appears in the reports of disagreement. A panel refuses a repeated name, a negative or infinite weight, and having no weight at all.
 

@@ -86,8 +86,13 @@ Experts on both scales may share a panel.
 | `disagreements()` | For each pair, the value where their chances are furthest apart (to within 0.001), with the widest gap first. |
 | `disputed_limits()` | Each hard limit that another expert's draws can break. **A pool may break these too.** |
 
+**The averaged and geometric pools allow for rounding.** If the experts' true mean is 3 with a chance of 60%, `chance_at_most(3.0)` counts that 60%, and if it's 1.5, `draw_whole` gives 2. Their order changes nothing.
+- A mean that's just above the value that you ask about may count too, and one that's just beside a whole number or a half may be drawn as that.
+- With n experts, an average may miss by up to (n + 4) × 5e-16 of the weighted mean of the sizes of their draws, and (n + 4) × 1e-323 more among the smallest floats. A geometric mean may miss by up to (n + 4) × 2e-13 of itself.
+- Where that comes to more than 0.5, floats may not tell a half from its neighbors, so it isn't sure to go up.
+
 ## Speed
-In bench/main.stet, a draw takes about 40 ns from one estimate, 0.2 µs from five that are averaged, and 15 µs from five that are mixed, which needs a search. One estimate on the ratio scale takes about 0.1 µs, and a geometric pool of five takes 3 µs. `draw_whole` adds some 10 to 30 ns to these. Where rounding a pooled draw would cross an expert's limit, or give 0 with an expert on the ratio scale, it also draws from each expert once more. `fit` compares every pair of statements, so its time grows with the square of their number. 10,000 take 0.2 s to fit. Refusing them as a group takes 1.5 s if they're in order of value, and 6 s if they're shuffled.
+In bench/main.stet, a draw takes about 40 ns from one estimate, 0.25 µs from five that are averaged, and 15 µs from five that are mixed, which needs a search. One estimate on the ratio scale takes about 0.1 µs, and a geometric pool of five takes 3 µs. `draw_whole` adds some 10 to 30 ns to these. Where rounding a pooled draw would cross an expert's limit, or give 0 with an expert on the ratio scale, it also draws from each expert once more. `fit` compares every pair of statements, so its time grows with the square of their number. 10,000 take 0.2 s to fit. Refusing them as a group takes 1.5 s if they're in order of value, and 6 s if they're shuffled.
 
 ## What's proved
 These proofs are about the actual floating-point operations, with their rounding. The claims are in guesses.stet.
@@ -129,7 +134,8 @@ These proofs are about the actual floating-point operations, with their rounding
 - That draws on the ratio scale are within a millionth of what stating the logarithms gives.
 - That plain rounding picks the nearer whole number, with halves going up, and that a whole draw is never -0.
 - That a pool's whole draw is the nearest whole number that's allowed, and keeps a fraction only if neither neighbor is.
-- That pools are the right weighted averages or geometric means, to within rounding. Where every expert is on an exact value, that rounding can change `chance_at_most` and `draw_whole` noticeably (see REVIEWS.md).
+- That pools are the right weighted averages or geometric means, to within rounding.
+- That those two pools count the true mean's chance, take a true half up and ignore the experts' order, and how near a miss they treat alike.
 - That mixing keeps the chance of an exact value that everyone stated, and which side of a gap a mixed percentile falls on.
 - Which panels are accepted, and the panel's reports, including that `disputed_limits()` lists every limit that a pool's `draw` can break.
 

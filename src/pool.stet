@@ -3,9 +3,10 @@
 part proofs/pool, proofs/pool_rounding
 
 import ./curve { Curve }
+import ./mean { Mean }
 import ./numbers { Finite, Uniform }
 import ./proofs/rounding
-import ./ratios { power }
+import ./ratios { power, smallest_positive }
 import ./statement { Axis, Limits }
 import ./whole_numbers { nearest_whole, round_within }
 
@@ -17,10 +18,10 @@ pub data Pool { members: List<Member> } where members.size > 0
 
 // The members' own draws for one input. Every kind of pooled draw lies between the lowest and the
 // highest, apart from rounding. Removing that error keeps a limit or a percentile that the members
-// all share.
-data Tally { lowest: F64, highest: F64, mean: F64 }
+// all share. `gains` and `losses` are the positive and negative parts of their weighted mean.
+data Tally { lowest: F64, highest: F64, gains: F64, losses: F64 }
 
-const no_draws = Tally { lowest: F64.infinity(), highest: -F64.infinity(), mean: 0.0 }
+const no_draws = Tally { lowest: F64.infinity(), highest: -F64.infinity(), gains: 0.0, losses: 0.0 }
 
 fn tally(members: [Member], uniform: Uniform) -> Tally {
   claim identical(result, tally_of(members, uniform))
@@ -41,26 +42,46 @@ spec fn tally_of(members: [Member], uniform: Uniform) -> Tally {
 fn Tally.confine(self, value: F64) -> F64 { value.clamp(@lowest, @highest) }
 
 fn Tally.with_draw(self, draw: F64, share: Uniform) -> Tally {
-  Tally { lowest: min(@lowest, draw), highest: max(@highest, draw), mean: @mean + share * draw }
+  Tally {
+    lowest: min(@lowest, draw),
+    highest: max(@highest, draw),
+    gains: @gains + max(share * draw, 0.0),
+    losses: @losses + min(share * draw, 0.0),
+  }
 }
 
 // Averages the members' percentiles.
 pub fn Pool.averaged_draw(self, uniform: Uniform) -> F64 {
   own = tally(@members, uniform)
-  own.confine(own.mean)
+  own.confine(@average(own).settled())
 }
 
+// Counts every input whose true mean could be this value or less.
 pub fn Pool.averaged_chance_at_most(self, value: F64) -> F64 {
-  last_input_at_most(value, uniform => @averaged_draw(uniform))
+  // Among the smallest floats, a share of a draw rounds by a fixed step and not in proportion.
+  underflow = F64(@members.size) * smallest_positive
+  last_input_at_most(value, uniform => {
+    own = tally(@members, uniform)
+    own.confine(@average(own).least - underflow)
+  })
 }
+
+fn Pool.average(self, own: Tally) -> Mean { Mean.of(own.gains, own.losses, @rounding_allowance()) }
 
 // Takes the geometric mean of the members' percentiles, none of which should be negative.
 pub fn Pool.geometric_draw(self, uniform: Uniform) -> F64 {
   own = tally(@members, uniform)
-  if own.lowest <= 0.0 { return 0.0 }
-  root = root_of_geometric_mean(@members, uniform)
-  own.confine(root * root)
+  if own.lowest <= 0.0 { 0.0 } else { own.confine(@geometric_mean(uniform).settled()) }
 }
+
+fn Pool.geometric_mean(self, uniform: Uniform) -> Mean {
+  root = root_of_geometric_mean(@members, uniform)
+  Mean.of(root * root, 0.0, @geometric_allowance())
+}
+
+// The shares are exponents here, so their error is multiplied by the log of a draw, which is up to
+// 745 in size. That gives 8.3e-14 for each half an epsilon, and the rest covers the roots.
+fn Pool.geometric_allowance(self) -> F64 { 1.0 + F64(@members.size + 4) * 1e-13 }
 
 // Working with square roots keeps every step far from overflow and underflow.
 fn root_of_geometric_mean(members: [Member], uniform: Uniform) -> F64 {
@@ -78,8 +99,12 @@ spec fn product_of_factors(members: [Member], uniform: Uniform) -> F64 {
 
 fn Member.factor_at(self, uniform: Uniform) -> F64 { power(@curve.draw(uniform).sqrt(), @share) }
 
+// Counts every input whose true mean could be this value or less.
 pub fn Pool.geometric_chance_at_most(self, value: F64) -> F64 {
-  last_input_at_most(value, uniform => @geometric_draw(uniform))
+  last_input_at_most(value, uniform => {
+    own = tally(@members, uniform)
+    if own.lowest <= 0.0 { 0.0 } else { own.confine(@geometric_mean(uniform).least) }
+  })
 }
 
 // Returns the largest input whose draw is this value or less, or 0 if there's none.
@@ -122,13 +147,15 @@ fn Pool.key_for(self, uniform: Uniform) -> u64 {
   // rounds to 1 long before its tail ends.
   if uniform == 0.0 { return lowest_key }
   if uniform == 1.0 { return highest_key }
+
+  // Nine shares of 0.1 add up to just under 0.9, which would send that input across any gap to the
+  // next value. So a chance counts as reaching an input that it misses only by rounding.
   @first_key_reaching(uniform / @rounding_allowance(), lowest_key, highest_key)
 }
 
-// A mixed chance counts as reaching an input that's this many times as large. Nine shares of 0.1
-// add up to just under 0.9, which would otherwise send that input across any gap to the next value.
-// Each member adds one rounding to the total weight and one to the total chance, of half an epsilon
-// each, and the 4 covers the rest.
+// The largest factor by which rounding can change a weighted mean of chances, or of draws that have
+// one sign. Each member adds one rounding to the total weight and one to the mean, of half an
+// epsilon each. The 4 covers the rest, which includes writing decimals as floats.
 fn Pool.rounding_allowance(self) -> F64 { 1.0 + F64(@members.size + 4) * F64.epsilon() }
 
 // A key is a float's place among all floats.

@@ -50,6 +50,19 @@ test "a geometric pool counts the chance of its experts' mean" {
   expect pool.chance_at_most(1000.0) == 1.0 and pool.chance_at_most(999.999) == 0.0
 }
 
+test "a mean that's whole or a half is drawn exactly" {
+  expect panel_of([(likely(1.0), 3.0), (likely(6.0), 2.0)]).averaged().draw(0.3) == 3.0
+  expect panel_of([(sure_of(0.3), 1.0), (sure_of(0.7), 1.0)]).averaged().draw(0.3) == 0.5
+  expect panel_of([(sure_of(100.0), 1.0), (sure_of(1e4), 1.0)]).geometric().draw(0.3) == 1000.0
+}
+
+test "allowing for rounding doesn't shift a mean that the floats got right" {
+  (low, high, mean) =
+    each((-1e300, 1e300, 0.0), (1e15, 1e15 + 2.0, 1e15 + 1.0), (0.0, 2e-300, 1e-300))
+  pool = panel_of([(sure_of(low), 1.0), (sure_of(high), 1.0)]).averaged()
+  expect pool.draw(0.3) == mean
+}
+
 type Method = averaged | geometric
 
 // An expert who is sure of a value.

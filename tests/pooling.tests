@@ -96,6 +96,12 @@ test "a mixed percentile is the smallest value whose exact chance reaches it" (s
   }
 }
 
+// Returns a value that's under the draw by more than README.md puts down to rounding.
+fn missing(draw: F64, experts: [Expert], per_expert: F64) -> F64 {
+  count = experts.count(expert => expert.weight > 0.0)
+  (draw - F64(count + 4) * per_expert).nextafter(-F64.infinity())
+}
+
 test "an averaged draw is the mean of the experts' draws" (seed: Int) {
   var rng = random.new(seed)
   experts = random_experts(edit rng, :tame)
@@ -104,7 +110,7 @@ test "an averaged draw is the mean of the experts' draws" (seed: Int) {
   draw = pool.draw(input)
   size = weighted_mean(experts, own => own.draw(input).abs())
   expect draw.is_near(weighted_mean(experts, own => own.draw(input)), 1e-12 * size)
-  expect pool.chance_at_most(draw.nextafter(-F64.infinity())) < input
+  expect pool.chance_at_most(missing(draw, experts, 5e-16 * size + 1e-323)) < input
   expect pool.chance_at_most(draw) >= input
 }
 
@@ -121,7 +127,7 @@ test "a geometric draw undoes the mean of the logarithms of the experts' draws" 
     expected = min(weighted_mean(counted, own => own.draw(input).ln()).exp(), F64.max_value())
     expect draw.is_near(expected, max(1e-12 * expected, 5e-324))
     expect (draw == 0.0) == counted.any(expert => fit(expert.statements).draw(input) == 0.0)
-    expect pool.chance_at_most(draw.nextafter(-F64.infinity())) < input or input == 0.0
+    expect pool.chance_at_most(missing(draw, experts, 2e-13 * draw)) < input or input == 0.0
     expect pool.chance_at_most(draw) >= input
   }
 }

@@ -8,7 +8,7 @@ pub proof fn averaged_rises(pool: Pool, a: Uniform, b: Uniform) {
 
   tally_rises(pool.members, a, b)
   (less, more) = (tally_of(pool.members, a), tally_of(pool.members, b))
-  confine_rises(less, more, less.mean, more.mean)
+  confine_rises(less, more, pool.average(less).settled(), pool.average(more).settled())
 }
 
 pub proof fn mixed_rises(pool: Pool, a: Uniform, b: Uniform) {
@@ -144,7 +144,10 @@ spec fn is_sound(own: Tally) -> Bool {
 }
 
 spec fn is_at_most(less: Tally, more: Tally) -> Bool {
-  less.lowest <= more.lowest and less.highest <= more.highest and less.mean <= more.mean
+  less.lowest <= more.lowest
+    and less.highest <= more.highest
+    and 0.0 <= less.gains <= more.gains
+    and less.losses <= more.losses <= 0.0
 }
 
 proof fn confine_rises(less: Tally, more: Tally, a: F64, b: F64) {
@@ -183,7 +186,8 @@ proof fn with_draw_rises(less: Tally, more: Tally, a: Finite, b: Finite, share: 
 
   rounding.product_rises(share, a, b)
   rounding.share_is_finite(a, share)
-  rounding.total_rises(less.mean, more.mean, share * a, share * b)
+  rounding.total_rises(less.gains, more.gains, max(share * a, 0.0), max(share * b, 0.0))
+  rounding.total_rises(less.losses, more.losses, min(share * a, 0.0), min(share * b, 0.0))
 }
 
 proof fn tally_is_within(members: [Member], uniform: Uniform, low: F64, high: F64) {
