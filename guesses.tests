@@ -116,6 +116,33 @@ test "a contradiction is refused with its pair" {
   )
 }
 
+fn exactly_each(chances: [Chance]) -> List<Statement> {
+  List.filled_by(chances.size, i => Statement.exactly(chances[i], F64(i + 1)))
+}
+
+fn reason_for(statements: [Statement]) -> Text {
+  _ = fit(statements) catch refusal { return "{refusal}" }
+  "fitted"
+}
+
+test "thirds that fall short are too vague, and are told to add up to 100%" {
+  third: Chance = 0.333333333333333
+  expect fit(exactly_each([third, third, third])) fails :too_vague
+  expect reason_for(exactly_each([third, third, third]))
+    == "the statements don't say how wide the range is: add a percentile or a limit, "
+      + "or make the exact values' chances add up to exactly 100%"
+
+  scenario = fit(exactly_each([third, third, 0.333333333333334]))
+  expect [0.2, 0.5, 0.9].map(uniform => scenario.draw(uniform)) == [1.0, 2.0, 3.0]
+}
+
+test "sixths that overshoot are refused together, with their total" {
+  sixth: Chance = 0.166666666666667
+  die = exactly_each(List.filled(6, sixth))
+  expect fit(die) fails :group_conflict([_, _, _, _, _, _])
+  expect reason_for(die).ends_with(", since their chances add up to 100.0000000000002%")
+}
+
 const ann = Expert { name: "Ann", statements: four_to_twelve }
 const bob = Expert { name: "Bob", statements: [:percentile(0.1, 20.0), :percentile(0.9, 40.0)] }
 
