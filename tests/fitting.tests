@@ -159,3 +159,22 @@ test "a thousand percentiles of a known distribution give that distribution" {
     expect fitted.draw(input).is_near(exact, 0.01 * exact)
   }
 }
+
+test "exact values alone are fitted, or the refusal says how they stand to 100%" (seed: Int) {
+  var rng = random.new(seed)
+  var chances = List.filled_by(3 + rng.below(6), _ => Chance.units(rng.below(500_000_000_000_000)))
+  if chances.sum() < 1 and rng.below(2) == 0 { chances.push(1 - chances.sum()) }
+  statements = List.filled_by(chances.size, i => Statement.exactly(chances[i], F64(i)))
+  _ = fit(statements) catch refusal {
+    if refusal is :group_conflict(group) {
+      total = group.sum(cited => chances[cited.index]) * 100
+      expect "{refusal}".ends_with(" add up to {total.text().without_trailing_zeros()}%")
+    } else {
+      expect chances.sum() < 1 and "{refusal}".ends_with(" add up to exactly 100%")
+    }
+
+    return
+  }
+
+  expect chances.sum() == 1
+}
