@@ -36,6 +36,16 @@ A chance is an exact decimal from 0 to 1 with up to 15 places, and always comes 
 | `:lower_tail(:light)`, `:upper_tail(:heavy)` | How fast the chances fade beyond the outermost percentile. `:light` is like a normal distribution, `:medium` like an exponential, and `:heavy` like a power law of index 4. The default is medium, or light on the ratio scale. |
 | `:ratio_scale` | It's at least 0, and is guessed in ratios. See below. |
 
+Exact values that stand alone have to add up to exactly 1. For thirds or sixths, let the last take what's left:
+
+```stet
+scenario = guesses.fit([
+  :exactly(0.333333333333333, 1.0),
+  :exactly(0.333333333333333, 2.0),
+  :exactly(0.333333333333334, 3.0),
+])
+```
+
 Between two lone percentiles the curve is a logistic distribution. More percentiles skew it, and its density has no jumps at them. A tail bends toward a hard limit, so draws don't pile up there. A light tail reaches no further than the two outermost percentiles on its side would take it alone, while skew can stretch a medium or heavy one.
 
 `fit` fails with a `Refusal`, which prints as a sentence and holds each blamed statement with its index.
@@ -44,7 +54,7 @@ Between two lone percentiles the curve is a logistic distribution. More percenti
 |-|-|
 | `:invalid(statement)` | A number isn't finite, or a chance is out of range. A percentile can't be at 0 or 1: use a limit. |
 | `:conflict(first, second)` | These two can't both be true. |
-| `:group_conflict(statements)` | No pair conflicts, but these do together, as three exact values at 40% each would. All of them are needed for the contradiction. |
+| `:group_conflict(statements)` | No pair conflicts, but these do together, as three exact values at 40% each would. All of them are needed for the contradiction. If they're all exact values, the message gives their total. |
 | `:too_vague` | Too little sets a scale, as with a lone percentile, or one that's near the only limit. |
 
 **One percentile and one limit need a quarter of the chance between them.** Leave the exact values aside. If the rest of the chance is bounded on one side only, has just one percentile inside it, and has less than a quarter of itself between that percentile and the bound, the statements are too vague. So "at least 0, the 25% point is 4" is fitted, but "the 95% point is 12, at most 30" needs another percentile or a lower limit. On the ratio scale, 0 is no bound.

@@ -5,7 +5,7 @@ part proofs/refusal
 import ./meaning { Scenario, are_true, can_all_be_true, conflict, is_distribution, is_true }
 import ./proofs/room
 import ./site { has_room, sites_of }
-import ./statement { Statement, agree_in_pairs }
+import ./statement { Chance, Statement, agree_in_pairs, percent }
 
 // A statement, and its index in the caller's list.
 pub data Cited { index: Int, statement: Statement }
@@ -30,10 +30,22 @@ Refusal is Shown {
       :invalid(cited) => "{cited} is invalid: {what_is_needed(cited.statement)}"
       :conflict(first, second) => "{first} conflicts with {second}"
       :group_conflict(group) =>
-        "these can't all be true: {group.map(cited => "{cited}").join(", ")}"
-      :too_vague => "the statements don't say how wide the range is: add a percentile or a limit"
+        "these can't all be true: {group.map(cited => "{cited}").join(", ")}{why_not(group)}"
+      :too_vague => "the statements don't say how wide the range is: add a percentile or a limit, "
+        + "or make the exact values' chances add up to exactly 100%"
     }
   }
+}
+
+// A group of nothing but exact values is over 100%, perhaps by too little to see.
+fn why_not(group: [Cited]) -> Text {
+  var total: Chance = 0
+  for cited in group {
+    :exactly(chance, _) = cited.statement else return ""
+    total += chance
+  }
+
+  ", since their chances add up to {percent(total)}"
 }
 
 fn what_is_needed(statement: Statement) -> Str {

@@ -41,7 +41,7 @@ Statement is Shown {
 
 type Percent = Decimal(13)
 
-fn percent(chance: Chance) -> Text {
+pub fn percent(chance: Chance) -> Text {
   "{Percent.units(chance.units).text().without_trailing_zeros()}%"
 }
 
