@@ -36,7 +36,7 @@ These hold as strictly on the ratio scale and for the geometric pool. If I said 
 - A pool keeps a limit that every pooled expert keeps. It may break any other, and the panel reports each limit that another expert disputes.
 - The averaged and geometric pools keep an exact value that everyone stated only where the experts' curves reach it at the same inputs.
 - Those two pools count their experts' true mean as that value, even where floats miss it. README.md says how near a miss is treated alike. A value that's below every expert's draw never gets that draw's chance.
-- A mixed pool's chance counts as reaching an input if it's short by no more than rounding could explain, which is about 2e-16 for each expert. So if nine experts in ten say "at most 12" and the other says "at least 100", the 90th percentile is 12, up to rounding.
+- A mixed pool's chance counts as reaching an input if it's short by no more than rounding could explain, which is about 2e-16 for each expert. So if nine experts in ten say "at most 12" and the other says "at least 100", the 90th percentile is at most 12, and its chance is 90% up to rounding. The value can be well under 12 if the nine leave almost no chance near their limit: it's 11.0 if they also say "the 10% point is 2, the 90% point is 4".
 - An expert whose weight is 0 is left out of the pools, but still appears in the reports of disagreement. A panel refuses a repeated name, a negative or infinite weight, and having no weight at all.
 
 ### The ratio scale

@@ -164,6 +164,16 @@ test "a mixed percentile doesn't jump the gap between two camps" {
   expect Panel.new(experts).mixed().draw(0.9).is_near(12.0, 1e-12)
 }
 
+test "a mixed percentile at a gap is right in its chance, and may fall short of the limit" {
+  low: List<Statement> = [:percentile(0.1, 2.0), :percentile(0.9, 4.0), :at_most(12.0)]
+  high: List<Statement> = [:at_least(100.0), :at_most(200.0)]
+  experts =
+    List.filled_by(10, i => Expert { name: "{i}", statements: if i < 9 { low } else { high } })
+  pooled = Panel.new(experts).mixed()
+  expect pooled.draw(0.9).to_fixed(1) == "11.0"
+  expect pooled.chance_at_most(pooled.draw(0.9)).is_near(0.9, 1e-13)
+}
+
 test "a mixed percentile doesn't jump to the next exact value" {
   panel = Panel.new([
     Expert { name: "Ann", statements: [:exactly(0.1, 0.0), :exactly(0.9, 100.0)] },
