@@ -251,6 +251,7 @@ fn knots_and_limits(slots: [Slot], total: Int, axis: Axis) -> (List<Knot>, Limit
     } else if slot.least == total {
       high = min(high, value)
     } else {
+      proof share_is_inner(slot.least, total)
       knots.push(Knot { chance: F64(slot.least) / F64(total), value })
     }
   }

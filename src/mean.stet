@@ -1,5 +1,11 @@
 // A pool's mean, which rounding may have left on the wrong side of a value that matters.
 
+part proofs/mean
+
+import ./numbers { Finite }
+import ./proofs/rounding
+import ./whole_numbers { nearest_whole }
+
 // The true mean lies from `least` to `most`, and `value` is what the floats gave.
 pub data Mean { least: F64, value: F64, most: F64 }
 
@@ -15,16 +21,17 @@ pub fn Mean.of(gains: F64, losses: F64, allowance: F64) -> Mean {
   }
 }
 
-// Returns the nearest whole number or half if that could be the true mean, and otherwise the value.
-// A half then goes up when it's rounded, whichever way the floats missed it.
-pub fn Mean.settled(self) -> F64 {
-  near = nearest_half(@value)
-  if @least <= near <= @most { near } else { @value }
-}
-
 // From this size up, which is 2^51, every float is a whole number or a half.
 const only_halves = 2_251_799_813_685_248.0
 
-fn nearest_half(value: F64) -> F64 {
-  if value.abs() < only_halves { (2.0 * value + 0.5).floor() / 2.0 } else { value }
+// Returns the nearest whole number or half if that could be the true mean, and otherwise the value.
+// A half then goes up when it's rounded, whichever way the floats missed it.
+pub fn Mean.settled(self) -> F64 {
+  if @value.abs() >= only_halves { return @value }
+  whole_if_within(2.0 * @least, 2.0 * @value, 2.0 * @most) / 2.0
+}
+
+fn whole_if_within(least: F64, value: F64, most: F64) -> F64 {
+  near = nearest_whole(value)
+  if least <= near <= most { near } else { value }
 }

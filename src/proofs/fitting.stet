@@ -168,3 +168,9 @@ proof fn mass_of_zero_is_given(zero: Site, statements: [Statement], uniform: Uni
 
   claim give_zero(statements, uniform)
 }
+
+proof fn share_is_inner(part: Int, total: Int) {
+  require 0 < part < total <= whole
+
+  claim rarest <= F64(part) / F64(total) <= 1.0 - rarest
+}

@@ -32,6 +32,10 @@ proof fn pools_stay_among_estimates(panel: Panel, uniform: Uniform, low: F64, hi
     pool.pool_stays_among_members(pooled, uniform, low, high)
   }
 
+  if sorted_pool_of(panel.estimates) returns pooled {
+    pool.pool_stays_among_members(pooled, uniform, low, high)
+  }
+
   if panel.geometric() returns distribution and distribution.shape is :geometric(pooled) {
     pool.geometric_stays_among_members(pooled, uniform, low, high)
   }
@@ -124,8 +128,12 @@ proof fn whole_pools_stay_among_estimates(panel: Panel, uniform: Uniform, low: F
   if pool_of(panel.estimates) returns pooled {
     pool.draws_are_confined(pooled, uniform)
     pool.mixed_rises(pooled, uniform, uniform)
-    pool.averaged_rises(pooled, uniform, uniform)
     pool.rounding_stays_among_members(pooled, pooled.mixed_draw(uniform), uniform, low, high)
+  }
+
+  if sorted_pool_of(panel.estimates) returns pooled {
+    pool.draws_are_confined(pooled, uniform)
+    pool.averaged_rises(pooled, uniform, uniform)
     pool.rounding_stays_among_members(pooled, pooled.averaged_draw(uniform), uniform, low, high)
   }
 
@@ -154,13 +162,15 @@ proof fn ratio_estimates_keep_off_zero(panel: Panel, uniform: Uniform) {
     (pooled.draw_whole(uniform) == 0.0) == (pooled.draw(uniform) == 0.0)
   }
 
+  // The prover needs few of these, but the reason is the same for each kind of pool.
   if pool_of(panel.estimates) returns pooled {
     pool.mixed_rises(pooled, uniform, uniform)
+    pool.rounding_keeps_off_zero(pooled, pooled.mixed_draw(uniform), uniform)
+  }
+
+  if sorted_pool_of(panel.estimates) returns pooled {
     pool.averaged_rises(pooled, uniform, uniform)
     pool.geometric_rises(pooled, uniform, uniform)
-
-    // The prover needs just one of these, but the reason is the same for each kind of pool.
-    pool.rounding_keeps_off_zero(pooled, pooled.mixed_draw(uniform), uniform)
     pool.rounding_keeps_off_zero(pooled, pooled.averaged_draw(uniform), uniform)
     pool.rounding_keeps_off_zero(pooled, pooled.geometric_draw(uniform), uniform)
   }

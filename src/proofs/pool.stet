@@ -8,6 +8,13 @@ pub proof fn averaged_rises(pool: Pool, a: Uniform, b: Uniform) {
 
   tally_rises(pool.members, a, b)
   (less, more) = (tally_of(pool.members, a), tally_of(pool.members, b))
+  mean.settled_mean_rises(
+    less.gains,
+    more.gains,
+    less.losses,
+    more.losses,
+    pool.rounding_allowance(),
+  )
   confine_rises(less, more, pool.average(less).settled(), pool.average(more).settled())
 }
 
@@ -43,7 +50,10 @@ pub proof fn geometric_rises(pool: Pool, a: Uniform, b: Uniform) {
   if less.lowest > 0.0 {
     (low, high) = (product_of_factors(pool.members, a), product_of_factors(pool.members, b))
     product_rises(pool.members, a, b)
-    confine_rises(less, more, low * low, high * high)
+    rounding.square_rises(0.0, low)
+    rounding.square_rises(low, high)
+    mean.settled_mean_rises(low * low, high * high, 0.0, 0.0, pool.geometric_allowance())
+    confine_rises(less, more, pool.geometric_mean(a).settled(), pool.geometric_mean(b).settled())
   }
 }
 
@@ -60,7 +70,8 @@ proof fn geometric_is_confined(pool: Pool, uniform: Uniform) {
   if own.lowest > 0.0 {
     root = product_of_factors(pool.members, uniform)
     product_rises(pool.members, uniform, uniform)
-    rounding.square_rises(root, root)
+    rounding.square_rises(0.0, root)
+    mean.settled_mean_rises(root * root, root * root, 0.0, 0.0, pool.geometric_allowance())
   }
 }
 
@@ -121,6 +132,7 @@ pub proof fn pool_stays_among_members(pool: Pool, uniform: Uniform, low: F64, hi
 
   tally_rises(pool.members, uniform, uniform)
   tally_is_within(pool.members, uniform, low, high)
+  averaged_rises(pool, uniform, uniform)
   key = pool.key_for(uniform)
   keys_are_in_order(key, key)
 }

@@ -19,6 +19,7 @@ pub proof fn draws_are_confined(pool: Pool, uniform: Uniform) {
   }
 
   tally_rises(pool.members, uniform, uniform)
+  averaged_rises(pool, uniform, uniform)
   key = pool.key_for(uniform)
   keys_are_in_order(key, key)
   geometric_is_confined(pool, uniform)
