@@ -39,11 +39,9 @@ proof fn parts_rise(
   rounding.scaling_rises(factor, up, higher_up)
   rounding.scaling_rises(factor, down, higher_down)
   factor_spreads(up, factor)
-  factor_spreads(higher_up, factor)
   factor_spreads(down, factor)
   factor_spreads(higher_down, factor)
   rounding.total_rises(factor * down, factor * higher_down, up / factor, higher_up / factor)
-  rounding.total_rises(up, higher_up, down, higher_down)
   rounding.total_rises(factor * up, factor * higher_up, down / factor, higher_down / factor)
 }
 
@@ -55,7 +53,6 @@ proof fn parts_surround(up: Finite, down: Finite, factor: Finite) {
   factor_spreads(up, factor)
   factor_spreads(down, factor)
   rounding.total_rises(factor * down, down, up / factor, up)
-  rounding.total_rises(up, factor * up, down, down / factor)
 }
 
 proof fn factor_spreads(part: Finite, factor: Finite) {
@@ -111,12 +108,6 @@ proof fn doubling_rises(less: Mean, more: Mean) {
 
 proof fn settling_stays_small(own: Mean) {
   claim if own.value.abs() < only_halves { own.settled().abs() <= only_halves }
-
-  if own.value.abs() < only_halves {
-    whole_numbers.neighbors_agree(2.0 * own.value)
-    whole_numbers.neighbors_rise(-2.0 * only_halves, 2.0 * own.value)
-    whole_numbers.neighbors_rise(2.0 * own.value, 2.0 * only_halves)
-  }
 }
 
 // The two values either have a whole number between them, or share both neighbors.

@@ -50,8 +50,6 @@ pub proof fn geometric_rises(pool: Pool, a: Uniform, b: Uniform) {
   if less.lowest > 0.0 {
     (low, high) = (product_of_factors(pool.members, a), product_of_factors(pool.members, b))
     product_rises(pool.members, a, b)
-    rounding.square_rises(0.0, low)
-    rounding.square_rises(low, high)
     mean.settled_mean_rises(low * low, high * high, 0.0, 0.0, pool.geometric_allowance())
     confine_rises(less, more, pool.geometric_mean(a).settled(), pool.geometric_mean(b).settled())
   }
