@@ -46,7 +46,7 @@ scenario = guesses.fit([
 ])
 ```
 
-Between two lone percentiles the curve is a logistic distribution. More percentiles skew it, and its density has no jumps at them. A tail bends toward a hard limit, so draws don't pile up there. A light tail reaches no further than the two outermost percentiles on its side would take it alone, while skew can stretch a medium or heavy one.
+Between two lone percentiles the curve is a logistic distribution. More percentiles skew it, and its density has no jumps at them. A tail bends toward a hard limit, so draws don't pile up there. A light tail reaches no further than the two outermost percentiles on its side would take it alone (NOTES.md has one narrow exception), while skew can stretch a medium or heavy one.
 
 `fit` fails with a `Refusal`, which prints as a sentence and holds each blamed statement with its index.
 
@@ -117,7 +117,7 @@ These proofs are about the actual floating-point operations, with their rounding
 - Valid statements are refused as contradictory exactly when no distribution makes them all true.
 - A pair is named whenever two of them can't both be true. It's the first statement that conflicts with an earlier one, and the first one that it conflicts with.
 - A group that's named can't all be true, and without any one member it can.
-- Valid statements that can all be true are fitted, unless they're too vague. They never are if they have a lower limit (above 0, on the ratio scale), and either an upper limit or a percentile above every lower limit. In other cases they're too vague exactly by the rule in NOTES.md, though that proof shares some helpers with the code.
+- Valid statements that can all be true are fitted, unless they're too vague. They never are if they have both a lower limit (above 0, on the ratio scale) and an upper limit. With such a lower limit and a percentile above every lower limit, only the rule of a quarter can refuse them. They're too vague exactly by the rules in NOTES.md, though that proof shares some helpers with the code, and takes the code's own word for the rule of a quarter. That it measures the quarter correctly is only tested.
 
 **Pools** of all three kinds. Here "expert" means one whose weight is above 0.
 - A larger input never gives a smaller draw, and every draw is finite.
