@@ -35,7 +35,7 @@ These hold as strictly on the ratio scale and for the geometric pool. If I said 
 - Inputs of 0 and 1 give the hard limits, if any chance lies next to them. A tail without a limit ends where one draw in 2^53 would pass it. For a mixed pool, they give the lowest and highest of the experts' own ends.
 - A pool keeps a limit that every pooled expert keeps. It may break any other, and the panel reports each limit that another expert disputes.
 - The averaged and geometric pools keep an exact value that everyone stated only where the experts' curves reach it at the same inputs.
-- Those two pools count their experts' true mean as that value, even where floats miss it. README.md says how near a miss is treated alike. A value that's below every expert's draw never gets that draw's chance.
+- Where the experts' true mean is the value that I ask about, those two pools count its chance, and where it's a half, the whole draw goes up. README.md says how near a miss is treated alike, but a value below every expert's draw never counts as one.
 - A mixed pool's chance counts as reaching an input if it's short by no more than rounding could explain, which is about 2e-16 for each expert. So if nine experts in ten say "at most 12" and the other says "at least 100", the 90th percentile is at most 12, and its chance is 90% up to rounding. The value can be well under 12 if the nine leave almost no chance near their limit: it's 11.0 if they also say "the 10% point is 2, the 90% point is 4".
 - An expert whose weight is 0 is left out of the pools, but still appears in the reports of disagreement. A panel refuses a repeated name, a negative or infinite weight, and having no weight at all.
 
