@@ -145,6 +145,10 @@ pub proof fn mixing_spans_member(pool: Pool, own: Curve, uniform: Uniform) {
   tally_rises(pool.members, 0.0, 1.0)
   tally_spans(pool.members, own, 0.0)
   tally_spans(pool.members, own, 1.0)
+
+  // The ends of the search are beyond every draw, so they're confined to the outermost.
+  prove value_of(pool.key_for(0.0)) == F64.min_value()
+  prove value_of(pool.key_for(1.0)) == F64.max_value()
   prove pool.mixed_draw(0.0) == tally_of(pool.members, 0.0).lowest
   prove pool.mixed_draw(1.0) == tally_of(pool.members, 1.0).highest
 }
