@@ -1,3 +1,5 @@
+import ./tests/helpers { verdict }
+
 const four_to_twelve: List<Statement> = [:percentile(0.1, 4.0), :percentile(0.9, 12.0)]
 
 test "a job that takes four to twelve days" {
@@ -120,15 +122,10 @@ fn exactly_each(chances: [Chance]) -> List<Statement> {
   List.filled_by(chances.size, i => Statement.exactly(chances[i], F64(i + 1)))
 }
 
-fn reason_for(statements: [Statement]) -> Text {
-  _ = fit(statements) catch refusal { return "{refusal}" }
-  "fitted"
-}
-
 test "thirds that fall short are too vague, and are told to add up to 100%" {
   third: Chance = 0.333333333333333
   expect fit(exactly_each([third, third, third])) fails :too_vague
-  expect reason_for(exactly_each([third, third, third]))
+  expect verdict(exactly_each([third, third, third]))
     == "the statements don't say how wide the range is: add a percentile or a limit, "
       + "or make the exact values' chances add up to exactly 100%"
 
@@ -140,7 +137,7 @@ test "sixths that overshoot are refused together, with their total" {
   sixth: Chance = 0.166666666666667
   die = exactly_each(List.filled(6, sixth))
   expect fit(die) fails :group_conflict([_, _, _, _, _, _])
-  expect reason_for(die).ends_with(", since their chances add up to 100.0000000000002%")
+  expect verdict(die).ends_with(", since their chances add up to 100.0000000000002%")
 }
 
 const ann = Expert { name: "Ann", statements: four_to_twelve }

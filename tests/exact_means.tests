@@ -1,6 +1,7 @@
 // Averaged and geometric pools, at inputs where every expert is on an exact value.
 import guesses { Distribution, Expert, Panel, Statement }
 import random
+import ./helpers { Method, allowed_miss, pooled }
 
 fn likely(value: F64) -> List<Statement> {
   [:at_least(value), :exactly(0.6, value), :percentile(0.9, 20.0)]
@@ -8,12 +9,19 @@ fn likely(value: F64) -> List<Statement> {
 
 fn sure_of(value: F64) -> List<Statement> { [:exactly(1, value)] }
 
+// An expert's statements and weight.
+type View = (List<Statement>, F64)
+
 // Experts are named by their places, so their names say nothing about who they are.
-fn panel_of(views: [(List<Statement>, F64)]) -> Panel {
-  Panel.new(List.filled_by(views.size, i => {
-    Expert { name: "{i}", statements: views[i].0, weight: views[i].1 }
-  }))
+fn experts_of(views: [View]) -> List<Expert> {
+  List.filled_by(views.size, i => Expert {
+    name: "{i}",
+    statements: views[i].0,
+    weight: views[i].1,
+  })
 }
+
+fn panel_of(views: [View]) -> Panel { Panel.new(experts_of(views)) }
 
 fn in_each_order(values: [F64]) -> List<F64> {
   var left = copy values, order = List<F64>()
@@ -63,66 +71,52 @@ test "allowing for rounding doesn't shift a mean that the floats got right" {
   expect pool.draw(0.3) == mean
 }
 
-type Method = averaged | geometric
-
-// An expert who is sure of a value.
-data Vote { value: F64, weight: F64 }
-
-fn pool_of(votes: [Vote], method: Method) -> Distribution {
-  panel = panel_of(votes.map(vote => (sure_of(vote.value), vote.weight)))
-  if method is :averaged { panel.averaged() } else { panel.geometric() }
-}
-
-// Returns votes whose true mean is digits * 10^exponent, as a person would write them in decimals.
-// They come in pairs that balance, by differences or by powers of ten, and may be of either sign.
-fn votes_around(edit rng: random.Rng, digits: Int, exponent: Int, method: Method) -> List<Vote> {
-  var votes = List<Vote>()
+// Returns sure views whose true mean is digits * 10^exponent, as a person would write them. They
+// come in pairs that balance, by differences or by powers of ten, and may be of either sign.
+fn views_around(edit rng: random.Rng, digits: Int, exponent: Int, method: Method) -> List<View> {
+  var views = List<View>()
   weight_exponent = -rng.below(3)
   for _ in 0..=rng.below([2, 4, 50][rng.below(3)]) {
     (a, b) = (1 + rng.below(9), 1 + rng.below(9))
     step = rng.below(if method is :averaged { 10.pow(1 + rng.below(7)) } else { 33 })
     for (weight, offset) in [(a, b * step), (b, -a * step)] {
-      value = match method {
-        :averaged => F64.from_decimal(digits + offset, exponent)
-        :geometric => F64.from_decimal(digits, exponent + offset)
+      value = if method is :averaged {
+        F64.from_decimal(digits + offset, exponent)
+      } else {
+        F64.from_decimal(digits, exponent + offset)
       }
 
-      votes.push(Vote { value, weight: F64.from_decimal(weight, weight_exponent) })
+      views.push((sure_of(value), F64.from_decimal(weight, weight_exponent)))
     }
   }
 
-  rng.shuffle(edit votes)
-  votes
-}
-
-// How far below the true mean README.md lets a value be, and still have the mean's chance.
-fn allowed_miss(votes: [Vote], mean: F64, method: Method) -> F64 {
-  size = votes.sum(vote => vote.weight * vote.value.abs()) / votes.sum(vote => vote.weight)
-  F64(votes.size + 4) * if method is :averaged { 5e-16 * size + 1e-323 } else { 2e-13 * mean }
+  rng.shuffle(edit views)
+  views
 }
 
 test "the true mean has its chance, and a value that misses it by more than rounding hasn't" (
   seed: Int,
 ) {
   var rng = random.new(seed)
-  method = each(Method.all)
-  (digits, exponent) = match method {
-    :averaged => (rng.below(2000) - 1000, each(0, -1, -2, -323, rng.below(600) - 310))
-    :geometric => (1 + rng.below(1000), rng.below(20) - 10)
+  method = each(Method.averaged, Method.geometric)
+  (digits, exponent) = if method is :averaged {
+    (rng.below(2000) - 1000, each(0, -1, -2, -323, rng.below(600) - 310))
+  } else {
+    (1 + rng.below(1000), rng.below(20) - 10)
   }
 
   mean = F64.from_decimal(digits, exponent)
-  votes = votes_around(edit rng, digits, exponent, method)
-  pool = pool_of(votes, method)
+  experts = experts_of(views_around(edit rng, digits, exponent, method))
+  pool = pooled(experts, method)
   expect pool.chance_at_most(mean) == 1.0
-  expect pool.chance_at_most(mean - allowed_miss(votes, mean, method)) == 0.0
+  expect pool.chance_at_most(mean - allowed_miss(experts, method, 0.3, mean)) == 0.0
 }
 
 test "a true mean that's a half goes up" (seed: Int) {
   var rng = random.new(seed)
-  method = each(Method.all)
+  method = each(Method.averaged, Method.geometric)
   below = rng.below(10.pow(rng.below(12))) * if method is :averaged { each(1, -1) } else { 1 }
-  pool = pool_of(votes_around(edit rng, 10 * below + 5, -1, method), method)
+  pool = pooled(experts_of(views_around(edit rng, 10 * below + 5, -1, method)), method)
   expect pool.draw_whole(0.3) == F64(below + 1)
 }
 
@@ -138,15 +132,15 @@ fn lowest_value_with_chance(pool: Distribution) -> F64 {
 }
 
 test "the experts' order doesn't move the value where their mean's chance starts" (seed: Int) {
-  var rng = random.new(seed), votes = List<Vote>()
+  var rng = random.new(seed), views = List<View>()
   for _ in 0..2 + rng.below(6) {
-    votes.push(Vote { value: 0.1 + rng.float(), weight: F64(1 + rng.below(3)) / 10.0 })
+    views.push((sure_of(0.1 + rng.float()), F64(1 + rng.below(3)) / 10.0))
   }
 
-  method = each(Method.all)
-  pool = pool_of(votes, method)
-  rng.shuffle(edit votes)
-  shuffled = pool_of(votes, method)
+  method = each(Method.averaged, Method.geometric)
+  pool = pooled(experts_of(views), method)
+  rng.shuffle(edit views)
+  shuffled = pooled(experts_of(views), method)
   expect lowest_value_with_chance(pool) == lowest_value_with_chance(shuffled)
   expect pool.draw(0.3) == shuffled.draw(0.3)
 }

@@ -1,28 +1,8 @@
 // Pools of random experts, compared with the experts' own distributions.
 import guesses { Chance, Distribution, Expert, Panel, Statement, fit }
 import random
+import ./helpers { Method, allowed_miss, pooled, weighted_mean }
 import ./samples { Temper, just_under, probing_inputs, random_experts, random_nonnegative_experts }
-
-type Method = mixed | averaged | geometric
-
-fn pooled(experts: [Expert], method: Method) -> Distribution {
-  panel = Panel.new(experts)
-  match method {
-    :mixed => panel.mixed()
-    :averaged => panel.averaged()
-    :geometric => panel.geometric()
-  }
-}
-
-fn weighted_mean(experts: [Expert], measure: fn(Distribution) -> F64) -> F64 {
-  var total = 0.0, weights = 0.0
-  for expert in experts {
-    total += expert.weight * measure(fit(expert.statements))
-    weights += expert.weight
-  }
-
-  total / weights
-}
 
 test "pooled draws rise, and stay among the experts' own" (
   seed: Int,
@@ -96,12 +76,6 @@ test "a mixed percentile is the smallest value whose exact chance reaches it" (s
   }
 }
 
-// Returns a value that's under the draw by more than README.md puts down to rounding.
-fn missing(draw: F64, experts: [Expert], per_expert: F64) -> F64 {
-  count = experts.count(expert => expert.weight > 0.0)
-  (draw - F64(count + 4) * per_expert).nextafter(-F64.infinity())
-}
-
 test "an averaged draw is the mean of the experts' draws" (seed: Int) {
   var rng = random.new(seed)
   experts = random_experts(edit rng, :tame)
@@ -110,7 +84,8 @@ test "an averaged draw is the mean of the experts' draws" (seed: Int) {
   draw = pool.draw(input)
   size = weighted_mean(experts, own => own.draw(input).abs())
   expect draw.is_near(weighted_mean(experts, own => own.draw(input)), 1e-12 * size)
-  expect pool.chance_at_most(missing(draw, experts, 5e-16 * size + 1e-323)) < input
+  furthest = draw - allowed_miss(experts, :averaged, input, draw)
+  expect pool.chance_at_most(furthest.nextafter(-F64.infinity())) < input
   expect pool.chance_at_most(draw) >= input
 }
 
@@ -127,7 +102,8 @@ test "a geometric draw undoes the mean of the logarithms of the experts' draws" 
     expected = min(weighted_mean(counted, own => own.draw(input).ln()).exp(), F64.max_value())
     expect draw.is_near(expected, max(1e-12 * expected, 5e-324))
     expect (draw == 0.0) == counted.any(expert => fit(expert.statements).draw(input) == 0.0)
-    expect pool.chance_at_most(missing(draw, experts, 2e-13 * draw)) < input or input == 0.0
+    furthest = draw - allowed_miss(experts, :geometric, input, draw)
+    expect pool.chance_at_most(furthest.nextafter(-F64.infinity())) < input or input == 0.0
     expect pool.chance_at_most(draw) >= input
   }
 }

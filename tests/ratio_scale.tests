@@ -1,16 +1,12 @@
 // Guesses that span orders of magnitude.
 import guesses { Chance, Expert, Panel, Statement, fit }
 import random
+import ./helpers { verdict }
 import ./samples { Temper, as_float, completed, probing_inputs, random_statement }
 
 const ann: List<Statement> = [:ratio_scale, :percentile(0.05, 10.0), :percentile(0.95, 1000.0)]
 
 fn is_about(value: F64, expected: F64) -> Bool { value.is_near(expected, 1e-5 * expected) }
-
-fn verdict(statements: [Statement]) -> Text {
-  _ = fit(statements) catch refusal { return "{refusal}" }
-  "fitted"
-}
 
 test "from 10 to 1,000 means about 100, give or take a factor of ten" {
   loss = fit(each(ann, ann + [:at_least(0.0)], ann + [:at_least(-5.0)], ann + [:ratio_scale]))
