@@ -1,6 +1,4 @@
-import ./tests/helpers { verdict }
-
-const four_to_twelve: List<Statement> = [:percentile(0.1, 4.0), :percentile(0.9, 12.0)]
+import ./tests/helpers { ann, bob, four_to_twelve }
 
 test "a job that takes four to twelve days" {
   days = fit(four_to_twelve)
@@ -78,70 +76,12 @@ test "the smooth part ends at a percentile, if exact values take all of the chan
   expect [0.25, 0.5, 0.51, 1.0].map(uniform => size.draw(uniform)) == [0.5, 1.0, 2.0, 2.0]
 }
 
-test "statements that set no scale are refused" {
-  expect fit([]) fails :too_vague
-  expect fit([:percentile(0.5, 4.0), :upper_tail(:heavy)]) fails :too_vague
-  expect fit([:at_least(0.0), :exactly(0.5, 3.0)]) fails :too_vague
-  expect fit([:percentile(0.1, 4.0), :percentile(0.9, 4.0)]) fails :too_vague
-}
-
 test "any number of exact values can go with a smooth part" {
   count = each(1, 2, 3, 4, 50, 99)
   spikes = List.filled_by(count, i => Statement.exactly(0.01, F64(i + 1)))
   size = fit(spikes + [:at_least(0.0), :at_most(100.0)])
   expect size.chance_at_most(0.5).is_near(0.005 * (1.0 - 0.01 * F64(count)), 1e-12)
 }
-
-test "a percentile or a limit sets no scale if exact values take all of the chance up to it" {
-  upper_half: List<Statement> = [:percentile(0.5, 1.0), :exactly(0.5, 2.0)]
-  expect fit(upper_half + [:percentile(0.7, 2.0), :at_most(3.0)]) fails :too_vague
-  expect fit(upper_half + [:at_least(0.0)]).draw(0.25) == 0.5
-}
-
-test "two values set a scale, even if the least chance is all that can go between them" {
-  expect fit([:at_least(0.0), :exactly(0.999999999999999, 1.0), :percentile(0.5, 1.0)]) succeeds
-
-  // Here that leaves nearly all of the rest above them, so it needs an end.
-  barely_apart: List<Statement> = [
-    :at_least(0.0),
-    :exactly(0.5, 1.0),
-    :percentile(0.000000000000001, 1.0),
-  ]
-  expect fit(barely_apart) fails :too_vague
-  expect fit(barely_apart + [:at_most(2.0)]) succeeds
-}
-
-test "a contradiction is refused with its pair" {
-  expect fit(four_to_twelve + [:at_most(10.0)]) fails :conflict(
-    Cited { index: 1, .. },
-    Cited { index: 2, statement: :at_most(_) },
-  )
-}
-
-fn exactly_each(chances: [Chance]) -> List<Statement> {
-  List.filled_by(chances.size, i => Statement.exactly(chances[i], F64(i + 1)))
-}
-
-test "thirds that fall short are too vague, and are told to add up to 100%" {
-  third: Chance = 0.333333333333333
-  expect fit(exactly_each([third, third, third])) fails :too_vague
-  expect verdict(exactly_each([third, third, third]))
-    == "the statements don't say how wide the range is: add a percentile or a limit, "
-      + "or make the exact values' chances add up to exactly 100%"
-
-  scenario = fit(exactly_each([third, third, 0.333333333333334]))
-  expect [0.2, 0.5, 0.9].map(uniform => scenario.draw(uniform)) == [1.0, 2.0, 3.0]
-}
-
-test "sixths that overshoot are refused together, with their total" {
-  sixth: Chance = 0.166666666666667
-  die = exactly_each(List.filled(6, sixth))
-  expect fit(die) fails :group_conflict([_, _, _, _, _, _])
-  expect verdict(die).ends_with(", since their chances add up to 100.0000000000002%")
-}
-
-const ann = Expert { name: "Ann", statements: four_to_twelve }
-const bob = Expert { name: "Bob", statements: [:percentile(0.1, 20.0), :percentile(0.9, 40.0)] }
 
 test "a panel pools by weight" {
   unit = each(1.0, 5e-324, 5e307)
@@ -213,18 +153,4 @@ test "an exact value that everyone stated survives mixing, and needn't survive a
 
   (pooled, chance) = each((panel.mixed(), 0.25), (panel.averaged(), 0.0))
   expect (pooled.chance_at_most(5.0) - pooled.chance_at_most(5.0 - 1e-12)).is_near(chance, 1e-9)
-}
-
-test "a panel says whose input it refuses" {
-  expect Panel.new([]) fails :nobody_to_pool
-  expect Panel.new([Expert { ..ann, weight: 0.0 }]) fails :nobody_to_pool
-  expect Panel.new([ann, bob, ann]) fails :repeated_name("Ann")
-  expect Panel.new([
-    ann,
-    Expert { ..bob, weight: each(-1.0, F64.nan(), F64.infinity()) },
-  ]) fails :invalid_weight("Bob")
-  expect Panel.new([
-    ann,
-    Expert { ..bob, statements: bob.statements + [:at_most(30.0)] },
-  ]) fails :statements("Bob", :conflict(Cited { index: 1, .. }, Cited { index: 2, .. }))
 }

@@ -1,9 +1,7 @@
 // The rules in NOTES.md, tried on random statements through the public calls.
 import guesses { Chance, Statement, fit }
 import random
-import ./samples {
-  Temper, as_float, just_under, probing_inputs, random_statement, random_statements,
-}
+import ./samples { Temper, as_float, just_under, probing_inputs, random_statements }
 
 test "the curve passes through every percentile" (seed: Int, temper: Temper) {
   var rng = random.new(seed)
@@ -25,47 +23,6 @@ test "draws are finite, rise, and keep within the limits" (seed: Int, temper: Te
     if statement is :at_least(limit) { expect draws.all(draw => draw >= limit) }
     if statement is :at_most(limit) { expect draws.all(draw => draw <= limit) }
   }
-}
-
-// `random_statements` keeps only what `fit` accepts, so it can't notice a list that's wrongly
-// vague.
-test "a lower limit, and a limit or enough of a percentile above it, always set a scale" (
-  seed: Int,
-  temper: Temper,
-) {
-  var rng = random.new(seed), statements = List<Statement>()
-  for _ in 0..40 {
-    statements.push(random_statement(edit rng, temper))
-    _ = fit(statements) catch refusal {
-      if refusal is :too_vague {
-        expect not rises_from_a_limit(statements)
-      } else {
-        _ = statements.pop()
-      }
-
-      continue
-    }
-  }
-}
-
-fn rises_from_a_limit(statements: [Statement]) -> Bool {
-  lows = statements.filter_map(said => if said is :at_least(limit) { some(limit) } else { none })
-  low = lows.max() else return false
-  if statements.any(said => said is :at_most(high) and high > low) { return true }
-
-  // A lone percentile needs a quarter of the chance below it, besides what exact values may take.
-  above = statements.filter_map(said => {
-    if said is :percentile(chance, value) and value > low { some((chance, value)) } else { none }
-  })
-
-  (first_chance, first_value) = above.min_by(percentile => percentile.0) else return false
-  var between = first_chance
-  for said in statements {
-    if said is :exactly(chance, value) and value <= first_value { between -= chance }
-    if said is :percentile(chance, value) and value == low { between -= chance }
-  }
-
-  between >= 0.25 or (between > 0 and above.any(percentile => percentile.1 > first_value))
 }
 
 test "an exact value is drawn with its chance" (seed: Int) {
@@ -158,23 +115,4 @@ test "a thousand percentiles of a known distribution give that distribution" {
     exact = -(-input).log1p()
     expect fitted.draw(input).is_near(exact, 0.01 * exact)
   }
-}
-
-test "exact values alone are fitted, or the refusal says how they stand to 100%" (seed: Int) {
-  var rng = random.new(seed)
-  var chances = List.filled_by(3 + rng.below(6), _ => Chance.units(rng.below(500_000_000_000_000)))
-  if chances.sum() < 1 and rng.below(2) == 0 { chances.push(1 - chances.sum()) }
-  statements = List.filled_by(chances.size, i => Statement.exactly(chances[i], F64(i)))
-  _ = fit(statements) catch refusal {
-    if refusal is :group_conflict(group) {
-      total = group.sum(cited => chances[cited.index]) * 100
-      expect "{refusal}".ends_with(" add up to {total.text().without_trailing_zeros()}%")
-    } else {
-      expect chances.sum() < 1 and "{refusal}".ends_with(" add up to exactly 100%")
-    }
-
-    return
-  }
-
-  expect chances.sum() == 1
 }

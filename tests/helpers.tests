@@ -1,5 +1,10 @@
 // What several files of tests need, apart from random samples.
-import guesses { Distribution, Expert, Panel, Statement, fit }
+import guesses { Chance, Distribution, Expert, Panel, Statement, fit }
+
+pub const four_to_twelve: List<Statement> = [:percentile(0.1, 4.0), :percentile(0.9, 12.0)]
+
+pub const ann = Expert { name: "Ann", statements: four_to_twelve }
+pub const bob = Expert { name: "Bob", statements: [:percentile(0.1, 20.0), :percentile(0.9, 40.0)] }
 
 // Returns the refusal's words, or "fitted".
 pub fn verdict(statements: [Statement]) -> Text {
@@ -37,4 +42,9 @@ pub fn allowed_miss(experts: [Expert], method: Method, input: F64, mean: F64) ->
   }
 
   F64(experts.count(expert => expert.weight > 0.0) + 4) * per_expert
+}
+
+// Gives these chances to the exact values 1, 2, 3 and so on.
+pub fn exactly_each(chances: [Chance]) -> List<Statement> {
+  List.filled_by(chances.size, i => Statement.exactly(chances[i], F64(i + 1)))
 }

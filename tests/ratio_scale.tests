@@ -65,12 +65,6 @@ test "the ratio scale is blamed by its own index and words" {
       + "statement 2 (the 50% point is 0), statement 3 (exactly 0 has a 20% chance)"
 }
 
-test "0 sets no scale" {
-  expect fit([:ratio_scale]) fails :too_vague
-  expect fit([:ratio_scale, :at_least(0.0), :percentile(0.9, 100.0)]) fails :too_vague
-  expect fit([:ratio_scale, :percentile(0.5, 0.0), :at_most(100.0)]) fails :too_vague
-}
-
 const bob = Expert {
   name: "Bob",
   statements: [:ratio_scale, :percentile(0.05, 1000.0), :percentile(0.95, 100_000.0)],
