@@ -1,4 +1,5 @@
-import ./tests/helpers { ann, bob, four_to_twelve }
+// Examples of one estimate. The other topics each have a file in tests/.
+import ./tests/helpers { four_to_twelve }
 
 test "a job that takes four to twelve days" {
   days = fit(four_to_twelve)
@@ -81,76 +82,4 @@ test "any number of exact values can go with a smooth part" {
   spikes = List.filled_by(count, i => Statement.exactly(0.01, F64(i + 1)))
   size = fit(spikes + [:at_least(0.0), :at_most(100.0)])
   expect size.chance_at_most(0.5).is_near(0.005 * (1.0 - 0.01 * F64(count)), 1e-12)
-}
-
-test "a panel pools by weight" {
-  unit = each(1.0, 5e-324, 5e307)
-  panel = Panel.new([Expert { ..ann, weight: 3.0 * unit }, Expert { ..bob, weight: unit }])
-  expect panel.averaged().draw(0.1).is_near(8.0, 1e-12)
-  expect panel.mixed()
-    .chance_at_most(12.0)
-    .is_near(0.75 * 0.9 + 0.25 * fit(bob.statements).chance_at_most(12.0), 1e-12)
-}
-
-test "a mixed percentile doesn't jump the gap between two camps" {
-  experts = List.filled_by(10, i => {
-    (low, high) = if i < 9 { (4.0, 12.0) } else { (100.0, 120.0) }
-    Expert { name: "{i}", statements: [:at_least(low), :at_most(high)] }
-  })
-
-  expect Panel.new(experts).mixed().draw(0.9).is_near(12.0, 1e-12)
-}
-
-test "a mixed percentile at a gap is right in its chance, and may fall short of the limit" {
-  low: List<Statement> = [:percentile(0.1, 2.0), :percentile(0.9, 4.0), :at_most(12.0)]
-  high: List<Statement> = [:at_least(100.0), :at_most(200.0)]
-  experts =
-    List.filled_by(10, i => Expert { name: "{i}", statements: if i < 9 { low } else { high } })
-  pooled = Panel.new(experts).mixed()
-  expect pooled.draw(0.9).to_fixed(1) == "11.0"
-  expect pooled.chance_at_most(pooled.draw(0.9)).is_near(0.9, 1e-13)
-}
-
-test "a mixed percentile doesn't jump to the next exact value" {
-  panel = Panel.new([
-    Expert { name: "Ann", statements: [:exactly(0.1, 0.0), :exactly(0.9, 100.0)] },
-    Expert { name: "Bob", statements: [:exactly(0.7, 0.0), :exactly(0.3, 100.0)] },
-  ])
-
-  expect panel.mixed().draw(0.4) == 0.0
-}
-
-test "inputs of 0 and 1 give a mixed pool's hard limits" {
-  pooled = Panel.new([
-    Expert { name: "Ann", statements: four_to_twelve + [:at_least(-30.0), :at_most(30.0)] },
-    Expert { name: "Bob", statements: four_to_twelve + [:at_least(-365.0), :at_most(365.0)] },
-  ]).mixed()
-
-  expect pooled.draw(0.0) == -365.0 and pooled.draw(1.0) == 365.0
-}
-
-test "an expert without weight is left out of the pools" {
-  panel = Panel.new([ann, Expert { ..bob, weight: 0.0 }])
-  expect panel.mixed().draw(1.0) == fit(four_to_twelve).draw(1.0)
-  expect panel.averaged().draw(0.9) == 12.0
-}
-
-test "a pool keeps a percentile and a limit that everyone stated" {
-  panel = Panel.new([
-    Expert { ..ann, statements: ann.statements + [:percentile(0.5, 7.1), :at_least(0.3)] },
-    Expert { name: "Bob", statements: [:percentile(0.5, 7.1), :at_least(0.3)], weight: 2.0 },
-  ])
-
-  pooled = each(panel.mixed(), panel.averaged())
-  expect pooled.draw(0.5) == 7.1 and pooled.draw(0.0) == 0.3
-}
-
-test "an exact value that everyone stated survives mixing, and needn't survive averaging" {
-  panel = Panel.new([
-    Expert { name: "Ann", statements: [:exactly(0.25, 5.0), :at_least(5.0), :at_most(8.0)] },
-    Expert { name: "Bob", statements: [:exactly(0.25, 5.0), :at_least(2.0), :at_most(5.0)] },
-  ])
-
-  (pooled, chance) = each((panel.mixed(), 0.25), (panel.averaged(), 0.0))
-  expect (pooled.chance_at_most(5.0) - pooled.chance_at_most(5.0 - 1e-12)).is_near(chance, 1e-9)
 }

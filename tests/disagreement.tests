@@ -1,5 +1,7 @@
+// A panel's three reports.
 import guesses { Chance, Expert, Panel, Statement, fit }
 import random
+import ./helpers { four_to_twelve, ten_to_a_thousand }
 import ./samples { Temper, random_experts }
 
 fn uniform_expert(name: Str, low: F64, high: F64) -> Expert {
@@ -71,6 +73,17 @@ test "an expert without weight disputes limits on both sides, and has them dispu
     "Ann says it's at most 7, and Bob gives 30.0% to values beyond that",
     "Ann says it's at least 1, and Bob gives 10.0% to values beyond that",
   ]
+}
+
+test "the ratio scale is disputed as a limit of 0, unless there's a tighter one" {
+  ann = Expert { name: "Ann", statements: ten_to_a_thousand }
+  cy = Expert { name: "Cy", statements: four_to_twelve }
+  expect Panel.new([ann, cy]).disputed_limits().map(dispute => "{dispute}")
+    == ["Ann says it's at least 0, and Cy gives 1.4% to values beyond that"]
+
+  (stated, reported) = each((-5.0, 0.0), (1.0, 1.0))
+  panel = Panel.new([Expert { ..ann, statements: ten_to_a_thousand + [:at_least(stated)] }, cy])
+  expect panel.disputed_limits().map(dispute => dispute.limit) == [:at_least(reported)]
 }
 
 test "weights change none of the reports" (seed: Int, temper: Temper) {

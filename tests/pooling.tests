@@ -1,8 +1,48 @@
-// Pools of random experts, compared with the experts' own distributions.
-import guesses { Chance, Distribution, Expert, Panel, Statement, fit }
+// What every kind of pool does. Each kind also has a file of its own.
+import guesses { Expert, Panel, fit }
 import random
-import ./helpers { Method, allowed_miss, pooled, weighted_mean }
-import ./samples { Temper, just_under, probing_inputs, random_experts, random_nonnegative_experts }
+import ./helpers { Method, ann, bob, four_to_twelve, panel_of, pooled, ten_to_a_thousand }
+import ./samples { Temper, probing_inputs, random_experts, random_nonnegative_experts }
+
+test "a panel pools by weight" {
+  unit = each(1.0, 5e-324, 5e307)
+  panel = Panel.new([Expert { ..ann, weight: 3.0 * unit }, Expert { ..bob, weight: unit }])
+  expect panel.averaged().draw(0.1).is_near(8.0, 1e-12)
+  expect panel.mixed()
+    .chance_at_most(12.0)
+    .is_near(0.75 * 0.9 + 0.25 * fit(bob.statements).chance_at_most(12.0), 1e-12)
+}
+
+test "an expert without weight is left out of the pools" {
+  panel = Panel.new([ann, Expert { ..bob, weight: 0.0 }])
+  expect panel.mixed().draw(1.0) == fit(four_to_twelve).draw(1.0)
+  expect panel.averaged().draw(0.9) == 12.0
+}
+
+test "a pool keeps a percentile and a limit that everyone stated" {
+  panel = Panel.new([
+    Expert { ..ann, statements: ann.statements + [:percentile(0.5, 7.1), :at_least(0.3)] },
+    Expert { name: "Bob", statements: [:percentile(0.5, 7.1), :at_least(0.3)], weight: 2.0 },
+  ])
+
+  pooled = each(panel.mixed(), panel.averaged())
+  expect pooled.draw(0.5) == 7.1 and pooled.draw(0.0) == 0.3
+}
+
+test "every pool keeps exactly what experts on both scales stated" {
+  panel = panel_of([(ten_to_a_thousand, 2.0), ([:at_least(0.0), :percentile(0.95, 1000.0)], 1.0)])
+  expect each(panel.mixed(), panel.averaged(), panel.geometric()).draw(0.95) == 1000.0
+}
+
+test "an exact value that everyone stated survives mixing, and needn't survive averaging" {
+  panel = Panel.new([
+    Expert { name: "Ann", statements: [:exactly(0.25, 5.0), :at_least(5.0), :at_most(8.0)] },
+    Expert { name: "Bob", statements: [:exactly(0.25, 5.0), :at_least(2.0), :at_most(5.0)] },
+  ])
+
+  (pooled, chance) = each((panel.mixed(), 0.25), (panel.averaged(), 0.0))
+  expect (pooled.chance_at_most(5.0) - pooled.chance_at_most(5.0 - 1e-12)).is_near(chance, 1e-9)
+}
 
 test "pooled draws rise, and stay among the experts' own" (
   seed: Int,
@@ -23,88 +63,6 @@ test "pooled draws rise, and stay among the experts' own" (
     expect previous <= draw
     expect fits.any(own => own.draw(input) <= draw) and fits.any(own => own.draw(input) >= draw)
     previous = draw
-  }
-}
-
-test "a mixed draw is where the experts' mean chance reaches the input" (seed: Int) {
-  var rng = random.new(seed)
-  experts = random_experts(edit rng, :tame)
-  pool = pooled(experts, :mixed)
-  input = rng.float()
-  draw = pool.draw(input)
-  expect weighted_mean(experts, own => own.chance_at_most(just_under(draw))) <= input + 1e-9
-  expect weighted_mean(experts, own => own.chance_at_most(draw + 1e-9)) >= input - 1e-9
-  expect pool.chance_at_most(draw)
-    .is_near(weighted_mean(experts, own => own.chance_at_most(draw)), 1e-12)
-}
-
-// Returns an expert who shares ten tenths of chance among some of the places 0 to 3, along with the
-// tenths at each. A lone place may be the top of a range instead of an exact value.
-fn expert_on_grid(edit rng: random.Rng, name: Str, weight: F64) -> (Expert, [Int; 4]) {
-  var tenths = [0; 4], statements = List<Statement>()
-  if rng.below(2) == 0 {
-    place = rng.below(4)
-    tenths[place] = 10
-    statements = [:at_least(F64(place) - 0.5), :at_most(F64(place))]
-  } else {
-    tenth: Chance = 0.1
-    for _ in 0..10 { tenths[rng.below(4)] += 1 }
-    for place, count in tenths { statements.push(:exactly(tenth * count, F64(place))) }
-  }
-
-  (Expert { name, statements, weight }, tenths)
-}
-
-// The expected chances are worked out in whole numbers, so no rounding decides the right answer.
-test "a mixed percentile is the smallest value whose exact chance reaches it" (seed: Int) {
-  var rng = random.new(seed), experts = List<Expert>(), amounts = [0; 4]
-  most_weight = each(1, 9)
-  weight_divisor = each(1.0, 10.0)
-  for i in 0..=rng.below(each(4, 200)) {
-    weight = 1 + rng.below(most_weight)
-    (expert, tenths) = expert_on_grid(edit rng, "{i}", F64(weight) / weight_divisor)
-    experts.push(expert)
-    for place, count in tenths { amounts[place] += weight * count }
-  }
-
-  pool = pooled(experts, :mixed)
-  for place, amount in amounts {
-    if amount == 0 { continue }
-    chance = F64(amounts[..place + 1].sum()) / F64(amounts.sum())
-    expect pool.draw(chance).is_near(F64(place), 1e-9)
-    if chance < 1.0 { expect pool.draw(chance + 1e-12) >= F64(place) + 0.5 }
-  }
-}
-
-test "an averaged draw is the mean of the experts' draws" (seed: Int) {
-  var rng = random.new(seed)
-  experts = random_experts(edit rng, :tame)
-  pool = pooled(experts, :averaged)
-  input = rng.float()
-  draw = pool.draw(input)
-  size = weighted_mean(experts, own => own.draw(input).abs())
-  expect draw.is_near(weighted_mean(experts, own => own.draw(input)), 1e-12 * size)
-  furthest = draw - allowed_miss(experts, :averaged, input, draw)
-  expect pool.chance_at_most(furthest.nextafter(-F64.infinity())) < input
-  expect pool.chance_at_most(draw) >= input
-}
-
-test "a geometric draw undoes the mean of the logarithms of the experts' draws" (
-  seed: Int,
-  temper: Temper,
-) {
-  var rng = random.new(seed)
-  experts = random_nonnegative_experts(edit rng, temper)
-  counted = experts.filter(expert => expert.weight > 0.0)
-  pool = pooled(experts, :geometric)
-  for input in [0.0, rng.float(), 1.0] {
-    draw = pool.draw(input)
-    expected = min(weighted_mean(counted, own => own.draw(input).ln()).exp(), F64.max_value())
-    expect draw.is_near(expected, max(1e-12 * expected, 5e-324))
-    expect (draw == 0.0) == counted.any(expert => fit(expert.statements).draw(input) == 0.0)
-    furthest = draw - allowed_miss(experts, :geometric, input, draw)
-    expect pool.chance_at_most(furthest.nextafter(-F64.infinity())) < input or input == 0.0
-    expect pool.chance_at_most(draw) >= input
   }
 }
 

@@ -1,15 +1,18 @@
 // Guesses that span orders of magnitude.
-import guesses { Chance, Expert, Panel, Statement, fit }
+import guesses { Chance, Statement, fit }
 import random
-import ./helpers { verdict }
+import ./helpers { is_about, ten_to_a_thousand, verdict }
 import ./samples { Temper, as_float, completed, probing_inputs, random_statement }
 
-const ann: List<Statement> = [:ratio_scale, :percentile(0.05, 10.0), :percentile(0.95, 1000.0)]
-
-fn is_about(value: F64, expected: F64) -> Bool { value.is_near(expected, 1e-5 * expected) }
-
 test "from 10 to 1,000 means about 100, give or take a factor of ten" {
-  loss = fit(each(ann, ann + [:at_least(0.0)], ann + [:at_least(-5.0)], ann + [:ratio_scale]))
+  loss = fit(
+    each(
+      ten_to_a_thousand,
+      ten_to_a_thousand + [:at_least(0.0)],
+      ten_to_a_thousand + [:at_least(-5.0)],
+      ten_to_a_thousand + [:ratio_scale],
+    )
+  )
   expect loss.draw(0.05) == 10.0 and loss.draw(0.95) == 1000.0
   expect is_about(loss.draw(0.0), 0.002300531) and is_about(loss.draw(0.25), 42.35384)
   expect is_about(loss.draw(0.5), 100.0) and is_about(loss.draw(0.99), 2761.418)
@@ -18,8 +21,8 @@ test "from 10 to 1,000 means about 100, give or take a factor of ten" {
 }
 
 test "tail styles describe the logarithm" {
-  expect is_about(fit(ann + [:upper_tail(:medium)]).draw(0.99), 3777.540)
-  heavy = fit(ann + [:lower_tail(:heavy), :upper_tail(:heavy)])
+  expect is_about(fit(ten_to_a_thousand + [:upper_tail(:medium)]).draw(0.99), 3777.540)
+  heavy = fit(ten_to_a_thousand + [:lower_tail(:heavy), :upper_tail(:heavy)])
   expect is_about(heavy.draw(0.99), 5109.476)
   expect heavy.draw(0.0) == 5e-324 and heavy.draw(1.0) == F64.max_value()
 }
@@ -63,82 +66,6 @@ test "the ratio scale is blamed by its own index and words" {
   expect verdict([:ratio_scale, :percentile(0.5, 0.0), :exactly(0.2, 0.0)])
     == "these can't all be true: statement 1 (it's on a ratio scale), "
       + "statement 2 (the 50% point is 0), statement 3 (exactly 0 has a 20% chance)"
-}
-
-const bob = Expert {
-  name: "Bob",
-  statements: [:ratio_scale, :percentile(0.05, 1000.0), :percentile(0.95, 100_000.0)],
-}
-
-const cy = Expert { name: "Cy", statements: [:percentile(0.1, 4.0), :percentile(0.9, 12.0)] }
-
-const dee = Expert {
-  name: "Dee",
-  statements: [
-    :ratio_scale,
-    :exactly(0.7, 0.0),
-    :percentile(0.715, 10.0),
-    :percentile(0.985, 1000.0),
-  ],
-}
-
-fn with_ann(other: Expert, her_weight: F64 = 1.0) -> Panel {
-  Panel.new([Expert { name: "Ann", statements: ann, weight: her_weight }, other])
-}
-
-test "the geometric pool finds the middle ground in ratios" {
-  pooled = with_ann(bob).geometric()
-  expect is_about(pooled.draw(0.05), 100.0) and is_about(pooled.draw(0.5), 1000.0)
-  expect is_about(pooled.chance_at_most(1000.0), 0.5)
-  expect is_about(with_ann(bob).averaged().draw(0.5), 5050.0)
-  expect is_about(with_ann(bob, her_weight: 3.0).geometric().draw(0.5), 316.2278)
-}
-
-test "every pool keeps exactly what experts on both scales stated" {
-  panel = with_ann(Expert { ..cy, statements: [:at_least(0.0), :percentile(0.95, 1000.0)] }, 2.0)
-  expect each(panel.mixed(), panel.averaged(), panel.geometric()).draw(0.95) == 1000.0
-}
-
-test "the ratio scale is disputed as a limit of 0, unless there's a tighter one" {
-  expect with_ann(cy).disputed_limits().map(dispute => "{dispute}")
-    == ["Ann says it's at least 0, and Cy gives 1.4% to values beyond that"]
-
-  (stated, reported) = each((-5.0, 0.0), (1.0, 1.0))
-  panel = Panel.new([Expert { name: "Ann", statements: ann + [:at_least(stated)] }, cy])
-  expect panel.disputed_limits().map(dispute => dispute.limit) == [:at_least(reported)]
-}
-
-test "the geometric pool is refused for the first expert with weight who can draw below 0" {
-  crowd = [Expert { ..cy, name: "Al", weight: 0.0 }, bob, cy, Expert { ..cy, name: "Eve" }]
-  _ = each(with_ann(cy), Panel.new(crowd)).geometric() catch refusal {
-    expect "{refusal}" == "Cy can draw below 0, so there's no geometric pool"
-    return
-  }
-
-  panic("the pool wasn't refused")
-}
-
-test "a negative limit that has no chance beside it doesn't stop the geometric pool" {
-  certain = Expert { ..cy, statements: [:at_least(-5.0), :exactly(1, 4.0)] }
-  expect is_about(with_ann(certain).geometric().draw(0.5), 20.0)
-}
-
-test "an expert without weight is left out of the geometric pool" {
-  pooled = with_ann(Expert { ..each(cy, dee), weight: 0.0 }).geometric()
-  input = each(0.0, 0.05, 0.3, 0.5, 1.0)
-  expect pooled.draw(input) == fit(ann).draw(input)
-}
-
-test "the geometric pool accepts an expert who isn't on the ratio scale" {
-  pooled = with_ann(Expert { ..cy, statements: cy.statements + [:at_least(0.0)] }).geometric()
-  expect pooled.draw(0.0) == 0.0 and is_about(pooled.draw(0.5), 28.28427)
-}
-
-test "a geometric draw is 0 if any expert's is, however small their weight" {
-  pooled = with_ann(dee).geometric()
-  expect pooled.draw(0.7) == 0.0 and is_about(pooled.draw(0.85), 197.0386)
-  expect pooled.chance_at_most(0.0) == 0.7 and pooled.chance_at_most(-1.0) == 0.0
-  expect with_ann(Expert { ..dee, weight: 5e-324 }, 1e300).geometric().draw(0.7) == 0.0
 }
 
 fn chance_of_zero(statements: [Statement]) -> Chance {

@@ -1,11 +1,10 @@
 // Draws in whole numbers.
 import guesses { Distribution, Expert, Panel, Statement, fit }
 import random
+import ./helpers { between }
 import ./samples {
   Temper, probing_inputs, random_experts, random_nonnegative_experts, random_statements,
 }
-
-fn between(low: F64, high: F64) -> List<Statement> { [:at_least(low), :at_most(high)] }
 
 fn whole_draws(distribution: Distribution, inputs: [F64]) -> List<F64> {
   inputs.map(input => distribution.draw_whole(input))
