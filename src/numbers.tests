@@ -11,7 +11,7 @@ test "chance_of undoes log_odds" {
   expect chance_of(log_odds(chance)).is_near(chance, 1e-12 * chance)
 }
 
-test "log_odds_slope is its derivative" {
+test "log_odds_slope is the derivative of log_odds" {
   chance = each(0.01, 0.5, 0.9)
   rise = log_odds(chance + 1e-6) - log_odds(chance - 1e-6)
   expect log_odds_slope(chance).is_near(rise / 2e-6, 1e-5)

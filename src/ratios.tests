@@ -16,12 +16,12 @@ test "the log of a ratio leads from any positive float to any other" (seed: Int)
   expect shrunk(high, log_ratio(low, high)).is_near(low, 1e-11 * low)
 }
 
-test "neighboring floats stay apart" {
+test "the log of the ratio of neighboring floats is above 0" {
   low = each(smallest_positive, 1e-300, 1.0, 1000.0, 1e300)
   expect log_ratio(low, low) == 0.0 and log_ratio(low, low.nextafter(F64.infinity())) > 0.0
 }
 
-test "a result that no float can hold is the nearest positive one" {
+test "growing or shrinking beyond the floats gives the nearest positive one" {
   log = each(1460.0, 1e9, F64.infinity())
   expect grown(smallest_positive, log) == F64.max_value()
   expect shrunk(F64.max_value(), log) == smallest_positive

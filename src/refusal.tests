@@ -73,13 +73,13 @@ test "a pair that could both be true is accepted" {
   expect blamed([a, b]) == [] and blamed([b, a]) == []
 }
 
-test "a value has to be finite" {
+test "a statement whose value isn't finite is invalid" {
   bad = each(F64.nan(), F64.infinity(), -F64.infinity())
   expect blamed([:percentile(0.5, bad)]) == [0] and blamed([:exactly(0.5, bad)]) == [0]
   expect blamed([:at_least(bad)]) == [0] and blamed([:at_least(0.0), :at_most(bad)]) == [1]
 }
 
-test "a chance has to be in range" {
+test "a statement whose chance is out of range is invalid" {
   expect blamed([:percentile(0, 1.0)]) == [0] and blamed([:percentile(1, 1.0)]) == [0]
   expect blamed([:exactly(-0.1, 1.0)]) == [0] and blamed([:exactly(1.1, 1.0)]) == [0]
 }
@@ -136,7 +136,7 @@ test "the verdict and the blame agree with a search for a distribution" (guesses
 }
 
 // Nearly every long list has a conflicting pair, which would hide the groups.
-test "they also agree when no pair conflicts" (guesses: List<Guess>) {
+test "the verdict and the blame agree with a search when no pair conflicts" (guesses: List<Guess>) {
   var kept = List<Guess>()
   for guess in guesses.first_items(20) {
     if kept.all(earlier => is_possible([earlier, guess])) { kept.push(guess) }

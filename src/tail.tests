@@ -23,7 +23,7 @@ test "a medium tail is uniform if its limit is one scale away" {
   expect tail.rarity_at(8.0) == F64.infinity()
 }
 
-test "a far limit changes nothing" {
+test "a far limit doesn't bend a tail" {
   tail = unlimited(each(TailStyle.all))
   expect Tail { ..tail, reach: 1e25 }.distance(1e9).is_near(tail.distance(1e9), 1e-10)
 }

@@ -14,7 +14,7 @@ test "a draw that's too large to have a fraction is unchanged" {
   expect round_all([-draw, draw], no_limits) == [-draw, draw]
 }
 
-test "the answer is never -0" {
+test "a draw is never rounded to -0" {
   expect round_within(each(-0.5, -5e-324, -0.0), no_limits, :linear).bits() == 0
   expect round_within(-0.6, Limits { low: -0.7, high: -0.0 }, :linear).bits() == 0
 }

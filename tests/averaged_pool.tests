@@ -17,13 +17,13 @@ test "an averaged pool counts the chance of its experts' mean" {
   expect pool.chance_at_most(3.0).is_near(0.6, 1e-10) and pool.chance_at_most(2.999999) == 0.0
 }
 
-test "it does so in any order" {
+test "an averaged pool counts its mean's chance in any order of the experts" {
   days = in_each_order([5.0, 4.0, 3.0, 2.0, 1.0])
   pool = panel_of(days.map(value => (likely(value), 1.0))).averaged()
   expect pool.chance_at_most(3.0).is_near(0.6, 1e-10) and pool.chance_at_most(2.999999) == 0.0
 }
 
-test "a mean that's a half goes up, in any order" {
+test "an average that's a half goes up, in any order of the experts" {
   days = in_each_order([1.0, 1.0, 1.0, 2.0, 2.0, 2.0])
   expect panel_of(days.map(value => (sure_of(value), 1.0))).averaged().draw_whole(0.3) == 2.0
 }

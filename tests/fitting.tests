@@ -87,7 +87,7 @@ test "chance_at_most agrees with the draws" (seed: Int, temper: Temper) {
   }
 }
 
-test "order and repetition don't matter" (seed: Int, temper: Temper) {
+test "the order and repetition of statements change no draw" (seed: Int, temper: Temper) {
   var rng = random.new(seed)
   statements = random_statements(edit rng, temper)
   var shuffled: List<Statement> = statements + statements

@@ -10,7 +10,7 @@ const skewed_up: List<Statement> = [
   :percentile(0.95, 1000.0),
 ]
 
-test "a percentile at the other end doesn't stretch a light tail" {
+test "a percentile at the other end doesn't stretch a light upper tail" {
   loss = fit(skewed_up)
   expect [0.05, 0.5, 0.95].map(input => loss.draw(input)) == [10.0, 20.0, 1000.0]
   expect loss.draw(0.99) <= 5617.0 and loss.draw(0.999) <= 30_606.0
@@ -18,13 +18,13 @@ test "a percentile at the other end doesn't stretch a light tail" {
   expect fit(skewed_up + [:upper_tail(:medium)]).draw(0.99).to_fixed(0) == "213666"
 }
 
-test "nor does it stretch a light lower tail" {
+test "a percentile at the other end doesn't stretch a light lower tail" {
   loss =
     fit([:ratio_scale, :percentile(0.1, 10.0), :percentile(0.5, 300.0), :percentile(0.9, 1000.0)])
   expect loss.draw(0.01) >= 0.595 and loss.draw(0.99).to_fixed(0) == "1812"
 }
 
-test "off the ratio scale too, only a light tail is held back" {
+test "on the ordinary scale, a light tail is held back and a medium one isn't" {
   days: List<Statement> = [:percentile(0.1, 4.0), :percentile(0.5, 6.0), :percentile(0.9, 20.0)]
   expect fit(days).draw(0.99).to_fixed(1) == "63.3"
   expect fit(days + [:upper_tail(:light)]).draw(0.99) <= 31.62
@@ -38,7 +38,7 @@ test "a light tail that's already short enough stays as it is" {
     and days.draw(0.3).is_near(4.751707423442014, 1e-12)
 }
 
-// Adding it moves the median within the chance of exactly 6.
+// Adding the 10% point moves the median within the chance of exactly 6.
 test "a percentile on an exact value doesn't stretch the light tail at the other end" {
   both: List<Statement> = [
     :exactly(0.05, 4.0),

@@ -20,7 +20,7 @@ test "from 10 to 1,000 means about 100, give or take a factor of ten" {
   expect loss.chance_at_most(0.0) == 0.0 and loss.chance_at_most(-5.0) == 0.0
 }
 
-test "tail styles describe the logarithm" {
+test "on the ratio scale, tail styles describe the logarithm" {
   expect is_about(fit(ten_to_a_thousand + [:upper_tail(:medium)]).draw(0.99), 3777.540)
   heavy = fit(ten_to_a_thousand + [:lower_tail(:heavy), :upper_tail(:heavy)])
   expect is_about(heavy.draw(0.99), 5109.476)
@@ -44,7 +44,7 @@ test "0 takes the lowest inputs, and the curve shares out the rest" {
   expect loss.chance_at_most(0.0) == 0.7
 }
 
-test "two limits alone make the logarithm uniform" {
+test "on the ratio scale, two limits alone make the logarithm uniform" {
   loss = fit([:ratio_scale, :at_least(1.0), :at_most(10_000.0)])
   expect loss.draw(0.0) == 1.0 and loss.draw(1.0) == 10_000.0
   expect is_about(loss.draw(0.25), 10.0) and is_about(loss.draw(0.5), 100.0)
@@ -102,7 +102,10 @@ fn undo_logarithm(log: F64) -> F64 {
   if log == F64.min_value() { 0.0 } else { log.exp().clamp(5e-324, F64.max_value()) }
 }
 
-test "a draw is what stating the logarithms would give" (seed: Int, temper: Temper) {
+test "a draw on the ratio scale is what stating the logarithms would give" (
+  seed: Int,
+  temper: Temper,
+) {
   var rng = random.new(seed)
   statements = completed(edit rng, [:ratio_scale], temper)
   (fitted, logs) = (fit(statements), fit(as_logarithms(statements)))
@@ -114,7 +117,7 @@ test "a draw is what stating the logarithms would give" (seed: Int, temper: Temp
   }
 }
 
-test "no draw is negative, and 0 has just the chance that it was given" (
+test "on the ratio scale no draw is negative, and 0 has just the chance that it was given" (
   seed: Int,
   temper: Temper,
 ) {
@@ -128,7 +131,7 @@ test "no draw is negative, and 0 has just the chance that it was given" (
   }
 }
 
-test "a lower limit of 0 or less changes no draw" (seed: Int, temper: Temper) {
+test "on the ratio scale, a lower limit of 0 or less changes no draw" (seed: Int, temper: Temper) {
   var rng = random.new(seed)
   statements = completed(edit rng, [:ratio_scale], temper)
   limit: List<Statement> = [:at_least(each(0.0, -0.0, -5.0))]
@@ -138,7 +141,7 @@ test "a lower limit of 0 or less changes no draw" (seed: Int, temper: Temper) {
   }
 }
 
-test "it contradicts what a limit of 0 would, and is as vague as the logarithms" (
+test "the ratio scale conflicts as a limit of 0 would, and is as vague as the logarithms" (
   seed: Int,
   temper: Temper,
 ) {

@@ -42,7 +42,7 @@ test "thirds that fall short are too vague, and are told to add up to 100%" {
   expect [0.2, 0.5, 0.9].map(uniform => scenario.draw(uniform)) == [1.0, 2.0, 3.0]
 }
 
-test "0 sets no scale" {
+test "on the ratio scale, 0 sets no scale" {
   expect fit([:ratio_scale]) fails :too_vague
   expect fit([:ratio_scale, :at_least(0.0), :percentile(0.9, 100.0)]) fails :too_vague
   expect fit([:ratio_scale, :percentile(0.5, 0.0), :at_most(100.0)]) fails :too_vague
@@ -60,14 +60,14 @@ test "one percentile near the only limit is too vague" {
   expect fit(lopsided[each(0..lopsided.size)]) fails :too_vague
 }
 
-test "a quarter of the rest of the chance is enough" {
+test "a percentile that's a quarter of the smooth chance from the only limit is fitted" {
   expect fit([:at_least(0.0), :percentile(0.25, 4.0)]).draw(0.5).to_fixed(2) == "8.87"
   expect fit([:percentile(0.75, 12.0), :at_most(30.0)]).draw(0.5).to_fixed(2) == "-9.91"
   expect fit([:at_least(0.0), :exactly(0.2, 0.0), :percentile(0.4, 8.0)]).draw(0.9).to_fixed(2)
     == "51.15"
 }
 
-test "so is a limit on the other side" {
+test "a percentile near one limit is fitted if there's a limit on the other side" {
   loss = fit([:ratio_scale, :at_least(1.0), :percentile(0.9, 1000.0), :at_most(10_000.0)])
   expect loss.draw(0.5).to_fixed(1) == "46.4"
 }

@@ -40,7 +40,7 @@ test "whole draws on the ratio scale" {
   expect whole_draws(loss, [0.05, 0.25, 0.5, 0.95, 0.99]) == [10.0, 42.0, 100.0, 1000.0, 2761.0]
 }
 
-test "a huge draw comes back unchanged" {
+test "a huge draw is its own whole draw" {
   huge = fit([:percentile(0.1, 4_503_599_627_370_497.0), :percentile(0.9, 1e300)])
   expect whole_draws(huge, [0.1, 0.9]) == [4_503_599_627_370_497.0, 1e300]
 }
