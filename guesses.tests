@@ -26,6 +26,11 @@ test "two limits alone give a uniform distribution" {
   expect fit([:at_least(10.0), :at_most(20.0)]).draw(uniform).is_near(10.0 + 10.0 * uniform, 1e-12)
 }
 
+test "tail styles have no effect between two limits alone" {
+  size = fit([:at_least(10.0), :at_most(20.0), :lower_tail(:light), :upper_tail(:heavy)])
+  expect size.draw(0.25) == 12.5 and size.draw(0.9) == 19.0
+}
+
 test "percentiles count the chance of an exact value" {
   cost = fit([:exactly(0.2, 0.0), :at_least(0.0), :percentile(0.5, 40.0), :percentile(0.9, 100.0)])
   expect cost.draw(0.2) == 0.0 and cost.draw(0.2000001) > 0.0 and cost.draw(0.5) == 40.0
@@ -36,6 +41,30 @@ test "an exact value goes where the curve crosses it" {
   days = fit(four_to_twelve + [:exactly(0.3, 8.0)])
   expect days.draw(0.349) < 8.0 and days.draw(0.351) == 8.0
   expect days.draw(0.649) == 8.0 and days.draw(0.651) > 8.0
+}
+
+test "a likely exact value between two percentiles stretches the tails" {
+  plain = four_to_twelve + [:at_least(0.0)]
+  expect fit(plain).draw(0.99).to_fixed(2) == "16.68"
+
+  days = fit(plain + [:exactly(0.75, 8.0)])
+  expect [0.1, 0.5, 0.9].map(uniform => days.draw(uniform)) == [4.0, 8.0, 12.0]
+  expect days.draw(0.99).to_fixed(2) == "50.03"
+}
+
+test "a repeated exact value counts once, so tied observations need their chances added" {
+  others: List<Statement> = [
+    :at_least(0.0),
+    :at_most(100.0),
+    :exactly(0.2, 5.0),
+    :exactly(0.2, 12.0),
+  ]
+  repeated = fit(others + List.filled(3, Statement.exactly(0.2, 4.0)))
+  expect repeated.chance_at_most(4.0).to_fixed(9) == "0.216000000"
+  expect repeated.draw(0.9).to_fixed(9) == "75.000000000"
+
+  added = fit(others + [:exactly(0.6, 4.0)])
+  expect [0.5, 0.7, 0.9].map(uniform => added.draw(uniform)) == [4.0, 5.0, 12.0]
 }
 
 test "an exact value may be far beyond the tail" {

@@ -11,6 +11,19 @@ test "a contradiction is refused with its pair" {
   )
 }
 
+test "an invalid statement is told what it needs" {
+  expect verdict([:exactly(1.1, 1.0)])
+    == "statement 1 (exactly 1 has a 110% chance) is invalid: "
+      + "it needs a finite value, and a chance from 0 to 1"
+  expect verdict([:at_least(0.0), :at_most(F64.infinity())])
+    == "statement 2 (it's at most Infinity) is invalid: it needs a finite value"
+}
+
+test "two styles for one tail are quoted as a conflict" {
+  expect verdict([:upper_tail(:light), :upper_tail(:heavy)])
+    == "statement 1 (the upper tail is light) conflicts with statement 2 (the upper tail is heavy)"
+}
+
 test "sixths that overshoot are refused together, with their total" {
   sixth: Chance = 0.166666666666667
   die = exactly_each(List.filled(6, sixth))
@@ -49,4 +62,23 @@ test "a panel says whose input it refuses" {
     ann,
     Expert { ..bob, statements: bob.statements + [:at_most(30.0)] },
   ]) fails :statements("Bob", :conflict(Cited { index: 1, .. }, Cited { index: 2, .. }))
+}
+
+fn panel_verdict(experts: [Expert]) -> Text {
+  _ = Panel.new(experts) catch refusal { return "{refusal}" }
+  "accepted"
+}
+
+test "a panel's refusal says in words what's wrong" {
+  expect panel_verdict([ann, ann]) == "Ann is on the panel twice"
+  expect panel_verdict([ann, Expert { ..bob, weight: -1.0 }])
+    == "Bob: a weight has to be finite, and 0 or more"
+  expect panel_verdict([Expert { ..ann, weight: 0.0 }])
+    == "a panel needs an expert whose weight is above 0"
+}
+
+test "a panel refuses the contradiction of an expert who has no weight" {
+  torn = Expert { name: "Bob", statements: four_to_twelve + [:at_most(10.0)], weight: 0.0 }
+  expect panel_verdict([ann, torn])
+    == "Bob: statement 2 (the 90% point is 12) conflicts with statement 3 (it's at most 10)"
 }

@@ -67,6 +67,12 @@ test "a percentile that's a quarter of the smooth chance from the only limit is 
     == "51.15"
 }
 
+test "the quarter is measured to the middle of an exact value that the percentile falls on" {
+  sometimes_four: List<Statement> = [:at_least(0.0), :exactly(0.2, 4.0)]
+  expect fit(sometimes_four + [:percentile(0.3, 4.0)]).chance_at_most(4.0) == 0.4
+  expect fit(sometimes_four + [:percentile(0.29, 4.0)]) fails :too_vague
+}
+
 test "a percentile near one limit is fitted if there's a limit on the other side" {
   loss = fit([:ratio_scale, :at_least(1.0), :percentile(0.9, 1000.0), :at_most(10_000.0)])
   expect loss.draw(0.5).to_fixed(1) == "46.4"

@@ -29,6 +29,11 @@ test "a draw that's exactly halfway goes up" {
   expect whole_draws(fit(between(0.0, 1.0)), [0.49999999999999994, 0.5]) == [0.0, 1.0]
 }
 
+test "one estimate's draw can fall a hair under a half, and then rounds down" {
+  days = fit([:percentile(0.1, 4.0), :percentile(0.9, 11.0)])
+  expect days.draw(0.5) == 7.499999999999989 and days.draw_whole(0.5) == 7.0
+}
+
 test "a negative half goes up too, and never to -0" {
   debt = fit(between(-10.0, 0.0))
   expect whole_draws(debt, [0.0, 0.24, 0.25, 0.74, 0.75]) == [-10.0, -8.0, -7.0, -3.0, -2.0]
@@ -89,6 +94,16 @@ test "a pool keeps the limits that its experts share, and needn't keep others" {
 
   expect whole_draws(keeps, [0.0, 1.0]) == [1.0, 10.0]
   expect whole_draws(breaks, [0.0, 1.0]) == [1.0, 11.0]
+}
+
+test "a pool's whole draw can break a limit that nobody disputes" {
+  panel = Panel.new([
+    Expert { name: "Ann", statements: between(0.0, 10.6) },
+    Expert { name: "Bob", statements: [:exactly(0.5, 2.0), :exactly(0.5, 10.5)] },
+  ])
+
+  expect panel.disputed_limits().is_empty()
+  expect panel.mixed().draw(0.9) == 10.5 and panel.mixed().draw_whole(0.9) == 11.0
 }
 
 test "a pool doesn't round to a number that's beyond every expert's whole draw" {
