@@ -106,7 +106,8 @@ pub fn fit(statements: [Statement]) -> Distribution fails Refusal {
     every i in 0..group.size { refusal.is_needed(group, i) }
   }
 
-  // Statements that can all be true are refused only if they set no scale.
+  // Statements that can all be true are refused exactly when they set no scale, or break the rule
+  // of a quarter.
   claim if statement.agree_in_pairs(statements) and can_all_be_true(statements) {
     (fails :too_vague) == fitting.are_vague(site.sites_of(statements), axis_of(statements))
   }
@@ -473,8 +474,9 @@ pub fn Panel.answers_at(self, chance: Uniform) -> List<Answer> {
 // 0.001. The pair that disagrees most comes first.
 pub fn Panel.disagreements(self) -> List<Disagreement> { disagreement.widest_gaps(@estimates) }
 
-// Returns the hard limits that another expert's draws can break. A pool may break these too, and no
-// others.
+// Returns the hard limits that another expert's draws can break. A pool's `draw` may break these
+// too, and no others. Its `draw_whole` can also break a limit that has a fraction, if another
+// expert's draw rounds past it.
 pub fn Panel.disputed_limits(self) -> List<DisputedLimit> {
   disagreement.disputed_limits(@estimates)
 }

@@ -3,7 +3,7 @@
 part proofs/arc
 
 import ./numbers { Finite, Inner, chance_of, log_odds }
-import ./proofs/rounding
+import ./proofs/floats
 import ./ratios { grown, log_ratio, shrunk }
 import ./statement { Axis }
 import ./tail { Rarity, Tail }

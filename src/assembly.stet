@@ -3,12 +3,12 @@
 part proofs/assembly
 
 import ./arc { Arc, Knot }
-import ./curve { Curve, Piece, Slope }
+import ./curve { Curve, Piece, Ramp }
 import ./layout { Slot, is_layout, left_over, mass_of_first }
 import ./numbers { Finite, rarest }
 import ./site {
   Site, Steps, chance_from_steps, input_at, inputs_rise, limits_are_outermost, suit_axis,
-  values_rise, whole,
+  values_rise, certain,
 }
 import ./statement { Axis }
 
@@ -26,7 +26,7 @@ fn SmoothPart.amount_below(self, value: F64) -> Int {
     else panic("an arc's chance is from 0 to 1")
 }
 
-// Lays pieces end to end, and counts the chance that has gone to slopes and to exact values.
+// Lays pieces end to end, and counts the chance that has gone to ramps and to exact values.
 type Builder {
   pieces: List<Piece> = [],
   smooth: Steps = 0,
@@ -42,44 +42,44 @@ pub fn assemble(sites: [Site], slots: [Slot], smooth_part: SmoothPart?) -> Curve
 
   spec is_in_ratios = smooth_part?.axis != :linear and suit_axis(sites, :ratio)
 
-  claim if is_in_ratios { slopes_are_positive(result.pieces) }
+  claim if is_in_ratios { ramps_are_positive(result.pieces) }
 
   var builder = Builder {}
   for done, slot in slots {
     // The pieces so far are joined up, and do all that the earlier sites ask.
     invariant builder.has_laid(sites, slots, done) and match_masses(builder.pieces, sites, done)
-    invariant if is_in_ratios { slopes_are_positive(builder.pieces) }
+    invariant if is_in_ratios { ramps_are_positive(builder.pieces) }
 
     value = slot.site.value
     spec before = builder
     proof slot_is_next(builder, sites, slots, done)
     if smooth_part is some(part) {
       // An exact value goes where the arcs cross it, unless that would move a percentile.
-      builder.add_slope(part, part.amount_below(value).clamp(slot.least, slot.most), value)
+      builder.add_ramp(part, part.amount_below(value).clamp(slot.least, slot.most), value)
     }
 
-    spec sloped = builder
+    spec ramped = builder
     builder.add_exact(value, slot.site.mass())
-    proof mass_is_laid(before, sloped, builder, sites, slots, done)
-    proof site_is_laid(before, sloped, builder, sites, slots, done)
+    proof mass_is_laid(before, ramped, builder, sites, slots, done)
+    proof site_is_laid(before, ramped, builder, sites, slots, done)
   }
 
   spec laid = builder
-  if smooth_part is some(part) { builder.add_slope(part, part.total, F64.infinity()) }
+  if smooth_part is some(part) { builder.add_ramp(part, part.total, F64.infinity()) }
   proof curve_is_complete(laid, builder, sites, slots)
   Curve { pieces: builder.pieces }
 }
 
 // Adds the smooth part's next stretch, if there's any, until `smooth` of it has been laid.
-fn Builder.add_slope(edit self, part: SmoothPart, smooth: Steps, next_value: F64) {
-  proved require smooth <= part.total, smooth + @mass <= whole
+fn Builder.add_ramp(edit self, part: SmoothPart, smooth: Steps, next_value: F64) {
+  proved require smooth <= part.total, smooth + @mass <= certain
   proved require if @last_value is some(last) { last < next_value } else { next_value.is_finite() }
-  claim @smooth == max(smooth, old @smooth) and adds_slope(old self, self, next_value)
+  claim @smooth == max(smooth, old @smooth) and adds_ramp(old self, self, next_value)
   claim if part.axis is :ratio
-      and slopes_are_positive(old @pieces)
+      and ramps_are_positive(old @pieces)
       and (old @last_value else 0.0) >= 0.0
       and (next_value > 0.0 or smooth == 0) {
-    slopes_are_positive(@pieces)
+    ramps_are_positive(@pieces)
   }
 
   if smooth <= @smooth { return }
@@ -98,18 +98,18 @@ fn Builder.add_slope(edit self, part: SmoothPart, smooth: Steps, next_value: F64
   proof inputs_rise(0, @mass)
   from = chance_from_steps(@smooth + @mass)
   @smooth = smooth
-  slope = Slope {
+  ramp = Ramp {
     arc: stretch,
     skipped: chance_from_steps(@mass),
     share: chance_from_steps(part.total),
     axis: part.axis,
   }
 
-  @pieces.push(Piece { from, until: chance_from_steps(@smooth + @mass), low, high, slope })
+  @pieces.push(Piece { from, until: chance_from_steps(@smooth + @mass), low, high, ramp })
 }
 
 fn Builder.add_exact(edit self, value: Finite, mass: Steps) {
-  proved require @smooth + @mass + mass <= whole
+  proved require @smooth + @mass + mass <= certain
   claim adds_exact(old self, self, value, mass)
 
   @last_value = value
@@ -118,11 +118,11 @@ fn Builder.add_exact(edit self, value: Finite, mass: Steps) {
   from = chance_from_steps(@smooth + @mass)
   @mass += mass
   until = chance_from_steps(@smooth + @mass)
-  @pieces.push(Piece { from, until, low: value, high: value, slope: none })
+  @pieces.push(Piece { from, until, low: value, high: value, ramp: none })
 }
 
-pub spec fn slopes_are_positive(pieces: [Piece]) -> Bool {
-  every piece in pieces { piece.slope is none or piece.low > 0.0 }
+pub spec fn ramps_are_positive(pieces: [Piece]) -> Bool {
+  every piece in pieces { piece.ramp is none or piece.low > 0.0 }
 }
 
 // Whether the pieces do what the first few sites ask.
@@ -134,7 +134,7 @@ pub spec fn serve_all(pieces: [Piece], sites: [Site], count: Int) -> Bool {
 
 pub spec fn meet_ranks(pieces: [Piece], site: Site) -> Bool {
   ranks = site.ranks else return true
-  every rank in max(ranks.first, 1)..=min(ranks.last, whole - 1) {
+  every rank in max(ranks.first, 1)..=min(ranks.last, certain - 1) {
     pass_through(pieces, rank, site.value)
   }
 }
@@ -152,28 +152,28 @@ pub spec fn passes_through(piece: Piece, input: F64, value: F64) -> Bool {
 pub spec fn keep_limits(pieces: [Piece], site: Site) -> Bool {
   every piece in pieces {
     (site.ranks?.first != 0 or piece.low >= site.value)
-      and (site.ranks?.last != whole or piece.high <= site.value)
+      and (site.ranks?.last != certain or piece.high <= site.value)
   }
 }
 
-// Whether the pieces without a slope are one for each of the first few sites that has a mass.
+// Whether the pieces without a ramp are one for each of the first few sites that has a mass.
 pub spec fn match_masses(pieces: [Piece], sites: [Site], count: Int) -> Bool {
   0 <= count <= sites.size
     and (every i in 0..count {
       sites[i].mass() == 0 or any piece in pieces { is_mass_of(piece, sites[i]) }
     })
     and (every piece in pieces {
-      piece.slope is not none or any i in 0..count { is_mass_of(piece, sites[i]) }
+      piece.ramp is not none or any i in 0..count { is_mass_of(piece, sites[i]) }
     })
     and every j in 0..pieces.size {
       every i in 0..j {
-        if pieces[i].slope is none and pieces[j].slope is none { pieces[i].low < pieces[j].low }
+        if pieces[i].ramp is none and pieces[j].ramp is none { pieces[i].low < pieces[j].low }
       }
     }
 }
 
 pub spec fn is_mass_of(piece: Piece, site: Site) -> Bool {
-  piece.slope is none
+  piece.ramp is none
     and piece.low == site.value
     and piece.high == site.value
     and has_width(piece, site.mass())
@@ -184,7 +184,7 @@ pub spec fn has_width(piece: Piece, steps: Int) -> Bool {
 }
 
 pub spec fn runs_from(piece: Piece, start: Int, steps: Int) -> Bool {
-  start + steps <= whole
+  start + steps <= certain
     and piece.from == input_at(start)
     and piece.until == input_at(start + steps)
 }

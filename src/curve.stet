@@ -4,17 +4,17 @@ part proofs/curve
 
 import ./arc { Arc }
 import ./numbers { Finite, Inner, Positive, Uniform, rarest }
-import ./proofs/rounding
+import ./proofs/floats
 import ./ratios { smallest_positive }
 import ./statement { Axis }
 
-// An arc, squeezed into the `share` of chance that the exact values leave, and moved along by the
-// chance of those that come before it.
-pub data Slope { arc: Arc, skipped: Uniform, share: Positive, axis: Axis = :linear }
+// A rising stretch of the curve. It's an arc, squeezed into the `share` of chance that the exact
+// values leave, and moved along by the chance of those that come before it.
+pub data Ramp { arc: Arc, skipped: Uniform, share: Positive, axis: Axis = :linear }
 
 // Turns the inputs from `from` to `until` into the values from `low` to `high`. A piece that has no
-// slope is an exact value.
-pub data Piece { from: Uniform, until: Uniform, low: Finite, high: Finite, slope: Slope? }
+// ramp is an exact value.
+pub data Piece { from: Uniform, until: Uniform, low: Finite, high: Finite, ramp: Ramp? }
   where from < until and low <= high
 
 // Each input belongs to the first piece that reaches it.
@@ -38,14 +38,14 @@ fn Piece.draw(self, uniform: Uniform) -> F64 {
   // The ends are exact, so rounding never moves a stated percentile.
   if uniform <= @from { return @low }
   if uniform >= @until { return @high }
-  slope = @slope else return @high
+  ramp = @ramp else return @high
 
   // An arc may overshoot the piece's ends by a rounding error.
-  slope.arc.value_at(slope.chance_on_arc(uniform), slope.axis).clamp(@low, @high)
+  ramp.arc.value_at(ramp.chance_on_arc(uniform), ramp.axis).clamp(@low, @high)
 }
 
-fn Slope.chance_on_arc(self, uniform: Uniform) -> Inner {
-  proof rounding.shift_rises(@skipped, uniform, uniform)
+fn Ramp.chance_on_arc(self, uniform: Uniform) -> Inner {
+  proof floats.shift_rises(@skipped, uniform, uniform)
 
   ((uniform - @skipped) / @share).clamp(rarest, 1.0 - rarest)
 }
@@ -53,15 +53,15 @@ fn Slope.chance_on_arc(self, uniform: Uniform) -> Inner {
 pub fn Curve.chance_at_most(self, value: F64) -> F64 {
   piece = @pieces.get(@pieces.partition_point(piece => piece.high <= value)) else return 1.0
   if value <= piece.low and not piece.underflows_to(value) { return piece.from }
-  slope = piece.slope else return piece.from
-  on_arc = slope.arc.chance_at(value, slope.axis)
-  (slope.skipped + slope.share * on_arc).clamp(piece.from, piece.until)
+  ramp = piece.ramp else return piece.from
+  on_arc = ramp.arc.chance_at(value, ramp.axis)
+  (ramp.skipped + ramp.share * on_arc).clamp(piece.from, piece.until)
 }
 
 // Whether this value stands in for all of a tail's values that are too small for a float.
 fn Piece.underflows_to(self, value: F64) -> Bool {
   value == smallest_positive
     and value == @low
-    and @slope is some(Slope { axis: :ratio, arc: :below(_, tail), .. })
+    and @ramp is some(Ramp { axis: :ratio, arc: :below(_, tail), .. })
     and tail.reach is none
 }

@@ -5,13 +5,13 @@ import ./tail { Tail }
 fn zero_or_uniform() -> Curve {
   knot = Knot { chance: 0.5, value: 6.0 }
   tail = Tail { style: :medium, scale: 2.0, reach: 1.0 }
-  below = Slope { arc: :below(knot, tail), skipped: 0.2, share: 0.8 }
-  above = Slope { ..below, arc: :above(knot, tail) }
+  below = Ramp { arc: :below(knot, tail), skipped: 0.2, share: 0.8 }
+  above = Ramp { ..below, arc: :above(knot, tail) }
   Curve {
     pieces: [
-      Piece { from: 0.0, until: 0.2, low: 0.0, high: 0.0, slope: none },
-      Piece { from: 0.2, until: 0.6, low: 2.0, high: 6.0, slope: below },
-      Piece { from: 0.6, until: 1.0, low: 6.0, high: 10.0, slope: above },
+      Piece { from: 0.0, until: 0.2, low: 0.0, high: 0.0, ramp: none },
+      Piece { from: 0.2, until: 0.6, low: 2.0, high: 6.0, ramp: below },
+      Piece { from: 0.6, until: 1.0, low: 6.0, high: 10.0, ramp: above },
     ],
   }
 }

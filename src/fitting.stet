@@ -5,7 +5,7 @@ part proofs/fitting
 import ./arc { Arc, Bounds, Knot }
 import ./assembly {
   SmoothPart, assemble, is_mass_of, match_masses, runs_from, passes_through, serve_all,
-  slopes_are_positive,
+  ramps_are_positive,
 }
 import ./curve { Curve }
 import ./layout {
@@ -18,7 +18,7 @@ import ./numbers { Finite, Uniform, rarest }
 import ./refusal { Refusal, check_consistent }
 import ./site {
   Site, Steps, all_fit, chance_from_steps, covers, input_at, is_covered, limits_are_outermost,
-  sites_of, suit_axis, values_rise, whole,
+  sites_of, suit_axis, values_rise, certain,
 }
 import ./spline { Pair, Restraints, Styles, arcs_through }
 import ./statement { Axis, Limits, Statement, agree_in_pairs, axis_of }
@@ -63,11 +63,11 @@ pub spec fn gives_chance(fitted: Curve, statement: Statement) -> Bool {
 
 // Any other input that draws the value is 0, or is on the smooth part and was rounded to it.
 pub spec fn is_run_of(fitted: Curve, value: F64, start: Int, steps: Int) -> Bool {
-  start + steps <= whole and every uniform: Uniform {
+  start + steps <= certain and every uniform: Uniform {
     (input_at(start) < uniform <= input_at(start + steps))
       == (fitted.draw(uniform) == value
         and uniform > 0.0
-        and fitted.piece_for(uniform).slope is none)
+        and fitted.piece_for(uniform).ramp is none)
   }
 }
 
@@ -222,7 +222,7 @@ fn knots_and_limits(slots: [Slot], total: Int, axis: Axis) -> (List<Knot>, Limit
     every i in 0..j { slots[i].site.value < slots[j].site.value }
   }
 
-  proved require 0 < total <= whole,
+  proved require 0 < total <= certain,
     are_in_order(slots),
     every slot in slots { 0 <= slot.least <= total }
 

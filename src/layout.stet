@@ -3,7 +3,7 @@
 
 part proofs/layout
 
-import ./site { Site, Steps, all_fit, fits_at, limits_are_outermost, suit_axis, used_by, whole }
+import ./site { Site, Steps, all_fit, fits_at, limits_are_outermost, suit_axis, used_by, certain }
 import ./statement { Axis }
 
 // A site, and how much of the smooth part may lie below it.
@@ -11,9 +11,9 @@ pub data Slot { site: Site, least: Int, most: Int }
 
 pub fn smooth_total(sites: [Site]) -> Int {
   proved require all_fit(sites)
-  claim result == left_over(sites) and 0 <= result <= whole
+  claim result == left_over(sites) and 0 <= result <= certain
 
-  whole - sites.sum(site => site.mass())
+  certain - sites.sum(site => site.mass())
 }
 
 // Returns a slot for each site. One that has ranks is settled, so its `least` equals its `most`.
@@ -113,7 +113,7 @@ pub fn Slot.is_anchor_within(self, axis: Axis, least: Int, most: Int) -> Bool {
 fn Slot.is_loose(self) -> Bool { @site.ranks is not none and @least < @most }
 
 fn Slot.part_way(self, steps: Int, out_of: Int) -> Int {
-  proved require 0 <= @least < @most <= whole, 0 <= steps < out_of
+  proved require 0 <= @least < @most <= certain, 0 <= steps < out_of
   claim result == part_way(self, steps, out_of) and @least <= result < @most
 
   @least + Int(i128(@most - @least) * steps / out_of)
@@ -224,7 +224,7 @@ pub spec fn mass_of_first(sites: [Site], count: Int) -> Int {
   mass_of_first(sites, count - 1) + sites[count - 1].mass()
 }
 
-pub spec fn left_over(sites: [Site]) -> Int { whole - mass_of_first(sites, sites.size) }
+pub spec fn left_over(sites: [Site]) -> Int { certain - mass_of_first(sites, sites.size) }
 
 // With less of the smooth part below it, the site would end before its last rank.
 pub spec fn floor_at(sites: [Site], i: Int) -> Int {

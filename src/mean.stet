@@ -3,7 +3,7 @@
 part proofs/mean
 
 import ./numbers { Finite }
-import ./proofs/rounding
+import ./proofs/floats
 import ./whole_numbers { nearest_whole }
 
 // The true mean lies from `least` to `most`, and `value` is what the floats gave.

@@ -7,7 +7,7 @@
 
 part proofs/numbers
 
-import ./proofs/rounding
+import ./proofs/floats
 
 pub type Uniform = F64 where 0.0 <= it <= 1.0
 pub type Finite = F64 where it.is_finite()

@@ -1,11 +1,11 @@
 // Combines several people's curves.
 
-part proofs/pool, proofs/pool_rounding
+part proofs/pool, proofs/pool_whole_numbers
 
 import ./curve { Curve }
 import ./mean { Mean }
 import ./numbers { Finite, Uniform }
-import ./proofs/rounding
+import ./proofs/floats
 import ./ratios { power, smallest_positive }
 import ./statement { Axis, Limits }
 import ./whole_numbers { nearest_whole, round_within }

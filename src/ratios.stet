@@ -6,7 +6,7 @@
 part proofs/ratios
 
 import ./numbers { Finite, Uniform, compound_256 }
-import ./proofs/rounding
+import ./proofs/floats
 
 pub const smallest_positive = 5e-324
 

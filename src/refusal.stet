@@ -21,7 +21,8 @@ pub type Refusal =
   | conflict(Cited, Cited)
   // No pair conflicts, but these three or more can't all be true. Without any one, the rest can.
   | group_conflict(List<Cited>)
-  // Nothing conflicts, but there's too little to set a scale, as with a lone percentile.
+  // Nothing conflicts, but there's too little to set a scale, as with a lone percentile, or one
+  // that's near the only limit.
   | too_vague
 
 Refusal is Shown {

@@ -6,28 +6,28 @@ import ./numbers { Finite }
 import ./statement { Axis, Limits, Statement, agree_in_pairs, tightest_limits }
 
 // Chances here are whole numbers of a Chance's smallest step, and this many make certainty.
-pub const whole = 1_000_000_000_000_000
+pub const certain = 1_000_000_000_000_000
 
-pub type Steps = Int where 0 <= it <= whole
+pub type Steps = Int where 0 <= it <= certain
 
 // Returns the nearest float, which is what the same digits give as an F64 literal.
 pub fn chance_from_steps(steps: Steps) -> F64 {
   claim identical(result, input_at(steps))
 
-  F64(steps) / F64(whole)
+  F64(steps) / F64(certain)
 }
 
 // The uniform input that has this many steps of chance below it.
 pub spec fn input_at(steps: Int) -> F64 {
   opaque
-  F64(steps.clamp(0, whole)) / 1e15
+  F64(steps.clamp(0, certain)) / 1e15
 }
 
 // The lowest and highest percentiles that are stated for one value. A lower limit counts as the
-// percentile at 0, and an upper limit as the one at `whole`.
+// percentile at 0, and an upper limit as the one at `certain`.
 pub data Ranks { first: Steps, last: Steps } where first <= last
 
-pub fn Ranks.starts_at_percentile(self) -> Bool { 0 < @first < whole }
+pub fn Ranks.starts_at_percentile(self) -> Bool { 0 < @first < certain }
 
 // A value that the statements mention.
 pub data Site { value: Finite, ranks: Ranks? = none, stated_mass: Steps? = none }
@@ -47,7 +47,7 @@ fn Site.record(edit self, statement: Statement, limits: Limits) {
     :percentile(chance, _) => @add_rank(chance.units)
     :exactly(chance, _) => @stated_mass = chance.units
     :at_least(limit) => if limit == limits.low { @add_rank(0) }
-    :at_most(limit) => if limit == limits.high { @add_rank(whole) }
+    :at_most(limit) => if limit == limits.high { @add_rank(certain) }
     :ratio_scale => {
       @value = 0.0  // Another statement may have said -0, which would look like a negative draw.
       if limits.low == 0.0 { @add_rank(0) }
@@ -58,7 +58,7 @@ fn Site.record(edit self, statement: Statement, limits: Limits) {
 
 // Forgets the site's percentiles, unless it's a limit, and keeps its mass.
 pub fn Site.unranked(self) -> Site {
-  if @ranks?.first == 0 or @ranks?.last == whole { return self }
+  if @ranks?.first == 0 or @ranks?.last == certain { return self }
   Site { value: @value, stated_mass: @mass() }
 }
 
@@ -140,7 +140,7 @@ pub spec fn gives_rank(said: Statement, value: F64, rank: Int) -> Bool {
     :percentile(chance, at) => at == value and rank == chance.units
     :at_least(limit) => limit == value and rank == 0
     :ratio_scale => value == 0.0 and rank == 0
-    :at_most(limit) => limit == value and rank == whole
+    :at_most(limit) => limit == value and rank == certain
     else => false
   }
 }
@@ -168,7 +168,7 @@ pub spec fn covers(site: Site, said: Statement) -> Bool {
     :exactly(chance, value) => site.value == value and site.stated_mass == chance.units
     :at_least(limit) => site.value >= limit and site.ranks?.first == 0
     :ratio_scale => site.value >= 0.0 and site.ranks?.first == 0
-    :at_most(limit) => site.value <= limit and site.ranks?.last == whole
+    :at_most(limit) => site.value <= limit and site.ranks?.last == certain
     :lower_tail(_) | :upper_tail(_) => false
   }
 }
@@ -190,7 +190,7 @@ pub fn has_room(sites: [Site]) -> Bool {
     }
 
     used = max(used + site.mass(), site.ranks?.last else 0)
-    if used > whole { return false }
+    if used > certain { return false }
   }
 
   true
@@ -211,7 +211,7 @@ pub spec fn all_fit(sites: [Site]) -> Bool {
 
 pub spec fn fits_at(sites: [Site], i: Int) -> Bool {
   site = sites.get(i) else return true
-  if used_by(sites, i + 1) > whole { return false }
+  if used_by(sites, i + 1) > certain { return false }
   ranks = site.ranks else return true
   ranks.last - ranks.first <= site.mass()
     and (not ranks.starts_at_percentile() or used_by(sites, i) < ranks.first)
@@ -220,7 +220,7 @@ pub spec fn fits_at(sites: [Site], i: Int) -> Bool {
 pub spec fn limits_are_outermost(sites: [Site]) -> Bool {
   every i in 0..sites.size {
     (sites[i].ranks?.first != 0 or i == 0)
-      and (sites[i].ranks?.last != whole or i == sites.size - 1)
+      and (sites[i].ranks?.last != certain or i == sites.size - 1)
   }
 }
 

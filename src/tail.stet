@@ -3,7 +3,7 @@
 part proofs/tail
 
 import ./numbers { Positive, compound_64, compound_256, root_256 }
-import ./proofs/rounding
+import ./proofs/floats
 import ./statement { TailStyle }
 
 // A value's rarity says how many times less likely it is to be passed than the tail's start is.

@@ -39,11 +39,11 @@ proof fn move_rises(knot: Knot, a: F64, b: F64, axis: Axis) {
   claim if axis is :ratio { knot.moved_twice(a, axis) > 0.0 }
 
   if axis is :linear {
-    rounding.shift_rises(knot.value / 2.0, a, b)
-    rounding.scaling_rises(2.0, knot.value / 2.0 + a, knot.value / 2.0 + b)
+    floats.shift_rises(knot.value / 2.0, a, b)
+    floats.scaling_rises(2.0, knot.value / 2.0 + a, knot.value / 2.0 + b)
   } else {
-    rounding.scaling_rises(2.0, a, b)
-    rounding.scaling_rises(2.0, -b, -a)
+    floats.scaling_rises(2.0, a, b)
+    floats.scaling_rises(2.0, -b, -a)
     ratios.growth_rises(knot.value, 2.0 * a, 2.0 * b)
     ratios.growth_rises(knot.value, 2.0 * -b, 2.0 * -a)
   }
@@ -60,7 +60,7 @@ proof fn rarity_falls(at_knot: Inner, a: Inner, b: Inner) {
 
   claim 1.0 <= rarity_of(b, at_knot) <= rarity_of(a, at_knot) <= 1e17
 
-  rounding.inverse_falls(at_knot, a, b)
+  floats.inverse_falls(at_knot, a, b)
   prove at_knot / a <= 1e17
 }
 
@@ -77,8 +77,8 @@ proof fn value_rises(bounds: Bounds, a: F64, b: F64, axis: Axis) {
 
   half = bounds.half_width()
   half_width_fits(bounds)
-  rounding.product_rises(half, a, b)
-  rounding.total_rises(bounds.low + half * a, bounds.low + half * b, half * a, half * b)
+  floats.product_rises(half, a, b)
+  floats.total_rises(bounds.low + half * a, bounds.low + half * b, half * a, half * b)
 }
 
 proof fn part_of_width_rises(width: F64, a: F64, b: F64) {
@@ -90,9 +90,9 @@ proof fn part_of_width_rises(width: F64, a: F64, b: F64) {
 proof fn half_width_fits(bounds: Bounds) {
   claim 0.0 <= bounds.half_width() and bounds.half_width().is_finite()
 
-  rounding.scaling_rises(2.0, bounds.low, bounds.high)
-  rounding.scaling_rises(2.0, F64.min_value(), bounds.low)
-  rounding.halves_are_close(bounds.low / 2.0, bounds.high / 2.0)
+  floats.scaling_rises(2.0, bounds.low, bounds.high)
+  floats.scaling_rises(2.0, F64.min_value(), bounds.low)
+  floats.halves_are_close(bounds.low / 2.0, bounds.high / 2.0)
 }
 
 proof fn share_rises(span: Span, a: F64, b: F64) {
@@ -121,9 +121,9 @@ proof fn progress_rises(span: Span, a: F64, b: F64) {
 
   claim 0.0 <= span.progress_at(a) <= span.progress_at(b)
 
-  rounding.shift_rises(span.start, a, b)
-  rounding.shift_rises(span.end, a, b)
-  rounding.quotient_rises(a - span.start, b - span.start, span.end - a, span.end - b)
+  floats.shift_rises(span.start, a, b)
+  floats.shift_rises(span.end, a, b)
+  floats.quotient_rises(a - span.start, b - span.start, span.end - a, span.end - b)
 }
 
 proof fn curve_rises(span: Span, a: F64, b: F64) {
@@ -134,8 +134,8 @@ proof fn curve_rises(span: Span, a: F64, b: F64) {
   if b > 0.0 {
     least = if a > 0.0 { a } else { b }
     odds_fall(span, least, b)
-    rounding.sum_rises(1.0, 1.0, span.odds_against(b), span.odds_against(least))
-    rounding.inverse_falls(1.0, 1.0 + span.odds_against(b), 1.0 + span.odds_against(least))
+    floats.sum_rises(1.0, 1.0, span.odds_against(b), span.odds_against(least))
+    floats.inverse_falls(1.0, 1.0 + span.odds_against(b), 1.0 + span.odds_against(least))
   }
 }
 
@@ -145,11 +145,11 @@ proof fn odds_fall(span: Span, a: F64, b: F64) {
   claim 0.0 <= span.odds_against(b) <= span.odds_against(a)
 
   (start, end) = (span.start_steepness, span.end_steepness)
-  rounding.sum_rises(1.0 / b, 1.0 / a, end, end)
-  rounding.sum_rises(a, b, start, start)
+  floats.sum_rises(1.0 / b, 1.0 / a, end, end)
+  floats.sum_rises(a, b, start, start)
   quotient_is_defined(a, start, end)
   quotient_is_defined(b, start, end)
-  rounding.quotient_rises(1.0 / b + end, 1.0 / a + end, b + start, a + start)
+  floats.quotient_rises(1.0 / b + end, 1.0 / a + end, b + start, a + start)
 }
 
 proof fn quotient_is_defined(progress: F64, start: Steepness, end: Steepness) {
@@ -157,5 +157,5 @@ proof fn quotient_is_defined(progress: F64, start: Steepness, end: Steepness) {
 
   claim (1.0 / progress + end).is_finite() or (progress + start).is_finite()
 
-  if progress >= 1.0 { rounding.inverse_falls(1.0, 1.0, progress) }
+  if progress >= 1.0 { floats.inverse_falls(1.0, 1.0, progress) }
 }

@@ -8,13 +8,13 @@ spec fn adds_piece(before: Builder, after: Builder, piece: Piece) -> Bool {
     and piece.until == after.end()
 }
 
-spec fn adds_slope(before: Builder, after: Builder, next_value: F64) -> Bool {
+spec fn adds_ramp(before: Builder, after: Builder, next_value: F64) -> Bool {
   if after.smooth <= before.smooth { return identical(after, before) }
   piece = after.pieces.last() else return false
-  avoids_zero = piece.slope?.axis == :ratio and before.last_value == 0.0
+  avoids_zero = piece.ramp?.axis == :ratio and before.last_value == 0.0
   adds_piece(before, after, piece)
     and after.mass == before.mass
-    and piece.slope is not none
+    and piece.ramp is not none
     and (if avoids_zero {
       piece.low > 0.0
     } else {
@@ -29,7 +29,7 @@ spec fn adds_exact(before: Builder, after: Builder, value: F64, mass: Int) -> Bo
   if mass == 0 { return identical(after.pieces, before.pieces) }
   piece = after.pieces.last() else return false
   adds_piece(before, after, piece)
-    and piece.slope is none
+    and piece.ramp is none
     and piece.low == value
     and piece.high == value
 }
@@ -65,13 +65,13 @@ proof fn slot_is_next(builder: Builder, sites: [Site], slots: [Slot], i: Int) {
     builder.is_after(sites, slots, i)
 
   claim 0 <= slots[i].least <= slots[i].most <= left_over(sites) and builder.smooth <= slots[i].most
-  claim slots[i].most + builder.mass + slots[i].site.mass() <= whole
+  claim slots[i].most + builder.mass + slots[i].site.mass() <= certain
   claim if builder.last_value is some(last) { last < slots[i].site.value }
 }
 
 proof fn site_is_laid(
   before: Builder,
-  sloped: Builder,
+  ramped: Builder,
   after: Builder,
   sites: [Site],
   slots: [Slot],
@@ -81,21 +81,21 @@ proof fn site_is_laid(
     limits_are_outermost(sites),
     is_layout(slots, sites),
     0 <= i < slots.size
-  require before.has_laid(sites, slots, i), slots[i].least <= sloped.smooth <= slots[i].most
-  require adds_slope(before, sloped, sites[i].value),
-    adds_exact(sloped, after, sites[i].value, sites[i].mass())
+  require before.has_laid(sites, slots, i), slots[i].least <= ramped.smooth <= slots[i].most
+  require adds_ramp(before, ramped, sites[i].value),
+    adds_exact(ramped, after, sites[i].value, sites[i].mass())
 
   claim after.has_laid(sites, slots, i + 1)
 
   slot_is_next(before, sites, slots, i)
-  inputs_rise(0, whole)
+  inputs_rise(0, certain)
   if sites[i].ranks is some(ranks) {
-    prove every rank in max(ranks.first, 1)..=min(ranks.last, whole - 1) {
+    prove every rank in max(ranks.first, 1)..=min(ranks.last, certain - 1) {
       pass_through(after.pieces, rank, sites[i].value)
     } by {
       // The layout ends the previous site before this rank.
       prove before.smooth + before.mass < rank
-      rank_is_met(before, sloped, after, sites[i], rank)
+      rank_is_met(before, ramped, after, sites[i], rank)
     }
   }
 
@@ -107,15 +107,15 @@ proof fn site_is_laid(
   joined_pieces_are_under(after, sites[i].value, 0)
 }
 
-// A rank is either at the end of the slope that leads to its site, or within the site's own chance.
-proof fn rank_is_met(before: Builder, sloped: Builder, after: Builder, site: Site, rank: Steps) {
-  require adds_slope(before, sloped, site.value), adds_exact(sloped, after, site.value, site.mass())
+// A rank is either at the end of the ramp that leads to its site, or within the site's own chance.
+proof fn rank_is_met(before: Builder, ramped: Builder, after: Builder, site: Site, rank: Steps) {
+  require adds_ramp(before, ramped, site.value), adds_exact(ramped, after, site.value, site.mass())
   require before.smooth + before.mass < rank,
-    sloped.smooth + sloped.mass <= rank <= after.smooth + after.mass <= whole
+    ramped.smooth + ramped.mass <= rank <= after.smooth + after.mass <= certain
 
   claim pass_through(after.pieces, rank, site.value)
 
-  inputs_rise(sloped.smooth + sloped.mass, rank)
+  inputs_rise(ramped.smooth + ramped.mass, rank)
 }
 
 proof fn joined_pieces_are_under(builder: Builder, top: F64, from: Int) {
@@ -130,17 +130,17 @@ proof fn joined_pieces_are_under(builder: Builder, top: F64, from: Int) {
 proof fn curve_is_complete(before: Builder, after: Builder, sites: [Site], slots: [Slot]) {
   require values_rise(sites), limits_are_outermost(sites), is_layout(slots, sites), sites.size > 0
   require before.has_laid(sites, slots, sites.size)
-  require adds_slope(before, after, F64.infinity()), after.smooth == left_over(sites)
+  require adds_ramp(before, after, F64.infinity()), after.smooth == left_over(sites)
 
   claim after.is_joined(F64.infinity()) and after.end() == 1.0 and after.pieces.size > 0
   claim serve_all(after.pieces, sites, sites.size)
 
-  inputs_rise(0, whole)
+  inputs_rise(0, certain)
 }
 
 proof fn mass_is_laid(
   before: Builder,
-  sloped: Builder,
+  ramped: Builder,
   after: Builder,
   sites: [Site],
   slots: [Slot],
@@ -149,9 +149,9 @@ proof fn mass_is_laid(
   require values_rise(sites), is_layout(slots, sites), 0 <= i < slots.size
   require before.is_after(sites, slots, i),
     match_masses(before.pieces, sites, i),
-    after.smooth + after.mass <= whole
-  require adds_slope(before, sloped, sites[i].value),
-    adds_exact(sloped, after, sites[i].value, sites[i].mass())
+    after.smooth + after.mass <= certain
+  require adds_ramp(before, ramped, sites[i].value),
+    adds_exact(ramped, after, sites[i].value, sites[i].mass())
 
   claim match_masses(after.pieces, sites, i + 1)
 }

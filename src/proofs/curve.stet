@@ -28,18 +28,18 @@ proof fn piece_rises(piece: Piece, a: Uniform, b: Uniform) {
 
   claim piece.low <= piece.draw(a) <= piece.draw(b) <= piece.high
 
-  if piece.slope is some(slope) {
-    chance_on_arc_rises(slope, a, b)
-    arc.arc_rises(slope.arc, slope.chance_on_arc(a), slope.chance_on_arc(b), slope.axis)
+  if piece.ramp is some(ramp) {
+    chance_on_arc_rises(ramp, a, b)
+    arc.arc_rises(ramp.arc, ramp.chance_on_arc(a), ramp.chance_on_arc(b), ramp.axis)
   }
 }
 
-proof fn chance_on_arc_rises(slope: Slope, a: Uniform, b: Uniform) {
+proof fn chance_on_arc_rises(ramp: Ramp, a: Uniform, b: Uniform) {
   require a <= b
 
-  claim slope.chance_on_arc(a) <= slope.chance_on_arc(b)
+  claim ramp.chance_on_arc(a) <= ramp.chance_on_arc(b)
 
-  rounding.scaling_rises(slope.share, a - slope.skipped, b - slope.skipped)
+  floats.scaling_rises(ramp.share, a - ramp.skipped, b - ramp.skipped)
 }
 
 pub proof fn piece_owns_its_inputs(curve: Curve, i: Int, uniform: Uniform) {

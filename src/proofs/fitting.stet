@@ -29,7 +29,7 @@ proof fn masses_give_chance(fitted: Curve, sites: [Site], said: Statement) {
   if said is :exactly(chance, value) {
     if chance == 0 {
       prove every piece in fitted.pieces {
-        piece.slope is not none or (piece.low == piece.high and piece.low != value)
+        piece.ramp is not none or (piece.low == piece.high and piece.low != value)
       }
     } else if sites.first_where(own => covers(own, said)) is some(own)
         and fitted.pieces.find_where(piece => is_mass_of(piece, own)) is some(i) {
@@ -46,9 +46,9 @@ proof fn masses_give_chance(fitted: Curve, sites: [Site], said: Statement) {
 
 proof fn only_piece_is_run(fitted: Curve, i: Int, value: F64, start: Steps, steps: Int) {
   require fitted.pieces[0].from == 0.0, 0 <= i < fitted.pieces.size
-  require runs_from(fitted.pieces[i], start, steps), fitted.pieces[i].slope is none
+  require runs_from(fitted.pieces[i], start, steps), fitted.pieces[i].ramp is none
   require every j, piece in fitted.pieces {
-    if piece.slope is none { piece.low == piece.high and (piece.low == value) == (j == i) }
+    if piece.ramp is none { piece.low == piece.high and (piece.low == value) == (j == i) }
   }
 
   claim is_run_of(fitted, value, start, steps)
@@ -57,7 +57,7 @@ proof fn only_piece_is_run(fitted: Curve, i: Int, value: F64, start: Steps, step
     (fitted.pieces[i].from < uniform <= fitted.pieces[i].until)
       == (fitted.draw(uniform) == value
         and uniform > 0.0
-        and fitted.piece_for(uniform).slope is none)
+        and fitted.piece_for(uniform).ramp is none)
   } by {
     curve.draw_is_in_its_piece(fitted, uniform)
     if fitted.pieces[i].from < uniform <= fitted.pieces[i].until {
@@ -96,7 +96,7 @@ proof fn zero_has_its_chance(fitted: Curve, sites: [Site], statements: [Statemen
 spec fn is_laid_in_ratios(fitted: Curve, sites: [Site]) -> Bool {
   site.suit_axis(sites, :ratio)
     and fitted.pieces[0].from == 0.0
-    and slopes_are_positive(fitted.pieces)
+    and ramps_are_positive(fitted.pieces)
     and match_masses(fitted.pieces, sites, sites.size)
 }
 
@@ -150,7 +150,7 @@ proof fn drawn_zero_is_given(
   }
 
   // So this is the first piece, and its run of inputs starts at 0.
-  prove piece.from == 0.0 and piece.slope is none
+  prove piece.from == 0.0 and piece.ramp is none
   if sites.first_where(own => is_mass_of(piece, own)) is some(own) {
     prove every start: Steps {
       if runs_from(piece, start, own.mass()) { uniform <= input_at(own.mass()) }
@@ -170,7 +170,7 @@ proof fn mass_of_zero_is_given(zero: Site, statements: [Statement], uniform: Uni
 }
 
 proof fn share_is_inner(part: Int, total: Int) {
-  require 0 < part < total <= whole
+  require 0 < part < total <= certain
 
   claim rarest <= F64(part) / F64(total) <= 1.0 - rarest
 }

@@ -36,13 +36,13 @@ proof fn parts_rise(
   claim up + down <= higher_up + higher_down
   claim factor * up + down / factor <= factor * higher_up + higher_down / factor
 
-  rounding.scaling_rises(factor, up, higher_up)
-  rounding.scaling_rises(factor, down, higher_down)
+  floats.scaling_rises(factor, up, higher_up)
+  floats.scaling_rises(factor, down, higher_down)
   factor_spreads(up, factor)
   factor_spreads(down, factor)
   factor_spreads(higher_down, factor)
-  rounding.total_rises(factor * down, factor * higher_down, up / factor, higher_up / factor)
-  rounding.total_rises(factor * up, factor * higher_up, down / factor, higher_down / factor)
+  floats.total_rises(factor * down, factor * higher_down, up / factor, higher_up / factor)
+  floats.total_rises(factor * up, factor * higher_up, down / factor, higher_down / factor)
 }
 
 proof fn parts_surround(up: Finite, down: Finite, factor: Finite) {
@@ -52,7 +52,7 @@ proof fn parts_surround(up: Finite, down: Finite, factor: Finite) {
 
   factor_spreads(up, factor)
   factor_spreads(down, factor)
-  rounding.total_rises(factor * down, down, up / factor, up)
+  floats.total_rises(factor * down, down, up / factor, up)
 }
 
 proof fn factor_spreads(part: Finite, factor: Finite) {
@@ -83,7 +83,7 @@ proof fn settling_rises(less: Mean, more: Mean) {
     (a, b) = (doubled(less), doubled(more))
     doubling_rises(less, more)
     whole_if_within_rises(a, b)
-    rounding.scaling_rises(
+    floats.scaling_rises(
       2.0,
       whole_if_within(a.least, a.value, a.most),
       whole_if_within(b.least, b.value, b.most),
@@ -97,13 +97,13 @@ proof fn doubling_rises(less: Mean, more: Mean) {
   claim is_sound(doubled(less)) and is_sound(doubled(more))
   claim is_at_most(doubled(less), doubled(more))
 
-  rounding.scaling_rises(2.0, less.least, less.value)
-  rounding.scaling_rises(2.0, less.value, less.most)
-  rounding.scaling_rises(2.0, more.least, more.value)
-  rounding.scaling_rises(2.0, more.value, more.most)
-  rounding.scaling_rises(2.0, less.least, more.least)
-  rounding.scaling_rises(2.0, less.value, more.value)
-  rounding.scaling_rises(2.0, less.most, more.most)
+  floats.scaling_rises(2.0, less.least, less.value)
+  floats.scaling_rises(2.0, less.value, less.most)
+  floats.scaling_rises(2.0, more.least, more.value)
+  floats.scaling_rises(2.0, more.value, more.most)
+  floats.scaling_rises(2.0, less.least, more.least)
+  floats.scaling_rises(2.0, less.value, more.value)
+  floats.scaling_rises(2.0, less.most, more.most)
 }
 
 proof fn settling_stays_small(own: Mean) {

@@ -58,13 +58,13 @@ pub proof fn log_odds_rises(a: Inner, b: Inner) {
 
   claim log_odds(a) <= log_odds(b)
 
-  rounding.quotient_rises(a, b, 1.0 - a, 1.0 - b)
+  floats.quotient_rises(a, b, 1.0 - a, 1.0 - b)
   root_256_rises(a / (1.0 - a), b / (1.0 - b))
   (low, high) = (root_256(a / (1.0 - a)), root_256(b / (1.0 - b)))
-  rounding.inverse_falls(1.0, low, high)
+  floats.inverse_falls(1.0, low, high)
   prove low - 1.0 / low <= high - 1.0 / low
-  rounding.shift_rises(high, 1.0 / high, 1.0 / low)
-  rounding.scaling_rises(128.0, low - 1.0 / low, high - 1.0 / high)
+  floats.shift_rises(high, 1.0 / high, 1.0 / low)
+  floats.scaling_rises(128.0, low - 1.0 / low, high - 1.0 / high)
 }
 
 proof fn root_of_odds_is_near_one(chance: Inner) {

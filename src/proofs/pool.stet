@@ -26,7 +26,7 @@ pub proof fn mixed_rises(pool: Pool, a: Uniform, b: Uniform) {
 
   tally_rises(pool.members, a, b)
   allowance = pool.rounding_allowance()
-  rounding.scaling_rises(allowance, a, b)
+  floats.scaling_rises(allowance, a, b)
   search_rises(pool, a / allowance, b / allowance, lowest_key, highest_key)
   (left, right) = (pool.key_for(a), pool.key_for(b))
   keys_are_in_order(left, right)
@@ -68,7 +68,7 @@ proof fn geometric_is_confined(pool: Pool, uniform: Uniform) {
   if own.lowest > 0.0 {
     root = product_of_factors(pool.members, uniform)
     product_rises(pool.members, uniform, uniform)
-    rounding.square_rises(0.0, root)
+    floats.square_rises(0.0, root)
     mean.settled_mean_rises(root * root, root * root, 0.0, 0.0, pool.geometric_allowance())
   }
 }
@@ -98,10 +98,10 @@ proof fn with_factor_rises(less: F64, more: F64, a: Finite, b: Finite, share: Un
 
   claim 0.0 <= less * power(a.sqrt(), share) <= more * power(b.sqrt(), share)
 
-  rounding.root_rises(ratios.smallest_positive, a)
-  rounding.root_rises(b, F64.max_value())
+  floats.root_rises(ratios.smallest_positive, a)
+  floats.root_rises(b, F64.max_value())
   ratios.power_rises(a.sqrt(), b.sqrt(), share)
-  rounding.scale_and_amount_rise(less, more, power(a.sqrt(), share), power(b.sqrt(), share))
+  floats.scale_and_amount_rise(less, more, power(a.sqrt(), share), power(b.sqrt(), share))
 }
 
 pub proof fn geometric_stays_among_members(pool: Pool, uniform: Uniform, low: F64, high: F64) {
@@ -198,10 +198,10 @@ proof fn with_draw_rises(less: Tally, more: Tally, a: Finite, b: Finite, share: 
   claim if is_sound(less) or identical(less, no_draws) { is_sound(less.with_draw(a, share)) }
   claim if is_sound(more) or identical(more, no_draws) { is_sound(more.with_draw(b, share)) }
 
-  rounding.product_rises(share, a, b)
-  rounding.share_is_finite(a, share)
-  rounding.total_rises(less.gains, more.gains, max(share * a, 0.0), max(share * b, 0.0))
-  rounding.total_rises(less.losses, more.losses, min(share * a, 0.0), min(share * b, 0.0))
+  floats.product_rises(share, a, b)
+  floats.share_is_finite(a, share)
+  floats.total_rises(less.gains, more.gains, max(share * a, 0.0), max(share * b, 0.0))
+  floats.total_rises(less.losses, more.losses, min(share * a, 0.0), min(share * b, 0.0))
 }
 
 proof fn tally_is_within(members: [Member], uniform: Uniform, low: F64, high: F64) {

@@ -38,7 +38,7 @@ proof fn multiplying_rises(start: Finite, near: F64, far: F64, a: Finite, b: Fin
   if start > 0.0 {
     prove near <= near * a
     prove near * a <= near * b
-    rounding.scaling_rises(b, near, far)
+    floats.scaling_rises(b, near, far)
   }
 }
 
@@ -48,9 +48,9 @@ proof fn dividing_falls(start: Finite, near: F64, far: F64, a: Finite, b: Finite
   claim are_shrunk(start, near / a, far / b)
 
   if start > 0.0 {
-    rounding.inverse_falls(near, 1.0, a)
-    rounding.inverse_falls(near, a, b)
-    rounding.scaling_rises(b, far, near)
+    floats.inverse_falls(near, 1.0, a)
+    floats.inverse_falls(near, a, b)
+    floats.scaling_rises(b, far, near)
   }
 }
 
@@ -87,7 +87,7 @@ proof fn positive_factor_rises(a: F64, b: F64) {
   numbers.compounding_rises(small_rate(low), small_rate(high))
   (less, more) = (compound_256(small_rate(low)), compound_256(small_rate(high)))
   numbers.compounding_rises(less, more)
-  rounding.sum_rises(1.0, 1.0, compound_256(less), compound_256(more))
+  floats.sum_rises(1.0, 1.0, compound_256(less), compound_256(more))
 }
 
 proof fn small_rate_rises(a: F64, b: F64) {
@@ -111,8 +111,8 @@ proof fn term_rises(a: F64, b: F64, place: Finite, less: F64, more: F64) {
 
   claim 0.0 <= term(a, place, less) <= term(b, place, more) <= 1.0
 
-  rounding.scaling_rises(place, a, b)
-  rounding.inverse_falls(b, 1.0, place)
+  floats.scaling_rises(place, a, b)
+  floats.inverse_falls(b, 1.0, place)
 }
 
 pub proof fn power_rises(a: F64, b: F64, exponent: Uniform) {
@@ -120,8 +120,8 @@ pub proof fn power_rises(a: F64, b: F64, exponent: Uniform) {
 
   claim 0.0 < power(a, exponent) <= power(b, exponent) and power(b, exponent).is_finite()
 
-  rounding.root_rises(1e-170, a)
-  rounding.root_rises(b, 1e170)
+  floats.root_rises(1e-170, a)
+  floats.root_rises(b, 1e170)
   digits_keep_order(a.sqrt(), b.sqrt(), exponent, 64)
 }
 
@@ -152,7 +152,7 @@ proof fn digit_keeps_order(a: F64, b: F64, less: F64, more: F64) {
   claim 5e-102 <= less.sqrt() <= more.sqrt() <= 2e101
   claim 1e-202 <= a * less.sqrt() <= b * more.sqrt() <= 1e202
 
-  rounding.root_rises(1e-202, less)
-  rounding.root_rises(more, 1e202)
-  rounding.both_factors_rise(1e-100, a, 5e-102, less.sqrt())
+  floats.root_rises(1e-202, less)
+  floats.root_rises(more, 1e202)
+  floats.both_factors_rise(1e-100, a, 5e-102, less.sqrt())
 }

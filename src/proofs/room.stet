@@ -5,7 +5,7 @@ import ../meaning {
 }
 import ../site {
   Site, all_fit, are_sites_of, covers, is_covered, values_rise, sites_of, fits_at, gives_mass,
-  gives_rank, is_stated, used_by, whole,
+  gives_rank, is_stated, used_by, certain,
 }
 import ../statement { Statement, TailStyle, agree_in_pairs }
 
@@ -41,7 +41,7 @@ proof fn first_sites_fit(sites: [Site], statements: [Statement], scenario: Scena
 
 spec fn has_rank(lumps: [Lump], value: F64, rank: Int) -> Bool {
   chance_below(lumps, value) <= rank <= chance_up_to(lumps, value)
-    and (rank == 0 or rank == whole or is_first_to_reach(lumps, value, rank))
+    and (rank == 0 or rank == certain or is_first_to_reach(lumps, value, rank))
 }
 
 proof fn stated_site_is_true(stated: Site, statements: [Statement], scenario: Scenario) {
@@ -92,7 +92,12 @@ spec fn style_in(said: Statement?) -> TailStyle {
 
 // The distribution that puts each bit of chance as high as it can go.
 spec fn example(sites: [Site]) -> [Lump] {
-  rest = Lump { value: F64.infinity(), exactly: 0, just_below: whole - used_by(sites, sites.size) }
+  rest = Lump {
+    value: F64.infinity(),
+    exactly: 0,
+    just_below: certain - used_by(sites, sites.size),
+  }
+
   first_lumps(sites, sites.size) + [rest]
 }
 

@@ -12,7 +12,7 @@ spec fn needs_site(said: Statement, limits: Limits) -> Bool {
 
 spec fn has_no_other_limit(site: Site, limits: Limits) -> Bool {
   (site.ranks?.first != 0 or site.value == limits.low)
-    and (site.ranks?.last != whole or site.value == limits.high)
+    and (site.ranks?.last != certain or site.value == limits.high)
 }
 
 spec fn is_own_site(site: Site, said: Statement) -> Bool {
@@ -49,7 +49,7 @@ proof fn kept_sites_suffice(
     no_limit_between(sites[i - 1], sites[i], statements, limits)
   }
 
-  prove every i in 0..sites.size - 1 { sites[i].ranks?.last != whole } by {
+  prove every i in 0..sites.size - 1 { sites[i].ranks?.last != certain } by {
     no_limit_between(sites[i], sites[i + 1], statements, limits)
   }
 }
@@ -64,7 +64,7 @@ proof fn no_limit_between(lower: Site, upper: Site, statements: [Statement], lim
     upper.matters()
 
   claim upper.ranks?.first != 0
-  claim lower.ranks?.last != whole
+  claim lower.ranks?.last != certain
 }
 
 pub proof fn sites_suit_axis(sites: [Site], statements: [Statement]) {
@@ -76,6 +76,6 @@ pub proof fn sites_suit_axis(sites: [Site], statements: [Statement]) {
 // Rounding never merges two chances.
 pub proof fn inputs_rise(a: Steps, b: Steps) {
   claim 0.0 <= input_at(a) <= 1.0 and 0.0 <= input_at(b) <= 1.0
-  claim input_at(0) == 0.0 and input_at(whole) == 1.0
+  claim input_at(0) == 0.0 and input_at(certain) == 1.0
   claim if a < b { input_at(a) < input_at(b) }
 }

@@ -11,9 +11,9 @@ pub proof fn distance_rises(tail: Tail, a: Rarity, b: Rarity) {
   free_distance_rises(tail.style, depth, deeper)
   if tail.reach is some(reach) {
     bend_rises(depth, deeper, free, farther, reach)
-    rounding.scaling_rises(tail.scale, bend(depth, free, reach), bend(deeper, farther, reach))
+    floats.scaling_rises(tail.scale, bend(depth, free, reach), bend(deeper, farther, reach))
   } else {
-    rounding.scaling_rises(tail.scale, free, farther)
+    floats.scaling_rises(tail.scale, free, farther)
   }
 }
 
@@ -23,8 +23,8 @@ proof fn depth_rises(a: Rarity, b: Rarity) {
   claim 0.0 <= depth_of(a) <= depth_of(b)
 
   numbers.root_256_rises(a, b)
-  rounding.shift_rises(1.0, root_256(a), root_256(b))
-  rounding.scaling_rises(256.0, root_256(a) - 1.0, root_256(b) - 1.0)
+  floats.shift_rises(1.0, root_256(a), root_256(b))
+  floats.scaling_rises(256.0, root_256(a) - 1.0, root_256(b) - 1.0)
 }
 
 proof fn free_distance_rises(style: TailStyle, a: F64, b: F64) {
@@ -33,12 +33,12 @@ proof fn free_distance_rises(style: TailStyle, a: F64, b: F64) {
   claim 0.0 <= free_distance(style, a) <= free_distance(style, b)
 
   if style is :light {
-    rounding.shift_rises(1.0, (1.0 + a).sqrt(), (1.0 + b).sqrt())
-    rounding.scaling_rises(2.0, (1.0 + a).sqrt() - 1.0, (1.0 + b).sqrt() - 1.0)
+    floats.shift_rises(1.0, (1.0 + a).sqrt(), (1.0 + b).sqrt())
+    floats.scaling_rises(2.0, (1.0 + a).sqrt() - 1.0, (1.0 + b).sqrt() - 1.0)
   } else if style is :heavy {
-    rounding.scaling_rises(256.0, a, b)
+    floats.scaling_rises(256.0, a, b)
     numbers.compounding_rises(a / 256.0, b / 256.0)
-    rounding.scaling_rises(4.0, compound_64(a / 256.0), compound_64(b / 256.0))
+    floats.scaling_rises(4.0, compound_64(a / 256.0), compound_64(b / 256.0))
   }
 }
 
@@ -66,9 +66,9 @@ proof fn closeness_rises(depth: F64, deeper: F64, free: F64, farther: F64, reach
 
   claim 0.0 <= closeness_of(depth, free, reach) <= closeness_of(deeper, farther, reach)
 
-  rounding.inverse_falls(1.0, depth, deeper)
-  rounding.inverse_falls(reach - 1.0, free, farther)
-  rounding.sum_rises(1.0 / deeper, 1.0 / depth, (reach - 1.0) / farther, (reach - 1.0) / free)
+  floats.inverse_falls(1.0, depth, deeper)
+  floats.inverse_falls(reach - 1.0, free, farther)
+  floats.sum_rises(1.0 / deeper, 1.0 / depth, (reach - 1.0) / farther, (reach - 1.0) / free)
 }
 
 proof fn approach_rises(a: F64, b: F64, reach: Reach) {
@@ -76,13 +76,13 @@ proof fn approach_rises(a: F64, b: F64, reach: Reach) {
 
   claim 0.0 <= approach(a, reach) <= approach(b, reach)
 
-  rounding.scaling_rises(256.0, a, b)
+  floats.scaling_rises(256.0, a, b)
   numbers.compounding_rises(a / 256.0, b / 256.0)
   (less, more) = (compound_256(a / 256.0), compound_256(b / 256.0))
   if more > 0.0 {
     least = if less > 0.0 { less } else { more }
-    rounding.inverse_falls(1.0, least, more)
-    rounding.sum_rises(1.0, 1.0, 1.0 / more, 1.0 / least)
-    rounding.inverse_falls(reach, 1.0 + 1.0 / more, 1.0 + 1.0 / least)
+    floats.inverse_falls(1.0, least, more)
+    floats.sum_rises(1.0, 1.0, 1.0 / more, 1.0 / least)
+    floats.inverse_falls(reach, 1.0 + 1.0 / more, 1.0 + 1.0 / least)
   }
 }

@@ -1,5 +1,5 @@
-// Each rounded operation keeps its operands' order. The prover finds these facts quickly for plain
-// variables, and not within a longer formula, so the other proofs cite them one step at a time.
+// Each operation on floats keeps its operands' order. The prover finds these facts quickly for
+// plain variables, and not within a longer formula, so the other proofs cite them a step at a time.
 
 pub proof fn sum_rises(a: F64, b: F64, c: F64, d: F64) {
   require 0.0 <= a <= b, 0.0 <= c <= d
