@@ -6,8 +6,9 @@ part src/proofs/guesses
 
 import ./src/curve { Curve }
 import ./src/disagreement
-import ./src/expert { Estimate, fit_estimates, is_estimate_of, pool_of, sorted_pool_of }
-import ./src/fitting { fit_curve, gives_chance, honors }
+import ./src/estimate { Estimate, fit_estimate }
+import ./src/expert { Panelist, fit_panelists, pool_of, sorted_pool_of, stands_for }
+import ./src/fitting { gives_chance, honors }
 import ./src/meaning { can_all_be_true }
 import ./src/numbers
 import ./src/pool { Pool }
@@ -15,7 +16,7 @@ import ./src/refusal
 import ./src/site
 import ./src/spline
 import ./src/assembly
-import ./src/statement { Axis, Limits, axis_of, tightest_limits }
+import ./src/statement { axis_of, tightest_limits }
 import ./src/whole_numbers { nearest_whole, round_within }
 
 pub type Chance = statement.Chance
@@ -36,7 +37,7 @@ pub type Uniform = numbers.Uniform
 // One person's estimate, or a pool of several.
 pub type Distribution { shape: Shape }
 
-type Shape = fitted(Curve, Limits, Axis) | mixed(Pool) | averaged(Pool) | geometric(Pool)
+type Shape = fitted(Estimate) | mixed(Pool) | averaged(Pool) | geometric(Pool)
 
 // Returns a distribution that makes every statement true. Their order doesn't matter.
 pub fn fit(statements: [Statement]) -> Distribution fails Refusal {
@@ -48,18 +49,18 @@ pub fn fit(statements: [Statement]) -> Distribution fails Refusal {
   }
 
   claim if succeeds {
-    result.shape is :fitted(own, _, _) and every said in statements { gives_chance(own, said) }
+    result.shape is :fitted(own) and every said in statements { gives_chance(own.curve, said) }
   }
 
   claim if succeeds {
-    result.shape is :fitted(own, _, _)
-      and every uniform: Uniform { identical(result.draw(uniform), own.draw(uniform)) }
+    result.shape is :fitted(own)
+      and every uniform: Uniform { identical(result.draw(uniform), own.curve.draw(uniform)) }
   }
 
   claim if succeeds {
-    result.shape is :fitted(_, limits, axis)
-      and identical(limits, tightest_limits(statements))
-      and axis == axis_of(statements)
+    result.shape is :fitted(own)
+      and identical(own.limits, tightest_limits(statements))
+      and own.axis == axis_of(statements)
   }
 
   // On the ratio scale, 0 is drawn for just the inputs that the statements give it.
@@ -122,27 +123,9 @@ pub fn fit(statements: [Statement]) -> Distribution fails Refusal {
   // The exceptions rely on the ranges of exp and ln, which the prover doesn't know.
   claim never panics except [spline.steepness, spline.Side.tail, assembly.SmoothPart.amount_below]
 
-  fitted = fit_curve(statements)
-  prove every said in statements {
-    every uniform: Uniform { allows(said, uniform, fitted.draw(uniform)) }
-  } by {
-    honoring_allows(fitted, said, uniform)
-  }
-
-  (limits, axis) = (tightest_limits(statements), axis_of(statements))
-  prove every uniform: Uniform {
-    permit(statements, fitted.draw(uniform), round_within(fitted.draw(uniform), limits, axis))
-      and is_best_rounding(
-        statements,
-        fitted.draw(uniform),
-        round_within(fitted.draw(uniform), limits, axis),
-      )
-  } by {
-    curve.curve_rises(fitted, uniform, uniform)
-    rounding_is_permitted(statements, fitted.draw(uniform), uniform)
-  }
-
-  Distribution { shape: :fitted(fitted, limits, axis) }
+  fitted = fit_estimate(statements)
+  proof estimate_keeps_statements(fitted, statements)
+  Distribution { shape: :fitted(fitted) }
 }
 
 // Whether a percentile or a hard limit allows this draw for this input.
@@ -187,7 +170,7 @@ pub fn Distribution.draw(self, uniform: Uniform) -> F64 {
   claim never panics except ["deep recursion"]
 
   match @shape {
-    :fitted(fitted, _, _) => fitted.draw(uniform)
+    :fitted(fitted) => fitted.draw(uniform)
     :mixed(pooled) => pooled.mixed_draw(uniform)
     :averaged(pooled) => pooled.averaged_draw(uniform)
     :geometric(pooled) => pooled.geometric_draw(uniform)
@@ -202,7 +185,7 @@ pub proof fn draws_rise(distribution: Distribution, smaller: Uniform, larger: Un
   claim distribution.draw(smaller).is_finite()
 
   match distribution.shape {
-    :fitted(fitted, _, _) => curve.curve_rises(fitted, smaller, larger)
+    :fitted(fitted) => curve.curve_rises(fitted.curve, smaller, larger)
     :mixed(pooled) => pool.mixed_rises(pooled, smaller, larger)
     :averaged(pooled) => pool.averaged_rises(pooled, smaller, larger)
     :geometric(pooled) => pool.geometric_rises(pooled, smaller, larger)
@@ -215,10 +198,9 @@ pub proof fn draws_rise(distribution: Distribution, smaller: Uniform, larger: Un
 pub fn Distribution.draw_whole(self, uniform: Uniform) -> F64 {
   claim never panics except ["deep recursion"]
 
-  draw = @draw(uniform)
   match @shape {
-    :fitted(_, limits, axis) => round_within(draw, limits, axis)
-    :mixed(pooled) | :averaged(pooled) | :geometric(pooled) => pooled.round(draw, uniform)
+    :fitted(fitted) => fitted.draw_whole(uniform)
+    :mixed(pooled) | :averaged(pooled) | :geometric(pooled) => pooled.round(@draw(uniform), uniform)
   }
 }
 
@@ -235,9 +217,9 @@ pub proof fn whole_draws_rise(distribution: Distribution, smaller: Uniform, larg
   draws_rise(distribution, larger, larger)
   (a, b) = (distribution.draw(smaller), distribution.draw(larger))
   match distribution.shape {
-    :fitted(_, limits, axis) => {
-      whole_numbers.rounding_rises(a, b, limits, limits, axis)
-      whole_numbers.rounding_is_beside(a, limits, axis)
+    :fitted(fitted) => {
+      whole_numbers.rounding_rises(a, b, fitted.limits, fitted.limits, fitted.axis)
+      whole_numbers.rounding_is_beside(a, fitted.limits, fitted.axis)
     }
     :mixed(pooled) | :averaged(pooled) | :geometric(pooled) => {
       pool.draws_are_confined(pooled, smaller)
@@ -252,7 +234,7 @@ pub fn Distribution.chance_at_most(self, value: F64) -> F64 {
   require not value.is_nan()
 
   match @shape {
-    :fitted(fitted, _, _) => fitted.chance_at_most(value)
+    :fitted(fitted) => fitted.chance_at_most(value)
     :mixed(pooled) => pooled.mixed_chance_at_most(value)
     :averaged(pooled) => pooled.averaged_chance_at_most(value)
     :geometric(pooled) => pooled.geometric_chance_at_most(value)
@@ -260,54 +242,54 @@ pub fn Distribution.chance_at_most(self, value: F64) -> F64 {
 }
 
 // Several people's estimates of the same quantity.
-pub type Panel { estimates: List<Estimate> }
+pub type Panel { panelists: List<Panelist> }
 
 // Fits each expert's statements separately, since experts are free to contradict each other.
 pub fn Panel.new(experts: [Expert]) -> Panel fails PanelRefusal {
-  Panel { estimates: fit_estimates(experts) }
+  Panel { panelists: fit_panelists(experts) }
 }
 
 // Pools by averaging the experts' chances, as if each draw came from one of them. The result is
 // wide where they disagree, and may have several peaks.
-pub fn Panel.mixed(self) -> Distribution { Distribution { shape: :mixed(pool_of(@estimates)) } }
+pub fn Panel.mixed(self) -> Distribution { Distribution { shape: :mixed(pool_of(@panelists)) } }
 
 // Pools by averaging the experts' percentiles. The result is about as wide as a typical expert's,
 // and may center on a value that none of them expects.
 pub fn Panel.averaged(self) -> Distribution {
-  Distribution { shape: :averaged(sorted_pool_of(@estimates)) }
+  Distribution { shape: :averaged(sorted_pool_of(@panelists)) }
 }
 
 // Pools by the geometric mean of the experts' percentiles, so the middle ground between 100 and
 // 10,000 is 1,000. A draw is 0 if any expert's is. It fails for the first expert with weight who
 // can draw below 0.
 pub fn Panel.geometric(self) -> Distribution fails PanelRefusal {
-  claim fails == any estimate in @estimates { bars_geometric_pool(estimate) }
+  claim fails == any panelist in @panelists { bars_geometric_pool(panelist) }
   claim succeeds or fails :can_draw_below_zero(_)
   claim if fails :can_draw_below_zero(name) {
-    any i, estimate in @estimates {
-      estimate.name == name
-        and bars_geometric_pool(estimate)
-        and every earlier in 0..i { not bars_geometric_pool(@estimates[earlier]) }
+    any i, panelist in @panelists {
+      panelist.name == name
+        and bars_geometric_pool(panelist)
+        and every earlier in 0..i { not bars_geometric_pool(@panelists[earlier]) }
     }
   }
 
   claim if succeeds {
-    (sorted_pool_of(@estimates) returns _)
-      and identical(result.shape, :geometric(sorted_pool_of(@estimates)))
+    (sorted_pool_of(@panelists) returns _)
+      and identical(result.shape, :geometric(sorted_pool_of(@panelists)))
   }
 
-  for estimate in @estimates {
-    proof lowest_draw_decides(estimate)
-    if estimate.weight > 0.0 and estimate.curve.draw(0.0) < 0.0 {
-      fail :can_draw_below_zero(estimate.name)
+  for panelist in @panelists {
+    proof lowest_draw_decides(panelist)
+    if panelist.weight > 0.0 and panelist.estimate.draw(0.0) < 0.0 {
+      fail :can_draw_below_zero(panelist.name)
     }
   }
 
-  Distribution { shape: :geometric(sorted_pool_of(@estimates)) }
+  Distribution { shape: :geometric(sorted_pool_of(@panelists)) }
 }
 
-spec fn bars_geometric_pool(estimate: Estimate) -> Bool {
-  estimate.weight > 0.0 and not every uniform: Uniform { estimate.curve.draw(uniform) >= 0.0 }
+spec fn bars_geometric_pool(panelist: Panelist) -> Bool {
+  panelist.weight > 0.0 and not every uniform: Uniform { panelist.estimate.draw(uniform) >= 0.0 }
 }
 
 // Every pool keeps any bounds that all the experts with weight would keep, if each called `fit`.
@@ -333,7 +315,7 @@ pub proof fn pools_stay_among_experts(experts: [Expert], uniform: Uniform, low: 
 
   if Panel.new(experts) returns panel {
     prove every i in 0..experts.size {
-      if experts[i].weight > 0.0 { low <= panel.estimates[i].curve.draw(uniform) <= high }
+      if experts[i].weight > 0.0 { low <= panel.panelists[i].estimate.draw(uniform) <= high }
     }
 
     pools_stay_among_estimates(panel, uniform, low, high)
@@ -368,7 +350,9 @@ pub proof fn whole_pools_stay_among_experts(
 
   if Panel.new(experts) returns panel {
     prove every i in 0..experts.size {
-      if experts[i].weight > 0.0 { low <= whole_draw_of(panel.estimates[i], uniform) <= high }
+      if experts[i].weight > 0.0 {
+        low <= panel.panelists[i].estimate.draw_whole(uniform) <= high
+      }
     }
 
     whole_pools_stay_among_estimates(panel, uniform, low, high)
@@ -446,9 +430,9 @@ pub proof fn pools_keep_what_all_said(experts: [Expert], said: Statement, unifor
   if Panel.new(experts) returns panel {
     (low, high) = allowed_range(said, uniform)
     prove every i in 0..experts.size {
-      if experts[i].weight > 0.0 { low <= panel.estimates[i].curve.draw(uniform) <= high }
+      if experts[i].weight > 0.0 { low <= panel.panelists[i].estimate.draw(uniform) <= high }
     } by {
-      estimate_allows(panel.estimates[i], experts[i], said, uniform)
+      estimate_allows(panel.panelists[i], experts[i], said, uniform)
     }
 
     pools_stay_among_estimates(panel, uniform, low, high)
@@ -467,16 +451,16 @@ pub spec fn implies(own: Statement, said: Statement) -> Bool {
 // Returns every expert's value for one percentile, from the lowest up, whether or not they stated
 // it.
 pub fn Panel.answers_at(self, chance: Uniform) -> List<Answer> {
-  disagreement.answers_at(@estimates, chance)
+  disagreement.answers_at(@panelists, chance)
 }
 
 // Returns, for each pair of experts, the value where their chances are furthest apart, to within
 // 0.001. The pair that disagrees most comes first.
-pub fn Panel.disagreements(self) -> List<Disagreement> { disagreement.widest_gaps(@estimates) }
+pub fn Panel.disagreements(self) -> List<Disagreement> { disagreement.widest_gaps(@panelists) }
 
 // Returns the hard limits that another expert's draws can break. A pool's `draw` may break these
 // too, and no others. Its `draw_whole` can also break a limit that has a fraction, if another
 // expert's draw rounds past it.
 pub fn Panel.disputed_limits(self) -> List<DisputedLimit> {
-  disagreement.disputed_limits(@estimates)
+  disagreement.disputed_limits(@panelists)
 }

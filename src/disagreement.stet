@@ -1,15 +1,15 @@
 // Shows where the members of a panel differ.
-import ./curve { Curve }
-import ./expert { Estimate }
+import ./estimate { Estimate }
+import ./expert { Panelist }
 import ./numbers { Uniform }
 import ./statement { Statement }
 
 // What one expert's distribution gives for a percentile.
 pub data Answer { name: Text, value: F64 }
 
-pub fn answers_at(estimates: [Estimate], chance: Uniform) -> List<Answer> {
-  estimates
-    .map(estimate => Answer { name: estimate.name, value: estimate.curve.draw(chance) })
+pub fn answers_at(panelists: [Panelist], chance: Uniform) -> List<Answer> {
+  panelists
+    .map(panelist => Answer { name: panelist.name, value: panelist.estimate.draw(chance) })
     .sorted_by(answer => answer.value)
 }
 
@@ -40,13 +40,13 @@ const probe_steps = 1000
 data Probe { value: F64, chance: F64 }
 
 // Returns each pair's widest gap, with the widest of them first.
-pub fn widest_gaps(estimates: [Estimate]) -> List<Disagreement> {
-  probes = estimates.map(probes_of)
+pub fn widest_gaps(panelists: [Panelist]) -> List<Disagreement> {
+  probes = panelists.map(panelist => probes_of(panelist.estimate))
   var gaps = List<Disagreement>()
-  for i, a in estimates {
-    for j in i + 1..estimates.size {
-      forward = widest_lead(a, probes[i], estimates[j])
-      backward = widest_lead(estimates[j], probes[j], a)
+  for i, a in panelists {
+    for j in i + 1..panelists.size {
+      forward = widest_lead(a, probes[i], panelists[j])
+      backward = widest_lead(panelists[j], probes[j], a)
       gaps.push(if forward.gap() >= backward.gap() { forward } else { backward })
     }
   }
@@ -56,22 +56,22 @@ pub fn widest_gaps(estimates: [Estimate]) -> List<Disagreement> {
 
 fn probes_of(estimate: Estimate) -> List<Probe> {
   List.filled_by(probe_steps + 1, step => {
-    value = first_value_reaching(estimate.curve, F64(step) / F64(probe_steps))
-    Probe { value, chance: estimate.curve.chance_at_most(value) }
+    value = first_value_reaching(estimate, F64(step) / F64(probe_steps))
+    Probe { value, chance: estimate.chance_at_most(value) }
   })
 }
 
 // A draw is that value, near enough, unless floats are so sparse that rounding it skips some
 // chance.
-fn first_value_reaching(curve: Curve, chance: Uniform) -> F64 {
-  draw = curve.draw(chance)
-  chance_below = curve.chance_at_most(draw.nextafter(-F64.infinity()))
-  if chance_below - 1e-9 <= chance <= curve.chance_at_most(draw) + 1e-9 { return draw }
+fn first_value_reaching(estimate: Estimate, chance: Uniform) -> F64 {
+  draw = estimate.draw(chance)
+  chance_below = estimate.chance_at_most(draw.nextafter(-F64.infinity()))
+  if chance_below - 1e-9 <= chance <= estimate.chance_at_most(draw) + 1e-9 { return draw }
 
-  var low = curve.draw(0.0).ordered_bits(), high = curve.draw(1.0).ordered_bits()
+  var low = estimate.draw(0.0).ordered_bits(), high = estimate.draw(1.0).ordered_bits()
   while low < high {
     middle = low + (high - low) / 2
-    if curve.chance_at_most(F64.from_ordered_bits(middle)) >= chance {
+    if estimate.chance_at_most(F64.from_ordered_bits(middle)) >= chance {
       high = middle
     } else {
       low = middle + 1
@@ -83,13 +83,13 @@ fn first_value_reaching(curve: Curve, chance: Uniform) -> F64 {
 }
 
 // Finds where `lower`'s chance is furthest ahead of `higher`'s.
-fn widest_lead(lower: Estimate, probes: [Probe], higher: Estimate) -> Disagreement {
-  best = probes.max_by(probe => probe.chance - higher.curve.chance_at_most(probe.value))
+fn widest_lead(lower: Panelist, probes: [Probe], higher: Panelist) -> Disagreement {
+  best = probes.max_by(probe => probe.chance - higher.estimate.chance_at_most(probe.value))
     else panic("there's a probe for each step")
   Disagreement {
     value: best.value,
     lower: Belief { name: lower.name, chance: best.chance },
-    higher: Belief { name: higher.name, chance: higher.curve.chance_at_most(best.value) },
+    higher: Belief { name: higher.name, chance: higher.estimate.chance_at_most(best.value) },
   }
 }
 
@@ -105,19 +105,19 @@ DisputedLimit is Shown {
 }
 
 // Returns each limit that another expert's draws can break, with the likeliest breach first.
-pub fn disputed_limits(estimates: [Estimate]) -> List<DisputedLimit> {
+pub fn disputed_limits(panelists: [Panelist]) -> List<DisputedLimit> {
   var disputes = List<DisputedLimit>()
-  for owner in estimates {
-    (low, high) = (owner.limits.low, owner.limits.high)
-    for other in estimates {
-      if other.curve.draw(0.0) < low {
-        chance = other.curve.chance_at_most(low.nextafter(-F64.infinity()))
+  for owner in panelists {
+    (low, high) = (owner.estimate.limits.low, owner.estimate.limits.high)
+    for other in panelists {
+      if other.estimate.draw(0.0) < low {
+        chance = other.estimate.chance_at_most(low.nextafter(-F64.infinity()))
         doubter = Belief { name: other.name, chance }
         disputes.push(DisputedLimit { name: owner.name, limit: :at_least(low), doubter })
       }
 
-      if other.curve.draw(1.0) > high {
-        doubter = Belief { name: other.name, chance: 1.0 - other.curve.chance_at_most(high) }
+      if other.estimate.draw(1.0) > high {
+        doubter = Belief { name: other.name, chance: 1.0 - other.estimate.chance_at_most(high) }
         disputes.push(DisputedLimit { name: owner.name, limit: :at_most(high), doubter })
       }
     }

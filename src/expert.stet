@@ -1,9 +1,8 @@
 // Checks and fits what the members of a panel say.
-import ./curve { Curve }
-import ./fitting { fit_curve, honors }
+import ./estimate { Estimate, fit_estimate, is_estimate_of }
 import ./pool { Member, Pool }
 import ./refusal { Refusal }
-import ./statement { Axis, Limits, Statement, axis_of, tightest_limits }
+import ./statement { Statement }
 
 // Only the ratios between weights matter. An expert whose weight is 0 is left out of the pools.
 pub data Expert { name: Text, statements: List<Statement>, weight: F64 = 1.0 }
@@ -30,90 +29,83 @@ PanelRefusal is Shown {
   }
 }
 
-pub data Estimate { name: Text, curve: Curve, limits: Limits, axis: Axis, weight: F64 }
+// An expert whose statements have been fitted.
+pub data Panelist { name: Text, weight: F64, estimate: Estimate }
 
-pub fn fit_estimates(experts: [Expert]) -> List<Estimate> fails PanelRefusal {
+pub fn fit_panelists(experts: [Expert]) -> List<Panelist> fails PanelRefusal {
   claim if succeeds { result.size == experts.size }
   claim if succeeds {
-    every i in 0..experts.size { is_estimate_of(result[i], experts[i]) }
+    every i in 0..experts.size { stands_for(result[i], experts[i]) }
   }
 
   claim if succeeds {
     every i in 0..experts.size {
-      if fit_curve(experts[i].statements) returns curve { identical(result[i].curve, curve) }
+      if fit_estimate(experts[i].statements) returns own { identical(result[i].estimate, own) }
     }
   }
 
-  var estimates = List<Estimate>(), names = Set<Text>()
+  var panelists = List<Panelist>(), names = Set<Text>()
   for done, expert in experts {
-    invariant estimates.size == done
-    invariant every i in 0..done { is_estimate_of(estimates[i], experts[i]) }
+    invariant panelists.size == done
+    invariant every i in 0..done { stands_for(panelists[i], experts[i]) }
 
     name = expert.name
     if names.has(name) { fail :repeated_name(name) }
     names.add(name)
 
     if not (expert.weight.is_finite() and expert.weight >= 0.0) { fail :invalid_weight(name) }
-    curve = fit_curve(expert.statements) catch refusal { fail :statements(name, refusal) }
-    limits = tightest_limits(expert.statements)
-    axis = axis_of(expert.statements)
-    estimates.push(Estimate { name, curve, limits, axis, weight: expert.weight })
+    estimate = fit_estimate(expert.statements) catch refusal { fail :statements(name, refusal) }
+    panelists.push(Panelist { name, weight: expert.weight, estimate })
   }
 
-  if not estimates.any(estimate => estimate.weight > 0.0) { fail :nobody_to_pool }
-  estimates
+  if not panelists.any(panelist => panelist.weight > 0.0) { fail :nobody_to_pool }
+  panelists
 }
 
-pub spec fn is_estimate_of(estimate: Estimate, expert: Expert) -> Bool {
-  estimate.name == expert.name
-    and estimate.weight == expert.weight
-    and identical(estimate.limits, tightest_limits(expert.statements))
-    and estimate.axis == axis_of(expert.statements)
-    and every statement in expert.statements { honors(estimate.curve, statement) }
+pub spec fn stands_for(panelist: Panelist, expert: Expert) -> Bool {
+  panelist.name == expert.name
+    and panelist.weight == expert.weight
+    and is_estimate_of(panelist.estimate, expert.statements)
 }
 
-// Whether the pool's members are just the estimates that have weight.
-pub spec fn is_pool_of(pool: Pool, estimates: [Estimate]) -> Bool {
+// Whether the pool's members are just the panelists who have weight.
+pub spec fn is_pool_of(pool: Pool, panelists: [Panelist]) -> Bool {
   (every member in pool.members {
-    any estimate in estimates {
-      estimate.weight > 0.0
-        and identical(member.curve, estimate.curve)
-        and identical(member.limits, estimate.limits)
-        and member.axis == estimate.axis
+    any panelist in panelists {
+      panelist.weight > 0.0 and identical(member.estimate, panelist.estimate)
     }
   })
-    and every estimate in estimates {
-      if estimate.weight > 0.0 {
-        any member in pool.members { identical(member.curve, estimate.curve) }
+    and every panelist in panelists {
+      if panelist.weight > 0.0 {
+        any member in pool.members { identical(member.estimate, panelist.estimate) }
       }
     }
 }
 
 // Puts the members in an order of their own, so that a mean rounds in the same way however they
 // were listed. Two that tie on all but their names have the same exact values at the same inputs.
-pub fn sorted_pool_of(estimates: [Estimate]) -> Pool {
-  claim is_pool_of(result, estimates)
+pub fn sorted_pool_of(panelists: [Panelist]) -> Pool {
+  claim is_pool_of(result, panelists)
 
-  pool_of(estimates.sorted_by(estimate => {
-    ends = estimate.curve.pieces.map(piece => (piece.until, piece.low, piece.high))
-    (estimate.weight, ends, estimate.name[..])
+  pool_of(panelists.sorted_by(panelist => {
+    ends = panelist.estimate.curve.pieces.map(piece => (piece.until, piece.low, piece.high))
+    (panelist.weight, ends, panelist.name[..])
   }))
 }
 
-pub fn pool_of(estimates: [Estimate]) -> Pool {
-  claim is_pool_of(result, estimates)
+pub fn pool_of(panelists: [Panelist]) -> Pool {
+  claim is_pool_of(result, panelists)
 
-  counted = estimates.filter(estimate => estimate.weight > 0.0)
+  counted = panelists.filter(panelist => panelist.weight > 0.0)
 
   // Dividing by the heaviest weight first keeps the total from overflowing.
-  heaviest = counted.map(estimate => estimate.weight).max() else panic("a panel has some weight")
+  heaviest = counted.map(panelist => panelist.weight).max() else panic("a panel has some weight")
   var total = 0.0
-  for estimate in counted { total += estimate.weight / heaviest }
+  for panelist in counted { total += panelist.weight / heaviest }
 
   Pool {
-    members: counted.map(estimate => {
-      share = estimate.weight / heaviest / total
-      Member { curve: estimate.curve, limits: estimate.limits, axis: estimate.axis, share }
+    members: counted.map(panelist => {
+      Member { estimate: panelist.estimate, share: panelist.weight / heaviest / total }
     }),
   }
 }

@@ -2,7 +2,8 @@
 
 part proofs/pool, proofs/pool_whole_numbers
 
-import ./curve { Curve }
+import ./curve
+import ./estimate { Estimate }
 import ./mean { Mean }
 import ./numbers { Finite, Uniform }
 import ./proofs/floats
@@ -11,8 +12,7 @@ import ./statement { Axis, Limits }
 import ./whole_numbers { nearest_whole, round_within }
 
 // A pool's shares add up to 1, to within rounding.
-pub data Member { curve: Curve, limits: Limits, axis: Axis, share: Uniform }
-  where limits.low <= curve.draw(0.0) and curve.draw(1.0) <= limits.high
+pub data Member { estimate: Estimate, share: Uniform }
 
 pub data Pool { members: List<Member> } where members.size > 0
 
@@ -28,7 +28,7 @@ fn tally(members: [Member], uniform: Uniform) -> Tally {
 
   var so_far = no_draws
   for member in members {
-    so_far = so_far.with_draw(member.curve.draw(uniform), member.share)
+    so_far = so_far.with_draw(member.estimate.draw(uniform), member.share)
   }
 
   so_far
@@ -36,7 +36,7 @@ fn tally(members: [Member], uniform: Uniform) -> Tally {
 
 spec fn tally_of(members: [Member], uniform: Uniform) -> Tally {
   last = members.last() else return no_draws
-  tally_of(members[..members.size - 1], uniform).with_draw(last.curve.draw(uniform), last.share)
+  tally_of(members[..members.size - 1], uniform).with_draw(last.estimate.draw(uniform), last.share)
 }
 
 fn Tally.confine(self, value: F64) -> F64 { value.clamp(@lowest, @highest) }
@@ -97,7 +97,7 @@ spec fn product_of_factors(members: [Member], uniform: Uniform) -> F64 {
   product_of_factors(members[..members.size - 1], uniform) * last.factor_at(uniform)
 }
 
-fn Member.factor_at(self, uniform: Uniform) -> F64 { power(@curve.draw(uniform).sqrt(), @share) }
+fn Member.factor_at(self, uniform: Uniform) -> F64 { power(@estimate.draw(uniform).sqrt(), @share) }
 
 // Counts every input whose true mean could be this value or less.
 pub fn Pool.geometric_chance_at_most(self, value: F64) -> F64 {
@@ -126,7 +126,7 @@ fn last_input_at_most(value: F64, draw: fn(Uniform) -> F64) -> F64 {
 pub fn Pool.mixed_chance_at_most(self, value: F64) -> F64 {
   var total = 0.0, least = 1.0, most = 0.0
   for member in @members {
-    chance = member.curve.chance_at_most(value)
+    chance = member.estimate.chance_at_most(value)
     total += member.share * chance
     least = min(least, chance)
     most = max(most, chance)
@@ -189,14 +189,14 @@ fn Pool.first_key_reaching(self, chance: F64, low: u64, high: u64) -> u64 {
 pub fn Pool.round(self, draw: F64, uniform: Uniform) -> F64 {
   // Only a limit that's in the way can put the nearest outside those, so they're seldom needed.
   nearest = nearest_whole(draw)
-  if not @members.any(member => member.is_in_the_way(draw, nearest)) { return nearest }
+  if not @members.any(member => is_in_the_way(member.estimate, draw, nearest)) { return nearest }
   round_within(draw, whole_range(@members, uniform), @axis())
 }
 
-fn Member.is_in_the_way(self, draw: F64, nearest: F64) -> Bool {
-  nearest < @limits.low <= draw
-    or nearest > @limits.high >= draw
-    or (@axis is :ratio and nearest == 0.0 and draw != 0.0)
+fn is_in_the_way(own: Estimate, draw: F64, nearest: F64) -> Bool {
+  nearest < own.limits.low <= draw
+    or nearest > own.limits.high >= draw
+    or (own.axis is :ratio and nearest == 0.0 and draw != 0.0)
 }
 
 const no_range = Limits { low: F64.infinity(), high: -F64.infinity() }
@@ -206,7 +206,7 @@ fn whole_range(members: [Member], uniform: Uniform) -> Limits {
 
   var range = no_range
   for member in members {
-    own = member.draw_whole(uniform)
+    own = member.estimate.draw_whole(uniform)
     range = Limits { low: min(range.low, own), high: max(range.high, own) }
   }
 
@@ -215,14 +215,11 @@ fn whole_range(members: [Member], uniform: Uniform) -> Limits {
 
 spec fn whole_range_of(members: [Member], uniform: Uniform) -> Limits {
   last = members.last() else return no_range
-  (rest, own) = (whole_range_of(members[..members.size - 1], uniform), last.draw_whole(uniform))
+  (rest, own) =
+    (whole_range_of(members[..members.size - 1], uniform), last.estimate.draw_whole(uniform))
   Limits { low: min(rest.low, own), high: max(rest.high, own) }
 }
 
-pub fn Member.draw_whole(self, uniform: Uniform) -> F64 {
-  round_within(@curve.draw(uniform), @limits, @axis)
-}
-
 fn Pool.axis(self) -> Axis {
-  if @members.all(member => member.axis is :ratio) { :ratio } else { :linear }
+  if @members.all(member => member.estimate.axis is :ratio) { :ratio } else { :linear }
 }

@@ -1,5 +1,27 @@
 part of guesses
 
+proof fn estimate_keeps_statements(fitted: Estimate, statements: [Statement]) {
+  require estimate.is_estimate_of(fitted, statements), every said in statements { said.is_valid() }
+
+  claim every said in statements {
+    every uniform: Uniform { allows(said, uniform, fitted.draw(uniform)) }
+  } by {
+    honoring_allows(fitted.curve, said, uniform)
+  }
+
+  claim every uniform: Uniform {
+    permit(statements, fitted.draw(uniform), fitted.draw_whole(uniform))
+      and is_best_rounding(statements, fitted.draw(uniform), fitted.draw_whole(uniform))
+  } by {
+    curve.curve_rises(fitted.curve, uniform, uniform)
+    prove every said in statements { allows(said, uniform, fitted.draw(uniform)) } by {
+      honoring_allows(fitted.curve, said, uniform)
+    }
+
+    rounding_is_permitted(statements, fitted.draw(uniform), uniform)
+  }
+}
+
 proof fn honoring_allows(fitted: Curve, said: Statement, uniform: Uniform) {
   require honors(fitted, said)
 
@@ -20,19 +42,19 @@ spec fn allowed_range(said: Statement, uniform: F64) -> (F64, F64) {
 }
 
 proof fn pools_stay_among_estimates(panel: Panel, uniform: Uniform, low: F64, high: F64) {
-  require every estimate in panel.estimates {
-    if estimate.weight > 0.0 { low <= estimate.curve.draw(uniform) <= high }
+  require every panelist in panel.panelists {
+    if panelist.weight > 0.0 { low <= panelist.estimate.draw(uniform) <= high }
   }
 
   claim if panel.mixed() returns pooled { low <= pooled.draw(uniform) <= high }
   claim if panel.averaged() returns pooled { low <= pooled.draw(uniform) <= high }
   claim if panel.geometric() returns pooled { low <= pooled.draw(uniform) <= high }
 
-  if pool_of(panel.estimates) returns pooled {
+  if pool_of(panel.panelists) returns pooled {
     pool.pool_stays_among_members(pooled, uniform, low, high)
   }
 
-  if sorted_pool_of(panel.estimates) returns pooled {
+  if sorted_pool_of(panel.panelists) returns pooled {
     pool.pool_stays_among_members(pooled, uniform, low, high)
   }
 
@@ -42,47 +64,52 @@ proof fn pools_stay_among_estimates(panel: Panel, uniform: Uniform, low: F64, hi
 }
 
 proof fn geometric_keeps_estimates_zero(panel: Panel, i: Int, uniform: Uniform) {
-  require 0 <= i < panel.estimates.size, panel.estimates[i].weight > 0.0
+  require 0 <= i < panel.panelists.size, panel.panelists[i].weight > 0.0
 
-  claim if panel.estimates[i].curve.draw(uniform) == 0.0 and panel.geometric() returns pooled {
+  claim if panel.panelists[i].estimate.draw(uniform) == 0.0 and panel.geometric() returns pooled {
     pooled.draw(uniform) == 0.0
   }
 
   if panel.geometric() returns distribution and distribution.shape is :geometric(pooled) {
-    pool.geometric_keeps_zero(pooled, panel.estimates[i].curve, uniform)
+    pool.geometric_keeps_zero(pooled, panel.panelists[i].estimate, uniform)
   }
 }
 
-proof fn lowest_draw_decides(estimate: Estimate) {
-  claim bars_geometric_pool(estimate) == (estimate.weight > 0.0 and estimate.curve.draw(0.0) < 0.0)
+proof fn lowest_draw_decides(panelist: Panelist) {
+  claim bars_geometric_pool(panelist)
+    == (panelist.weight > 0.0 and panelist.estimate.draw(0.0) < 0.0)
 
-  prove every uniform: Uniform { estimate.curve.draw(0.0) <= estimate.curve.draw(uniform) } by {
-    curve.curve_rises(estimate.curve, 0.0, uniform)
+  prove every uniform: Uniform {
+    panelist.estimate.draw(0.0) <= panelist.estimate.draw(uniform)
+  } by {
+    curve.curve_rises(panelist.estimate.curve, 0.0, uniform)
   }
 }
 
 proof fn mixing_spans_estimate(panel: Panel, i: Int, uniform: Uniform) {
-  require 0 <= i < panel.estimates.size, panel.estimates[i].weight > 0.0
+  require 0 <= i < panel.panelists.size, panel.panelists[i].weight > 0.0
 
   claim if panel.mixed() returns pooled {
-    pooled.draw(0.0) <= panel.estimates[i].curve.draw(uniform) <= pooled.draw(1.0)
+    pooled.draw(0.0) <= panel.panelists[i].estimate.draw(uniform) <= pooled.draw(1.0)
   }
 
-  if pool_of(panel.estimates) returns pooled {
-    pool.mixing_spans_member(pooled, panel.estimates[i].curve, uniform)
+  if pool_of(panel.panelists) returns pooled {
+    pool.mixing_spans_member(pooled, panel.panelists[i].estimate, uniform)
   }
 }
 
-proof fn estimate_allows(estimate: Estimate, expert: Expert, said: Statement, uniform: Uniform) {
-  require is_estimate_of(estimate, expert), any own in expert.statements { implies(own, said) }
+proof fn estimate_allows(panelist: Panelist, expert: Expert, said: Statement, uniform: Uniform) {
+  require stands_for(panelist, expert), any own in expert.statements { implies(own, said) }
 
   claim allowed_range(said, uniform).0
-    <= estimate.curve.draw(uniform)
+    <= panelist.estimate.draw(uniform)
     <= allowed_range(said, uniform).1
 
-  curve.curve_rises(estimate.curve, uniform, uniform)
-  prove every own in expert.statements { allows(own, uniform, estimate.curve.draw(uniform)) } by {
-    honoring_allows(estimate.curve, own, uniform)
+  curve.curve_rises(panelist.estimate.curve, uniform, uniform)
+  prove every own in expert.statements {
+    allows(own, uniform, panelist.estimate.draw(uniform))
+  } by {
+    honoring_allows(panelist.estimate.curve, own, uniform)
   }
 }
 
@@ -112,33 +139,29 @@ proof fn limits_decide(statements: [Statement], draw: F64, rounded: numbers.Fini
       and (axis_of(statements) is :linear or (rounded == 0.0) == (draw == 0.0)))
 }
 
-spec fn whole_draw_of(estimate: Estimate, uniform: Uniform) -> F64 {
-  round_within(estimate.curve.draw(uniform), estimate.limits, estimate.axis)
-}
-
 proof fn whole_pools_stay_among_estimates(panel: Panel, uniform: Uniform, low: F64, high: F64) {
-  require every estimate in panel.estimates {
-    if estimate.weight > 0.0 { low <= whole_draw_of(estimate, uniform) <= high }
+  require every panelist in panel.panelists {
+    if panelist.weight > 0.0 { low <= panelist.estimate.draw_whole(uniform) <= high }
   }
 
   claim if panel.mixed() returns pooled { low <= pooled.draw_whole(uniform) <= high }
   claim if panel.averaged() returns pooled { low <= pooled.draw_whole(uniform) <= high }
   claim if panel.geometric() returns pooled { low <= pooled.draw_whole(uniform) <= high }
 
-  if pool_of(panel.estimates) returns pooled {
+  if pool_of(panel.panelists) returns pooled {
     pool.draws_are_confined(pooled, uniform)
     pool.mixed_rises(pooled, uniform, uniform)
     pool.rounding_stays_among_members(pooled, pooled.mixed_draw(uniform), uniform, low, high)
   }
 
-  if sorted_pool_of(panel.estimates) returns pooled {
+  if sorted_pool_of(panel.panelists) returns pooled {
     pool.draws_are_confined(pooled, uniform)
     pool.averaged_rises(pooled, uniform, uniform)
     pool.rounding_stays_among_members(pooled, pooled.averaged_draw(uniform), uniform, low, high)
   }
 
   if panel.geometric() returns distribution and distribution.shape is :geometric(pooled) {
-    prove every member in pooled.members { member.curve.draw(uniform) >= 0.0 }
+    prove every member in pooled.members { member.estimate.draw(uniform) >= 0.0 }
     pool.draws_are_confined(pooled, uniform)
     pool.geometric_rises(pooled, uniform, uniform)
     pool.rounding_stays_among_members(pooled, pooled.geometric_draw(uniform), uniform, low, high)
@@ -146,8 +169,8 @@ proof fn whole_pools_stay_among_estimates(panel: Panel, uniform: Uniform, low: F
 }
 
 proof fn ratio_estimates_keep_off_zero(panel: Panel, uniform: Uniform) {
-  require every estimate in panel.estimates {
-    if estimate.weight > 0.0 { estimate.axis is :ratio }
+  require every panelist in panel.panelists {
+    if panelist.weight > 0.0 { panelist.estimate.axis is :ratio }
   }
 
   claim if panel.mixed() returns pooled {
@@ -163,12 +186,12 @@ proof fn ratio_estimates_keep_off_zero(panel: Panel, uniform: Uniform) {
   }
 
   // The prover needs few of these, but the reason is the same for each kind of pool.
-  if pool_of(panel.estimates) returns pooled {
+  if pool_of(panel.panelists) returns pooled {
     pool.mixed_rises(pooled, uniform, uniform)
     pool.rounding_keeps_off_zero(pooled, pooled.mixed_draw(uniform), uniform)
   }
 
-  if sorted_pool_of(panel.estimates) returns pooled {
+  if sorted_pool_of(panel.panelists) returns pooled {
     pool.averaged_rises(pooled, uniform, uniform)
     pool.geometric_rises(pooled, uniform, uniform)
     pool.rounding_keeps_off_zero(pooled, pooled.averaged_draw(uniform), uniform)

@@ -82,12 +82,12 @@ proof fn product_rises(members: [Member], a: Uniform, b: Uniform) {
   if members.last() is some(last) {
     rest = members[..members.size - 1]
     product_rises(rest, a, b)
-    curve.curve_rises(last.curve, a, b)
+    curve.curve_rises(last.estimate.curve, a, b)
     with_factor_rises(
       product_of_factors(rest, a),
       product_of_factors(rest, b),
-      last.curve.draw(a),
-      last.curve.draw(b),
+      last.estimate.draw(a),
+      last.estimate.draw(b),
       last.share,
     )
   }
@@ -105,8 +105,8 @@ proof fn with_factor_rises(less: F64, more: F64, a: Finite, b: Finite, share: Un
 }
 
 pub proof fn geometric_stays_among_members(pool: Pool, uniform: Uniform, low: F64, high: F64) {
-  require every member in pool.members { low <= member.curve.draw(uniform) <= high }
-  require every member in pool.members { member.curve.draw(uniform) >= 0.0 }
+  require every member in pool.members { low <= member.estimate.draw(uniform) <= high }
+  require every member in pool.members { member.estimate.draw(uniform) >= 0.0 }
 
   claim low <= pool.geometric_draw(uniform) <= high
 
@@ -114,8 +114,8 @@ pub proof fn geometric_stays_among_members(pool: Pool, uniform: Uniform, low: F6
   geometric_is_confined(pool, uniform)
 }
 
-pub proof fn geometric_keeps_zero(pool: Pool, own: Curve, uniform: Uniform) {
-  require any member in pool.members { identical(member.curve, own) }
+pub proof fn geometric_keeps_zero(pool: Pool, own: Estimate, uniform: Uniform) {
+  require any member in pool.members { identical(member.estimate, own) }
 
   claim if own.draw(uniform) == 0.0 { pool.geometric_draw(uniform) == 0.0 }
 
@@ -123,7 +123,7 @@ pub proof fn geometric_keeps_zero(pool: Pool, own: Curve, uniform: Uniform) {
 }
 
 pub proof fn pool_stays_among_members(pool: Pool, uniform: Uniform, low: F64, high: F64) {
-  require every member in pool.members { low <= member.curve.draw(uniform) <= high }
+  require every member in pool.members { low <= member.estimate.draw(uniform) <= high }
 
   claim low <= pool.averaged_draw(uniform) <= high
   claim low <= pool.mixed_draw(uniform) <= high
@@ -135,13 +135,13 @@ pub proof fn pool_stays_among_members(pool: Pool, uniform: Uniform, low: F64, hi
   keys_are_in_order(key, key)
 }
 
-pub proof fn mixing_spans_member(pool: Pool, own: Curve, uniform: Uniform) {
-  require any member in pool.members { identical(member.curve, own) }
+pub proof fn mixing_spans_member(pool: Pool, own: Estimate, uniform: Uniform) {
+  require any member in pool.members { identical(member.estimate, own) }
 
   claim pool.mixed_draw(0.0) <= own.draw(uniform) <= pool.mixed_draw(1.0)
 
-  curve.curve_rises(own, 0.0, uniform)
-  curve.curve_rises(own, uniform, 1.0)
+  curve.curve_rises(own.curve, 0.0, uniform)
+  curve.curve_rises(own.curve, uniform, 1.0)
   tally_rises(pool.members, 0.0, 1.0)
   tally_spans(pool.members, own, 0.0)
   tally_spans(pool.members, own, 1.0)
@@ -180,12 +180,12 @@ proof fn tally_rises(members: [Member], a: Uniform, b: Uniform) {
   if members.last() is some(last) {
     rest = members[..members.size - 1]
     tally_rises(rest, a, b)
-    curve.curve_rises(last.curve, a, b)
+    curve.curve_rises(last.estimate.curve, a, b)
     with_draw_rises(
       tally_of(rest, a),
       tally_of(rest, b),
-      last.curve.draw(a),
-      last.curve.draw(b),
+      last.estimate.draw(a),
+      last.estimate.draw(b),
       last.share,
     )
   }
@@ -205,7 +205,7 @@ proof fn with_draw_rises(less: Tally, more: Tally, a: Finite, b: Finite, share: 
 }
 
 proof fn tally_is_within(members: [Member], uniform: Uniform, low: F64, high: F64) {
-  require low <= high, every member in members { low <= member.curve.draw(uniform) <= high }
+  require low <= high, every member in members { low <= member.estimate.draw(uniform) <= high }
   decreases members.size
 
   claim low <= tally_of(members, uniform).lowest and tally_of(members, uniform).highest <= high
@@ -215,8 +215,8 @@ proof fn tally_is_within(members: [Member], uniform: Uniform, low: F64, high: F6
   }
 }
 
-proof fn tally_spans(members: [Member], own: Curve, uniform: Uniform) {
-  require any member in members { identical(member.curve, own) }
+proof fn tally_spans(members: [Member], own: Estimate, uniform: Uniform) {
+  require any member in members { identical(member.estimate, own) }
   decreases members.size
 
   claim tally_of(members, uniform).lowest <= own.draw(uniform) <= tally_of(members, uniform).highest
@@ -224,8 +224,8 @@ proof fn tally_spans(members: [Member], own: Curve, uniform: Uniform) {
   rest = members[..members.size - 1]
   last = members[members.size - 1]
   tally_rises(rest, uniform, uniform)
-  curve.curve_rises(last.curve, uniform, uniform)
-  if not identical(last.curve, own) { tally_spans(rest, own, uniform) }
+  curve.curve_rises(last.estimate.curve, uniform, uniform)
+  if not identical(last.estimate, own) { tally_spans(rest, own, uniform) }
 }
 
 // This holds whatever `mixed_chance_at_most` returns.

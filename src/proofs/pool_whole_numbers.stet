@@ -10,11 +10,11 @@ pub proof fn draws_are_confined(pool: Pool, uniform: Uniform) {
   claim surrounds(pool, pool.mixed_draw(uniform), uniform)
   claim surrounds(pool, pool.geometric_draw(uniform), uniform)
     or pool.geometric_draw(uniform) == 0.0
-  claim if every member in pool.members { member.curve.draw(uniform) >= 0.0 } {
+  claim if every member in pool.members { member.estimate.draw(uniform) >= 0.0 } {
     surrounds(pool, pool.geometric_draw(uniform), uniform)
   }
 
-  if every member in pool.members { member.curve.draw(uniform) >= 0.0 } {
+  if every member in pool.members { member.estimate.draw(uniform) >= 0.0 } {
     tally_is_within(pool.members, uniform, 0.0, F64.infinity())
   }
 
@@ -53,7 +53,7 @@ pub proof fn rounding_stays_among_members(
   high: F64,
 ) {
   require surrounds(pool, draw, uniform)
-  require every member in pool.members { low <= member.draw_whole(uniform) <= high }
+  require every member in pool.members { low <= member.estimate.draw_whole(uniform) <= high }
 
   claim low <= pool.round(draw, uniform) <= high
 
@@ -62,17 +62,18 @@ pub proof fn rounding_stays_among_members(
 }
 
 pub proof fn rounding_keeps_off_zero(pool: Pool, draw: Finite, uniform: Uniform) {
-  require every member in pool.members { member.axis is :ratio }
+  require every member in pool.members { member.estimate.axis is :ratio }
 
   claim (pool.round(draw, uniform) == 0.0) == (draw == 0.0)
 
-  prove pool.members[0].axis is :ratio
+  prove pool.members[0].estimate.axis is :ratio
 
   whole_numbers.rounding_is_beside(draw, whole_range_of(pool.members, uniform), pool.axis())
 }
 
 proof fn whole_range_is_within(members: [Member], uniform: Uniform, low: F64, high: F64) {
-  require low <= high, every member in members { low <= member.draw_whole(uniform) <= high }
+  require low <= high,
+    every member in members { low <= member.estimate.draw_whole(uniform) <= high }
   decreases members.size
 
   claim low <= whole_range_of(members, uniform).low
@@ -107,7 +108,7 @@ proof fn shortcut_changes_nothing(pool: Pool, draw: Finite, uniform: Uniform) {
   whole_range_rises(pool.members, uniform, uniform)
   range_reaches_down(pool.members, draw, uniform)
   range_reaches_up(pool.members, draw, uniform)
-  prove pool.axis() is :linear or pool.members[0].axis is :ratio
+  prove pool.axis() is :linear or pool.members[0].estimate.axis is :ratio
   prove pool.round(draw, uniform) == round_within(draw, range, pool.axis())
   whole_numbers.rounding_reaches_limits(draw, range, pool.axis())
 }
@@ -121,16 +122,16 @@ proof fn range_reaches_down(members: [Member], draw: Finite, uniform: Uniform) {
   claim range.low <= draw.ceil()
   claim range.low <= draw
     or (draw.ceil() <= range.high
-      and (draw.ceil() != 0.0 or any member in members { member.axis is :linear }))
+      and (draw.ceil() != 0.0 or any member in members { member.estimate.axis is :linear }))
   claim range.low <= nearest_whole(draw)
-    or any member in members { member.is_in_the_way(draw, nearest_whole(draw)) }
+    or any member in members { is_in_the_way(member.estimate, draw, nearest_whole(draw)) }
 
   if members.last() is some(last) {
     rest = members[..members.size - 1]
     tally_rises(rest, uniform, uniform)
     whole_range_rises(rest, uniform, uniform)
     member_rounding_rises(last, uniform, uniform)
-    if last.curve.draw(uniform) <= draw {
+    if last.estimate.draw(uniform) <= draw {
       member_rounds_under(last, draw, uniform)
     } else {
       range_reaches_down(rest, draw, uniform)
@@ -147,16 +148,16 @@ proof fn range_reaches_up(members: [Member], draw: Finite, uniform: Uniform) {
   claim range.high >= draw.floor()
   claim range.high >= draw
     or (draw.floor() >= range.low
-      and (draw.floor() != 0.0 or any member in members { member.axis is :linear }))
+      and (draw.floor() != 0.0 or any member in members { member.estimate.axis is :linear }))
   claim range.high >= nearest_whole(draw)
-    or any member in members { member.is_in_the_way(draw, nearest_whole(draw)) }
+    or any member in members { is_in_the_way(member.estimate, draw, nearest_whole(draw)) }
 
   if members.last() is some(last) {
     rest = members[..members.size - 1]
     tally_rises(rest, uniform, uniform)
     whole_range_rises(rest, uniform, uniform)
     member_rounding_rises(last, uniform, uniform)
-    if last.curve.draw(uniform) >= draw {
+    if last.estimate.draw(uniform) >= draw {
       member_rounds_over(last, draw, uniform)
     } else {
       range_reaches_up(rest, draw, uniform)
@@ -165,47 +166,57 @@ proof fn range_reaches_up(members: [Member], draw: Finite, uniform: Uniform) {
 }
 
 proof fn member_rounds_under(member: Member, draw: Finite, uniform: Uniform) {
-  require member.curve.draw(uniform) <= draw
+  require member.estimate.draw(uniform) <= draw
 
-  spec own = member.draw_whole(uniform)
+  spec own = member.estimate.draw_whole(uniform)
 
   claim own <= draw.ceil() and (own <= draw or own == draw.ceil())
-  claim own <= draw or own != 0.0 or member.axis is :linear
-  claim own <= nearest_whole(draw) or member.is_in_the_way(draw, nearest_whole(draw))
+  claim own <= draw or own != 0.0 or member.estimate.axis is :linear
+  claim own <= nearest_whole(draw) or is_in_the_way(member.estimate, draw, nearest_whole(draw))
 
   member_rounding_rises(member, uniform, uniform)
   whole_numbers.neighbors_agree(draw)
-  whole_numbers.neighbors_rise(member.curve.draw(uniform), draw)
-  whole_numbers.rounding_is_beside(member.curve.draw(uniform), member.limits, member.axis)
+  whole_numbers.neighbors_rise(member.estimate.draw(uniform), draw)
+  whole_numbers.rounding_is_beside(
+    member.estimate.draw(uniform),
+    member.estimate.limits,
+    member.estimate.axis,
+  )
 }
 
 proof fn member_rounds_over(member: Member, draw: Finite, uniform: Uniform) {
-  require member.curve.draw(uniform) >= draw
+  require member.estimate.draw(uniform) >= draw
 
-  spec own = member.draw_whole(uniform)
+  spec own = member.estimate.draw_whole(uniform)
 
   claim own >= draw.floor() and (own >= draw or own == draw.floor())
-  claim own >= draw or own != 0.0 or member.axis is :linear
-  claim own >= nearest_whole(draw) or member.is_in_the_way(draw, nearest_whole(draw))
+  claim own >= draw or own != 0.0 or member.estimate.axis is :linear
+  claim own >= nearest_whole(draw) or is_in_the_way(member.estimate, draw, nearest_whole(draw))
 
   member_rounding_rises(member, uniform, uniform)
   whole_numbers.neighbors_agree(draw)
-  whole_numbers.neighbors_rise(draw, member.curve.draw(uniform))
-  whole_numbers.rounding_is_beside(member.curve.draw(uniform), member.limits, member.axis)
+  whole_numbers.neighbors_rise(draw, member.estimate.draw(uniform))
+  whole_numbers.rounding_is_beside(
+    member.estimate.draw(uniform),
+    member.estimate.limits,
+    member.estimate.axis,
+  )
 }
 
 proof fn member_rounding_rises(member: Member, a: Uniform, b: Uniform) {
   require a <= b
 
-  claim member.draw_whole(a) <= member.draw_whole(b)
-  claim member.curve.draw(a).is_finite()
-  claim member.limits.low <= member.curve.draw(a) <= member.limits.high
+  claim member.estimate.draw_whole(a) <= member.estimate.draw_whole(b)
+  claim member.estimate.draw(a).is_finite()
+  claim member.estimate.limits.low <= member.estimate.draw(a) <= member.estimate.limits.high
 
-  curve.curve_rises(member.curve, 0.0, a)
-  curve.curve_rises(member.curve, a, b)
-  curve.curve_rises(member.curve, a, 1.0)
-  (low, high) = (member.curve.draw(a), member.curve.draw(b))
-  whole_numbers.rounding_rises(low, high, member.limits, member.limits, member.axis)
+  curve.curve_rises(member.estimate.curve, 0.0, a)
+  curve.curve_rises(member.estimate.curve, a, b)
+  curve.curve_rises(member.estimate.curve, a, 1.0)
+  (low, high) = (member.estimate.draw(a), member.estimate.draw(b))
+  whole_numbers.rounding_rises(
+    low, high, member.estimate.limits, member.estimate.limits, member.estimate.axis,
+  )
 }
 
 proof fn whole_range_rises(members: [Member], a: Uniform, b: Uniform) {
