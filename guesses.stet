@@ -4,14 +4,17 @@ pub module
 
 part src/proofs/guesses
 
+import ./src/averaged_pool
 import ./src/curve { Curve }
 import ./src/disagreement
 import ./src/estimate { Estimate, fit_estimate }
-import ./src/expert { Panelist, fit_panelists, pool_of, sorted_pool_of, stands_for }
+import ./src/expert { Panelist, fit_panelists, stands_for }
 import ./src/fitting { gives_chance, honors }
+import ./src/geometric_pool
 import ./src/meaning { can_all_be_true }
+import ./src/mixed_pool
 import ./src/numbers
-import ./src/pool { Pool }
+import ./src/pool { Pool, pool_of, sorted_pool_of }
 import ./src/refusal
 import ./src/site
 import ./src/spline
@@ -171,9 +174,9 @@ pub fn Distribution.draw(self, uniform: Uniform) -> F64 {
 
   match @shape {
     :fitted(fitted) => fitted.draw(uniform)
-    :mixed(pooled) => pooled.mixed_draw(uniform)
-    :averaged(pooled) => pooled.averaged_draw(uniform)
-    :geometric(pooled) => pooled.geometric_draw(uniform)
+    :mixed(pooled) => mixed_pool.draw(pooled, uniform)
+    :averaged(pooled) => averaged_pool.draw(pooled, uniform)
+    :geometric(pooled) => geometric_pool.draw(pooled, uniform)
   }
 }
 
@@ -186,9 +189,9 @@ pub proof fn draws_rise(distribution: Distribution, smaller: Uniform, larger: Un
 
   match distribution.shape {
     :fitted(fitted) => curve.curve_rises(fitted.curve, smaller, larger)
-    :mixed(pooled) => pool.mixed_rises(pooled, smaller, larger)
-    :averaged(pooled) => pool.averaged_rises(pooled, smaller, larger)
-    :geometric(pooled) => pool.geometric_rises(pooled, smaller, larger)
+    :mixed(pooled) => mixed_pool.draws_rise(pooled, smaller, larger)
+    :averaged(pooled) => averaged_pool.draws_rise(pooled, smaller, larger)
+    :geometric(pooled) => geometric_pool.draws_rise(pooled, smaller, larger)
   }
 }
 
@@ -222,8 +225,8 @@ pub proof fn whole_draws_rise(distribution: Distribution, smaller: Uniform, larg
       whole_numbers.rounding_is_beside(a, fitted.limits, fitted.axis)
     }
     :mixed(pooled) | :averaged(pooled) | :geometric(pooled) => {
-      pool.draws_are_confined(pooled, smaller)
-      pool.draws_are_confined(pooled, larger)
+      pooled_draw_is_surrounded(distribution, smaller)
+      pooled_draw_is_surrounded(distribution, larger)
       pool.pooled_rounding_rises(pooled, a, b, smaller, larger)
     }
   }
@@ -235,9 +238,9 @@ pub fn Distribution.chance_at_most(self, value: F64) -> F64 {
 
   match @shape {
     :fitted(fitted) => fitted.chance_at_most(value)
-    :mixed(pooled) => pooled.mixed_chance_at_most(value)
-    :averaged(pooled) => pooled.averaged_chance_at_most(value)
-    :geometric(pooled) => pooled.geometric_chance_at_most(value)
+    :mixed(pooled) => mixed_pool.chance_at_most(pooled, value)
+    :averaged(pooled) => averaged_pool.chance_at_most(pooled, value)
+    :geometric(pooled) => geometric_pool.chance_at_most(pooled, value)
   }
 }
 

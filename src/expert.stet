@@ -1,6 +1,5 @@
 // Checks and fits what the members of a panel say.
 import ./estimate { Estimate, fit_estimate, is_estimate_of }
-import ./pool { Member, Pool }
 import ./refusal { Refusal }
 import ./statement { Statement }
 
@@ -66,46 +65,4 @@ pub spec fn stands_for(panelist: Panelist, expert: Expert) -> Bool {
   panelist.name == expert.name
     and panelist.weight == expert.weight
     and is_estimate_of(panelist.estimate, expert.statements)
-}
-
-// Whether the pool's members are just the panelists who have weight.
-pub spec fn is_pool_of(pool: Pool, panelists: [Panelist]) -> Bool {
-  (every member in pool.members {
-    any panelist in panelists {
-      panelist.weight > 0.0 and identical(member.estimate, panelist.estimate)
-    }
-  })
-    and every panelist in panelists {
-      if panelist.weight > 0.0 {
-        any member in pool.members { identical(member.estimate, panelist.estimate) }
-      }
-    }
-}
-
-// Puts the members in an order of their own, so that a mean rounds in the same way however they
-// were listed. Two that tie on all but their names have the same exact values at the same inputs.
-pub fn sorted_pool_of(panelists: [Panelist]) -> Pool {
-  claim is_pool_of(result, panelists)
-
-  pool_of(panelists.sorted_by(panelist => {
-    ends = panelist.estimate.curve.pieces.map(piece => (piece.until, piece.low, piece.high))
-    (panelist.weight, ends, panelist.name[..])
-  }))
-}
-
-pub fn pool_of(panelists: [Panelist]) -> Pool {
-  claim is_pool_of(result, panelists)
-
-  counted = panelists.filter(panelist => panelist.weight > 0.0)
-
-  // Dividing by the heaviest weight first keeps the total from overflowing.
-  heaviest = counted.map(panelist => panelist.weight).max() else panic("a panel has some weight")
-  var total = 0.0
-  for panelist in counted { total += panelist.weight / heaviest }
-
-  Pool {
-    members: counted.map(panelist => {
-      Member { estimate: panelist.estimate, share: panelist.weight / heaviest / total }
-    }),
-  }
 }

@@ -9,6 +9,16 @@ import ./whole_numbers { nearest_whole }
 // The true mean lies from `least` to `most`, and `value` is what the floats gave.
 pub data Mean { least: F64, value: F64, most: F64 }
 
+// The largest factor by which rounding can change a weighted mean of this many chances, or of draws
+// that have one sign. Each adds one rounding to the total weight and one to the mean, of half an
+// epsilon each. The 4 covers the rest, which includes writing decimals as floats.
+pub fn arithmetic_allowance(count: Size) -> F64 { 1.0 + F64(count + 4) * F64.epsilon() }
+
+// The same for a geometric mean. Its shares are exponents, so their error is multiplied by the log
+// of a draw, which is up to 745 in size. That gives 8.3e-14 for each half an epsilon, and the rest
+// covers the roots.
+pub fn geometric_allowance(count: Size) -> F64 { 1.0 + F64(count + 4) * 1e-13 }
+
 // Returns the mean that has these positive and negative parts, each of which may be too large or
 // too small by the factor `allowance`.
 pub fn Mean.of(gains: F64, losses: F64, allowance: F64) -> Mean {

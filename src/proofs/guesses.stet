@@ -41,6 +41,21 @@ spec fn allowed_range(said: Statement, uniform: F64) -> (F64, F64) {
   }
 }
 
+proof fn pooled_draw_is_surrounded(distribution: Distribution, uniform: Uniform) {
+  spec draw = distribution.draw(uniform)
+
+  claim if distribution.shape is :mixed(pooled) | :averaged(pooled) | :geometric(pooled) {
+    pool.surrounds(pooled, draw, uniform) or draw == 0.0
+  }
+
+  match distribution.shape {
+    :fitted(_) => {}
+    :mixed(pooled) => mixed_pool.draw_is_surrounded(pooled, uniform)
+    :averaged(pooled) => averaged_pool.draw_is_surrounded(pooled, uniform)
+    :geometric(pooled) => geometric_pool.draw_is_surrounded(pooled, uniform)
+  }
+}
+
 proof fn pools_stay_among_estimates(panel: Panel, uniform: Uniform, low: F64, high: F64) {
   require every panelist in panel.panelists {
     if panelist.weight > 0.0 { low <= panelist.estimate.draw(uniform) <= high }
@@ -51,15 +66,19 @@ proof fn pools_stay_among_estimates(panel: Panel, uniform: Uniform, low: F64, hi
   claim if panel.geometric() returns pooled { low <= pooled.draw(uniform) <= high }
 
   if pool_of(panel.panelists) returns pooled {
-    pool.pool_stays_among_members(pooled, uniform, low, high)
+    mixed_pool.draw_is_surrounded(pooled, uniform)
+    pool.range_is_within(pooled.members, uniform, low, high)
   }
 
   if sorted_pool_of(panel.panelists) returns pooled {
-    pool.pool_stays_among_members(pooled, uniform, low, high)
+    averaged_pool.draw_is_surrounded(pooled, uniform)
+    pool.range_is_within(pooled.members, uniform, low, high)
   }
 
   if panel.geometric() returns distribution and distribution.shape is :geometric(pooled) {
-    pool.geometric_stays_among_members(pooled, uniform, low, high)
+    prove every member in pooled.members { member.estimate.draw(uniform) >= 0.0 }
+    geometric_pool.draw_is_surrounded(pooled, uniform)
+    pool.range_is_within(pooled.members, uniform, low, high)
   }
 }
 
@@ -71,7 +90,7 @@ proof fn geometric_keeps_estimates_zero(panel: Panel, i: Int, uniform: Uniform) 
   }
 
   if panel.geometric() returns distribution and distribution.shape is :geometric(pooled) {
-    pool.geometric_keeps_zero(pooled, panel.panelists[i].estimate, uniform)
+    geometric_pool.keeps_zero(pooled, panel.panelists[i].estimate, uniform)
   }
 }
 
@@ -94,7 +113,7 @@ proof fn mixing_spans_estimate(panel: Panel, i: Int, uniform: Uniform) {
   }
 
   if pool_of(panel.panelists) returns pooled {
-    pool.mixing_spans_member(pooled, panel.panelists[i].estimate, uniform)
+    mixed_pool.spans_member(pooled, panel.panelists[i].estimate, uniform)
   }
 }
 
@@ -149,22 +168,34 @@ proof fn whole_pools_stay_among_estimates(panel: Panel, uniform: Uniform, low: F
   claim if panel.geometric() returns pooled { low <= pooled.draw_whole(uniform) <= high }
 
   if pool_of(panel.panelists) returns pooled {
-    pool.draws_are_confined(pooled, uniform)
-    pool.mixed_rises(pooled, uniform, uniform)
-    pool.rounding_stays_among_members(pooled, pooled.mixed_draw(uniform), uniform, low, high)
+    mixed_pool.draw_is_surrounded(pooled, uniform)
+    mixed_pool.draws_rise(pooled, uniform, uniform)
+    pool.rounding_stays_among_members(pooled, mixed_pool.draw(pooled, uniform), uniform, low, high)
   }
 
   if sorted_pool_of(panel.panelists) returns pooled {
-    pool.draws_are_confined(pooled, uniform)
-    pool.averaged_rises(pooled, uniform, uniform)
-    pool.rounding_stays_among_members(pooled, pooled.averaged_draw(uniform), uniform, low, high)
+    averaged_pool.draw_is_surrounded(pooled, uniform)
+    averaged_pool.draws_rise(pooled, uniform, uniform)
+    pool.rounding_stays_among_members(
+      pooled,
+      averaged_pool.draw(pooled, uniform),
+      uniform,
+      low,
+      high,
+    )
   }
 
   if panel.geometric() returns distribution and distribution.shape is :geometric(pooled) {
     prove every member in pooled.members { member.estimate.draw(uniform) >= 0.0 }
-    pool.draws_are_confined(pooled, uniform)
-    pool.geometric_rises(pooled, uniform, uniform)
-    pool.rounding_stays_among_members(pooled, pooled.geometric_draw(uniform), uniform, low, high)
+    geometric_pool.draw_is_surrounded(pooled, uniform)
+    geometric_pool.draws_rise(pooled, uniform, uniform)
+    pool.rounding_stays_among_members(
+      pooled,
+      geometric_pool.draw(pooled, uniform),
+      uniform,
+      low,
+      high,
+    )
   }
 }
 
@@ -187,14 +218,14 @@ proof fn ratio_estimates_keep_off_zero(panel: Panel, uniform: Uniform) {
 
   // The prover needs few of these, but the reason is the same for each kind of pool.
   if pool_of(panel.panelists) returns pooled {
-    pool.mixed_rises(pooled, uniform, uniform)
-    pool.rounding_keeps_off_zero(pooled, pooled.mixed_draw(uniform), uniform)
+    mixed_pool.draws_rise(pooled, uniform, uniform)
+    pool.rounding_keeps_off_zero(pooled, mixed_pool.draw(pooled, uniform), uniform)
   }
 
   if sorted_pool_of(panel.panelists) returns pooled {
-    pool.averaged_rises(pooled, uniform, uniform)
-    pool.geometric_rises(pooled, uniform, uniform)
-    pool.rounding_keeps_off_zero(pooled, pooled.averaged_draw(uniform), uniform)
-    pool.rounding_keeps_off_zero(pooled, pooled.geometric_draw(uniform), uniform)
+    averaged_pool.draws_rise(pooled, uniform, uniform)
+    geometric_pool.draws_rise(pooled, uniform, uniform)
+    pool.rounding_keeps_off_zero(pooled, averaged_pool.draw(pooled, uniform), uniform)
+    pool.rounding_keeps_off_zero(pooled, geometric_pool.draw(pooled, uniform), uniform)
   }
 }

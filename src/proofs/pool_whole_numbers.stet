@@ -1,30 +1,5 @@
 part of pool
 
-// Whether the members' own draws for this input lie on both sides of the value.
-pub spec fn surrounds(pool: Pool, value: F64, uniform: Uniform) -> Bool {
-  tally_of(pool.members, uniform).lowest <= value <= tally_of(pool.members, uniform).highest
-}
-
-pub proof fn draws_are_confined(pool: Pool, uniform: Uniform) {
-  claim surrounds(pool, pool.averaged_draw(uniform), uniform)
-  claim surrounds(pool, pool.mixed_draw(uniform), uniform)
-  claim surrounds(pool, pool.geometric_draw(uniform), uniform)
-    or pool.geometric_draw(uniform) == 0.0
-  claim if every member in pool.members { member.estimate.draw(uniform) >= 0.0 } {
-    surrounds(pool, pool.geometric_draw(uniform), uniform)
-  }
-
-  if every member in pool.members { member.estimate.draw(uniform) >= 0.0 } {
-    tally_is_within(pool.members, uniform, 0.0, F64.infinity())
-  }
-
-  tally_rises(pool.members, uniform, uniform)
-  averaged_rises(pool, uniform, uniform)
-  key = pool.key_for(uniform)
-  keys_are_in_order(key, key)
-  geometric_is_confined(pool, uniform)
-}
-
 pub proof fn pooled_rounding_rises(pool: Pool, a: Finite, b: Finite, at_a: Uniform, at_b: Uniform) {
   require a <= b, at_a <= at_b
   require surrounds(pool, a, at_a) or a == 0.0, surrounds(pool, b, at_b) or b == 0.0
@@ -114,7 +89,7 @@ proof fn shortcut_changes_nothing(pool: Pool, draw: Finite, uniform: Uniform) {
 }
 
 proof fn range_reaches_down(members: [Member], draw: Finite, uniform: Uniform) {
-  require tally_of(members, uniform).lowest <= draw
+  require range_of(members, uniform).lowest <= draw
   decreases members.size
 
   spec range = whole_range_of(members, uniform)
@@ -128,7 +103,7 @@ proof fn range_reaches_down(members: [Member], draw: Finite, uniform: Uniform) {
 
   if members.last() is some(last) {
     rest = members[..members.size - 1]
-    tally_rises(rest, uniform, uniform)
+    range_rises(rest, uniform, uniform)
     whole_range_rises(rest, uniform, uniform)
     member_rounding_rises(last, uniform, uniform)
     if last.estimate.draw(uniform) <= draw {
@@ -140,7 +115,7 @@ proof fn range_reaches_down(members: [Member], draw: Finite, uniform: Uniform) {
 }
 
 proof fn range_reaches_up(members: [Member], draw: Finite, uniform: Uniform) {
-  require tally_of(members, uniform).highest >= draw
+  require range_of(members, uniform).highest >= draw
   decreases members.size
 
   spec range = whole_range_of(members, uniform)
@@ -154,7 +129,7 @@ proof fn range_reaches_up(members: [Member], draw: Finite, uniform: Uniform) {
 
   if members.last() is some(last) {
     rest = members[..members.size - 1]
-    tally_rises(rest, uniform, uniform)
+    range_rises(rest, uniform, uniform)
     whole_range_rises(rest, uniform, uniform)
     member_rounding_rises(last, uniform, uniform)
     if last.estimate.draw(uniform) >= draw {
