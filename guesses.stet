@@ -15,6 +15,7 @@ import ./src/meaning { can_all_be_true }
 import ./src/mixed_pool
 import ./src/numbers
 import ./src/pool { Pool, pool_of, sorted_pool_of }
+import ./src/pool_whole_numbers
 import ./src/refusal
 import ./src/site
 import ./src/spline
@@ -203,7 +204,8 @@ pub fn Distribution.draw_whole(self, uniform: Uniform) -> F64 {
 
   match @shape {
     :fitted(fitted) => fitted.draw_whole(uniform)
-    :mixed(pooled) | :averaged(pooled) | :geometric(pooled) => pooled.round(@draw(uniform), uniform)
+    :mixed(pooled) | :averaged(pooled) | :geometric(pooled) =>
+      pool_whole_numbers.round(pooled, @draw(uniform), uniform)
   }
 }
 
@@ -227,7 +229,7 @@ pub proof fn whole_draws_rise(distribution: Distribution, smaller: Uniform, larg
     :mixed(pooled) | :averaged(pooled) | :geometric(pooled) => {
       pooled_draw_is_surrounded(distribution, smaller)
       pooled_draw_is_surrounded(distribution, larger)
-      pool.pooled_rounding_rises(pooled, a, b, smaller, larger)
+      pool_whole_numbers.pooled_rounding_rises(pooled, a, b, smaller, larger)
     }
   }
 }

@@ -1,13 +1,12 @@
-// Combines several people's curves.
+// What every kind of pool shares: its members, and the range of their draws. Each kind draws in its
+// own module, and pool_whole_numbers.stet rounds for all of them.
 
-part proofs/pool, proofs/pool_whole_numbers
+part proofs/pool
 
 import ./curve
 import ./estimate { Estimate }
 import ./expert { Panelist }
-import ./numbers { Finite, Uniform }
-import ./statement { Axis, Limits }
-import ./whole_numbers { nearest_whole, round_within }
+import ./numbers { Uniform }
 
 // A pool's shares add up to 1, to within rounding.
 pub data Member { estimate: Estimate, share: Uniform }
@@ -104,44 +103,4 @@ pub fn last_input_at_most(value: F64, draw: fn(Uniform) -> F64) -> F64 {
   }
 
   F64.from_bits(under)
-}
-
-// Rounds this input's pooled draw to a whole number. It stays among the members' own whole draws,
-// which keeps any limit that they all share.
-pub fn Pool.round(self, draw: F64, uniform: Uniform) -> F64 {
-  // Only a limit that's in the way can put the nearest outside those, so they're seldom needed.
-  nearest = nearest_whole(draw)
-  if not @members.any(member => is_in_the_way(member.estimate, draw, nearest)) { return nearest }
-  round_within(draw, whole_range(@members, uniform), @axis())
-}
-
-fn is_in_the_way(own: Estimate, draw: F64, nearest: F64) -> Bool {
-  nearest < own.limits.low <= draw
-    or nearest > own.limits.high >= draw
-    or (own.axis is :ratio and nearest == 0.0 and draw != 0.0)
-}
-
-const no_range = Limits { low: F64.infinity(), high: -F64.infinity() }
-
-fn whole_range(members: [Member], uniform: Uniform) -> Limits {
-  claim identical(result, whole_range_of(members, uniform))
-
-  var range = no_range
-  for member in members {
-    own = member.estimate.draw_whole(uniform)
-    range = Limits { low: min(range.low, own), high: max(range.high, own) }
-  }
-
-  range
-}
-
-spec fn whole_range_of(members: [Member], uniform: Uniform) -> Limits {
-  last = members.last() else return no_range
-  (rest, own) =
-    (whole_range_of(members[..members.size - 1], uniform), last.estimate.draw_whole(uniform))
-  Limits { low: min(rest.low, own), high: max(rest.high, own) }
-}
-
-fn Pool.axis(self) -> Axis {
-  if @members.all(member => member.estimate.axis is :ratio) { :ratio } else { :linear }
 }

@@ -170,13 +170,19 @@ proof fn whole_pools_stay_among_estimates(panel: Panel, uniform: Uniform, low: F
   if pool_of(panel.panelists) returns pooled {
     mixed_pool.draw_is_surrounded(pooled, uniform)
     mixed_pool.draws_rise(pooled, uniform, uniform)
-    pool.rounding_stays_among_members(pooled, mixed_pool.draw(pooled, uniform), uniform, low, high)
+    pool_whole_numbers.rounding_stays_among_members(
+      pooled,
+      mixed_pool.draw(pooled, uniform),
+      uniform,
+      low,
+      high,
+    )
   }
 
   if sorted_pool_of(panel.panelists) returns pooled {
     averaged_pool.draw_is_surrounded(pooled, uniform)
     averaged_pool.draws_rise(pooled, uniform, uniform)
-    pool.rounding_stays_among_members(
+    pool_whole_numbers.rounding_stays_among_members(
       pooled,
       averaged_pool.draw(pooled, uniform),
       uniform,
@@ -189,7 +195,7 @@ proof fn whole_pools_stay_among_estimates(panel: Panel, uniform: Uniform, low: F
     prove every member in pooled.members { member.estimate.draw(uniform) >= 0.0 }
     geometric_pool.draw_is_surrounded(pooled, uniform)
     geometric_pool.draws_rise(pooled, uniform, uniform)
-    pool.rounding_stays_among_members(
+    pool_whole_numbers.rounding_stays_among_members(
       pooled,
       geometric_pool.draw(pooled, uniform),
       uniform,
@@ -219,13 +225,17 @@ proof fn ratio_estimates_keep_off_zero(panel: Panel, uniform: Uniform) {
   // The prover needs few of these, but the reason is the same for each kind of pool.
   if pool_of(panel.panelists) returns pooled {
     mixed_pool.draws_rise(pooled, uniform, uniform)
-    pool.rounding_keeps_off_zero(pooled, mixed_pool.draw(pooled, uniform), uniform)
+    pool_whole_numbers.rounding_keeps_off_zero(pooled, mixed_pool.draw(pooled, uniform), uniform)
   }
 
   if sorted_pool_of(panel.panelists) returns pooled {
     averaged_pool.draws_rise(pooled, uniform, uniform)
     geometric_pool.draws_rise(pooled, uniform, uniform)
-    pool.rounding_keeps_off_zero(pooled, averaged_pool.draw(pooled, uniform), uniform)
-    pool.rounding_keeps_off_zero(pooled, geometric_pool.draw(pooled, uniform), uniform)
+    pool_whole_numbers.rounding_keeps_off_zero(pooled, averaged_pool.draw(pooled, uniform), uniform)
+    pool_whole_numbers.rounding_keeps_off_zero(
+      pooled,
+      geometric_pool.draw(pooled, uniform),
+      uniform,
+    )
   }
 }

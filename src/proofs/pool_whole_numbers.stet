@@ -1,11 +1,11 @@
-part of pool
+part of pool_whole_numbers
 
 pub proof fn pooled_rounding_rises(pool: Pool, a: Finite, b: Finite, at_a: Uniform, at_b: Uniform) {
   require a <= b, at_a <= at_b
   require surrounds(pool, a, at_a) or a == 0.0, surrounds(pool, b, at_b) or b == 0.0
 
-  claim pool.round(a, at_a) <= pool.round(b, at_b)
-  claim whole_numbers.is_beside(pool.round(a, at_a), a) and pool.round(a, at_a).is_finite()
+  claim round(pool, a, at_a) <= round(pool, b, at_b)
+  claim whole_numbers.is_beside(round(pool, a, at_a), a) and round(pool, a, at_a).is_finite()
 
   (less, more) = (whole_range_of(pool.members, at_a), whole_range_of(pool.members, at_b))
   pooled_rounding_is_beside(pool, a, at_a)
@@ -14,7 +14,7 @@ pub proof fn pooled_rounding_rises(pool: Pool, a: Finite, b: Finite, at_a: Unifo
     shortcut_changes_nothing(pool, a, at_a)
     shortcut_changes_nothing(pool, b, at_b)
     whole_range_rises(pool.members, at_a, at_b)
-    whole_numbers.rounding_rises(a, b, less, more, pool.axis())
+    whole_numbers.rounding_rises(a, b, less, more, shared_axis(pool))
   } else {
     prove a.ceil() <= b.floor()
   }
@@ -30,7 +30,7 @@ pub proof fn rounding_stays_among_members(
   require surrounds(pool, draw, uniform)
   require every member in pool.members { low <= member.estimate.draw_whole(uniform) <= high }
 
-  claim low <= pool.round(draw, uniform) <= high
+  claim low <= round(pool, draw, uniform) <= high
 
   shortcut_changes_nothing(pool, draw, uniform)
   whole_range_is_within(pool.members, uniform, low, high)
@@ -39,11 +39,11 @@ pub proof fn rounding_stays_among_members(
 pub proof fn rounding_keeps_off_zero(pool: Pool, draw: Finite, uniform: Uniform) {
   require every member in pool.members { member.estimate.axis is :ratio }
 
-  claim (pool.round(draw, uniform) == 0.0) == (draw == 0.0)
+  claim (round(pool, draw, uniform) == 0.0) == (draw == 0.0)
 
   prove pool.members[0].estimate.axis is :ratio
 
-  whole_numbers.rounding_is_beside(draw, whole_range_of(pool.members, uniform), pool.axis())
+  whole_numbers.rounding_is_beside(draw, whole_range_of(pool.members, uniform), shared_axis(pool))
 }
 
 proof fn whole_range_is_within(members: [Member], uniform: Uniform, low: F64, high: F64) {
@@ -60,32 +60,32 @@ proof fn whole_range_is_within(members: [Member], uniform: Uniform, low: F64, hi
 }
 
 proof fn pooled_rounding_is_beside(pool: Pool, draw: Finite, uniform: Uniform) {
-  spec rounded = pool.round(draw, uniform)
+  spec rounded = round(pool, draw, uniform)
 
   claim whole_numbers.is_beside(rounded, draw) and rounded.is_finite()
   claim draw.floor() <= rounded <= draw.ceil()
 
   whole_numbers.neighbors_agree(draw)
-  whole_numbers.rounding_is_beside(draw, whole_range_of(pool.members, uniform), pool.axis())
+  whole_numbers.rounding_is_beside(draw, whole_range_of(pool.members, uniform), shared_axis(pool))
 }
 
-// `Pool.round` gives the same answer whether or not it looks at the members' whole draws.
+// `round` gives the same answer whether or not it looks at the members' whole draws.
 proof fn shortcut_changes_nothing(pool: Pool, draw: Finite, uniform: Uniform) {
   require surrounds(pool, draw, uniform)
 
   spec range = whole_range_of(pool.members, uniform)
 
-  claim pool.round(draw, uniform) == round_within(draw, range, pool.axis())
+  claim round(pool, draw, uniform) == round_within(draw, range, shared_axis(pool))
   claim whole_numbers.are_near(range, draw)
-  claim range.low <= pool.round(draw, uniform) <= range.high
+  claim range.low <= round(pool, draw, uniform) <= range.high
 
   whole_numbers.neighbors_agree(draw)
   whole_range_rises(pool.members, uniform, uniform)
   range_reaches_down(pool.members, draw, uniform)
   range_reaches_up(pool.members, draw, uniform)
-  prove pool.axis() is :linear or pool.members[0].estimate.axis is :ratio
-  prove pool.round(draw, uniform) == round_within(draw, range, pool.axis())
-  whole_numbers.rounding_reaches_limits(draw, range, pool.axis())
+  prove shared_axis(pool) is :linear or pool.members[0].estimate.axis is :ratio
+  prove round(pool, draw, uniform) == round_within(draw, range, shared_axis(pool))
+  whole_numbers.rounding_reaches_limits(draw, range, shared_axis(pool))
 }
 
 proof fn range_reaches_down(members: [Member], draw: Finite, uniform: Uniform) {
@@ -105,9 +105,9 @@ proof fn range_reaches_down(members: [Member], draw: Finite, uniform: Uniform) {
     rest = members[..members.size - 1]
     range_rises(rest, uniform, uniform)
     whole_range_rises(rest, uniform, uniform)
-    member_rounding_rises(last, uniform, uniform)
+    member_rounding_rises(last.estimate, uniform, uniform)
     if last.estimate.draw(uniform) <= draw {
-      member_rounds_under(last, draw, uniform)
+      member_rounds_under(last.estimate, draw, uniform)
     } else {
       range_reaches_down(rest, draw, uniform)
     }
@@ -131,67 +131,57 @@ proof fn range_reaches_up(members: [Member], draw: Finite, uniform: Uniform) {
     rest = members[..members.size - 1]
     range_rises(rest, uniform, uniform)
     whole_range_rises(rest, uniform, uniform)
-    member_rounding_rises(last, uniform, uniform)
+    member_rounding_rises(last.estimate, uniform, uniform)
     if last.estimate.draw(uniform) >= draw {
-      member_rounds_over(last, draw, uniform)
+      member_rounds_over(last.estimate, draw, uniform)
     } else {
       range_reaches_up(rest, draw, uniform)
     }
   }
 }
 
-proof fn member_rounds_under(member: Member, draw: Finite, uniform: Uniform) {
-  require member.estimate.draw(uniform) <= draw
+proof fn member_rounds_under(member: Estimate, draw: Finite, uniform: Uniform) {
+  require member.draw(uniform) <= draw
 
-  spec own = member.estimate.draw_whole(uniform)
+  spec own = member.draw_whole(uniform)
 
   claim own <= draw.ceil() and (own <= draw or own == draw.ceil())
-  claim own <= draw or own != 0.0 or member.estimate.axis is :linear
-  claim own <= nearest_whole(draw) or is_in_the_way(member.estimate, draw, nearest_whole(draw))
+  claim own <= draw or own != 0.0 or member.axis is :linear
+  claim own <= nearest_whole(draw) or is_in_the_way(member, draw, nearest_whole(draw))
 
   member_rounding_rises(member, uniform, uniform)
   whole_numbers.neighbors_agree(draw)
-  whole_numbers.neighbors_rise(member.estimate.draw(uniform), draw)
-  whole_numbers.rounding_is_beside(
-    member.estimate.draw(uniform),
-    member.estimate.limits,
-    member.estimate.axis,
-  )
+  whole_numbers.neighbors_rise(member.draw(uniform), draw)
+  whole_numbers.rounding_is_beside(member.draw(uniform), member.limits, member.axis)
 }
 
-proof fn member_rounds_over(member: Member, draw: Finite, uniform: Uniform) {
-  require member.estimate.draw(uniform) >= draw
+proof fn member_rounds_over(member: Estimate, draw: Finite, uniform: Uniform) {
+  require member.draw(uniform) >= draw
 
-  spec own = member.estimate.draw_whole(uniform)
+  spec own = member.draw_whole(uniform)
 
   claim own >= draw.floor() and (own >= draw or own == draw.floor())
-  claim own >= draw or own != 0.0 or member.estimate.axis is :linear
-  claim own >= nearest_whole(draw) or is_in_the_way(member.estimate, draw, nearest_whole(draw))
+  claim own >= draw or own != 0.0 or member.axis is :linear
+  claim own >= nearest_whole(draw) or is_in_the_way(member, draw, nearest_whole(draw))
 
   member_rounding_rises(member, uniform, uniform)
   whole_numbers.neighbors_agree(draw)
-  whole_numbers.neighbors_rise(draw, member.estimate.draw(uniform))
-  whole_numbers.rounding_is_beside(
-    member.estimate.draw(uniform),
-    member.estimate.limits,
-    member.estimate.axis,
-  )
+  whole_numbers.neighbors_rise(draw, member.draw(uniform))
+  whole_numbers.rounding_is_beside(member.draw(uniform), member.limits, member.axis)
 }
 
-proof fn member_rounding_rises(member: Member, a: Uniform, b: Uniform) {
+proof fn member_rounding_rises(member: Estimate, a: Uniform, b: Uniform) {
   require a <= b
 
-  claim member.estimate.draw_whole(a) <= member.estimate.draw_whole(b)
-  claim member.estimate.draw(a).is_finite()
-  claim member.estimate.limits.low <= member.estimate.draw(a) <= member.estimate.limits.high
+  claim member.draw_whole(a) <= member.draw_whole(b)
+  claim member.draw(a).is_finite()
+  claim member.limits.low <= member.draw(a) <= member.limits.high
 
-  curve.curve_rises(member.estimate.curve, 0.0, a)
-  curve.curve_rises(member.estimate.curve, a, b)
-  curve.curve_rises(member.estimate.curve, a, 1.0)
-  (low, high) = (member.estimate.draw(a), member.estimate.draw(b))
-  whole_numbers.rounding_rises(
-    low, high, member.estimate.limits, member.estimate.limits, member.estimate.axis,
-  )
+  curve.curve_rises(member.curve, 0.0, a)
+  curve.curve_rises(member.curve, a, b)
+  curve.curve_rises(member.curve, a, 1.0)
+  (low, high) = (member.draw(a), member.draw(b))
+  whole_numbers.rounding_rises(low, high, member.limits, member.limits, member.axis)
 }
 
 proof fn whole_range_rises(members: [Member], a: Uniform, b: Uniform) {
@@ -203,6 +193,6 @@ proof fn whole_range_rises(members: [Member], a: Uniform, b: Uniform) {
 
   if members.last() is some(last) {
     whole_range_rises(members[..members.size - 1], a, b)
-    member_rounding_rises(last, a, b)
+    member_rounding_rises(last.estimate, a, b)
   }
 }
