@@ -1,8 +1,11 @@
 // Turns people's guesses about an uncertain quantity into a distribution to draw from.
+//
+// This file has the public calls, each with its own claims. The claims that compare calls, such as
+// that draws rise and that pools keep what their experts agree on, are in guarantees.stet.
 
 pub module
 
-part src/proofs/guesses
+part guarantees, src/proofs/guesses
 
 import ./src/averaged_pool
 import ./src/curve { Curve }
@@ -117,7 +120,7 @@ pub fn fit(statements: [Statement]) -> Distribution fails Refusal {
     (fails :too_vague) == fitting.are_vague(site.sites_of(statements), axis_of(statements))
   }
 
-  // A lower limit sets one with any upper limit, or with a percentile that isn't too close to it.
+  // A lower limit sets a scale with any upper limit, or with a percentile that isn't too near it.
   claim if fitting.rises_from_a_limit(statements) and (fails :too_vague) {
     statement.agree_in_pairs(statements)
       and fitting.are_lopsided(site.sites_of(statements), axis_of(statements))
@@ -130,41 +133,6 @@ pub fn fit(statements: [Statement]) -> Distribution fails Refusal {
   fitted = fit_estimate(statements)
   proof estimate_keeps_statements(fitted, statements)
   Distribution { shape: :fitted(fitted) }
-}
-
-// Whether a percentile or a hard limit allows this draw for this input.
-pub spec fn allows(said: Statement, uniform: F64, draw: F64) -> Bool {
-  match said {
-    :percentile(chance, value) => uniform != F64(chance.units) / 1e15 or draw == value
-    :at_least(limit) => draw >= limit
-    :ratio_scale => draw >= 0.0
-    :at_most(limit) => draw <= limit
-    else => true
-  }
-}
-
-// Whether the hard limits and the scale let this draw be rounded to this value.
-pub spec fn permit(statements: [Statement], draw: F64, rounded: F64) -> Bool {
-  every said in statements {
-    match said {
-      :at_least(limit) => rounded >= limit
-      :at_most(limit) => rounded <= limit
-      :ratio_scale => rounded >= 0.0 and (rounded == 0.0) == (draw == 0.0)
-      else => true
-    }
-  }
-}
-
-pub spec fn is_best_rounding(statements: [Statement], draw: F64, rounded: F64) -> Bool {
-  if permit(statements, draw, nearest_whole(draw)) {
-    rounded == nearest_whole(draw)
-  } else if permit(statements, draw, draw.floor()) {
-    rounded == draw.floor()
-  } else if permit(statements, draw, draw.ceil()) {
-    rounded == draw.ceil()
-  } else {
-    rounded == draw
-  }
 }
 
 // Turns a uniform number into a draw. This is also the quantile function, so `draw(0.9)` is the
@@ -181,21 +149,6 @@ pub fn Distribution.draw(self, uniform: Uniform) -> F64 {
   }
 }
 
-// Draws are finite, and a larger input never gives a smaller one.
-pub proof fn draws_rise(distribution: Distribution, smaller: Uniform, larger: Uniform) {
-  require smaller <= larger
-
-  claim distribution.draw(smaller) <= distribution.draw(larger)
-  claim distribution.draw(smaller).is_finite()
-
-  match distribution.shape {
-    :fitted(fitted) => curve.curve_rises(fitted.curve, smaller, larger)
-    :mixed(pooled) => mixed_pool.draws_rise(pooled, smaller, larger)
-    :averaged(pooled) => averaged_pool.draws_rise(pooled, smaller, larger)
-    :geometric(pooled) => geometric_pool.draws_rise(pooled, smaller, larger)
-  }
-}
-
 // Returns `draw` rounded to the nearest whole number, with halves going up, and never -0. It rounds
 // the other way to keep a hard limit, to stay off 0 on the ratio scale, or to keep a pool among its
 // experts' whole draws. If neither way would do, the draw keeps its fraction.
@@ -206,31 +159,6 @@ pub fn Distribution.draw_whole(self, uniform: Uniform) -> F64 {
     :fitted(fitted) => fitted.draw_whole(uniform)
     :mixed(pooled) | :averaged(pooled) | :geometric(pooled) =>
       pool_whole_numbers.round(pooled, @draw(uniform), uniform)
-  }
-}
-
-// A larger input never gives a smaller whole draw. Each is finite, and is the draw or a whole
-// number next to it.
-pub proof fn whole_draws_rise(distribution: Distribution, smaller: Uniform, larger: Uniform) {
-  require smaller <= larger
-
-  claim distribution.draw_whole(smaller) <= distribution.draw_whole(larger)
-  claim distribution.draw_whole(smaller).is_finite()
-  claim whole_numbers.is_beside(distribution.draw_whole(smaller), distribution.draw(smaller))
-
-  draws_rise(distribution, smaller, larger)
-  draws_rise(distribution, larger, larger)
-  (a, b) = (distribution.draw(smaller), distribution.draw(larger))
-  match distribution.shape {
-    :fitted(fitted) => {
-      whole_numbers.rounding_rises(a, b, fitted.limits, fitted.limits, fitted.axis)
-      whole_numbers.rounding_is_beside(a, fitted.limits, fitted.axis)
-    }
-    :mixed(pooled) | :averaged(pooled) | :geometric(pooled) => {
-      pooled_draw_is_surrounded(distribution, smaller)
-      pooled_draw_is_surrounded(distribution, larger)
-      pool_whole_numbers.pooled_rounding_rises(pooled, a, b, smaller, larger)
-    }
   }
 }
 
@@ -291,166 +219,6 @@ pub fn Panel.geometric(self) -> Distribution fails PanelRefusal {
   }
 
   Distribution { shape: :geometric(sorted_pool_of(@panelists)) }
-}
-
-spec fn bars_geometric_pool(panelist: Panelist) -> Bool {
-  panelist.weight > 0.0 and not every uniform: Uniform { panelist.estimate.draw(uniform) >= 0.0 }
-}
-
-// Every pool keeps any bounds that all the experts with weight would keep, if each called `fit`.
-pub proof fn pools_stay_among_experts(experts: [Expert], uniform: Uniform, low: F64, high: F64) {
-  require every expert in experts { fit(expert.statements) returns _ }
-  require every expert in experts {
-    if expert.weight > 0.0 and fit(expert.statements) returns own {
-      low <= own.draw(uniform) <= high
-    }
-  }
-
-  claim if Panel.new(experts) returns panel and panel.mixed() returns pooled {
-    low <= pooled.draw(uniform) <= high
-  }
-
-  claim if Panel.new(experts) returns panel and panel.averaged() returns pooled {
-    low <= pooled.draw(uniform) <= high
-  }
-
-  claim if Panel.new(experts) returns panel and panel.geometric() returns pooled {
-    low <= pooled.draw(uniform) <= high
-  }
-
-  if Panel.new(experts) returns panel {
-    prove every i in 0..experts.size {
-      if experts[i].weight > 0.0 { low <= panel.panelists[i].estimate.draw(uniform) <= high }
-    }
-
-    pools_stay_among_estimates(panel, uniform, low, high)
-  }
-}
-
-// The same goes for whole draws, so a pool's keep any limit that all of those experts stated.
-pub proof fn whole_pools_stay_among_experts(
-  experts: [Expert],
-  uniform: Uniform,
-  low: F64,
-  high: F64,
-) {
-  require every expert in experts { fit(expert.statements) returns _ }
-  require every expert in experts {
-    if expert.weight > 0.0 and fit(expert.statements) returns own {
-      low <= own.draw_whole(uniform) <= high
-    }
-  }
-
-  claim if Panel.new(experts) returns panel and panel.mixed() returns pooled {
-    low <= pooled.draw_whole(uniform) <= high
-  }
-
-  claim if Panel.new(experts) returns panel and panel.averaged() returns pooled {
-    low <= pooled.draw_whole(uniform) <= high
-  }
-
-  claim if Panel.new(experts) returns panel and panel.geometric() returns pooled {
-    low <= pooled.draw_whole(uniform) <= high
-  }
-
-  if Panel.new(experts) returns panel {
-    prove every i in 0..experts.size {
-      if experts[i].weight > 0.0 {
-        low <= panel.panelists[i].estimate.draw_whole(uniform) <= high
-      }
-    }
-
-    whole_pools_stay_among_estimates(panel, uniform, low, high)
-  }
-}
-
-// If every expert with weight is on the ratio scale, a pool's whole draw is 0 only if its draw is.
-pub proof fn ratio_pools_keep_off_zero(experts: [Expert], uniform: Uniform) {
-  require every expert in experts {
-    if expert.weight > 0.0 { expert.statements.any(said => said is :ratio_scale) }
-  }
-
-  claim if Panel.new(experts) returns panel and panel.mixed() returns pooled {
-    (pooled.draw_whole(uniform) == 0.0) == (pooled.draw(uniform) == 0.0)
-  }
-
-  claim if Panel.new(experts) returns panel and panel.averaged() returns pooled {
-    (pooled.draw_whole(uniform) == 0.0) == (pooled.draw(uniform) == 0.0)
-  }
-
-  claim if Panel.new(experts) returns panel and panel.geometric() returns pooled {
-    (pooled.draw_whole(uniform) == 0.0) == (pooled.draw(uniform) == 0.0)
-  }
-
-  if Panel.new(experts) returns panel { ratio_estimates_keep_off_zero(panel, uniform) }
-}
-
-// A mixed pool's range takes in every draw of every expert with weight.
-pub proof fn mixing_spans_experts(experts: [Expert], i: Int, uniform: Uniform) {
-  require 0 <= i < experts.size, experts[i].weight > 0.0
-
-  claim if fit(experts[i].statements) returns own
-      and Panel.new(experts) returns panel
-      and panel.mixed() returns pooled {
-    pooled.draw(0.0) <= own.draw(uniform) <= pooled.draw(1.0)
-  }
-
-  if Panel.new(experts) returns panel { mixing_spans_estimate(panel, i, uniform) }
-}
-
-// A geometric draw is 0 if that of any expert with weight is.
-pub proof fn geometric_pool_keeps_zero(experts: [Expert], i: Int, uniform: Uniform) {
-  require 0 <= i < experts.size, experts[i].weight > 0.0
-
-  claim if fit(experts[i].statements) returns own
-      and Panel.new(experts) returns panel
-      and panel.geometric() returns pooled {
-    own.draw(uniform) != 0.0 or pooled.draw(uniform) == 0.0
-  }
-
-  if Panel.new(experts) returns panel { geometric_keeps_estimates_zero(panel, i, uniform) }
-}
-
-// Every pool keeps a percentile that all the experts with weight stated, and a limit if each of
-// them stated it or a tighter one.
-pub proof fn pools_keep_what_all_said(experts: [Expert], said: Statement, uniform: Uniform) {
-  require every expert in experts {
-    if expert.weight > 0.0 {
-      any own in expert.statements { implies(own, said) }
-    }
-  }
-
-  claim if Panel.new(experts) returns panel and panel.mixed() returns pooled {
-    allows(said, uniform, pooled.draw(uniform))
-  }
-
-  claim if Panel.new(experts) returns panel and panel.averaged() returns pooled {
-    allows(said, uniform, pooled.draw(uniform))
-  }
-
-  claim if Panel.new(experts) returns panel and panel.geometric() returns pooled {
-    allows(said, uniform, pooled.draw(uniform))
-  }
-
-  if Panel.new(experts) returns panel {
-    (low, high) = allowed_range(said, uniform)
-    prove every i in 0..experts.size {
-      if experts[i].weight > 0.0 { low <= panel.panelists[i].estimate.draw(uniform) <= high }
-    } by {
-      estimate_allows(panel.panelists[i], experts[i], said, uniform)
-    }
-
-    pools_stay_among_estimates(panel, uniform, low, high)
-  }
-}
-
-pub spec fn implies(own: Statement, said: Statement) -> Bool {
-  match (own, said) {
-    (:at_least(tighter), :at_least(limit)) => tighter >= limit
-    (:ratio_scale, :at_least(limit)) => 0.0 >= limit
-    (:at_most(tighter), :at_most(limit)) => tighter <= limit
-    else => own == said
-  }
 }
 
 // Returns every expert's value for one percentile, from the lowest up, whether or not they stated
