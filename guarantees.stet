@@ -43,6 +43,18 @@ pub proof fn whole_draws_rise(distribution: Distribution, smaller: Uniform, larg
   }
 }
 
+type PoolKind = mixed | averaged | geometric
+
+// Lets one claim cover all three public calls. It's ordinary code, since a claim only supposes that
+// its own calls return, and not those inside a spec function.
+fn Panel.pool(self, kind: PoolKind) -> Distribution fails PanelRefusal {
+  match kind {
+    :mixed => @mixed()
+    :averaged => @averaged()
+    :geometric => @geometric()
+  }
+}
+
 // Every pool keeps any bounds that all the experts with weight would keep, if each called `fit`.
 pub proof fn pools_stay_among_experts(experts: [Expert], uniform: Uniform, low: F64, high: F64) {
   require every expert in experts { fit(expert.statements) returns _ }
@@ -52,16 +64,10 @@ pub proof fn pools_stay_among_experts(experts: [Expert], uniform: Uniform, low: 
     }
   }
 
-  claim if Panel.new(experts) returns panel and panel.mixed() returns pooled {
-    low <= pooled.draw(uniform) <= high
-  }
-
-  claim if Panel.new(experts) returns panel and panel.averaged() returns pooled {
-    low <= pooled.draw(uniform) <= high
-  }
-
-  claim if Panel.new(experts) returns panel and panel.geometric() returns pooled {
-    low <= pooled.draw(uniform) <= high
+  claim every kind: PoolKind {
+    if Panel.new(experts) returns panel and panel.pool(kind) returns pooled {
+      low <= pooled.draw(uniform) <= high
+    }
   }
 
   if Panel.new(experts) returns panel {
@@ -82,16 +88,10 @@ pub proof fn pools_keep_what_all_said(experts: [Expert], said: Statement, unifor
     }
   }
 
-  claim if Panel.new(experts) returns panel and panel.mixed() returns pooled {
-    allows(said, uniform, pooled.draw(uniform))
-  }
-
-  claim if Panel.new(experts) returns panel and panel.averaged() returns pooled {
-    allows(said, uniform, pooled.draw(uniform))
-  }
-
-  claim if Panel.new(experts) returns panel and panel.geometric() returns pooled {
-    allows(said, uniform, pooled.draw(uniform))
+  claim every kind: PoolKind {
+    if Panel.new(experts) returns panel and panel.pool(kind) returns pooled {
+      allows(said, uniform, pooled.draw(uniform))
+    }
   }
 
   if Panel.new(experts) returns panel {
@@ -120,16 +120,10 @@ pub proof fn whole_pools_stay_among_experts(
     }
   }
 
-  claim if Panel.new(experts) returns panel and panel.mixed() returns pooled {
-    low <= pooled.draw_whole(uniform) <= high
-  }
-
-  claim if Panel.new(experts) returns panel and panel.averaged() returns pooled {
-    low <= pooled.draw_whole(uniform) <= high
-  }
-
-  claim if Panel.new(experts) returns panel and panel.geometric() returns pooled {
-    low <= pooled.draw_whole(uniform) <= high
+  claim every kind: PoolKind {
+    if Panel.new(experts) returns panel and panel.pool(kind) returns pooled {
+      low <= pooled.draw_whole(uniform) <= high
+    }
   }
 
   if Panel.new(experts) returns panel {
@@ -149,16 +143,10 @@ pub proof fn ratio_pools_keep_off_zero(experts: [Expert], uniform: Uniform) {
     if expert.weight > 0.0 { expert.statements.any(said => said is :ratio_scale) }
   }
 
-  claim if Panel.new(experts) returns panel and panel.mixed() returns pooled {
-    (pooled.draw_whole(uniform) == 0.0) == (pooled.draw(uniform) == 0.0)
-  }
-
-  claim if Panel.new(experts) returns panel and panel.averaged() returns pooled {
-    (pooled.draw_whole(uniform) == 0.0) == (pooled.draw(uniform) == 0.0)
-  }
-
-  claim if Panel.new(experts) returns panel and panel.geometric() returns pooled {
-    (pooled.draw_whole(uniform) == 0.0) == (pooled.draw(uniform) == 0.0)
+  claim every kind: PoolKind {
+    if Panel.new(experts) returns panel and panel.pool(kind) returns pooled {
+      (pooled.draw_whole(uniform) == 0.0) == (pooled.draw(uniform) == 0.0)
+    }
   }
 
   if Panel.new(experts) returns panel { ratio_estimates_keep_off_zero(panel, uniform) }

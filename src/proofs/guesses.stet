@@ -41,11 +41,22 @@ spec fn allowed_range(said: Statement, uniform: F64) -> (F64, F64) {
   }
 }
 
+spec fn pool_in(distribution: Distribution) -> Pool? {
+  match distribution.shape {
+    :fitted(_) => none
+    :mixed(pooled) | :averaged(pooled) | :geometric(pooled) => pooled
+  }
+}
+
+// A geometric draw is 0 even if a member's is below that, which no panel lets happen.
 proof fn pooled_draw_is_surrounded(distribution: Distribution, uniform: Uniform) {
   spec draw = distribution.draw(uniform)
 
-  claim if distribution.shape is :mixed(pooled) | :averaged(pooled) | :geometric(pooled) {
-    pool.surrounds(pooled, draw, uniform) or draw == 0.0
+  claim if pool_in(distribution) is some(pooled) {
+    pool.surrounds(pooled, draw, uniform)
+      or (distribution.shape is :geometric(_)
+        and draw == 0.0
+        and not every member in pooled.members { member.estimate.draw(uniform) >= 0.0 })
   }
 
   match distribution.shape {
@@ -56,29 +67,33 @@ proof fn pooled_draw_is_surrounded(distribution: Distribution, uniform: Uniform)
   }
 }
 
+// This is all that the lemmas below need to know about the three kinds of pool.
+proof fn pool_is_of_panel(panel: Panel, kind: PoolKind, uniform: Uniform) {
+  claim if panel.pool(kind) returns pooled {
+    pool_in(pooled) is some(own)
+      and pool.has_members_of(own, panel.panelists)
+      and pool.surrounds(own, pooled.draw(uniform), uniform)
+      and pooled.draw(uniform).is_finite()
+  }
+
+  if panel.pool(kind) returns pooled {
+    draws_rise(pooled, uniform, uniform)
+    pooled_draw_is_surrounded(pooled, uniform)
+  }
+}
+
 proof fn pools_stay_among_estimates(panel: Panel, uniform: Uniform, low: F64, high: F64) {
   require every panelist in panel.panelists {
     if panelist.weight > 0.0 { low <= panelist.estimate.draw(uniform) <= high }
   }
 
-  claim if panel.mixed() returns pooled { low <= pooled.draw(uniform) <= high }
-  claim if panel.averaged() returns pooled { low <= pooled.draw(uniform) <= high }
-  claim if panel.geometric() returns pooled { low <= pooled.draw(uniform) <= high }
-
-  if pool_of(panel.panelists) returns pooled {
-    mixed_pool.draw_is_surrounded(pooled, uniform)
-    pool.range_is_within(pooled.members, uniform, low, high)
-  }
-
-  if sorted_pool_of(panel.panelists) returns pooled {
-    averaged_pool.draw_is_surrounded(pooled, uniform)
-    pool.range_is_within(pooled.members, uniform, low, high)
-  }
-
-  if panel.geometric() returns distribution and distribution.shape is :geometric(pooled) {
-    prove every member in pooled.members { member.estimate.draw(uniform) >= 0.0 }
-    geometric_pool.draw_is_surrounded(pooled, uniform)
-    pool.range_is_within(pooled.members, uniform, low, high)
+  claim every kind: PoolKind {
+    if panel.pool(kind) returns pooled { low <= pooled.draw(uniform) <= high }
+  } by {
+    if panel.pool(kind) returns pooled and pool_in(pooled) is some(own) {
+      pool_is_of_panel(panel, kind, uniform)
+      pool.range_is_within(own.members, uniform, low, high)
+    }
   }
 }
 
@@ -163,45 +178,13 @@ proof fn whole_pools_stay_among_estimates(panel: Panel, uniform: Uniform, low: F
     if panelist.weight > 0.0 { low <= panelist.estimate.draw_whole(uniform) <= high }
   }
 
-  claim if panel.mixed() returns pooled { low <= pooled.draw_whole(uniform) <= high }
-  claim if panel.averaged() returns pooled { low <= pooled.draw_whole(uniform) <= high }
-  claim if panel.geometric() returns pooled { low <= pooled.draw_whole(uniform) <= high }
-
-  if pool_of(panel.panelists) returns pooled {
-    mixed_pool.draw_is_surrounded(pooled, uniform)
-    mixed_pool.draws_rise(pooled, uniform, uniform)
-    pool_whole_numbers.rounding_stays_among_members(
-      pooled,
-      mixed_pool.draw(pooled, uniform),
-      uniform,
-      low,
-      high,
-    )
-  }
-
-  if sorted_pool_of(panel.panelists) returns pooled {
-    averaged_pool.draw_is_surrounded(pooled, uniform)
-    averaged_pool.draws_rise(pooled, uniform, uniform)
-    pool_whole_numbers.rounding_stays_among_members(
-      pooled,
-      averaged_pool.draw(pooled, uniform),
-      uniform,
-      low,
-      high,
-    )
-  }
-
-  if panel.geometric() returns distribution and distribution.shape is :geometric(pooled) {
-    prove every member in pooled.members { member.estimate.draw(uniform) >= 0.0 }
-    geometric_pool.draw_is_surrounded(pooled, uniform)
-    geometric_pool.draws_rise(pooled, uniform, uniform)
-    pool_whole_numbers.rounding_stays_among_members(
-      pooled,
-      geometric_pool.draw(pooled, uniform),
-      uniform,
-      low,
-      high,
-    )
+  claim every kind: PoolKind {
+    if panel.pool(kind) returns pooled { low <= pooled.draw_whole(uniform) <= high }
+  } by {
+    if panel.pool(kind) returns pooled and pool_in(pooled) is some(own) {
+      pool_is_of_panel(panel, kind, uniform)
+      pool_whole_numbers.rounding_stays_among_members(own, pooled.draw(uniform), uniform, low, high)
+    }
   }
 }
 
@@ -210,32 +193,14 @@ proof fn ratio_estimates_keep_off_zero(panel: Panel, uniform: Uniform) {
     if panelist.weight > 0.0 { panelist.estimate.axis is :ratio }
   }
 
-  claim if panel.mixed() returns pooled {
-    (pooled.draw_whole(uniform) == 0.0) == (pooled.draw(uniform) == 0.0)
-  }
-
-  claim if panel.averaged() returns pooled {
-    (pooled.draw_whole(uniform) == 0.0) == (pooled.draw(uniform) == 0.0)
-  }
-
-  claim if panel.geometric() returns pooled {
-    (pooled.draw_whole(uniform) == 0.0) == (pooled.draw(uniform) == 0.0)
-  }
-
-  // The prover needs few of these, but the reason is the same for each kind of pool.
-  if pool_of(panel.panelists) returns pooled {
-    mixed_pool.draws_rise(pooled, uniform, uniform)
-    pool_whole_numbers.rounding_keeps_off_zero(pooled, mixed_pool.draw(pooled, uniform), uniform)
-  }
-
-  if sorted_pool_of(panel.panelists) returns pooled {
-    averaged_pool.draws_rise(pooled, uniform, uniform)
-    geometric_pool.draws_rise(pooled, uniform, uniform)
-    pool_whole_numbers.rounding_keeps_off_zero(pooled, averaged_pool.draw(pooled, uniform), uniform)
-    pool_whole_numbers.rounding_keeps_off_zero(
-      pooled,
-      geometric_pool.draw(pooled, uniform),
-      uniform,
-    )
+  claim every kind: PoolKind {
+    if panel.pool(kind) returns pooled {
+      (pooled.draw_whole(uniform) == 0.0) == (pooled.draw(uniform) == 0.0)
+    }
+  } by {
+    if panel.pool(kind) returns pooled and pool_in(pooled) is some(own) {
+      pool_is_of_panel(panel, kind, uniform)
+      pool_whole_numbers.rounding_keeps_off_zero(own, pooled.draw(uniform), uniform)
+    }
   }
 }
