@@ -23,6 +23,7 @@ pub fn lay_out(sites: [Site], axis: Axis) -> List<Slot> {
   proved require all_fit(sites), limits_are_outermost(sites), suit_axis(sites, axis)
   claim is_layout(result, sites)
   claim every slot in result { not slot.is_loose() }
+  claim are_settled(result, sites, sites.size, axis)
   claim if left_over(sites) > 0 {
     has_spread(result, left_over(sites), axis) == sets_scale(sites, axis)
   }
@@ -41,6 +42,7 @@ pub fn lay_out(sites: [Site], axis: Axis) -> List<Slot> {
     invariant every k in i..slots.size { identical(slots[k], widest[k]) }
     invariant is_narrowing(slots, widest)
     invariant can_be_ordered(slots)
+    invariant are_settled(slots, sites, i, axis)
     invariant if lowest is some(k) and widest[k].is_loose() {
       slots[k].least < widest[k].most and (k >= i or slots[k].most == slots[k].least)
     }
@@ -57,6 +59,7 @@ pub fn lay_out(sites: [Site], axis: Axis) -> List<Slot> {
       }
     }
 
+    proof widest_slot_decides(widest, sites, i, axis)
     if not slots[i].is_loose() { continue }
     settled += 1
     prove settled <= loose
@@ -70,6 +73,7 @@ pub fn lay_out(sites: [Site], axis: Axis) -> List<Slot> {
 
     // If all of them were rounded down to 0, they would set no scale.
     if highest == i and lowest != i { place = max(place, 1) }
+    prove place == smooth_below(sites, i, axis)
     slots[i].least = place
     slots[i].most = place
   }
@@ -191,6 +195,15 @@ pub spec fn is_layout(slots: [Slot], sites: [Site]) -> Bool {
   }
 }
 
+// Whether each of the first few sites that has ranks is left just the place that it should have.
+pub spec fn are_settled(slots: [Slot], sites: [Site], count: Int, axis: Axis) -> Bool {
+  every i in 0..min(count, slots.size) {
+    if sites.get(i)?.ranks is not none {
+      slots[i].least == smooth_below(sites, i, axis) and slots[i].most == slots[i].least
+    }
+  }
+}
+
 // Whether there are two anchors, and the lowest needn't have all of the smooth part below it.
 pub spec fn sets_scale(sites: [Site], axis: Axis) -> Bool {
   lowest = sites.find_where(site => site.is_anchor(axis)) else return false
@@ -245,4 +258,52 @@ pub spec fn ceiling_at(sites: [Site], i: Int) -> Int {
   }
 
   own_ceiling_at(sites, i)
+}
+
+// How much of the smooth part lies below a site that has ranks. If n sites have a choice, the kth
+// goes k / (n + 1) of the way through its range, so a lone one goes halfway.
+pub spec fn smooth_below(sites: [Site], i: Int, axis: Axis) -> Int {
+  opaque
+  (least, most) = (least_below(sites, i), most_below(sites, i))
+  if not has_choice(sites, i) { return least }
+  place = least
+    + (most - least) * choices_in_first(sites, i + 1) / (choices_in_first(sites, sites.size) + 1)
+
+  // The highest of several anchors is never rounded down to nothing.
+  if is_last_of_several_anchors(sites, i, axis) { max(place, 1) } else { place }
+}
+
+// The sites stay in order, so each has to clear every floor up to its own.
+spec fn least_below(sites: [Site], i: Int) -> Int {
+  claim every j in 0..=i { floor_at(sites, j) <= result }
+  claim i < 0 or any j in 0..=i { floor_at(sites, j) == result }
+
+  if i <= 0 { floor_at(sites, 0) } else { max(least_below(sites, i - 1), floor_at(sites, i)) }
+}
+
+// It also has to stay under every ceiling from its own on.
+spec fn most_below(sites: [Site], i: Int) -> Int {
+  decreases sites.size - i
+
+  claim every j in i..sites.size { result <= ceiling_at(sites, j) }
+  claim i >= sites.size or any j in i..sites.size { result == ceiling_at(sites, j) }
+
+  if i >= sites.size - 1 { return ceiling_at(sites, i) }
+  min(ceiling_at(sites, i), most_below(sites, i + 1))
+}
+
+spec fn has_choice(sites: [Site], i: Int) -> Bool {
+  sites.get(i)?.ranks is not none and least_below(sites, i) < most_below(sites, i)
+}
+
+spec fn choices_in_first(sites: [Site], count: Int) -> Int {
+  claim result >= 0
+
+  if count <= 0 { return 0 }
+  choices_in_first(sites, count - 1) + if has_choice(sites, count - 1) { 1 } else { 0 }
+}
+
+spec fn is_last_of_several_anchors(sites: [Site], i: Int, axis: Axis) -> Bool {
+  sites.find_last_where(site => site.is_anchor(axis)) == i
+    and sites.find_where(site => site.is_anchor(axis)) != i
 }

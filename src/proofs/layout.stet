@@ -99,3 +99,43 @@ proof fn outer_slots_are_free(slots: [Slot], sites: [Site], lowest: Int, highest
 
   smooth_use_rises(sites, 0, highest)
 }
+
+proof fn widest_slot_is_range(slots: [Slot], sites: [Site], i: Int) {
+  require is_layout(slots, sites), are_widest(slots, sites), 0 <= i < sites.size
+
+  claim slots[i].least == least_below(sites, i) and slots[i].most == most_below(sites, i)
+  claim slots[i].is_loose() == has_choice(sites, i)
+}
+
+proof fn loose_slots_have_choices(slots: [Slot], sites: [Site], count: Int) {
+  require is_layout(slots, sites), are_widest(slots, sites), 0 <= count <= sites.size
+  decreases count
+
+  claim slots[..count].count(slot => slot.is_loose()) == choices_in_first(sites, count)
+
+  if count > 0 {
+    loose_slots_have_choices(slots, sites, count - 1)
+    widest_slot_is_range(slots, sites, count - 1)
+  }
+}
+
+// This is `smooth_below` in the terms that `lay_out` works in.
+proof fn widest_slot_decides(slots: [Slot], sites: [Site], i: Int, axis: Axis) {
+  require is_layout(slots, sites), are_widest(slots, sites), 0 <= i < sites.size
+
+  spec settled = slots[..i].count(slot => slot.is_loose()) + 1
+  spec place = part_way(slots[i], settled, slots.count(slot => slot.is_loose()) + 1)
+
+  claim smooth_below(sites, i, axis)
+    == if not slots[i].is_loose() {
+      slots[i].least
+    } else if is_last_of_several_anchors(sites, i, axis) {
+      max(place, 1)
+    } else {
+      place
+    }
+
+  widest_slot_is_range(slots, sites, i)
+  loose_slots_have_choices(slots, sites, i)
+  loose_slots_have_choices(slots, sites, sites.size)
+}
