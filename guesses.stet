@@ -24,6 +24,7 @@ import ./src/site
 import ./src/spline
 import ./src/assembly
 import ./src/statement { axis_of, tightest_limits }
+import ./src/vagueness
 import ./src/whole_numbers { nearest_whole, round_within }
 
 pub type Chance = statement.Chance
@@ -117,13 +118,13 @@ pub fn fit(statements: [Statement]) -> Distribution fails Refusal {
   // Statements that can all be true are refused exactly when they set no scale, or break the rule
   // of a quarter.
   claim if statement.agree_in_pairs(statements) and can_all_be_true(statements) {
-    (fails :too_vague) == fitting.are_vague(site.sites_of(statements), axis_of(statements))
+    (fails :too_vague) == vagueness.are_vague(site.sites_of(statements), axis_of(statements))
   }
 
   // A lower limit sets a scale with any upper limit, or with a percentile that isn't too near it.
-  claim if fitting.rises_from_a_limit(statements) and (fails :too_vague) {
+  claim if vagueness.rises_from_a_limit(statements) and (fails :too_vague) {
     statement.agree_in_pairs(statements)
-      and fitting.are_lopsided(site.sites_of(statements), axis_of(statements))
+      and vagueness.are_lopsided(site.sites_of(statements), axis_of(statements))
       and not statements.any(said => said is :at_most(_))
   }
 

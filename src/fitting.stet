@@ -9,19 +9,21 @@ import ./assembly {
 }
 import ./curve { Curve }
 import ./layout {
-  Slot, are_in_order, has_spread, is_layout, is_lopsided, lay_out, lay_out_alone, left_over,
-  sets_scale, smooth_total,
+  Slot, are_settled, has_spread, is_layout, lay_out, lay_out_alone, left_over, sets_scale,
+  smooth_total,
 }
 import ./meaning { can_all_be_true }
+import ./numbers { Finite, Uniform }
+import ./outline { Outline, outline_of }
 import ./proofs/room
-import ./numbers { Finite, Uniform, rarest }
 import ./refusal { Refusal, check_consistent }
 import ./site {
   Site, Steps, all_fit, chance_from_steps, covers, input_at, is_covered, limits_are_outermost,
   sites_of, suit_axis, values_rise, certain,
 }
 import ./spline { Pair, Restraints, Styles, arcs_through }
-import ./statement { Axis, Limits, Statement, agree_in_pairs, axis_of }
+import ./statement { Axis, Statement, agree_in_pairs, axis_of }
+import ./vagueness { are_lopsided, are_vague, rises_from_a_limit }
 
 pub fn fit_curve(statements: [Statement]) -> Curve fails Refusal {
   claim if succeeds {
@@ -85,30 +87,6 @@ spec fn gives_zero(said: Statement, uniform: F64) -> Bool {
   }
 }
 
-pub spec fn are_vague(sites: [Site], axis: Axis) -> Bool {
-  left_over(sites) > 0 and (not sets_scale(sites, axis) or are_lopsided(sites, axis))
-}
-
-pub spec fn are_lopsided(sites: [Site], axis: Axis) -> Bool {
-  all_fit(sites)
-    and limits_are_outermost(sites)
-    and suit_axis(sites, axis)
-    and is_lopsided(lay_out(sites, axis), smooth_total(sites), axis)
-}
-
-// Whether there's a lower limit, and either an upper limit or a percentile above every lower one.
-// On the ratio scale, that limit has to be above 0.
-pub spec fn rises_from_a_limit(statements: [Statement]) -> Bool {
-  is_ratio = statements.any(said => said is :ratio_scale)
-  has_limit = any said in statements { said is :at_least(limit) and (limit > 0.0 or not is_ratio) }
-  has_limit and any said in statements {
-    said is :at_most(_)
-      or (said is :percentile(_, value) and every other in statements {
-        if other is :at_least(limit) { limit < value }
-      })
-  }
-}
-
 fn build_curve(statements: [Statement]) -> Curve fails Refusal {
   proved require agree_in_pairs(statements), can_all_be_true(statements)
   claim if succeeds {
@@ -139,6 +117,9 @@ fn build_curve(statements: [Statement]) -> Curve fails Refusal {
   slots = lay_out(sites, axis)
   total = smooth_total(sites)
   prove if total > 0 and rises_from_a_limit(statements) { sets_scale(sites, axis) }
+  proof if rises_from_a_limit(statements) and statements.any(said => said is :at_most(_)) {
+    two_limits_are_not_lopsided(statements, sites, slots, axis)
+  }
 
   smooth_part = if total == 0 {
     none
@@ -178,12 +159,13 @@ fn fit_smooth_part(
 ) -> SmoothPart fails Refusal {
   proved require all_fit(sites), limits_are_outermost(sites), suit_axis(sites, axis)
   proved require values_rise(sites), is_layout(slots, sites), 0 < total == left_over(sites)
-  claim fails == (not has_spread(slots, total, axis) or is_lopsided(slots, total, axis))
+  proved require are_settled(slots, sites, sites.size, axis)
+  claim fails == (not has_spread(slots, total, axis) or are_lopsided(sites, axis))
   claim if succeeds { result.total == total and result.axis == axis } else { fails :too_vague }
 
-  (knots, limits) = knots_and_limits(slots, total, axis)
-  bounds = [limits.low, limits.high].count(limit => limit.is_finite())
-  if knots.size + bounds < 2 or is_lopsided(slots, total, axis) { fail :too_vague }
+  outline = outline_of(slots, total, axis)
+  if outline.is_too_vague() { fail :too_vague }
+  Outline { knots, limits, .. } = take outline
   if knots.is_empty() {
     even = Arc.even(Bounds { low: limits.low, high: limits.high })
     return SmoothPart { total, knots, arcs: [even], axis }
@@ -210,51 +192,8 @@ fn placed_alone(pair: Pair, sites: [Site], total: Int, axis: Axis) -> Pair {
   proved require values_rise(sites), 0 < total == left_over(sites)
 
   slots = lay_out_alone(sites, pair.low.value, pair.high.value, axis)
-  (knots, _) = knots_and_limits(slots, total, axis)
+  knots = outline_of(slots, total, axis).knots
 
   // One that has only a step or two of chance to move in may have been rounded into a limit.
   if knots is [low, high] { Pair { low, high } } else { pair }
-}
-
-// Returns the points that the smooth part passes through, and its ends.
-fn knots_and_limits(slots: [Slot], total: Int, axis: Axis) -> (List<Knot>, Limits) {
-  proved require every j in 0..slots.size {
-    every i in 0..j { slots[i].site.value < slots[j].site.value }
-  }
-
-  proved require 0 < total <= certain,
-    are_in_order(slots),
-    every slot in slots { 0 <= slot.least <= total }
-
-  var knots = List<Knot>(), low = -F64.infinity(), high = F64.infinity()
-  for done, slot in slots {
-    invariant low.is_finite() == any i in 0..done { slots[i].is_anchor_within(axis, 0, 0) }
-    invariant high.is_finite() == any i in 0..done { slots[i].is_anchor_within(axis, total, total) }
-    invariant (knots.size > 0) == any i in 0..done { slots[i].is_anchor_within(axis, 1, total - 1) }
-    invariant (knots.size > 1) == any j in 0..done {
-      slots[j].is_anchor_within(axis, 1, total - 1)
-        and any i in 0..j { slots[i].is_anchor_within(axis, 1, total - 1) }
-    }
-
-    invariant low < high
-    invariant every i in done..slots.size { low < slots[i].site.value }
-    invariant every knot in knots {
-      every i in done..slots.size { knot.value < slots[i].site.value }
-    }
-
-    if not slot.site.is_anchor(axis) { continue }
-
-    // A site that has all of the smooth part on one side is a limit for it.
-    value = slot.site.value
-    if slot.least == 0 {
-      low = value
-    } else if slot.least == total {
-      high = min(high, value)
-    } else {
-      proof share_is_inner(slot.least, total)
-      knots.push(Knot { chance: F64(slot.least) / F64(total), value })
-    }
-  }
-
-  (knots, Limits { low, high })
 }

@@ -3,7 +3,7 @@
 
 part proofs/layout
 
-import ./site { Site, Steps, all_fit, fits_at, limits_are_outermost, suit_axis, used_by, certain }
+import ./site { Site, all_fit, fits_at, limits_are_outermost, suit_axis, used_by, certain }
 import ./statement { Axis }
 
 // A site, and how much of the smooth part may lie below it.
@@ -96,22 +96,6 @@ pub fn lay_out_alone(sites: [Site], low: F64, high: F64, axis: Axis) -> List<Slo
   proved require all_fit(sites), limits_are_outermost(sites), suit_axis(sites, axis)
 
   lay_out(sites.map(site => if low <= site.value <= high { site } else { site.unranked() }), axis)
-}
-
-// Whether the smooth part has one bound and one percentile, with under a quarter of it between the
-// two. So short a stretch would set an absurd scale for the open side.
-pub fn is_lopsided(slots: [Slot], total: Steps, axis: Axis) -> Bool {
-  inside = slots.filter(slot => slot.is_anchor_within(axis, 1, total - 1))
-  [only] = inside else return false
-  has_low = slots.any(slot => slot.is_anchor_within(axis, 0, 0))
-  has_high = slots.any(slot => slot.is_anchor_within(axis, total, total))
-  between = if has_low { only.least } else { total - only.least }
-  has_low != has_high and 4 * between < total
-}
-
-// Whether the smooth part is fitted to this site, with from `least` to `most` of it below.
-pub fn Slot.is_anchor_within(self, axis: Axis, least: Int, most: Int) -> Bool {
-  @site.is_anchor(axis) and least <= @least <= most
 }
 
 fn Slot.is_loose(self) -> Bool { @site.ranks is not none and @least < @most }

@@ -169,8 +169,22 @@ proof fn mass_of_zero_is_given(zero: Site, statements: [Statement], uniform: Uni
   claim give_zero(statements, uniform)
 }
 
-proof fn share_is_inner(part: Int, total: Int) {
-  require 0 < part < total <= certain
+// The lower limit has none of the rest of the chance below it, and the upper one has all of it.
+proof fn two_limits_are_not_lopsided(
+  statements: [Statement],
+  sites: [Site],
+  slots: [Slot],
+  axis: Axis,
+) {
+  require rises_from_a_limit(statements), statements.any(said => said is :at_most(_))
+  require site.are_sites_of(sites, statements), axis == axis_of(statements)
+  require is_layout(slots, sites), are_settled(slots, sites, sites.size, axis)
 
-  claim rarest <= F64(part) / F64(total) <= 1.0 - rarest
+  claim not are_lopsided(sites, axis)
+
+  (last, rest) = (sites.size - 1, left_over(sites))
+  prove sites.size > 0 and sites[0].ranks?.first == 0 and sites[0].is_anchor(axis)
+  prove sites[last].ranks?.last == certain and sites[last].is_anchor(axis)
+  prove vagueness.has_below(sites, 0, axis, 0, 0)
+  prove vagueness.has_below(sites, last, axis, rest, rest)
 }
