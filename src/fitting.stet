@@ -2,16 +2,16 @@
 
 part proofs/fitting
 
-import ./arc { Arc, Bounds, Knot }
+import ./arc { Arc, Bounds }
 import ./assembly {
   SmoothPart, assemble, is_mass_of, match_masses, runs_from, passes_through, serve_all,
   ramps_are_positive,
 }
 import ./curve { Curve }
 import ./layout {
-  Slot, are_settled, has_spread, is_layout, lay_out, lay_out_alone, left_over, sets_scale,
-  smooth_total,
+  Slot, are_settled, has_spread, is_layout, lay_out, left_over, sets_scale, smooth_total,
 }
+import ./light_tail { light_tail_caps }
 import ./meaning { can_all_be_true }
 import ./numbers { Finite, Uniform }
 import ./outline { Outline, outline_of }
@@ -21,7 +21,7 @@ import ./site {
   Site, Steps, all_fit, chance_from_steps, covers, input_at, is_covered, limits_are_outermost,
   sites_of, suit_axis, values_rise, certain,
 }
-import ./spline { Pair, Restraints, Styles, arcs_through }
+import ./spline { Styles, arcs_through }
 import ./statement { Axis, Statement, agree_in_pairs, axis_of }
 import ./vagueness { are_lopsided, are_vague, rises_from_a_limit }
 
@@ -171,29 +171,6 @@ fn fit_smooth_part(
     return SmoothPart { total, knots, arcs: [even], axis }
   }
 
-  // A third knot sets a trend, which a light tail mustn't follow outward.
-  var restraints = Restraints {}
-  if knots.size > 2 and styles.lower is :light {
-    restraints.lower = placed_alone(Pair { low: knots[0], high: knots[1] }, sites, total, axis)
-  }
-
-  if knots.size > 2 and styles.upper is :light {
-    highest = Pair { low: knots[knots.size - 2], high: knots[knots.size - 1] }
-    restraints.upper = placed_alone(highest, sites, total, axis)
-  }
-
-  SmoothPart { total, knots, arcs: arcs_through(knots, limits, styles, axis, restraints), axis }
-}
-
-// Returns the pair as it would be if no other percentile were stated. That differs only for a
-// percentile on an exact value, whose place within that value's chance depends on the others.
-fn placed_alone(pair: Pair, sites: [Site], total: Int, axis: Axis) -> Pair {
-  proved require all_fit(sites), limits_are_outermost(sites), suit_axis(sites, axis)
-  proved require values_rise(sites), 0 < total == left_over(sites)
-
-  slots = lay_out_alone(sites, pair.low.value, pair.high.value, axis)
-  knots = outline_of(slots, total, axis).knots
-
-  // One that has only a step or two of chance to move in may have been rounded into a limit.
-  if knots is [low, high] { Pair { low, high } } else { pair }
+  caps = light_tail_caps(knots, styles, sites, total, axis)
+  SmoothPart { total, knots, arcs: arcs_through(knots, limits, styles, axis, caps), axis }
 }

@@ -90,14 +90,6 @@ pub fn lay_out(sites: [Site], axis: Axis) -> List<Slot> {
   slots
 }
 
-// Lays the sites out as if the only percentiles were those from `low` to `high`. The limits stay,
-// and so does each value's own chance.
-pub fn lay_out_alone(sites: [Site], low: F64, high: F64, axis: Axis) -> List<Slot> {
-  proved require all_fit(sites), limits_are_outermost(sites), suit_axis(sites, axis)
-
-  lay_out(sites.map(site => if low <= site.value <= high { site } else { site.unranked() }), axis)
-}
-
 fn Slot.is_loose(self) -> Bool { @site.ranks is not none and @least < @most }
 
 fn Slot.part_way(self, steps: Int, out_of: Int) -> Int {

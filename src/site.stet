@@ -56,12 +56,6 @@ fn Site.record(edit self, statement: Statement, limits: Limits) {
   }
 }
 
-// Forgets the site's percentiles, unless it's a limit, and keeps its mass.
-pub fn Site.unranked(self) -> Site {
-  if @ranks?.first == 0 or @ranks?.last == certain { return self }
-  Site { value: @value, stated_mass: @mass() }
-}
-
 pub fn Site.matters(self) -> Bool { @ranks is not none or @mass() > 0 }
 
 // Whether the smooth part is fitted to this site. On the ratio axis, 0 is infinitely far away.

@@ -10,11 +10,10 @@ import ./tail { Reach, Tail }
 
 pub data Styles { lower: TailStyle = :medium, upper: TailStyle = :medium }
 
-// Two neighboring knots.
-pub data Pair { low: Knot, high: Knot }
+// The logs of the steepest slopes that the tails may start with.
+pub data SlopeCaps { lower: F64, upper: F64 }
 
-// A tail that has a pair here reaches no further than it would if they were the only knots.
-pub data Restraints { lower: Pair? = none, upper: Pair? = none }
+pub const uncapped = SlopeCaps { lower: F64.infinity(), upper: F64.infinity() }
 
 // A knot's slope is at most this many times the average slope of a span beside it. A much steeper
 // one would crowd that span's draws against its other end.
@@ -32,8 +31,8 @@ pub fn arcs_through(
   knots: [Knot],
   limits: Limits,
   styles: Styles,
-  axis: Axis = :linear,
-  restraints: Restraints = Restraints {},
+  axis: Axis,
+  caps: SlopeCaps,
 ) -> List<Arc> {
   require knots.size >= 2
     or (knots.size == 1 and (limits.low.is_finite() or limits.high.is_finite()))
@@ -47,18 +46,8 @@ pub fn arcs_through(
   chords = List.filled_by(knots.size - 1, i => chord(knots[i], knots[i + 1], axis))
 
   var slopes = log_slopes(chords)
-  slopes[0] = min(slopes[0], lower.steepest_log_slope())
-  slopes[chords.size] = min(slopes[chords.size], upper.steepest_log_slope())
-  if restraints.lower is some(Pair { low, high }) {
-    alone = Side.new(low, low.chance, lower.log_room)
-    slopes[0] = min(slopes[0], lower.log_slope_to_match(alone, chord(low, high, axis)))
-  }
-
-  if restraints.upper is some(Pair { low, high }) {
-    alone = Side.new(high, 1.0 - high.chance, upper.log_room)
-    slopes[chords.size] =
-      min(slopes[chords.size], upper.log_slope_to_match(alone, chord(low, high, axis)))
-  }
+  slopes[0] = min(min(slopes[0], lower.steepest_log_slope()), caps.lower)
+  slopes[chords.size] = min(min(slopes[chords.size], upper.steepest_log_slope()), caps.upper)
 
   var arcs: List<Arc> = [:below(first, lower.tail(styles.lower, slopes[0]))]
   for i, chord in chords {
@@ -78,6 +67,10 @@ pub fn arcs_through(
 fn chord(from: Knot, to: Knot, axis: Axis) -> Chord {
   width = max(log_odds(to.chance) - log_odds(from.chance), narrowest_span)
   Chord { width, log_slope: log_gap(from.value, to.value, axis) - width.ln() }
+}
+
+pub fn log_slope_between(from: Knot, to: Knot, axis: Axis) -> F64 {
+  chord(from, to, axis).log_slope
 }
 
 // Returns the log of the distance from `low` to `high`, even if that distance overflows. A missing
@@ -124,16 +117,15 @@ fn steepness(log_slope: F64, chord: Chord) -> Steepness {
 data Side { log_stretch: F64, log_room: F64 }
 
 fn Side.new(knot: Knot, chance_beyond: F64, log_room: F64) -> Side {
-  Side { log_stretch: (log_odds_slope(knot.chance) * chance_beyond).ln(), log_room }
+  Side { log_stretch: log_stretch(knot, chance_beyond), log_room }
+}
+
+pub fn log_stretch(knot: Knot, chance_beyond: F64) -> F64 {
+  (log_odds_slope(knot.chance) * chance_beyond).ln()
 }
 
 // This slope spreads a medium tail evenly up to its limit. A steeper one would crowd draws there.
 fn Side.steepest_log_slope(self) -> F64 { @log_room - @log_stretch }
-
-// This slope gives the tail the scale that another side's has if it starts along the chord.
-fn Side.log_slope_to_match(self, other: Side, chord: Chord) -> F64 {
-  chord.log_slope + (other.log_stretch - @log_stretch)
-}
 
 fn Side.tail(self, style: TailStyle, log_slope: F64) -> Tail {
   // An arc's tail is at half scale, which is kept to what a float can hold.

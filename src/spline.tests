@@ -8,19 +8,24 @@ fn knots_of(points: [(F64, F64)]) -> List<Knot> {
 
 const skewed = knots_of([(0.05, 1.0), (0.3, 3.0), (0.5, 4.0), (0.95, 30.0)])
 
-fn outermost_pairs(knots: [Knot]) -> Restraints {
-  if knots.size < 2 { return Restraints {} }
-  Restraints {
-    lower: Pair { low: knots[0], high: knots[1] },
-    upper: Pair { low: knots[knots.size - 2], high: knots[knots.size - 1] },
+fn linear_arcs(knots: [Knot], limits: Limits, styles: Styles) -> List<Arc> {
+  arcs_through(knots, limits, styles, :linear, uncapped)
+}
+
+// These start each tail no steeper than the line through its two outermost knots.
+fn outermost_slopes(knots: [Knot], axis: Axis) -> SlopeCaps {
+  if knots.size < 2 { return uncapped }
+  SlopeCaps {
+    lower: log_slope_between(knots[0], knots[1], axis),
+    upper: log_slope_between(knots[knots.size - 2], knots[knots.size - 1], axis),
   }
 }
 
 test "arcs meet at each knot, with the same slope" {
   limits = each(no_limits, Limits { low: 0.9, high: 365.0 })
   styles = Styles { lower: each(TailStyle.all), upper: each(TailStyle.all) }
-  restraints = each(Restraints {}, outermost_pairs(skewed))
-  arcs = arcs_through(skewed, limits, styles, :linear, restraints)
+  caps = each(uncapped, outermost_slopes(skewed, :linear))
+  arcs = arcs_through(skewed, limits, styles, :linear, caps)
   for i, knot in skewed {
     expect arcs[i].value_at(knot.chance).is_near(knot.value, 1e-12)
     expect arcs[i + 1].value_at(knot.chance).is_near(knot.value, 1e-12)
@@ -32,7 +37,7 @@ test "arcs meet at each knot, with the same slope" {
 }
 
 test "chance_at undoes value_at" {
-  arcs = arcs_through(skewed, each(no_limits, Limits { low: 0.0, high: 365.0 }), Styles {})
+  arcs = linear_arcs(skewed, each(no_limits, Limits { low: 0.0, high: 365.0 }), Styles {})
   for i, chance in [0.001, 0.1, 0.49, 0.8, 0.9999] {
     expect arcs[i].chance_at(arcs[i].value_at(chance)).is_near(chance, 1e-12)
   }
@@ -45,9 +50,9 @@ test "arcs on the ratio axis are those through the logarithms" {
   )
 
   styles = Styles { lower: each(TailStyle.all), upper: each(TailStyle.all) }
-  arcs = arcs_through(skewed, limits, styles, :ratio)
+  arcs = arcs_through(skewed, limits, styles, :ratio, uncapped)
   logs =
-    arcs_through(skewed.map(knot => Knot { ..knot, value: knot.value.ln() }), log_limits, styles)
+    linear_arcs(skewed.map(knot => Knot { ..knot, value: knot.value.ln() }), log_limits, styles)
   for i, chance in [0.001, 0.1, 0.49, 0.8, 0.9999] {
     value = arcs[i].value_at(chance, :ratio)
     expect value.ln().is_near(logs[i].value_at(chance), 1e-12)
@@ -56,7 +61,7 @@ test "arcs on the ratio axis are those through the logarithms" {
 }
 
 test "two knots give a logistic distribution between them" {
-  span = arcs_through(knots_of([(0.1, 4.0), (0.9, 12.0)]), no_limits, Styles {})[1]
+  span = linear_arcs(knots_of([(0.1, 4.0), (0.9, 12.0)]), no_limits, Styles {})[1]
   expect span.value_at(0.5).is_near(8.0, 1e-12)
   expect span.value_at(0.75).is_near(10.0, 1e-4)
 }
@@ -64,7 +69,7 @@ test "two knots give a logistic distribution between them" {
 // The references are the quartiles and the 99th percentile of each distribution.
 test "three percentiles of a lognormal give about that lognormal" {
   knots = knots_of([(0.1, 0.5269), (0.5, 1.0), (0.9, 1.8980)])
-  arcs = arcs_through(knots, Limits { ..no_limits, low: 0.0 }, Styles {})
+  arcs = linear_arcs(knots, Limits { ..no_limits, low: 0.0 }, Styles {})
   expect arcs[1].value_at(0.25).is_near(0.7137, 0.02)
   expect arcs[2].value_at(0.75).is_near(1.4011, 0.04)
   expect arcs[3].value_at(0.99).is_near(3.2001, 0.3)
@@ -72,7 +77,7 @@ test "three percentiles of a lognormal give about that lognormal" {
 
 test "three percentiles of a normal, with light tails, give about that normal" {
   knots = knots_of([(0.1, -1.2816), (0.5, 0.0), (0.9, 1.2816)])
-  arcs = arcs_through(knots, no_limits, Styles { lower: :light, upper: :light })
+  arcs = linear_arcs(knots, no_limits, Styles { lower: :light, upper: :light })
   expect arcs[0].value_at(0.001).is_near(-3.0902, 0.05)
   expect arcs[2].value_at(0.75).is_near(0.6745, 0.04)
   expect arcs[3].value_at(0.99).is_near(2.3263, 0.05)
@@ -80,7 +85,7 @@ test "three percentiles of a normal, with light tails, give about that normal" {
 
 test "a sudden jump doesn't squeeze the spans beside it" {
   knots = knots_of([(0.1, 0.0), (0.5, 1.0), (0.51, 100.0), (0.9, 101.0)])
-  expect 0.1 < arcs_through(knots, no_limits, Styles {})[1].value_at(0.3) < 0.9
+  expect 0.1 < linear_arcs(knots, no_limits, Styles {})[1].value_at(0.3) < 0.9
 }
 
 const extreme_chances: List<F64> = [1e-15, 2e-15, 0.3, 0.5, 0.500000000000001, 0.999999999999999]
@@ -122,8 +127,8 @@ test "any rising knots give arcs with a chance for every value" (
   }
 
   lowest = if axis is :ratio { 5e-324 } else { F64.min_value() }
-  restraints = each(Restraints {}, outermost_pairs(knots))
-  for arc in arcs_through(knots, limits, styles, axis, restraints) {
+  caps = each(uncapped, outermost_slopes(knots, axis))
+  for arc in arcs_through(knots, limits, styles, axis, caps) {
     for value in values + [lowest, 0.0, F64.max_value(), arc.value_at(0.4, axis)] {
       expect 0.0 <= arc.chance_at(value, axis) <= 1.0
     }
