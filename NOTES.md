@@ -21,7 +21,7 @@ These hold exactly, on both scales. If I said 1,000, I get 1,000, and not 999.99
 ### Statements
 - A percentile is the smallest value whose chance of that or less reaches the stated one. So "20% chance of exactly 0" conflicts with "the 20% point is 4", while "20% chance of exactly 30" fits "the 80% point is 4".
 - Two percentiles at one value give that value the chance between them. A percentile at a hard limit gives the limit all the chance beyond that percentile.
-- A repeated statement counts once, and of several limits on one side the tightest applies. Two different styles for one tail, or two different chances for one exact value, conflict.
+- Of several limits on one side, the tightest applies. Two different styles for one tail, or two different chances for one exact value, conflict.
 - An exact value with a chance of 0 may lie outside the limits.
 - The first invalid statement is named before any conflict. Messages count statements from 1, and `index` counts from 0.
 - Unless exact values take all of the chance, statements are too vague in just three cases:
