@@ -17,9 +17,8 @@ pub type Estimate {
 pub fn fit_estimate(statements: [Statement]) -> Estimate fails Refusal {
   claim if succeeds { is_estimate_of(result, statements) }
 
-  fitted = fit_curve(statements)
-  proof curve.curve_rises(fitted, 0.0, 1.0)
-  Estimate { curve: fitted, limits: tightest_limits(statements), axis: axis_of(statements) }
+  curve = fit_curve(statements)
+  Estimate { curve, limits: tightest_limits(statements), axis: axis_of(statements) }
 }
 
 pub spec fn is_estimate_of(estimate: Estimate, statements: [Statement]) -> Bool {

@@ -18,8 +18,8 @@ import ./outline { Outline, outline_of }
 import ./proofs/room
 import ./refusal { Refusal, check_consistent }
 import ./site {
-  Site, Steps, all_fit, chance_from_steps, covers, input_at, is_covered, limits_are_outermost,
-  sites_of, suit_axis, values_rise, certain,
+  Site, Steps, all_fit, certain, chance_from_steps, covers, input_at, is_covered,
+  limits_are_outermost, sites_of, suit_axis, values_rise,
 }
 import ./spline { Styles, arcs_through }
 import ./statement { Axis, Statement, agree_in_pairs, axis_of }

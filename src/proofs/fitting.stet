@@ -185,6 +185,8 @@ proof fn two_limits_are_not_lopsided(
   (last, rest) = (sites.size - 1, left_over(sites))
   prove sites.size > 0 and sites[0].ranks?.first == 0 and sites[0].is_anchor(axis)
   prove sites[last].ranks?.last == certain and sites[last].is_anchor(axis)
+
+  // So the rest is bounded on both sides.
   prove vagueness.has_below(sites, 0, axis, 0, 0)
   prove vagueness.has_below(sites, last, axis, rest, rest)
 }

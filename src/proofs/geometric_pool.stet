@@ -33,7 +33,6 @@ pub proof fn draw_is_surrounded(pool: Pool, uniform: Uniform) {
     range_is_within(pool.members, uniform, 0.0, F64.infinity())
   }
 
-  range_rises(pool.members, uniform, uniform)
   draw_is_confined(pool, uniform)
 }
 

@@ -136,6 +136,5 @@ proof fn widest_slot_decides(slots: [Slot], sites: [Site], i: Int, axis: Axis) {
     }
 
   widest_slot_is_range(slots, sites, i)
-  loose_slots_have_choices(slots, sites, i)
   loose_slots_have_choices(slots, sites, sites.size)
 }
